@@ -1,0 +1,2 @@
+# bookmarks
+A simulated volume whose files have lasting identities, and bookmarks that follow those files.

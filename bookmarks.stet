@@ -1,0 +1,3 @@
+// A simulated volume whose files have lasting identities, and bookmarks that follow those files.
+
+pub module
