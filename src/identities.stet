@@ -1,0 +1,72 @@
+// Hands out file identities. A record number is used again once its file is gone, but always with
+// a higher reuse counter, so no identity is ever issued twice.
+
+// Names one file for as long as it exists, on the volume that issued it.
+pub data FileId { record: u32, reuse: u32 }
+
+FileId is Shown {
+  fn text(self) -> Text { "{@record}.{@reuse}" }
+}
+
+// A record whose counter reaches this is retired, since wrapping around would revive old ids.
+const last_reuse: u32 = 0xffff_ffff
+
+type Record { reuse: u32, is_used: Bool }
+
+// The counters are kept apart from the files, so that checking an id reads only eight bytes.
+pub type Identities { records: List<Record> = [], free: List<u32> = [] }
+  claim every number in @free {
+    number < @records.size and not @records[number].is_used and @records[number].reuse < last_reuse
+  }
+  claim every later in 0..@free.size {
+    every earlier in 0..later { @free[earlier] != @free[later] }
+  }
+
+pub fn Identities.new() -> Identities {
+  claim every id: FileId { not result.was_issued(id) }
+
+  Identities {}
+}
+
+// Whether the file with this identity still exists.
+pub fn Identities.is_live(self, id: FileId) -> Bool {
+  claim if result { @was_issued(id) }
+
+  @records.get(id.record) is some(record) and record.is_used and record.reuse == id.reuse
+}
+
+// Returns an identity that was never issued before, or none if the record numbers have run out.
+pub fn Identities.issue(edit self) -> FileId? {
+  claim (result is none) == (old @free.size == 0 and old @records.size >= 1 << 32)
+  claim if result is some(id) { @is_live(id) and not (old self).was_issued(id) }
+  claim every id: FileId {
+    result == id
+      or (@is_live(id) == (old self).is_live(id) and @was_issued(id) == (old self).was_issued(id))
+  }
+
+  if @free.pop() is some(number) {
+    reuse = @records[number].reuse + 1
+    @records[number] = Record { reuse, is_used: true }
+    return FileId { record: number, reuse }
+  }
+
+  number = try u32.of(@records.size)
+  @records.push(Record { reuse: 0, is_used: true })
+  FileId { record: number, reuse: 0 }
+}
+
+// Ends an identity for good, and frees its record number.
+pub fn Identities.release(edit self, released: FileId) {
+  require @is_live(released)
+
+  claim every id: FileId { @is_live(id) == ((old self).is_live(id) and id != released) }
+  claim every id: FileId { @was_issued(id) == (old self).was_issued(id) }
+
+  @records[released.record].is_used = false
+  if released.reuse < last_reuse { @free.push(released.record) }
+}
+
+// Whether this identity has ever belonged to a file.
+pub spec fn Identities.was_issued(self, id: FileId) -> Bool {
+  id.record < @records.size and id.reuse <= @records[id.record].reuse
+}
