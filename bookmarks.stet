@@ -1,3 +1,47 @@
 // A simulated volume whose files have lasting identities, and bookmarks that follow those files.
 
 pub module
+
+import ./src/identities
+import ./src/tree { Tree }
+
+pub type FileId = identities.FileId
+pub type Kind = tree.Kind
+pub type Refusal = tree.Refusal
+
+// A volume can't be copied, since two copies would give one identity to different files.
+pub unique type Volume { pub readonly serial: u64, tree: Tree }
+
+// Returns a volume with only its root folder. Bookmarks tell volumes apart by their serial
+// numbers, so each volume needs its own, such as a random one.
+pub fn Volume.new(serial: u64) -> Volume { Volume { serial, tree: Tree.new() } }
+
+// Returns the file or folder that has this path, if any does.
+pub fn Volume.lookup(self, path: Str) -> FileId? { @tree.lookup(path) }
+
+// Returns all of the file's current paths, sorted, and no paths once the file is gone. The time
+// that it takes depends on those paths, and not on the size of the volume.
+pub fn Volume.paths(self, file: FileId) -> List<Text> { @tree.paths(file) }
+
+// Returns none once the file is gone.
+pub fn Volume.kind(self, file: FileId) -> Kind? { @tree.kind(file) }
+
+// Returns the names in a folder, sorted.
+pub fn Volume.list(self, folder: FileId) -> List<Text> fails Refusal { @tree.list(folder) }
+
+pub fn Volume.read(self, file: FileId) -> [u8] fails Refusal { @tree.read(file) }
+
+// Replaces a file's contents in place, so it keeps its identity.
+pub fn Volume.write(edit self, file: FileId, contents: [u8]) fails Refusal {
+  @tree.write(file, contents)
+}
+
+// Creates a file in a folder that exists, under a name that doesn't.
+pub fn Volume.create_file(edit self, path: Str, contents: [u8]) -> ignorable FileId fails Refusal {
+  @tree.create_file(@tree.locate(path), contents)
+}
+
+// Creates a folder in a folder that exists, under a name that doesn't.
+pub fn Volume.create_folder(edit self, path: Str) -> ignorable FileId fails Refusal {
+  @tree.create_folder(@tree.locate(path))
+}

@@ -1,0 +1,210 @@
+// The files and folders of a volume, linked in both directions.
+//
+// A folder's entry leads to a file, and the file's link leads back to that entry. Each holds the
+// other's position, so a name is stored once, and is added or removed in constant time.
+import ./identities { FileId, Identities }
+
+pub type Kind = file | folder
+
+// Why a call was refused. A refused call has changed nothing.
+pub table Refusal | message: Str {
+  invalid_path    | "a path must start with / and can't have a NUL, or . or .. as a name"
+  not_found       | "no such file or folder"
+  already_exists  | "that name is taken"
+  not_a_folder    | "not a folder"
+  is_a_folder     | "that's a folder"
+  volume_full     | "the volume has no record numbers left"
+}
+
+Refusal is Shown {
+  fn text(self) -> Text { @message }
+}
+
+// A name in a folder, which may be vacant. The root's place is the empty name in the root itself.
+pub data Place { folder: FileId, name: Str }
+
+// `link` is the index of the file's link that leads back to this entry.
+type Entry { file: FileId, link: u32 }
+
+// `entry` is a position in the folder's Map.
+type Link { folder: FileId, entry: u32 }
+
+// Most files have one name, so the first link is inline and costs no allocation.
+type Links { first: Link? = none, others: List<Link> = [] }
+
+type Body = file(List<u8>) | folder(Box<Map<Text, Entry>>)
+type Node { links: Links = Links {}, body: Body }
+
+// `nodes` is indexed by record number.
+pub type Tree { identities: Identities, nodes: List<Node> }
+
+// The first identity that a volume issues.
+pub const root = FileId { record: 0, reuse: 0 }
+
+pub fn Tree.new() -> Tree {
+  var tree = Tree { identities: Identities.new(), nodes: [] }
+  _ = tree.add_node(:folder(Box.of(Map()))) else panic("a new volume has room for its root")
+  tree
+}
+
+pub fn Tree.has(self, file: FileId) -> Bool { @identities.is_live(file) }
+
+pub fn Tree.kind(self, file: FileId) -> Kind? {
+  if not @has(file) { return none }
+  match @nodes[file.record].body {
+    :file(_) => :file
+    :folder(_) => :folder
+  }
+}
+
+// Walks to the folder that holds the path's last name. That name doesn't have to exist.
+pub fn Tree.locate(self, path: Str) -> Place fails Refusal {
+  from path
+
+  if not is_valid_path(path) { fail :invalid_path }
+  var folder = root, last = path[..0]
+  for name in path.split('/') {
+    if name.is_empty() { continue }
+    if not last.is_empty() {
+      folder = @entries(folder).get(last)?.file else fail :not_found
+      if @nodes[folder.record].body is :file(_) { fail :not_a_folder }
+    }
+
+    last = name
+  }
+
+  Place { folder, name: last }
+}
+
+// With . or .. as a name, one place would have two spellings, or a path would mean something else
+// here than on a real disk.
+fn is_valid_path(path: Str) -> Bool {
+  path.starts_with("/")
+    and not path.has('\0')
+    and path.split('/').all(name => name != "." and name != "..")
+}
+
+// Returns none if the place is vacant, or if its folder is gone.
+pub fn Tree.occupant(self, place: Place) -> FileId? {
+  if place.folder == root and place.name.is_empty() { return root }
+  if @kind(place.folder) != :folder { return none }
+  @entries(place.folder).get(place.name)?.file
+}
+
+pub fn Tree.lookup(self, path: Str) -> FileId? {
+  // Each refusal of `locate` means that nothing has this path.
+  @occupant(@locate(path) catch _ { return none })
+}
+
+// Returns each of the file's paths, sorted. It reads only the file and the folders above it.
+pub fn Tree.paths(self, file: FileId) -> List<Text> {
+  if not @has(file) { return [] }
+  if file == root { return ["/"] }
+  links = @nodes[file.record].links
+  var paths = List.filled_by(links.size(), index => @path_of(@place_of(links.at(index))))
+  paths.sort()
+  paths
+}
+
+// Spells out a place whose folder exists.
+pub fn Tree.path_of(self, place: Place) -> Text {
+  // The names are met last to first, so one walk measures the path and another fills it in.
+  var size = 1 + place.name.size, step = place
+  while @place_above(step) is some(above) {
+    size += 1 + above.name.size
+    step = above
+  }
+
+  var path = List.filled(size, u8('/')), end = size
+  step = place
+  loop {
+    path[end - step.name.size..end].copy_from(step.name.bytes)
+    end -= 1 + step.name.size
+    step = @place_above(step) else break
+  }
+
+  path.into_text() else panic("names are text")
+}
+
+// The place of the folder that this place is in, or none if that's the root.
+fn Tree.place_above(self, place: Place) -> Place? {
+  from self
+
+  @place_of(try @nodes[place.folder.record].links.first)
+}
+
+fn Tree.place_of(self, link: Link) -> Place {
+  from self
+
+  Place { folder: link.folder, name: @entries(link.folder).key_at(link.entry) }
+}
+
+// Returns the names in a folder, sorted.
+pub fn Tree.list(self, folder: FileId) -> List<Text> fails Refusal {
+  if (@kind(folder) else fail :not_found) != :folder { fail :not_a_folder }
+  var names = @entries(folder).keys()
+  names.sort()
+  names
+}
+
+pub fn Tree.read(self, file: FileId) -> [u8] fails Refusal {
+  if not @has(file) { fail :not_found }
+  :file(contents) = @nodes[file.record].body else fail :is_a_folder
+  contents
+}
+
+pub fn Tree.write(edit self, file: FileId, take contents: List<u8>) fails Refusal {
+  if (@kind(file) else fail :not_found) != :file { fail :is_a_folder }
+  @nodes[file.record].body = :file(contents)
+}
+
+pub fn Tree.create_file(edit self, place: Place, take contents: List<u8>) -> FileId fails Refusal {
+  @create(place, :file(contents))
+}
+
+pub fn Tree.create_folder(edit self, place: Place) -> FileId fails Refusal {
+  @create(place, :folder(Box.of(Map())))
+}
+
+fn Tree.create(edit self, place: Place, take body: Body) -> FileId fails Refusal {
+  if @occupant(place) is not none { fail :already_exists }
+  file = @add_node(body) else fail :volume_full
+  @attach(file, place)
+  file
+}
+
+fn Tree.add_node(edit self, take body: Body) -> FileId? {
+  file = try @identities.issue()
+  if file.record == @nodes.size {
+    @nodes.push(Node { body })
+  } else {
+    @nodes[file.record].body = body
+  }
+
+  file
+}
+
+// Gives the file a name at a vacant place.
+fn Tree.attach(edit self, file: FileId, place: Place) {
+  link = Link { folder: place.folder, entry: u32(@entries(place.folder).size) }
+  entry = Entry { file, link: u32(@nodes[file.record].links.size()) }
+  @entries(place.folder)[place.name] = entry
+  @nodes[file.record].links.push(link)
+}
+
+fn Tree.entries(self, folder: FileId) -> edit Map<Text, Entry> {
+  :folder(entries) = edit @nodes[folder.record].body else panic("only a folder has entries")
+  entries.value
+}
+
+fn Links.size(self) -> Int {
+  if @first is none { 0 } else { 1 + @others.size }
+}
+
+fn Links.at(self, index: Int) -> edit Link {
+  if index == 0 { @first else panic("the file has a name") } else { @others[index - 1] }
+}
+
+fn Links.push(edit self, link: Link) {
+  if @first is none { @first = link } else { @others.push(link) }
+}

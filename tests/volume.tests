@@ -1,0 +1,56 @@
+import bookmarks { FileId }
+import ./helpers { library }
+
+test "a path leads to its file, and the file leads back to the path" {
+  var volume = library()
+  volume.create_folder("/Parts/Dvořák")
+  file = volume.create_file("/Parts/Dvořák/cor anglais.pdf", "largo")
+  expect volume.lookup("/Parts/Dvořák/cor anglais.pdf") == file
+  expect volume.paths(file) == ["/Parts/Dvořák/cor anglais.pdf"]
+  expect volume.paths(try volume.lookup("/")) == ["/"]
+  expect volume.list(try volume.lookup("/Parts")) == ["Dvořák", "flute.pdf", "oboe.pdf"]
+}
+
+test "extra slashes are ignored" {
+  volume = library()
+  expect volume.paths(try volume.lookup("//Parts///flute.pdf/")) == ["/Parts/flute.pdf"]
+}
+
+test "writing in place keeps a file's identity" {
+  var volume = library()
+  flute = try volume.lookup("/Parts/flute.pdf")
+  volume.write(flute, "with cues")
+  expect volume.read(flute) == "with cues".bytes and volume.lookup("/Parts/flute.pdf") == flute
+}
+
+test "an invalid path is refused" {
+  var volume = library()
+  path = each("", "Parts/a", "/Parts/..", "/./a", "/Parts/../a", "/a\0b")
+  expect volume.create_file(path, "") fails :invalid_path
+  expect volume.lookup(path) is none
+}
+
+test "a new name has to be vacant, and in a folder" {
+  var volume = library()
+  expect volume.create_file("/Parts/flute.pdf", "") fails :already_exists
+  expect volume.create_folder("/") fails :already_exists
+  expect volume.create_file("/Scores/a", "") fails :not_found
+  expect volume.create_file("/Parts/flute.pdf/a", "") fails :not_a_folder
+}
+
+test "only a file has contents, and only a folder has names" {
+  var volume = library()
+  parts = try volume.lookup("/Parts")
+  expect volume.read(parts) fails :is_a_folder
+  expect volume.write(parts, "") fails :is_a_folder
+  expect volume.list(try volume.lookup("/Parts/flute.pdf")) fails :not_a_folder
+}
+
+test "an id that was never issued finds nothing" {
+  var volume = library()
+  unknown = each(FileId { record: 99, reuse: 0 }, FileId { record: 3, reuse: 1 })
+  expect volume.paths(unknown) == [] and volume.kind(unknown) is none
+  expect volume.read(unknown) fails :not_found
+  expect volume.write(unknown, "") fails :not_found
+  expect volume.list(unknown) fails :not_found
+}
