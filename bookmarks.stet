@@ -45,3 +45,16 @@ pub fn Volume.create_file(edit self, path: Str, contents: [u8]) -> ignorable Fil
 pub fn Volume.create_folder(edit self, path: Str) -> ignorable FileId fails Refusal {
   @tree.create_folder(@tree.locate(path))
 }
+
+// Gives a file another name, as a hard link does. A folder can have only one.
+pub fn Volume.link(edit self, existing: Str, path: Str) fails Refusal {
+  @tree.link(@tree.locate(existing), @tree.locate(path))
+}
+
+// Removes a name of a file, or an empty folder. A file is gone once it has no names.
+pub fn Volume.remove(edit self, path: Str) fails Refusal { @tree.remove(@tree.locate(path)) }
+
+// Removes a name and everything under it. Files that also have names elsewhere survive.
+pub fn Volume.remove_all(edit self, path: Str) fails Refusal {
+  @tree.remove_all(@tree.locate(path))
+}

@@ -13,6 +13,8 @@ pub table Refusal | message: Str {
   already_exists  | "that name is taken"
   not_a_folder    | "not a folder"
   is_a_folder     | "that's a folder"
+  not_empty       | "the folder isn't empty"
+  is_the_root     | "the root can't be moved or removed"
   volume_full     | "the volume has no record numbers left"
 }
 
@@ -173,6 +175,60 @@ fn Tree.create(edit self, place: Place, take body: Body) -> FileId fails Refusal
   file
 }
 
+// Gives a file one more name. A folder has only one, so that no folder can be inside itself.
+pub fn Tree.link(edit self, existing: Place, place: Place) fails Refusal {
+  file = @occupant(existing) else fail :not_found
+  if @kind(file) == :folder { fail :is_a_folder }
+  if @occupant(place) is not none { fail :already_exists }
+  @attach(file, place)
+}
+
+pub fn Tree.remove(edit self, place: Place) fails Refusal {
+  if @has_entries(@movable_occupant(place)) { fail :not_empty }
+  @unlink(place)
+}
+
+pub fn Tree.remove_all(edit self, place: Place) fails Refusal {
+  // A list takes the place of recursion, since folders can be nested to any depth.
+  var open: List<FileId> = [@movable_occupant(place)]
+  while open.last() is some(folder) {
+    if not @has_entries(folder) {
+      _ = open.pop()
+      continue
+    }
+
+    last = @entries(folder).size - 1
+    child = @entries(folder).value_at(last).file
+    if @has_entries(child) {
+      open.push(child)
+    } else {
+      name: Text = @entries(folder).key_at(last)
+      @unlink(Place { folder, name })
+    }
+  }
+
+  @unlink(place)
+}
+
+fn Tree.movable_occupant(self, place: Place) -> FileId fails Refusal {
+  file = @occupant(place) else fail :not_found
+  if file == root { fail :is_the_root }
+  file
+}
+
+fn Tree.has_entries(self, file: FileId) -> Bool {
+  @nodes[file.record].body is :folder(entries) and not entries.is_empty()
+}
+
+// Removes a name, and the file too if that was its last.
+fn Tree.unlink(edit self, place: Place) {
+  file = @detach(place)
+  if @nodes[file.record].links.size() == 0 {
+    @nodes[file.record] = Node { body: :file([]) }
+    @identities.release(file)
+  }
+}
+
 fn Tree.add_node(edit self, take body: Body) -> FileId? {
   file = try @identities.issue()
   if file.record == @nodes.size {
@@ -192,6 +248,28 @@ fn Tree.attach(edit self, file: FileId, place: Place) {
   @nodes[file.record].links.push(link)
 }
 
+// Takes a name away from its file, and returns the file.
+fn Tree.detach(edit self, place: Place) -> FileId {
+  entry = @entries(place.folder).swap_remove(place.name) else panic("the place is occupied")
+
+  // The folder's last entry has moved into the gap, so its file's link has to follow.
+  gap = @nodes[entry.file.record].links.at(entry.link).entry
+  if gap < @entries(place.folder).size {
+    moved = @entries(place.folder).value_at(gap)
+    @nodes[moved.file.record].links.at(moved.link).entry = gap
+  }
+
+  // The file's last link fills its own gap in the same way.
+  edit links = @nodes[entry.file.record].links
+  last = links.pop()
+  if entry.link < links.size() {
+    links.at(entry.link) = last
+    @entries(last.folder).value_at(last.entry).link = entry.link
+  }
+
+  entry.file
+}
+
 fn Tree.entries(self, folder: FileId) -> edit Map<Text, Entry> {
   :folder(entries) = edit @nodes[folder.record].body else panic("only a folder has entries")
   entries.value
@@ -207,4 +285,8 @@ fn Links.at(self, index: Int) -> edit Link {
 
 fn Links.push(edit self, link: Link) {
   if @first is none { @first = link } else { @others.push(link) }
+}
+
+fn Links.pop(edit self) -> Link {
+  @others.pop() else @first.take() else panic("the file has a name")
 }

@@ -54,3 +54,45 @@ test "an id that was never issued finds nothing" {
   expect volume.write(unknown, "") fails :not_found
   expect volume.list(unknown) fails :not_found
 }
+
+test "a file lasts until its last name is removed" {
+  var volume = library()
+  flute = try volume.lookup("/Parts/flute.pdf")
+  volume.link("/Parts/flute.pdf", "/Archive/flute.pdf")
+  volume.link("/Parts/flute.pdf", "/Parts/piccolo.pdf")
+  expect volume.paths(flute) == ["/Archive/flute.pdf", "/Parts/flute.pdf", "/Parts/piccolo.pdf"]
+  volume.remove("/Parts/flute.pdf")
+  volume.remove("/Archive/flute.pdf")
+  expect volume.paths(flute) == ["/Parts/piccolo.pdf"] and volume.read(flute) == "flute".bytes
+  volume.remove("/Parts/piccolo.pdf")
+  expect volume.paths(flute) == [] and volume.kind(flute) is none
+}
+
+test "an old id doesn't lead to the file that reuses its record" {
+  var volume = library()
+  flute = try volume.lookup("/Parts/flute.pdf")
+  volume.remove("/Parts/flute.pdf")
+  tuba = volume.create_file("/Parts/flute.pdf", "tuba")
+  expect tuba.record == flute.record and tuba != flute
+  expect volume.paths(flute) == []
+  expect volume.read(flute) fails :not_found
+}
+
+test "removing a whole folder spares files that have other names" {
+  var volume = library()
+  volume.create_folder("/Parts/Brass")
+  tuba = volume.create_file("/Parts/Brass/tuba.pdf", "tuba")
+  oboe = try volume.lookup("/Parts/oboe.pdf")
+  volume.link("/Parts/oboe.pdf", "/Archive/oboe.pdf")
+  expect volume.remove("/Parts") fails :not_empty
+  volume.remove_all("/Parts")
+  expect volume.paths(tuba) == [] and volume.paths(oboe) == ["/Archive/oboe.pdf"]
+  expect volume.list(try volume.lookup("/")) == ["Archive"]
+}
+
+test "the root can't be removed, and a folder can't be linked" {
+  var volume = library()
+  expect volume.remove("/") fails :is_the_root
+  expect volume.remove_all("/") fails :is_the_root
+  expect volume.link("/Parts", "/Archive/Parts") fails :is_a_folder
+}
