@@ -51,6 +51,18 @@ pub fn Volume.link(edit self, existing: Str, path: Str) fails Refusal {
   @tree.link(@tree.locate(existing), @tree.locate(path))
 }
 
+// Moves or renames a file or a folder, which keeps its identity. As in POSIX, a file replaces a
+// file at the target, and a folder replaces an empty folder. If both paths already lead to the
+// same file, nothing changes.
+pub fn Volume.rename(edit self, source: Str, target: Str) fails Refusal {
+  @tree.rename(@tree.locate(source), @tree.locate(target))
+}
+
+// Makes two files, or two folders, trade names in one step. Each keeps its identity.
+pub fn Volume.exchange(edit self, one: Str, other: Str) fails Refusal {
+  @tree.exchange(@tree.locate(one), @tree.locate(other))
+}
+
 // Removes a name of a file, or an empty folder. A file is gone once it has no names.
 pub fn Volume.remove(edit self, path: Str) fails Refusal { @tree.remove(@tree.locate(path)) }
 

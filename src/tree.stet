@@ -14,6 +14,7 @@ pub table Refusal | message: Str {
   not_a_folder    | "not a folder"
   is_a_folder     | "that's a folder"
   not_empty       | "the folder isn't empty"
+  into_itself     | "a folder can't be moved into itself"
   is_the_root     | "the root can't be moved or removed"
   volume_full     | "the volume has no record numbers left"
 }
@@ -181,6 +182,48 @@ pub fn Tree.link(edit self, existing: Place, place: Place) fails Refusal {
   if @kind(file) == :folder { fail :is_a_folder }
   if @occupant(place) is not none { fail :already_exists }
   @attach(file, place)
+}
+
+// Moves a name, and replaces what's at the target, as POSIX's rename does.
+pub fn Tree.rename(edit self, source: Place, target: Place) fails Refusal {
+  file = @movable_occupant(source)
+  replaced = @occupant(target)
+  if replaced == file { return }
+  if replaced == root { fail :is_the_root }
+  if @encloses(file, target) { fail :into_itself }
+  if replaced is some(other) {
+    @check_same_kind(file, other)
+    if @has_entries(other) { fail :not_empty }
+    @unlink(target)
+  }
+
+  @attach(@detach(source), target)
+}
+
+// Makes two files, or two folders, trade names.
+pub fn Tree.exchange(edit self, one: Place, other: Place) fails Refusal {
+  one_file = @movable_occupant(one)
+  other_file = @movable_occupant(other)
+  if one_file == other_file { return }
+  if @encloses(one_file, other) or @encloses(other_file, one) { fail :into_itself }
+  @check_same_kind(one_file, other_file)
+
+  _ = @detach(one)
+  @attach(@detach(other), one)
+  @attach(one_file, other)
+}
+
+// Whether the place is inside this folder, at any depth.
+fn Tree.encloses(self, folder: FileId, place: Place) -> Bool {
+  if not @has_entries(folder) { return place.folder == folder }
+  var step = place
+  while step.folder != folder { step = @place_above(step) else return false }
+  true
+}
+
+fn Tree.check_same_kind(self, file: FileId, replaced: FileId) fails Refusal {
+  if @kind(file) == @kind(replaced) { return }
+  fail if @kind(replaced) == :folder { Refusal.is_a_folder } else { Refusal.not_a_folder }
 }
 
 pub fn Tree.remove(edit self, place: Place) fails Refusal {

@@ -96,3 +96,49 @@ test "the root can't be removed, and a folder can't be linked" {
   expect volume.remove_all("/") fails :is_the_root
   expect volume.link("/Parts", "/Archive/Parts") fails :is_a_folder
 }
+
+test "a file's paths follow its own moves and those of its folders" {
+  var volume = library()
+  flute = try volume.lookup("/Parts/flute.pdf")
+  volume.rename("/Parts/flute.pdf", "/Parts/flute 1.pdf")
+  volume.rename("/Parts", "/Archive/2026")
+  expect volume.paths(flute) == ["/Archive/2026/flute 1.pdf"]
+  expect volume.lookup("/Parts") is none
+}
+
+test "a rename replaces the file at its target" {
+  var volume = library()
+  flute = try volume.lookup("/Parts/flute.pdf")
+  oboe = try volume.lookup("/Parts/oboe.pdf")
+  volume.rename("/Parts/oboe.pdf", "/Parts/flute.pdf")
+  expect volume.paths(flute) == [] and volume.paths(oboe) == ["/Parts/flute.pdf"]
+}
+
+test "a rename between two names of one file keeps both" {
+  var volume = library()
+  volume.link("/Parts/flute.pdf", "/flute.pdf")
+  volume.rename("/Parts/flute.pdf", "/flute.pdf")
+  expect volume.paths(try volume.lookup("/flute.pdf")) == ["/Parts/flute.pdf", "/flute.pdf"]
+}
+
+test "an exchange trades names and keeps identities" {
+  var volume = library()
+  flute = try volume.lookup("/Parts/flute.pdf")
+  volume.exchange("/Parts/flute.pdf", "/Parts/oboe.pdf")
+  volume.exchange("/Parts", "/Archive")
+  expect volume.paths(flute) == ["/Archive/oboe.pdf"]
+  expect volume.read(try volume.lookup("/Archive/flute.pdf")) == "oboe".bytes
+}
+
+test "a move can't cut a folder off from the root, or destroy what's in one" {
+  var volume = library()
+  volume.create_folder("/Parts/Brass")
+  expect volume.rename("/Parts", "/Parts/Brass/Parts") fails :into_itself
+  expect volume.rename("/Archive", "/Archive/Old") fails :into_itself
+  expect volume.exchange("/Parts/Brass", "/Parts") fails :into_itself
+  expect volume.rename("/", "/Archive/All") fails :is_the_root
+  expect volume.rename("/Archive", "/") fails :is_the_root
+  expect volume.rename("/Archive", "/Parts") fails :not_empty
+  expect volume.rename("/Archive", "/Parts/oboe.pdf") fails :not_a_folder
+  expect volume.rename("/Parts/oboe.pdf", "/Archive") fails :is_a_folder
+}
