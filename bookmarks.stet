@@ -2,12 +2,19 @@
 
 pub module
 
+import ./src/bookmark
 import ./src/identities
+import ./src/resolution
 import ./src/tree { Tree }
 
+pub type Bookmark = bookmark.Bookmark
+pub type Clue = resolution.Clue
 pub type FileId = identities.FileId
+pub type Guess = resolution.Guess
 pub type Kind = tree.Kind
+pub type Original = resolution.Original
 pub type Refusal = tree.Refusal
+pub type Resolution = resolution.Resolution
 
 // A volume can't be copied, since two copies would give one identity to different files.
 pub unique type Volume { pub readonly serial: u64, tree: Tree }
@@ -15,6 +22,17 @@ pub unique type Volume { pub readonly serial: u64, tree: Tree }
 // Returns a volume with only its root folder. Bookmarks tell volumes apart by their serial
 // numbers, so each volume needs its own, such as a random one.
 pub fn Volume.new(serial: u64) -> Volume { Volume { serial, tree: Tree.new() } }
+
+// Bookmarks the file or folder that has this path.
+pub fn Volume.bookmark(self, path: Str) -> Bookmark fails Refusal {
+  bookmark.issue(@serial, @tree, @tree.locate(path))
+}
+
+// Finds the bookmarked file, wherever it is now. Once that's gone, it makes the best guess that it
+// can, and says what the guess rests on.
+pub fn Volume.resolve(self, mark: Bookmark) -> Resolution {
+  resolution.resolve(mark, @serial, @tree)
+}
 
 // Returns the file or folder that has this path, if any does.
 pub fn Volume.lookup(self, path: Str) -> FileId? { @tree.lookup(path) }

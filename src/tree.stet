@@ -109,6 +109,13 @@ pub fn Tree.paths(self, file: FileId) -> List<Text> {
   paths
 }
 
+// Returns one path of a file that exists: the preferred place's, if that's among its names.
+pub fn Tree.path_near(self, file: FileId, preferred: Place) -> Text {
+  links = @nodes[file.record].links
+  if links.size() > 1 and @occupant(preferred) == file { return @path_of(preferred) }
+  if links.first is some(link) { @path_of(@place_of(link)) } else { "/" }
+}
+
 // Spells out a place whose folder exists.
 pub fn Tree.path_of(self, place: Place) -> Text {
   // The names are met last to first, so one walk measures the path and another fills it in.

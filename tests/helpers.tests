@@ -1,4 +1,4 @@
-import bookmarks { Volume }
+import bookmarks { Bookmark, Volume }
 
 // A volume with two parts in /Parts, and an empty /Archive.
 pub fn library(serial: u64 = 1) -> Volume {
@@ -8,4 +8,19 @@ pub fn library(serial: u64 = 1) -> Volume {
   volume.create_file("/Parts/flute.pdf", "flute")
   volume.create_file("/Parts/oboe.pdf", "oboe")
   volume
+}
+
+// What a bookmark resolves to, as in "original /a" or "old_path /a".
+pub fn answer(volume: Volume, mark: Bookmark) -> Text {
+  match volume.resolve(mark) {
+    :original(found) => {
+      expect found.file == mark.file and volume.lookup(found.path) == found.file
+      "original {found.path}"
+    }
+    :guess(guess) => {
+      expect volume.lookup(guess.path) == guess.file
+      "{guess.clue.name} {guess.path}"
+    }
+    :missing => "missing"
+  }
 }
