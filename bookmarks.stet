@@ -5,6 +5,7 @@ pub module
 import ./src/bookmark
 import ./src/identities
 import ./src/resolution
+import ./src/trails { Trails }
 import ./src/tree { Tree }
 
 pub type Bookmark = bookmark.Bookmark
@@ -17,21 +18,24 @@ pub type Refusal = tree.Refusal
 pub type Resolution = resolution.Resolution
 
 // A volume can't be copied, since two copies would give one identity to different files.
-pub unique type Volume { pub readonly serial: u64, tree: Tree }
+pub unique type Volume { pub readonly serial: u64, tree: Tree, trails: Trails }
 
 // Returns a volume with only its root folder. Bookmarks tell volumes apart by their serial
 // numbers, so each volume needs its own, such as a random one.
-pub fn Volume.new(serial: u64) -> Volume { Volume { serial, tree: Tree.new() } }
+pub fn Volume.new(serial: u64) -> Volume {
+  Volume { serial, tree: Tree.new(), trails: Trails.new() }
+}
 
-// Bookmarks the file or folder that has this path.
-pub fn Volume.bookmark(self, path: Str) -> Bookmark fails Refusal {
-  bookmark.issue(@serial, @tree, @tree.locate(path))
+// Bookmarks the file or folder that has this path. From then on the volume follows that name
+// through replacement saves, which is why this edits it.
+pub fn Volume.bookmark(edit self, path: Str) -> Bookmark fails Refusal {
+  bookmark.issue(@serial, @tree, edit @trails, @tree.locate(path))
 }
 
 // Finds the bookmarked file, wherever it is now. Once that's gone, it makes the best guess that it
 // can, and says what the guess rests on.
 pub fn Volume.resolve(self, mark: Bookmark) -> Resolution {
-  resolution.resolve(mark, @serial, @tree)
+  resolution.resolve(mark, @serial, @tree, @trails)
 }
 
 // Returns the file or folder that has this path, if any does.
@@ -73,18 +77,29 @@ pub fn Volume.link(edit self, existing: Str, path: Str) fails Refusal {
 // file at the target, and a folder replaces an empty folder. If both paths already lead to the
 // same file, nothing changes.
 pub fn Volume.rename(edit self, source: Str, target: Str) fails Refusal {
-  @tree.rename(@tree.locate(source), @tree.locate(target))
+  (old_place, new_place) = (@tree.locate(source), @tree.locate(target))
+  file = @tree.rename(old_place, new_place) else return
+  @trails.renamed(file, old_place, new_place)
 }
 
 // Makes two files, or two folders, trade names in one step. Each keeps its identity.
 pub fn Volume.exchange(edit self, one: Str, other: Str) fails Refusal {
-  @tree.exchange(@tree.locate(one), @tree.locate(other))
+  (one_place, other_place) = (@tree.locate(one), @tree.locate(other))
+  if @tree.exchange(one_place, other_place) { @trails.exchanged(one_place, other_place) }
 }
 
 // Removes a name of a file, or an empty folder. A file is gone once it has no names.
-pub fn Volume.remove(edit self, path: Str) fails Refusal { @tree.remove(@tree.locate(path)) }
+pub fn Volume.remove(edit self, path: Str) fails Refusal {
+  place = @tree.locate(path)
+  @tree.remove(place)
+  @trails.removed(place)
+}
 
 // Removes a name and everything under it. Files that also have names elsewhere survive.
 pub fn Volume.remove_all(edit self, path: Str) fails Refusal {
-  @tree.remove_all(@tree.locate(path))
+  place = @tree.locate(path)
+  @tree.remove_all(place)
+
+  // The trails inside need no word, since no file can ever arrive in a folder that's gone.
+  @trails.removed(place)
 }

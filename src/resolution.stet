@@ -1,18 +1,22 @@
 // Weighs a bookmark's clues against each other. Only identity is certain, and the rest are guesses.
 import ./bookmark { Bookmark, old_place }
 import ./identities { FileId }
+import ./trails { Trail, Trails }
 import ./tree { Place, Tree }
 
 pub type Resolution = original(Original) | guess(Guess) | missing
 
-// The very file that was bookmarked, at one of its current paths.
-pub data Original { file: FileId, path: Text }
+// The very file that was bookmarked, at one of its current paths. If a save left it behind, as a
+// backup or under another hard link, `newer` is the file that seems to be the saved version.
+pub data Original { file: FileId, path: Text, newer: Guess? = none }
 
 // Another file, which may be the one that's wanted.
 pub data Guess { file: FileId, path: Text, clue: Clue }
 
 // What a guess rests on, from the strongest clue to the weakest.
 pub table Clue | explanation: Str {
+  swapped_in   | "it was swapped in for the original, as editors do when they save"
+  last_name    | "it has a name that the original had lately"
   old_folder   | "it has the bookmarked name, in the bookmarked folder"
   old_path     | "it has the bookmarked path"
 }
@@ -21,13 +25,12 @@ Clue is Shown {
   fn text(self) -> Text { @explanation }
 }
 
-pub fn resolve(bookmark: Bookmark, serial: u64, tree: Tree) -> Resolution {
+pub fn resolve(bookmark: Bookmark, serial: u64, tree: Tree, trails: Trails) -> Resolution {
   // Another volume gives the same ids to other files, so only the path means anything there.
   if bookmark.serial == serial {
-    if tree.has(bookmark.file) { return :original(original(bookmark, tree)) }
-    if guess_at(old_place(bookmark), :old_folder, bookmark, tree) is some(guess) {
-      return :guess(guess)
-    }
+    trail = trails.get(bookmark.trail)
+    if tree.has(bookmark.file) { return :original(original(bookmark, tree, trail)) }
+    if guess_by_ids(bookmark, tree, trail) is some(guess) { return :guess(guess) }
   }
 
   // Each refusal of `locate` means that nothing has this path.
@@ -35,8 +38,24 @@ pub fn resolve(bookmark: Bookmark, serial: u64, tree: Tree) -> Resolution {
   :guess(guess_at(place, :old_path, bookmark, tree) else return :missing)
 }
 
-fn original(bookmark: Bookmark, tree: Tree) -> Original {
-  Original { file: bookmark.file, path: tree.path_near(bookmark.file, old_place(bookmark)) }
+fn original(bookmark: Bookmark, tree: Tree, trail: read Trail?) -> Original {
+  file = bookmark.file
+  end = trail else return Original { file, path: tree.path_near(file, old_place(bookmark)) }
+  Original { file, path: tree.path_near(file, end.place()), newer: successor(bookmark, tree, end) }
+}
+
+fn guess_by_ids(bookmark: Bookmark, tree: Tree, trail: read Trail?) -> Guess? {
+  if trail is some(end) {
+    if successor(bookmark, tree, end) is some(guess) { return guess }
+    if guess_at(end.place(), :last_name, bookmark, tree) is some(guess) { return guess }
+  }
+
+  guess_at(old_place(bookmark), :old_folder, bookmark, tree)
+}
+
+fn successor(bookmark: Bookmark, tree: Tree, trail: Trail) -> Guess? {
+  if trail.file == bookmark.file or tree.kind(trail.file) != bookmark.kind { return none }
+  Guess { file: trail.file, path: tree.path_near(trail.file, trail.place()), clue: :swapped_in }
 }
 
 // A folder is never offered for a file, nor a file for a folder.

@@ -191,11 +191,12 @@ pub fn Tree.link(edit self, existing: Place, place: Place) fails Refusal {
   @attach(file, place)
 }
 
-// Moves a name, and replaces what's at the target, as POSIX's rename does.
-pub fn Tree.rename(edit self, source: Place, target: Place) fails Refusal {
+// Moves a name, and replaces what's at the target, as POSIX's rename does. Returns the file that
+// moved, or none if both places already led to it.
+pub fn Tree.rename(edit self, source: Place, target: Place) -> FileId? fails Refusal {
   file = @movable_occupant(source)
   replaced = @occupant(target)
-  if replaced == file { return }
+  if replaced == file { return none }
   if replaced == root { fail :is_the_root }
   if @encloses(file, target) { fail :into_itself }
   if replaced is some(other) {
@@ -205,19 +206,21 @@ pub fn Tree.rename(edit self, source: Place, target: Place) fails Refusal {
   }
 
   @attach(@detach(source), target)
+  file
 }
 
-// Makes two files, or two folders, trade names.
-pub fn Tree.exchange(edit self, one: Place, other: Place) fails Refusal {
+// Makes two files, or two folders, trade names. Returns false if both places led to the same file.
+pub fn Tree.exchange(edit self, one: Place, other: Place) -> Bool fails Refusal {
   one_file = @movable_occupant(one)
   other_file = @movable_occupant(other)
-  if one_file == other_file { return }
+  if one_file == other_file { return false }
   if @encloses(one_file, other) or @encloses(other_file, one) { fail :into_itself }
   @check_same_kind(one_file, other_file)
 
   _ = @detach(one)
   @attach(@detach(other), one)
   @attach(one_file, other)
+  true
 }
 
 // Whether the place is inside this folder, at any depth.

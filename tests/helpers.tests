@@ -15,7 +15,9 @@ pub fn answer(volume: Volume, mark: Bookmark) -> Text {
   match volume.resolve(mark) {
     :original(found) => {
       expect found.file == mark.file and volume.lookup(found.path) == found.file
-      "original {found.path}"
+      newer = found.newer else return "original {found.path}"
+      expect newer.clue == :swapped_in and volume.lookup(newer.path) == newer.file
+      "original {found.path}, newer {newer.path}"
     }
     :guess(guess) => {
       expect volume.lookup(guess.path) == guess.file

@@ -29,19 +29,31 @@ test "a reused record number is only a guess, even at the old path" {
   mark = volume.bookmark("/Parts/flute.pdf")
   volume.remove("/Parts/flute.pdf")
   expect volume.create_file("/Parts/flute.pdf", "tuba").record == mark.file.record
-  expect answer(volume, mark) == "old_folder /Parts/flute.pdf"
+  expect answer(volume, mark) == "last_name /Parts/flute.pdf"
 }
 
 test "the old folder, wherever it went, is a better clue than the old path" {
   var volume = library()
   mark = volume.bookmark("/Parts/flute.pdf")
-  volume.remove("/Parts/flute.pdf")
+  volume.rename("/Parts/flute.pdf", "/Archive/flute.pdf")
+  volume.remove_all("/Archive")
   volume.rename("/Parts", "/Winds")
   volume.create_folder("/Parts")
   volume.create_file("/Parts/flute.pdf", "one")
   expect answer(volume, mark) == "old_path /Parts/flute.pdf"
   volume.create_file("/Winds/flute.pdf", "another")
   expect answer(volume, mark) == "old_folder /Winds/flute.pdf"
+}
+
+test "the name that a file had last is a better clue than the one that was bookmarked" {
+  var volume = library()
+  mark = volume.bookmark("/Parts/flute.pdf")
+  volume.rename("/Parts/flute.pdf", "/Archive/flute.pdf")
+  volume.create_file("/Parts/flute.pdf", "stranger")
+  volume.remove("/Archive/flute.pdf")
+  volume.create_file("/Archive/flute.pdf", "rescanned")
+  volume.rename("/Archive", "/2026")
+  expect answer(volume, mark) == "last_name /2026/flute.pdf"
 }
 
 test "a folder that reuses the old folder's record is no clue" {

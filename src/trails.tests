@@ -1,0 +1,30 @@
+import ./tree { root }
+
+fn file(number: Int) -> FileId { FileId { record: u32(number), reuse: 0 } }
+
+const part = Place { folder: root, name: "part" }
+const draft = Place { folder: root, name: "draft" }
+
+test "saving and bookmarking again and again needs no more memory" {
+  var trails = Trails.new()
+  for version in 1..1000 {
+    expect trails.follow(part, file(version)) == 0
+    trails.renamed(file(version + 1), draft, part)
+  }
+
+  expect trails.slots.size == 1 and trails.named.size == 1
+  expect trails.get(0)?.file == file(1000) and trails.get(1) is none
+}
+
+test "joining many trails doesn't make a long chain" {
+  var trails = Trails.new()
+  _ = trails.follow(part, file(1))
+  for version in 2..1000 {
+    _ = trails.follow(draft, file(version))
+    trails.renamed(file(version), draft, part)
+  }
+
+  for slot in trails.slots {
+    if slot.state is :joined(next) { expect trails.slots[next].state is :open(_) }
+  }
+}
