@@ -5,8 +5,9 @@ pub module
 import ./src/bookmark
 import ./src/identities
 import ./src/resolution
-import ./src/trails { Trails }
-import ./src/tree { Tree }
+import ./src/scratch { shift }
+import ./src/trails { Arrival, Trails }
+import ./src/tree { Place, Tree }
 
 pub type Bookmark = bookmark.Bookmark
 pub type Clue = resolution.Clue
@@ -60,17 +61,25 @@ pub fn Volume.write(edit self, file: FileId, contents: [u8]) fails Refusal {
 
 // Creates a file in a folder that exists, under a name that doesn't.
 pub fn Volume.create_file(edit self, path: Str, contents: [u8]) -> ignorable FileId fails Refusal {
-  @tree.create_file(@tree.locate(path), contents)
+  place = @tree.locate(path)
+  file = @tree.create_file(place, contents)
+  @trails.created(Arrival { file, kind: :file, place })
+  file
 }
 
 // Creates a folder in a folder that exists, under a name that doesn't.
 pub fn Volume.create_folder(edit self, path: Str) -> ignorable FileId fails Refusal {
-  @tree.create_folder(@tree.locate(path))
+  place = @tree.locate(path)
+  file = @tree.create_folder(place)
+  @trails.created(Arrival { file, kind: :folder, place })
+  file
 }
 
 // Gives a file another name, as a hard link does. A folder can have only one.
 pub fn Volume.link(edit self, existing: Str, path: Str) fails Refusal {
-  @tree.link(@tree.locate(existing), @tree.locate(path))
+  (old_place, place) = (@tree.locate(existing), @tree.locate(path))
+  file = @tree.link(old_place, place)
+  @trails.linked(Arrival { file, kind: :file, place }, shift(existing, path))
 }
 
 // Moves or renames a file or a folder, which keeps its identity. As in POSIX, a file replaces a
@@ -79,13 +88,16 @@ pub fn Volume.link(edit self, existing: Str, path: Str) fails Refusal {
 pub fn Volume.rename(edit self, source: Str, target: Str) fails Refusal {
   (old_place, new_place) = (@tree.locate(source), @tree.locate(target))
   file = @tree.rename(old_place, new_place) else return
-  @trails.renamed(file, old_place, new_place)
+  @trails.renamed(old_place, arrival(@tree, file, new_place), shift(source, target))
 }
 
 // Makes two files, or two folders, trade names in one step. Each keeps its identity.
 pub fn Volume.exchange(edit self, one: Str, other: Str) fails Refusal {
   (one_place, other_place) = (@tree.locate(one), @tree.locate(other))
-  if @tree.exchange(one_place, other_place) { @trails.exchanged(one_place, other_place) }
+  (one_file, other_file) = @tree.exchange(one_place, other_place) else return
+  at_one = arrival(@tree, one_file, one_place)
+  at_other = arrival(@tree, other_file, other_place)
+  @trails.exchanged(at_one, at_other, shift(one, other))
 }
 
 // Removes a name of a file, or an empty folder. A file is gone once it has no names.
@@ -102,4 +114,10 @@ pub fn Volume.remove_all(edit self, path: Str) fails Refusal {
 
   // The trails inside need no word, since no file can ever arrive in a folder that's gone.
   @trails.removed(place)
+}
+
+fn arrival(files: Tree, file: FileId, place: Place) -> Arrival {
+  from place
+
+  Arrival { file, kind: files.kind(file) else panic("a named file exists"), place }
 }

@@ -19,7 +19,7 @@ pub Bookmark is Equal
 pub fn issue(serial: u64, tree: Tree, edit trails: Trails, place: Place) -> Bookmark fails Refusal {
   file = tree.occupant(place) else fail :not_found
   kind = tree.kind(file) else panic("a named file exists")
-  trail = trails.follow(place, file)
+  trail = trails.follow(file, kind, place)
   Bookmark { serial, file, kind, folder: place.folder, trail, path: tree.path_of(place) }
 }
 

@@ -47,7 +47,9 @@ fn original(bookmark: Bookmark, tree: Tree, trail: read Trail?) -> Original {
 fn guess_by_ids(bookmark: Bookmark, tree: Tree, trail: read Trail?) -> Guess? {
   if trail is some(end) {
     if successor(bookmark, tree, end) is some(guess) { return guess }
-    if guess_at(end.place(), :last_name, bookmark, tree) is some(guess) { return guess }
+    for place in end.last_places() {
+      if guess_at(place, :last_name, bookmark, tree) is some(guess) { return guess }
+    }
   }
 
   guess_at(old_place(bookmark), :old_folder, bookmark, tree)

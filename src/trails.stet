@@ -4,8 +4,12 @@
 // bookmarked, so the bookmark's own clues can all be stale. The volume therefore keeps a trail for
 // the name, which a move carries along and a save hands over. A trail keeps no history, so saves
 // cost no memory.
+//
+// Some editors clear the name first, by removing the file or setting it aside as a backup. Its
+// trail then waits at the vacant name, and the next arrival there either takes it or ends the wait.
 import ./identities { FileId }
-import ./tree { Place }
+import ./scratch { Shift }
+import ./tree { Kind, Place }
 
 // A Place that owns its name.
 data Spot { folder: FileId, name: Text }
@@ -15,25 +19,46 @@ fn spot_of(place: Place) -> Spot { Spot { folder: place.folder, name: place.name
 fn Spot.place(self) -> Place { Place { folder: @folder, name: @name } }
 
 // The latest version of a bookmarked file, which may be gone, and the name that it had last.
-pub type Trail { pub readonly file: FileId, spot: Spot }
+// `former` is the name that its last move left, and that move may have set it aside.
+pub type Trail {
+  pub readonly file: FileId,
+  kind: Kind,
+  spot: Spot,
+  former: Spot? = none,
+  is_set_aside: Bool = false,
+}
 
 pub fn Trail.place(self) -> Place { @spot.place() }
+
+// Where a saved version might be if its save wasn't recognized, with the likeliest first.
+pub fn Trail.last_places(self) -> List<Place> {
+  former = @former?.place() else return [@place()]
+  if @is_set_aside { [former, @place()] } else { [@place(), former] }
+}
 
 // Trails join when one bookmarked file replaces another. `height` is the longest chain of joins
 // that ends at a slot, and is kept logarithmic by joining the lower slot to the higher.
 type Slot { state: State, height: u8 = 0 }
 type State = open(Trail) | joined(Size)
 
-// A trail's number is its index in `slots`. `named` has the open trails whose name is still there.
-pub type Trails { slots: List<Slot> = [], named: Map<Spot, Size> = Map() }
+// A trail's number is its index in `slots`. `named` has the open trails whose name is still there,
+// and `waiting` has those that wait at a vacant name. A trail is in each at most once.
+pub type Trails {
+  slots: List<Slot> = [],
+  named: Map<Spot, Size> = Map(),
+  waiting: Map<Spot, Size> = Map(),
+}
+
+// A file that has just been given a name.
+pub data Arrival { file: FileId, kind: Kind, place: Place }
 
 pub fn Trails.new() -> Trails { Trails {} }
 
 // Returns the number of this name's trail, and starts one if it has none.
-pub fn Trails.follow(edit self, place: Place, file: FileId) -> Size {
+pub fn Trails.follow(edit self, file: FileId, kind: Kind, place: Place) -> Size {
   number = @named.get_or_insert(spot_of(place), @slots.size)
   if number == @slots.size {
-    @slots.push(Slot { state: :open(Trail { file, spot: spot_of(place) }) })
+    @slots.push(Slot { state: :open(Trail { file, kind, spot: spot_of(place) }) })
   }
 
   number
@@ -50,33 +75,91 @@ pub fn Trails.get(self, number: Size) -> read Trail? {
   }
 }
 
-pub fn Trails.removed(edit self, place: Place) { _ = @lift(place) }
+// A file that's made where one was merely removed isn't a save, since nothing ties the two.
+pub fn Trails.created(edit self, arrival: Arrival) {
+  number = @end_wait(arrival) else return
+  if @open(number).is_set_aside { @hand_over(number, none, arrival) }
+}
 
-// The file has moved from source to target, where it may have replaced another.
-pub fn Trails.renamed(edit self, file: FileId, source: Place, target: Place) {
-  if @lift(target) is some(replaced) {
-    @settle(if @lift(source) is some(own) { @join(own, replaced) } else { replaced }, file, target)
-  } else if @lift(source) is some(own) {
-    @settle(own, file, target)
+pub fn Trails.linked(edit self, arrival: Arrival, shift: Shift) {
+  if @end_wait(arrival) is some(number) and shift == :back { @hand_over(number, none, arrival) }
+}
+
+pub fn Trails.removed(edit self, place: Place) {
+  number = take_at(edit @named, place) else return
+
+  // A backup's trail belongs to the name that the file was set aside from.
+  if not @open(number).is_set_aside { @waiting.put(spot_of(place), number) }
+}
+
+pub fn Trails.renamed(edit self, source: Place, arrival: Arrival, shift: Shift) {
+  own = @lift(source)
+  waiting = @end_wait(arrival)
+  if take_at(edit @named, arrival.place) is some(replaced) {
+    // Backups of unrelated files can share a name, so one isn't a version of the last.
+    is_backup = shift == :aside and (own is not none or @open(replaced).is_set_aside)
+    if not is_backup { return @hand_over(replaced, own, arrival) }
+  }
+
+  if waiting is some(number) and shift == :back { return @hand_over(number, own, arrival) }
+  if own is some(number) { @carry(number, arrival.place, shift) }
+}
+
+// Two files have traded names, and `shift` is that of the file that's now at `other`. Between
+// ordinary names, each trail goes with its file. With a temporary name, it's a save.
+pub fn Trails.exchanged(edit self, one: Arrival, other: Arrival, shift: Shift) {
+  match shift {
+    :back => @renamed(one.place, other, :back)
+    :aside => @renamed(other.place, one, :back)
+    :level => {
+      from_one = @lift(one.place)
+      from_other = @lift(other.place)
+      if from_one is some(number) { @carry(number, other.place, :level) }
+      if from_other is some(number) { @carry(number, one.place, :level) }
+    }
   }
 }
 
-// Two files have traded names, and each one's trail goes with it.
-pub fn Trails.exchanged(edit self, one: Place, other: Place) {
-  from_one = @lift(one)
-  from_other = @lift(other)
-  if from_one is some(number) { @settle(number, @open(number).file, other) }
-  if from_other is some(number) { @settle(number, @open(number).file, one) }
-}
-
-// Takes the trail off a name, if it has one.
+// Takes the trail off a name that its file is leaving, if it has one.
 fn Trails.lift(edit self, place: Place) -> Size? {
-  if @named.is_empty() { none } else { @named.swap_remove(spot_of(place)) }
+  number = try take_at(edit @named, place)
+  @unindex(number)
+  number
 }
 
-fn Trails.settle(edit self, number: Size, file: FileId, place: Place) {
-  @open(number) = Trail { file, spot: spot_of(place) }
+// Ends any wait at the arrival's name. Returns the trail, if it's for the same kind of file.
+fn Trails.end_wait(edit self, arrival: Arrival) -> Size? {
+  number = try take_at(edit @waiting, arrival.place)
+  if @open(number).kind == arrival.kind { number } else { none }
+}
+
+// Moves a lifted trail along with its file.
+fn Trails.carry(edit self, number: Size, place: Place, shift: Shift) {
+  edit trail = @open(number)
+  former = replace(edit trail.spot, spot_of(place))
+  trail.former = former
+  trail.is_set_aside = shift == :aside
+  if shift == :aside { @waiting.put(former, number) }
   @named.put(spot_of(place), number)
+}
+
+// Passes a trail to the file that was swapped in, which may bring a lifted trail of its own.
+fn Trails.hand_over(edit self, number: Size, own: Size?, arrival: Arrival) {
+  @unindex(number)
+  kept = if own is some(other) { @join(number, other) } else { number }
+  @open(kept) = Trail { file: arrival.file, kind: arrival.kind, spot: spot_of(arrival.place) }
+  @named.put(spot_of(arrival.place), kept)
+}
+
+// Only a trail that's set aside can be in both maps, and so still be in one after leaving the
+// other.
+fn Trails.unindex(edit self, number: Size) {
+  trail = @open(number)
+  if not trail.is_set_aside { return }
+  if @named.get(trail.spot) == number { @named.swap_remove(trail.spot) }
+  if trail.former is some(former) and @waiting.get(former) == number {
+    @waiting.swap_remove(former)
+  }
 }
 
 // Returns the one of the two trails that stays open.
@@ -90,4 +173,8 @@ fn Trails.join(edit self, one: Size, other: Size) -> Size {
 fn Trails.open(self, number: Size) -> edit Trail {
   :open(trail) = edit @slots[number].state else panic("only open trails are indexed by name")
   trail
+}
+
+fn take_at(edit trails: Map<Spot, Size>, place: Place) -> Size? {
+  if trails.is_empty() { none } else { trails.swap_remove(spot_of(place)) }
 }

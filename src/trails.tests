@@ -8,8 +8,8 @@ const draft = Place { folder: root, name: "draft" }
 test "saving and bookmarking again and again needs no more memory" {
   var trails = Trails.new()
   for version in 1..1000 {
-    expect trails.follow(part, file(version)) == 0
-    trails.renamed(file(version + 1), draft, part)
+    expect trails.follow(file(version), :file, part) == 0
+    trails.renamed(draft, Arrival { file: file(version + 1), kind: :file, place: part }, :level)
   }
 
   expect trails.slots.size == 1 and trails.named.size == 1
@@ -18,10 +18,10 @@ test "saving and bookmarking again and again needs no more memory" {
 
 test "joining many trails doesn't make a long chain" {
   var trails = Trails.new()
-  _ = trails.follow(part, file(1))
+  _ = trails.follow(file(1), :file, part)
   for version in 2..1000 {
-    _ = trails.follow(draft, file(version))
-    trails.renamed(file(version), draft, part)
+    _ = trails.follow(file(version), :file, draft)
+    trails.renamed(draft, Arrival { file: file(version), kind: :file, place: part }, :level)
   }
 
   for slot in trails.slots {

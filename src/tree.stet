@@ -184,11 +184,12 @@ fn Tree.create(edit self, place: Place, take body: Body) -> FileId fails Refusal
 }
 
 // Gives a file one more name. A folder has only one, so that no folder can be inside itself.
-pub fn Tree.link(edit self, existing: Place, place: Place) fails Refusal {
+pub fn Tree.link(edit self, existing: Place, place: Place) -> FileId fails Refusal {
   file = @occupant(existing) else fail :not_found
   if @kind(file) == :folder { fail :is_a_folder }
   if @occupant(place) is not none { fail :already_exists }
   @attach(file, place)
+  file
 }
 
 // Moves a name, and replaces what's at the target, as POSIX's rename does. Returns the file that
@@ -209,18 +210,19 @@ pub fn Tree.rename(edit self, source: Place, target: Place) -> FileId? fails Ref
   file
 }
 
-// Makes two files, or two folders, trade names. Returns false if both places led to the same file.
-pub fn Tree.exchange(edit self, one: Place, other: Place) -> Bool fails Refusal {
+// Makes two files, or two folders, trade names. Returns the files that are now at the two places,
+// or none if both already led to the same file.
+pub fn Tree.exchange(edit self, one: Place, other: Place) -> (FileId, FileId)? fails Refusal {
   one_file = @movable_occupant(one)
   other_file = @movable_occupant(other)
-  if one_file == other_file { return false }
+  if one_file == other_file { return none }
   if @encloses(one_file, other) or @encloses(other_file, one) { fail :into_itself }
   @check_same_kind(one_file, other_file)
 
   _ = @detach(one)
   @attach(@detach(other), one)
   @attach(one_file, other)
-  true
+  (other_file, one_file)
 }
 
 // Whether the place is inside this folder, at any depth.

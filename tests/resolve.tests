@@ -36,6 +36,7 @@ test "the old folder, wherever it went, is a better clue than the old path" {
   var volume = library()
   mark = volume.bookmark("/Parts/flute.pdf")
   volume.rename("/Parts/flute.pdf", "/Archive/flute.pdf")
+  volume.rename("/Archive/flute.pdf", "/Archive/flute 1.pdf")
   volume.remove_all("/Archive")
   volume.rename("/Parts", "/Winds")
   volume.create_folder("/Parts")

@@ -60,3 +60,90 @@ test "two parts that trade names keep their own bookmarks through later saves" {
   save_by_rename(edit volume, "/Parts/oboe.pdf")
   expect answer(volume, flute) == "swapped_in /Parts/oboe.pdf"
 }
+
+test "a kept backup is still the original, with the saved version beside it" {
+  var volume = library()
+  mark = volume.bookmark("/Parts/flute.pdf")
+  volume.rename("/Parts/flute.pdf", "/Parts/flute.pdf~")
+  volume.create_file("/Parts/flute.pdf", "second")
+  expect answer(volume, mark) == "original /Parts/flute.pdf~, newer /Parts/flute.pdf"
+  volume.rename("/Parts/flute.pdf", "/Parts/flute.pdf~")
+  volume.create_file("/Parts/flute.pdf", "third")
+  expect answer(volume, mark) == "swapped_in /Parts/flute.pdf"
+}
+
+test "a save that's undone leaves the bookmark with the original" {
+  var volume = library()
+  mark = volume.bookmark("/Parts/flute.pdf")
+  volume.rename("/Parts/flute.pdf", "/Parts/flute.bak")
+  volume.create_file("/Parts/flute.pdf", "half written")
+  if each(true, false) { volume.remove("/Parts/flute.pdf") }
+  volume.rename("/Parts/flute.bak", "/Parts/flute.pdf")
+  expect answer(volume, mark) == "original /Parts/flute.pdf"
+  save_by_rename(edit volume, "/Parts/flute.pdf")
+  expect answer(volume, mark) == "swapped_in /Parts/flute.pdf"
+}
+
+test "trading two parts' names by way of a temporary name isn't a save" {
+  var volume = library()
+  flute = volume.bookmark("/Parts/flute.pdf")
+  volume.rename("/Parts/flute.pdf", "/Parts/x.tmp")
+  volume.rename("/Parts/oboe.pdf", "/Parts/flute.pdf")
+  volume.rename("/Parts/x.tmp", "/Parts/oboe.pdf")
+  expect answer(volume, flute) == "original /Parts/oboe.pdf"
+  save_by_rename(edit volume, "/Parts/oboe.pdf")
+  expect answer(volume, flute) == "swapped_in /Parts/oboe.pdf"
+}
+
+test "files that share a backup name aren't versions of each other" {
+  var volume = library()
+  flute = volume.bookmark("/Parts/flute.pdf")
+  if each(true, false) { _ = volume.bookmark("/Parts/oboe.pdf") }
+  volume.rename("/Parts/flute.pdf", "/last.bak")
+  volume.rename("/Parts/oboe.pdf", "/last.bak")
+  volume.create_file("/Parts/oboe.pdf", "oboe")
+  volume.create_file("/Parts/flute.pdf", "flute")
+  expect answer(volume, flute) == "swapped_in /Parts/flute.pdf"
+}
+
+test "once a stranger has had a removed part's name, its saves aren't the part's" {
+  var volume = library()
+  mark = volume.bookmark("/Parts/flute.pdf")
+  volume.remove("/Parts/flute.pdf")
+  volume.rename("/Parts/oboe.pdf", "/Parts/flute.pdf")
+  volume.create_file("/oboe.tmp", "oboe")
+  volume.remove("/Parts/flute.pdf")
+  volume.rename("/oboe.tmp", "/Parts/flute.pdf")
+  expect answer(volume, mark) == "last_name /Parts/flute.pdf"
+}
+
+test "a save with an unfamiliar backup name is still found, by a weaker clue" {
+  var volume = library()
+  mark = volume.bookmark("/Parts/flute.pdf")
+  volume.rename("/Parts/flute.pdf", "/Archive/flute.pdf")
+  volume.rename("/Archive/flute.pdf", "/Archive/flute.pdf;1")
+  volume.create_file("/Archive/flute.pdf", "saved")
+  volume.remove("/Archive/flute.pdf;1")
+  expect answer(volume, mark) == "last_name /Archive/flute.pdf"
+}
+
+test "a folder doesn't take over from a file that was set aside" {
+  var volume = library()
+  mark = volume.bookmark("/Parts/flute.pdf")
+  volume.rename("/Parts/flute.pdf", "/Parts/flute.old")
+  volume.create_folder("/Parts/flute.pdf")
+  expect answer(volume, mark) == "original /Parts/flute.old"
+  volume.rename("/Parts/flute.old", "/flute.pdf")
+  save_by_rename(edit volume, "/flute.pdf")
+  expect answer(volume, mark) == "swapped_in /flute.pdf"
+}
+
+test "a whole folder can be swapped in" {
+  var volume = library()
+  mark = volume.bookmark("/Parts")
+  volume.create_folder("/Parts.new")
+  volume.exchange("/Parts", "/Parts.new")
+  volume.remove_all("/Parts.new")
+  volume.rename("/Parts", "/Winds")
+  expect answer(volume, mark) == "swapped_in /Winds"
+}
