@@ -1,0 +1,168 @@
+// Random seasons in a library. A part is known by what's written in it, so these tests judge a
+// bookmark without knowing how the volume follows it.
+import bookmarks { Bookmark, FileId, Volume }
+import random { Rng }
+import ./model { Pair }
+
+type Step =
+  | write_temporary
+  | write_part
+  | set_aside
+  | link_backup
+  | remove_part
+  | rename_temporary
+  | link_temporary
+  | exchange_temporary
+  | remove_temporary
+  | remove_backup
+
+// The ways that editors save.
+const saves: List<List<Step>> = [
+  [:write_temporary, :rename_temporary],
+  [:write_temporary, :remove_part, :rename_temporary],
+  [:write_temporary, :remove_part, :link_temporary, :remove_temporary],
+  [:write_temporary, :exchange_temporary, :remove_temporary],
+  [:write_temporary, :set_aside, :rename_temporary, :remove_backup],
+  [:write_temporary, :link_backup, :rename_temporary, :remove_backup],
+  [:set_aside, :write_part, :remove_backup],
+  [:set_aside, :remove_backup, :write_part],
+  [:set_aside, :write_part],
+]
+
+// `unsaved` is what's left of the save that's under way.
+data Part {
+  folder: FileId,
+  name: Text,
+  version: Int = 0,
+  unsaved: List<Step> = [],
+  marks: List<Bookmark> = [],
+}
+
+data Library { volume: Volume = Volume.new(1), folders: List<FileId> = [], parts: List<Part> = [] }
+
+fn Library.path(self, folder: FileId, name: Str) -> Text { "{@volume.paths(folder)[0]}/{name}" }
+
+fn Library.part_path(self, number: Int) -> Text {
+  @path(@parts[number].folder, @parts[number].name)
+}
+
+fn Library.contents(self, number: Int) -> Text { "part {number}, version {@parts[number].version}" }
+
+fn Library.continue_save(edit self, number: Int) {
+  (path, contents) = (@part_path(number), @contents(number))
+  (temporary, backup) = ("{path}.tmp", "{path}~")
+  match @parts[number].unsaved.remove(0) {
+    :write_temporary => @volume.create_file(temporary, contents)
+    :write_part => @volume.create_file(path, contents)
+    :set_aside => @volume.rename(path, backup)
+    :link_backup => {
+      if @volume.lookup(backup) is not none { @volume.remove(backup) }
+      @volume.link(path, backup)
+    }
+    :remove_part => @volume.remove(path)
+    :rename_temporary => @volume.rename(temporary, path)
+    :link_temporary => @volume.link(temporary, path)
+    :exchange_temporary => @volume.exchange(temporary, path)
+    :remove_temporary => @volume.remove(temporary)
+    :remove_backup => @volume.remove(backup)
+  }
+}
+
+// Acts on one part. Other parts may be in the middle of their own saves.
+fn Library.act(edit self, number: Int, edit rng: Rng) {
+  if not @parts[number].unsaved.is_empty() { return @continue_save(number) }
+  folder = @folders[rng.below(@folders.size)]
+  name = "{rng.below(3)}.pdf"
+  (path, elsewhere) = (@part_path(number), @path(folder, name))
+  is_free = not @parts.any(part => part.folder == folder and part.name == name)
+  match rng.below(7) {
+    0 | 1 => {
+      @parts[number].version += 1
+      @parts[number].unsaved = saves[rng.below(saves.size)]
+    }
+    2 | 3 if is_free => {
+      @volume.rename(path, elsewhere)
+      @parts[number].folder = folder
+      @parts[number].name = name
+      if rng.chance(0.5) { @volume.create_file(path, "stranger") }
+    }
+    4 if is_free and @volume.lookup(elsewhere) is not none => @volume.remove(elsewhere)
+    5 => @move_folder(@parts[number].folder, folder, rng.next())
+    else => @parts[number].marks.push(@volume.bookmark(path))
+  }
+}
+
+fn Library.move_folder(edit self, folder: FileId, parent: FileId, name: u64) {
+  (source, target) = (@volume.paths(folder)[0], @path(parent, "{name}"))
+  @volume.rename(source, if target.starts_with("{source}/") { "/{name}" } else { target })
+}
+
+fn Library.expect_found(self, number: Int, mark: Bookmark) {
+  (file, path) = match @volume.resolve(mark) {
+    :original(found) => if found.newer is some(newer) {
+      (newer.file, newer.path)
+    } else {
+      (found.file, found.path)
+    }
+    :guess(guess) => {
+      expect guess.clue == :swapped_in
+      (guess.file, guess.path)
+    }
+    :missing => panic("part {number} was lost")
+  }
+
+  expect path == @part_path(number) and @volume.read(file) == @contents(number).bytes
+}
+
+test "bookmarks find each part's latest version while librarians and editors overlap" (seed: u64) {
+  var library = Library {}, rng = random.new(seed)
+  for number in 0..4 {
+    folder = library.volume.create_folder("/folder {number}")
+    library.folders.push(folder)
+    library.parts.push(Part { folder, name: "0.pdf" })
+    library.volume.create_file(library.part_path(number), library.contents(number))
+  }
+
+  for _ in 0..200 {
+    library.act(rng.below(library.parts.size), edit rng)
+    for number, part in library.parts {
+      if not part.unsaved.is_empty() { continue }
+      for mark in part.marks { library.expect_found(number, mark) }
+    }
+  }
+}
+
+test "after any changes, the answer is the original exactly while that survives" (seed: u64) {
+  var pair = Pair {}, rng = random.new(seed), marks = List<(Bookmark, Int)>()
+  for _ in 0..120 {
+    pair.apply(pair.model.random_change(edit rng))
+    path = pair.model.random_path(edit rng)
+    if pair.model.names.get(path) is some(file) { marks.push((pair.volume.bookmark(path), file)) }
+
+    for (mark, file) in marks {
+      names = pair.model.paths(file)
+      guess = match pair.volume.resolve(mark) {
+        :original(found) => {
+          expect found.file == pair.ids[file] and names.has(found.path)
+          found.newer else continue
+        }
+        :guess(other) => {
+          expect names.is_empty()
+          other
+        }
+        :missing => {
+          expect names.is_empty()
+          if pair.model.names.get(mark.path) is some(other) {
+            expect pair.model.kinds[other] != pair.model.kinds[file]
+          }
+
+          continue
+        }
+      }
+
+      guessed = pair.model.names[guess.path]
+      expect guessed != file and guess.file == pair.ids[guessed]
+      expect pair.model.kinds[guessed] == pair.model.kinds[file]
+    }
+  }
+}
