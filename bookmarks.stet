@@ -17,6 +17,7 @@ pub type Kind = tree.Kind
 pub type Original = resolution.Original
 pub type Refusal = tree.Refusal
 pub type Resolution = resolution.Resolution
+pub type Unreadable = bookmark.Unreadable
 
 // A volume can't be copied, since two copies would give one identity to different files.
 pub unique type Volume { pub readonly serial: u64, tree: Tree, trails: Trails }

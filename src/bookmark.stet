@@ -1,4 +1,13 @@
-// The clues that a bookmark holds.
+// The clues that a bookmark holds, and its saved form:
+//
+//     1 byte     the format, which is 1 for a file and 2 for a folder
+//     8 bytes    the volume's serial number, big-endian
+//     5 varints  the file's record and reuse counter, those of its folder, and the trail's number
+//     the rest   the path, in UTF-8
+//     4 bytes    the CRC-32C of all of the above, little-endian
+import crc
+import cursor { Cursor }
+import leb128
 import ./identities { FileId }
 import ./trails { Trails }
 import ./tree { Kind, Place, Refusal, Tree }
@@ -16,6 +25,20 @@ pub type Bookmark {
 
 pub Bookmark is Equal
 
+// Why some bytes aren't a bookmark.
+pub table Unreadable | message: Str {
+  damaged            | "the bookmark is damaged"
+  unknown_format     | "the bookmark is in a format that this version doesn't know"
+}
+
+Unreadable is Shown {
+  fn text(self) -> Text { @message }
+}
+
+const file_format: u8 = 1
+const folder_format: u8 = 2
+const checksum_size = 4
+
 pub fn issue(serial: u64, tree: Tree, edit trails: Trails, place: Place) -> Bookmark fails Refusal {
   file = tree.occupant(place) else fail :not_found
   kind = tree.kind(file) else panic("a named file exists")
@@ -26,4 +49,53 @@ pub fn issue(serial: u64, tree: Tree, edit trails: Trails, place: Place) -> Book
 // The bookmarked name in the bookmarked folder, wherever that folder is now.
 pub fn old_place(bookmark: Bookmark) -> Place {
   Place { folder: bookmark.folder, name: bookmark.path.cut_last('/').1 else bookmark.path }
+}
+
+// Returns the bytes to store, which are typically some 20 more than the path's.
+pub fn Bookmark.to_bytes(self) -> List<u8> {
+  var bytes = List<u8>()
+  bytes.reserve(@path.size + 32)
+  bytes.push(if @kind == :file { file_format } else { folder_format })
+  bytes.put_be64(@serial)
+  put_id(edit bytes, @file)
+  put_id(edit bytes, @folder)
+  leb128.put(edit bytes, u64(@trail))
+  bytes.extend(@path)
+  bytes.put_le32(crc.crc32c(0, bytes))
+  bytes
+}
+
+// Reads what `to_bytes` wrote. Without the checksum, one changed bit could turn the id into
+// another file's, which would then pass for the original.
+pub fn Bookmark.from_bytes(bytes: [u8]) -> Bookmark fails Unreadable {
+  claim never panics
+
+  if bytes.size <= checksum_size { fail :damaged }
+  body = bytes[..bytes.size - checksum_size]
+  if crc.crc32c(0, body) != bytes.load_le32(body.size) { fail :damaged }
+  if body[0] != file_format and body[0] != folder_format { fail :unknown_format }
+  read_clues(if body[0] == file_format { :file } else { :folder }, body[1..]) catch _ {
+    fail :damaged
+  }
+}
+
+fn read_clues(kind: Kind, bytes: [u8]) -> Bookmark {
+  var input = cursor.new(bytes)
+  serial = input.be64()
+  file = read_id(edit input)
+  folder = read_id(edit input)
+  trail = input.varint_size()
+  path = input.rest.utf8() else fail Unreadable.damaged
+  Bookmark { serial, file, kind, folder, trail, path }
+}
+
+fn put_id(edit bytes: List<u8>, id: FileId) {
+  leb128.put(edit bytes, id.record)
+  leb128.put(edit bytes, id.reuse)
+}
+
+fn read_id(edit input: Cursor) -> FileId {
+  record = u32.of(input.varint()) else fail Unreadable.damaged
+  reuse = u32.of(input.varint()) else fail Unreadable.damaged
+  FileId { record, reuse }
 }

@@ -1,3 +1,4 @@
+import bookmarks { Bookmark }
 import ./helpers { answer, library }
 
 test "a bookmark follows its file through moves and renames" {
@@ -99,4 +100,13 @@ test "the root can be bookmarked, and a vacant name can't" {
   mark = volume.bookmark("/")
   expect answer(volume, mark) == "original /"
   expect volume.bookmark("/tuba.pdf") fails :not_found
+}
+
+test "a bookmark that was stored as bytes still follows its file" {
+  var volume = library()
+  stored = volume.bookmark("/Parts/flute.pdf").to_bytes()
+  volume.rename("/Parts/flute.pdf", "/Archive/flute.pdf")
+  expect answer(volume, Bookmark.from_bytes(stored)) == "original /Archive/flute.pdf"
+  volume.rename("/Parts/oboe.pdf", "/Archive/flute.pdf")
+  expect answer(volume, Bookmark.from_bytes(stored)) == "swapped_in /Archive/flute.pdf"
 }
