@@ -1,0 +1,105 @@
+// Checks and times large volumes, and the shapes that would show a hidden scan or recursion. With
+// a scan in any one call, it would take hours and not seconds.
+import bookmarks { Bookmark, FileId, Volume }
+
+fn main() {
+  for works in [10, 10_000] { large_library(works) }
+  many_names(200_000)
+  deep_folders(200_000)
+}
+
+const parts_per_work = 100
+
+// A stride with no factor in common with the count visits every part, and defeats the cache.
+fn scattered(step: Int, count: Int) -> Int { step * 7919 % count }
+
+fn part_path(top: Str, number: Int) -> Text {
+  work = number / parts_per_work
+  "/{top}/composer {work % 10}/work {work}/part {number % parts_per_work}.pdf"
+}
+
+fn large_library(works: Int) {
+  count = works * parts_per_work
+  Console.print("A library of {count.with_commas()} parts")
+  var volume = Volume.new(1), files = List<FileId>(), marks = List<Bookmark>()
+  volume.create_folder("/Parts")
+  for composer in 0..10 { volume.create_folder("/Parts/composer {composer}") }
+  for work in 0..works {
+    volume.create_folder("/Parts/composer {work % 10}/work {work}")
+  }
+
+  paths = List.filled_by(count, step => part_path("Parts", scattered(step, count)))
+  timed("create", count, step => files.push(volume.create_file(paths[step], "scan")))
+  timed("lookup", count, step => check(volume.lookup(paths[step]) == files[step]))
+  timed("bookmark", count, step => marks.push(volume.bookmark(paths[step])))
+  timed("to and from bytes", count, step => {
+    check(Bookmark.from_bytes(marks[step].to_bytes()) == marks[step])
+  })
+
+  volume.rename("/Parts", "/Library")
+  moved = List.filled_by(count, step => part_path("Library", scattered(step, count)))
+  timed("reverse lookup", count, step => {
+    at = scattered(step, count)
+    check(volume.paths(files[at]) == [moved[at]])
+  })
+
+  timed("resolve an original", count, step => {
+    check(volume.resolve(marks[step]) is :original(found) and found.path == moved[step])
+  })
+
+  timed("save by renaming", count, step => {
+    volume.create_file("/scan.tmp", "rescan")
+    volume.rename("/scan.tmp", moved[step])
+  })
+
+  timed("resolve after a save", count, step => {
+    check(
+      volume.resolve(marks[step]) is :guess(guess)
+        and guess.clue == :swapped_in
+        and guess.path == moved[step]
+    )
+  })
+
+  volume.remove_all("/Library")
+  timed("resolve a lost part", count, step => check(volume.resolve(marks[step]) is :missing))
+}
+
+fn many_names(count: Int) {
+  Console.print("One file with {count.with_commas()} names in one folder")
+  var volume = Volume.new(2)
+  tacet = volume.create_file("/tacet.pdf", "")
+  timed("link", count, step => volume.link("/tacet.pdf", "/{step}.pdf"))
+  check(volume.paths(tacet).size == count + 1)
+  timed("remove", count, step => volume.remove("/{scattered(step, count)}.pdf"))
+  check(volume.paths(tacet) == ["/tacet.pdf"])
+}
+
+fn deep_folders(depth: Int) {
+  Console.print("One file under {depth.with_commas()} folders")
+  var volume = Volume.new(3)
+  volume.create_folder("/a")
+  file = volume.create_file("/a/part.pdf", "")
+  mark = volume.bookmark("/a/part.pdf")
+  for _ in 1..depth {
+    volume.create_folder("/b")
+    volume.rename("/a", "/b/a")
+    volume.rename("/b", "/a")
+  }
+
+  path = "/a".repeat(depth) + "/part.pdf"
+  timed("reverse lookup", 10, _ => check(volume.paths(file) == [path]))
+  check(volume.resolve(mark) is :original(found) and volume.lookup(found.path) == file)
+  volume.remove_all("/a")
+  check(volume.resolve(mark) is :missing)
+}
+
+fn timed<E>(title: Str, count: Int, run: fn(Int) fails E) fails E {
+  start = Clock.monotonic()
+  for step in 0..count { run(step) }
+  nanoseconds = (Clock.monotonic() - start).micros() * 1000 / count
+  Console.print("  {title.pad_end(24)}{nanoseconds.with_commas().pad_start(10)} ns")
+}
+
+fn check(is_right: Bool) {
+  if not is_right { panic("wrong answer") }
+}
