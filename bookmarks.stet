@@ -21,6 +21,17 @@ pub type Unreadable = bookmark.Unreadable
 
 // A volume can't be copied, since two copies would give one identity to different files.
 pub unique type Volume { pub readonly serial: u64, tree: Tree, trails: Trails }
+  // Once a file is gone, no change gives its identity to another.
+  claim every pub method {
+    every file: FileId { not (old self).has_lost(file) or @has_lost(file) }
+  }
+  claim every pub method {
+    every file: FileId { not (old self).has(file) or @has(file) or @has_lost(file) }
+  }
+  // A change that's refused leaves the volume as it was.
+  claim every pub method {
+    if fails { identical(self, old self) }
+  }
 
 // Returns a volume with only its root folder. Bookmarks tell volumes apart by their serial
 // numbers, so each volume needs its own, such as a random one.
@@ -31,12 +42,25 @@ pub fn Volume.new(serial: u64) -> Volume {
 // Bookmarks the file or folder that has this path. From then on the volume follows that name
 // through replacement saves, which is why this edits it.
 pub fn Volume.bookmark(edit self, path: Str) -> Bookmark fails Refusal {
+  claim if succeeds {
+    result.serial == @serial and @kind(result.file) == result.kind
+  }
+
+  claim if succeeds { @lookup(path) == result.file }
+
   bookmark.issue(@serial, @tree, edit @trails, @tree.locate(path))
 }
 
 // Finds the bookmarked file, wherever it is now. Once that's gone, it makes the best guess that it
 // can, and says what the guess rests on.
 pub fn Volume.resolve(self, mark: Bookmark) -> Resolution {
+  // The answer is the original exactly when the bookmarked file survives on this volume.
+  claim (result is :original(_)) == (mark.serial == @serial and @has(mark.file))
+  claim if result is :original(found) { found.file == mark.file }
+
+  // A guess is a file that exists, and is of the bookmarked kind.
+  claim if result is :guess(guess) { @kind(guess.file) == mark.kind }
+
   resolution.resolve(mark, @serial, @tree, @trails)
 }
 
@@ -46,6 +70,9 @@ pub fn Volume.lookup(self, path: Str) -> FileId? { @tree.lookup(path) }
 // Returns all of the file's current paths, sorted, and no paths once the file is gone. The time
 // that it takes depends on those paths, and not on the size of the volume.
 pub fn Volume.paths(self, file: FileId) -> List<Text> { @tree.paths(file) }
+
+// Whether the file still exists, under any name.
+pub fn Volume.has(self, file: FileId) -> Bool { @tree.has(file) }
 
 // Returns none once the file is gone.
 pub fn Volume.kind(self, file: FileId) -> Kind? { @tree.kind(file) }
@@ -115,6 +142,13 @@ pub fn Volume.remove_all(edit self, path: Str) fails Refusal {
 
   // The trails inside need no word, since no file can ever arrive in a folder that's gone.
   @trails.removed(place)
+}
+
+// Whether the file was once on this volume, and is gone.
+pub spec fn Volume.has_lost(self, file: FileId) -> Bool {
+  claim if result { not @has(file) }
+
+  @tree.has_ended(file)
 }
 
 fn arrival(files: Tree, file: FileId, place: Place) -> Arrival {

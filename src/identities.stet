@@ -70,3 +70,6 @@ pub fn Identities.release(edit self, released: FileId) {
 pub spec fn Identities.was_issued(self, id: FileId) -> Bool {
   id.record < @records.size and id.reuse <= @records[id.record].reuse
 }
+
+// Whether this identity belonged to a file that's gone.
+pub spec fn Identities.has_ended(self, id: FileId) -> Bool { @was_issued(id) and not @is_live(id) }

@@ -40,6 +40,13 @@ type Node { links: Links = Links {}, body: Body }
 
 // `nodes` is indexed by record number.
 pub type Tree { identities: Identities, nodes: List<Node> }
+  // No change brings back the identity of a file that's gone, or forgets that one was issued.
+  claim every method except [entries] {
+    every id: FileId {
+      (not (old self).was_issued(id) or @was_issued(id))
+        and (not (old self).has_ended(id) or @has_ended(id))
+    }
+  }
 
 // The first identity that a volume issues.
 pub const root = FileId { record: 0, reuse: 0 }
@@ -51,6 +58,10 @@ pub fn Tree.new() -> Tree {
 }
 
 pub fn Tree.has(self, file: FileId) -> Bool { @identities.is_live(file) }
+
+pub spec fn Tree.was_issued(self, file: FileId) -> Bool { @identities.was_issued(file) }
+
+pub spec fn Tree.has_ended(self, file: FileId) -> Bool { @identities.has_ended(file) }
 
 pub fn Tree.kind(self, file: FileId) -> Kind? {
   if not @has(file) { return none }

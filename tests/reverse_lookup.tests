@@ -9,6 +9,7 @@ test "after every change, each file has exactly the names that a plain table giv
     for file, id in pair.ids {
       paths = pair.model.paths(file)
       expect pair.volume.paths(id) == paths
+      expect pair.volume.has(id) == not paths.is_empty()
       expect paths.all(path => pair.volume.lookup(path) == id)
       expect pair.volume.kind(id) == if paths.is_empty() { none } else { pair.model.kinds[file] }
       if pair.volume.kind(id) == :file { expect pair.volume.read(id) == "{file}".bytes }
