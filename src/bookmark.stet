@@ -53,6 +53,11 @@ pub fn old_place(bookmark: Bookmark) -> Place {
 
 // Returns the bytes to store, which are typically some 20 more than the path's.
 pub fn Bookmark.to_bytes(self) -> List<u8> {
+  claim result.size > checksum_size
+  claim result[..result.size - checksum_size] == [format_of(@kind)] + clue_bytes(self)
+  claim result.load_le32(result.size - checksum_size)
+    == crc.crc32c(0, result[..result.size - checksum_size])
+
   var bytes = List<u8>()
   bytes.reserve(@path.size + 32)
   bytes.push(if @kind == :file { file_format } else { folder_format })
@@ -80,6 +85,10 @@ pub fn Bookmark.from_bytes(bytes: [u8]) -> Bookmark fails Unreadable {
 }
 
 fn read_clues(kind: Kind, bytes: [u8]) -> Bookmark {
+  claim every mark: Bookmark {
+    if bytes == clue_bytes(mark) and kind == mark.kind { succeeds and result == mark }
+  }
+
   var input = cursor.new(bytes)
   serial = input.be64()
   file = read_id(edit input)
@@ -90,12 +99,39 @@ fn read_clues(kind: Kind, bytes: [u8]) -> Bookmark {
 }
 
 fn put_id(edit bytes: List<u8>, id: FileId) {
+  claim bytes == old bytes + id_bytes(id)
+
   leb128.put(edit bytes, id.record)
   leb128.put(edit bytes, id.reuse)
 }
 
 fn read_id(edit input: Cursor) -> FileId {
+  claim every id: FileId {
+    if (old input.rest).starts_with(id_bytes(id)) {
+      succeeds and result == id and old input.rest == id_bytes(id) + input.rest
+    }
+  }
+
   record = u32.of(input.varint()) else fail Unreadable.damaged
   reuse = u32.of(input.varint()) else fail Unreadable.damaged
   FileId { record, reuse }
+}
+
+// A stored bookmark reads back as it was.
+pub proof fn reads_back(mark: Bookmark) { claim Bookmark.from_bytes(mark.to_bytes()) == mark }
+
+spec fn format_of(kind: Kind) -> u8 {
+  if kind == :file { file_format } else { folder_format }
+}
+
+spec fn id_bytes(id: FileId) -> List<u8> {
+  leb128.encoding(Int(id.record)) + leb128.encoding(Int(id.reuse))
+}
+
+spec fn clue_bytes(mark: Bookmark) -> List<u8> {
+  big_endian_bytes(Int(mark.serial), 8)
+    + id_bytes(mark.file)
+    + id_bytes(mark.folder)
+    + leb128.encoding(mark.trail)
+    + mark.path.bytes
 }
