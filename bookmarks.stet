@@ -130,18 +130,12 @@ pub fn Volume.exchange(edit self, one: Str, other: Str) fails Refusal {
 
 // Removes a name of a file, or an empty folder. A file is gone once it has no names.
 pub fn Volume.remove(edit self, path: Str) fails Refusal {
-  place = @tree.locate(path)
-  @tree.remove(place)
-  @trails.removed(place)
+  @tree.remove(@tree.locate(path), (place, file, left) => @trails.removed(place, file, left))
 }
 
 // Removes a name and everything under it. Files that also have names elsewhere survive.
 pub fn Volume.remove_all(edit self, path: Str) fails Refusal {
-  place = @tree.locate(path)
-  @tree.remove_all(place)
-
-  // The trails inside need no word, since no file can ever arrive in a folder that's gone.
-  @trails.removed(place)
+  @tree.remove_all(@tree.locate(path), (place, file, left) => @trails.removed(place, file, left))
 }
 
 // Whether the file was once on this volume, and is gone.

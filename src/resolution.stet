@@ -28,9 +28,8 @@ Clue is Shown {
 pub fn resolve(bookmark: Bookmark, serial: u64, tree: Tree, trails: Trails) -> Resolution {
   // Another volume gives the same ids to other files, so only the path means anything there.
   if bookmark.serial == serial {
-    trail = trails.get(bookmark.trail)
-    if tree.has(bookmark.file) { return :original(original(bookmark, tree, trail)) }
-    if guess_by_ids(bookmark, tree, trail) is some(guess) { return :guess(guess) }
+    if tree.has(bookmark.file) { return :original(original(bookmark, tree, trails)) }
+    if guess_by_ids(bookmark, tree, trails) is some(guess) { return :guess(guess) }
   }
 
   // Each refusal of `locate` means that nothing has this path.
@@ -38,16 +37,19 @@ pub fn resolve(bookmark: Bookmark, serial: u64, tree: Tree, trails: Trails) -> R
   :guess(guess_at(place, :old_path, bookmark, tree) else return :missing)
 }
 
-fn original(bookmark: Bookmark, tree: Tree, trail: read Trail?) -> Original {
+fn original(bookmark: Bookmark, tree: Tree, trails: Trails) -> Original {
   file = bookmark.file
-  end = trail else return Original { file, path: tree.path_near(file, old_place(bookmark)) }
+  trail = trails.get(bookmark.trail)
+    else return Original { file, path: tree.path_near(file, old_place(bookmark)) }
+
+  end = trails.latest(trail)
   Original { file, path: tree.path_near(file, end.place()), newer: successor(bookmark, tree, end) }
 }
 
-fn guess_by_ids(bookmark: Bookmark, tree: Tree, trail: read Trail?) -> Guess? {
-  if trail is some(end) {
-    if successor(bookmark, tree, end) is some(guess) { return guess }
-    for place in end.last_places() {
+fn guess_by_ids(bookmark: Bookmark, tree: Tree, trails: Trails) -> Guess? {
+  if trails.get(bookmark.trail) is some(trail) {
+    if successor(bookmark, tree, trails.latest(trail)) is some(guess) { return guess }
+    for place in trail.last_places() {
       if guess_at(place, :last_name, bookmark, tree) is some(guess) { return guess }
     }
   }

@@ -19,13 +19,15 @@ fn spot_of(place: Place) -> Spot { Spot { folder: place.folder, name: place.name
 fn Spot.place(self) -> Place { Place { folder: @folder, name: @name } }
 
 // The latest version of a bookmarked file, which may be gone, and the name that it had last.
-// `former` is the name that its last move left, and that move may have set it aside.
+// `former` is the name that its last move left, and that move may have set it aside. If the name
+// was removed while the file had others, `detour` is the trail of one of those.
 pub type Trail {
   pub readonly file: FileId,
   kind: Kind,
   spot: Spot,
   former: Spot? = none,
   is_set_aside: Bool = false,
+  detour: Size? = none,
 }
 
 pub fn Trail.place(self) -> Place { @spot.place() }
@@ -75,6 +77,14 @@ pub fn Trails.get(self, number: Size) -> read Trail? {
   }
 }
 
+// Follows a trail's detours to their end. There's no cycle, since a detour is made to a trail that
+// still has its name, and such a trail has no detour.
+pub fn Trails.latest(self, trail: Trail) -> read Trail {
+  var end: read Trail = trail
+  while end.detour is some(number) { end = @get(number) else panic("a detour is a trail") }
+  end
+}
+
 // A file that's made where one was merely removed isn't a save, since nothing ties the two.
 pub fn Trails.created(edit self, arrival: Arrival) {
   number = @end_wait(arrival) else return
@@ -85,11 +95,19 @@ pub fn Trails.linked(edit self, arrival: Arrival, shift: Shift) {
   if @end_wait(arrival) is some(number) and shift == :back { @hand_over(number, none, arrival) }
 }
 
-pub fn Trails.removed(edit self, place: Place) {
+// `left` is one of the names that the file still has, if any.
+pub fn Trails.removed(edit self, place: Place, file: FileId, left: Place?) {
   number = take_at(edit @named, place) else return
 
   // A backup's trail belongs to the name that the file was set aside from.
-  if not @open(number).is_set_aside { @waiting.put(spot_of(place), number) }
+  if @open(number).is_set_aside { return }
+  @waiting.put(spot_of(place), number)
+
+  // The two trails don't join, as a save may yet come to this name and leave the other alone.
+  if left is some(other) {
+    detour = @follow(file, :file, other)
+    @open(number).detour = detour
+  }
 }
 
 pub fn Trails.renamed(edit self, source: Place, arrival: Arrival, shift: Shift) {

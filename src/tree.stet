@@ -124,7 +124,7 @@ pub fn Tree.paths(self, file: FileId) -> List<Text> {
 pub fn Tree.path_near(self, file: FileId, preferred: Place) -> Text {
   links = @nodes[file.record].links
   if links.size() > 1 and @occupant(preferred) == file { return @path_of(preferred) }
-  if links.first is some(link) { @path_of(@place_of(link)) } else { "/" }
+  if @first_place(file) is some(place) { @path_of(place) } else { "/" }
 }
 
 // Spells out a place whose folder exists.
@@ -151,8 +151,11 @@ pub fn Tree.path_of(self, place: Place) -> Text {
 fn Tree.place_above(self, place: Place) -> Place? {
   from self
 
-  @place_of(try @nodes[place.folder.record].links.first)
+  @first_place(place.folder)
 }
+
+// Returns none for the root, and for a file that has just lost its last name.
+fn Tree.first_place(self, file: FileId) -> Place? { @place_of(try @nodes[file.record].links.first) }
 
 fn Tree.place_of(self, link: Link) -> Place {
   from self
@@ -249,14 +252,17 @@ fn Tree.check_same_kind(self, file: FileId, replaced: FileId) fails Refusal {
   fail if @kind(replaced) == :folder { Refusal.is_a_folder } else { Refusal.not_a_folder }
 }
 
-pub fn Tree.remove(edit self, place: Place) fails Refusal {
+// `removed` is told of each name that goes, with its file and one of the names that it has left.
+pub fn Tree.remove(edit self, place: Place, removed: fn(Place, FileId, Place?)) fails Refusal {
   if @has_entries(@movable_occupant(place)) { fail :not_empty }
-  @unlink(place)
+  @remove_all(place, removed)
 }
 
-pub fn Tree.remove_all(edit self, place: Place) fails Refusal {
+pub fn Tree.remove_all(edit self, place: Place, removed: fn(Place, FileId, Place?)) fails Refusal {
+  top = @movable_occupant(place)
+
   // A list takes the place of recursion, since folders can be nested to any depth.
-  var open: List<FileId> = [@movable_occupant(place)]
+  var open: List<FileId> = if @has_entries(top) { [top] } else { [] }
   while open.last() is some(folder) {
     if not @has_entries(folder) {
       _ = open.pop()
@@ -270,10 +276,12 @@ pub fn Tree.remove_all(edit self, place: Place) fails Refusal {
     } else {
       name: Text = @entries(folder).key_at(last)
       @unlink(Place { folder, name })
+      removed(Place { folder, name }, child, @first_place(child))
     }
   }
 
   @unlink(place)
+  removed(place, top, @first_place(top))
 }
 
 fn Tree.movable_occupant(self, place: Place) -> FileId fails Refusal {

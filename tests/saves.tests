@@ -51,6 +51,33 @@ test "each hard link's bookmark follows the saves of its own name" {
   expect answer(volume, archived) == "swapped_in /Archive/flute.pdf"
 }
 
+test "when the bookmarked name is removed, the saves of a surviving name are followed" {
+  var volume = library()
+  volume.link("/Parts/flute.pdf", "/Archive/flute.pdf")
+  mark = volume.bookmark("/Archive/flute.pdf")
+  if each(true, false) { _ = volume.bookmark("/Parts/flute.pdf") }
+  volume.remove_all(each("/Archive", "/Archive/flute.pdf"))
+  expect answer(volume, mark) == "original /Parts/flute.pdf"
+  save_by_rename(edit volume, "/Parts/flute.pdf")
+  volume.link("/Parts/flute.pdf", "/flute.pdf")
+  volume.remove("/Parts/flute.pdf")
+  save_by_rename(edit volume, "/flute.pdf")
+  expect answer(volume, mark) == "swapped_in /flute.pdf"
+}
+
+test "a save that removes one hard link first leaves the other's bookmark alone" {
+  var volume = library()
+  volume.link("/Parts/flute.pdf", "/Archive/flute.pdf")
+  part = volume.bookmark("/Parts/flute.pdf")
+  archived = volume.bookmark("/Archive/flute.pdf")
+  volume.create_file("/flute.tmp", "saved")
+  volume.remove("/Parts/flute.pdf")
+  volume.rename("/flute.tmp", "/Parts/flute.pdf")
+  expect answer(volume, archived) == "original /Archive/flute.pdf"
+  save_by_rename(edit volume, "/Archive/flute.pdf")
+  expect answer(volume, part) == "swapped_in /Parts/flute.pdf"
+}
+
 test "two parts that trade names keep their own bookmarks through later saves" {
   var volume = library()
   flute = volume.bookmark("/Parts/flute.pdf")
