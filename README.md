@@ -1,2 +1,95 @@
 # bookmarks
-A simulated volume whose files have lasting identities, and bookmarks that follow those files.
+A simulated volume, held in memory, whose bookmarks keep finding their files after moves, renames
+and replacement saves. Each file has a record number, a reuse counter and links back to its
+parents, so finding its current paths never scans the volume.
+
+Add it to your project with `stet add PATH/TO/THIS/FOLDER orchestra/bookmarks`, and then:
+
+```stet
+import orchestra/bookmarks { Bookmark, Volume }
+
+fn main() {
+  var volume = Volume.new(Random.bytes(8).load_le64(0))  // Each volume needs its own serial number.
+  volume.create_folder("/Brahms")
+  volume.create_file("/oboe.pdf", "first scan")
+  stored = volume.bookmark("/oboe.pdf").to_bytes()  // This is 27 bytes, to keep anywhere.
+
+  // A librarian files the part, and then an editor saves it by swapping in a new file.
+  volume.rename("/oboe.pdf", "/Brahms/oboe.pdf")
+  volume.create_file("/oboe.tmp", "with cues")
+  volume.rename("/oboe.tmp", "/Brahms/oboe.pdf")
+
+  match volume.resolve(Bookmark.from_bytes(stored)) {
+    :original(found) => {
+      Console.print("it's at {found.path}")
+      if found.newer is some(newer) { Console.print("but {newer.path} seems to be newer") }
+    }
+    :guess(guess) => Console.print("perhaps {guess.path}, since {guess.clue}")
+    :missing => Console.print("it's gone")
+  }
+}
+```
+This prints `perhaps /Brahms/oboe.pdf, since it was swapped in for the original, as editors do when
+they save`. demo/main.stet follows a whole concert folder, and runs with `stet run demo/main.stet`.
+
+## Calls
+| On a `Volume` | What it does |
+|-|-|
+| `bookmark(path)` | Bookmarks a file or a folder. `to_bytes()` and `Bookmark.from_bytes` store and read one |
+| `resolve(bookmark)` | Returns `:original`, `:guess` or `:missing` |
+| `paths(file)` | Reverse lookup: all of a file's current paths, sorted |
+| `lookup(path)` | Returns the `FileId` at a path, if there is one |
+| `has(file)`, `kind(file)`, `list(folder)`, `read(file)`, `write(file, contents)` | Inspect a file or a folder by its id, or write a file in place |
+| `create_file(path, contents)`, `create_folder(path)`, `link(existing, path)` | Add a file, a folder or a hard link |
+| `rename(source, target)`, `exchange(one, other)` | Move a name, replacing what's at the target, or trade two names |
+| `remove(path)`, `remove_all(path)` | Remove a name or an empty folder, or everything under a name |
+
+Paths start with `/`. A call that can't be done fails with a `Refusal`, such as `:not_found`. A bare
+`FileId` only means something on the volume that issued it, while a bookmark knows its volume.
+
+## How a bookmark is resolved
+If the bookmarked file survives under any name, the answer is `:original`. When a save left it
+behind, as a backup or under another hard link, the answer's `newer` is a guess at the saved
+version. Once the original is gone, the answer is a `:guess`, by the first clue that finds a file:
+
+| Clue | The file |
+|-|-|
+| `:swapped_in` | Took the original's place in a replacement save, or a series of them, wherever it has moved since |
+| `:last_name` | Has the name that the part had last, or the one before its last move |
+| `:old_folder` | Has the bookmarked name in the bookmarked folder, wherever that folder is now |
+| `:old_path` | Has the bookmarked path. This is the only clue on another volume |
+
+These count as replacement saves:
+- A file is renamed over the old one.
+- The old file is exchanged with one that has a scratch name.
+- The old file is removed, and the next to have its name comes from a scratch name.
+- The old file is moved to a scratch name, and the next to have its name is created there or comes
+  from a scratch name.
+
+A scratch name starts with `.` or `~`, ends with `~`, or has the extension backup, bak, new, old,
+orig, part, temp or tmp. So does any path through a folder with such a name. An editor that uses
+other names is still found by `:last_name`, until its file is moved.
+
+## Speed
+With a million bookmarked parts, reverse lookup and resolving each took under a microsecond, and a
+save about 1.3. test/scale.stet measures these. A bookmarked name costs the volume some memory for
+good, but bookmarking it again or saving it costs no more.
+
+## What's proved
+These hold for every call that returns.
+- Once a bookmarked file is gone, no other file is ever called the original, whatever changes are
+  made and whoever gets its record number.
+- While the file exists, the answer is `:original` with that file's id. Any other file is offered
+  only as a guess, and a `:guess` is a file that exists and is of the bookmarked kind.
+- A refused change leaves the volume as it was.
+- A stored bookmark reads back the same, and no bytes can make the reader panic.
+
+## What's only tested
+- Reverse lookup returns exactly a file's current names, a file exists just as long as it has one,
+  and each answer's path is right. Random changes are compared with a plain table of paths.
+- Which file is guessed, and by which clue. Random seasons overlap moves with nine ways of saving.
+- A damaged bookmark is refused, by its CRC-32C. That doesn't stop a deliberate forgery.
+- Nothing scans the volume, with a million files, 200,000 names for one file, or folders nested
+  200,000 deep.
+
+The volume's own indexes and sums are checked at run time.
