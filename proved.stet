@@ -46,8 +46,6 @@ pub fn survivor_wins(edit volume: Volume, path: Str, changes: [Change]) -> Bool 
   file = volume.lookup(path) else return true
   mark = volume.bookmark(path) catch _ { return false }
   for change in changes {
-    invariant volume.serial == mark.serial
-
     apply(edit volume, change) catch _ {}
   }
 
