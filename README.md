@@ -71,9 +71,9 @@ orig, part, temp or tmp. So does any path through a folder with such a name. An 
 other names is still found by `:last_name`, until its file is moved.
 
 ## Speed
-With a million bookmarked parts, reverse lookup and resolving each took under a microsecond, and a
-save about 1.3. test/scale.stet measures these. A bookmarked name costs the volume some memory for
-good, but bookmarking it again or saving it costs no more.
+With a million bookmarked parts, a reverse lookup takes about a microsecond, resolving under half
+of one, and a save under two. test/scale.stet measures these. A bookmarked name costs the volume
+some memory for good, but bookmarking it again or saving it costs no more.
 
 ## What's proved
 These hold for every call that returns.
