@@ -38,7 +38,27 @@ data Part {
   marks: List<Bookmark> = [],
 }
 
-data Library { volume: Volume = Volume.new(1), folders: List<FileId> = [], parts: List<Part> = [] }
+// `top` is the path of the folder that holds the library, and is empty for the root.
+data Library {
+  top: Text,
+  volume: Volume = Volume.new(1),
+  folders: List<FileId> = [],
+  parts: List<Part> = [],
+}
+
+// A library of four parts, each in its own folder.
+fn Library.new(top: Str) -> Library {
+  var library = Library { top }
+  if not top.is_empty() { library.volume.create_folder(top) }
+  for number in 0..4 {
+    folder = library.volume.create_folder("{top}/folder {number}")
+    library.folders.push(folder)
+    library.parts.push(Part { folder, name: "0.pdf" })
+    library.volume.create_file(library.part_path(number), library.contents(number))
+  }
+
+  library
+}
 
 fn Library.path(self, folder: FileId, name: Str) -> Text { "{@volume.paths(folder)[0]}/{name}" }
 
@@ -94,7 +114,35 @@ fn Library.act(edit self, number: Int, edit rng: Rng) {
 
 fn Library.move_folder(edit self, folder: FileId, parent: FileId, name: u64) {
   (source, target) = (@volume.paths(folder)[0], @path(parent, "{name}"))
-  @volume.rename(source, if target.starts_with("{source}/") { "/{name}" } else { target })
+  @volume.rename(source, if target.starts_with("{source}/") { "{@top}/{name}" } else { target })
+}
+
+// Whether a part is under a temporary name, or in one of the folders where parts are sorted.
+fn Library.is_parked(self, number: Int) -> Bool {
+  part = @parts[number]
+  not @folders.has(part.folder) or not part.name.ends_with(".pdf")
+}
+
+// Gives a part any name, scratch or ordinary, by a rename or an exchange. A new scan may then take
+// the name that it left.
+fn Library.renumber(edit self, number: Int, sorting: [FileId], edit rng: Rng) {
+  folder = if rng.chance(0.2) { sorting[rng.below(sorting.size)] } else { @folders[rng.below(2)] }
+  name = ["0.pdf", "1.pdf", "2.pdf", "0.pdf", "0.tmp", "1.bak", ".0.tmp"][rng.below(7)]
+  (path, target) = (@part_path(number), @path(folder, name))
+  if @parts.find_where(part => part.folder == folder and part.name == name) is some(other) {
+    if other == number or not @parts[other].unsaved.is_empty() { return }
+    @volume.exchange(path, target)
+    @parts[other].folder = @parts[number].folder
+    @parts[other].name = @parts[number].name
+  } else if @volume.lookup(target) is not none and rng.chance(0.5) {
+    @volume.exchange(path, target)
+  } else {
+    @volume.rename(path, target)
+    if rng.chance(0.4) { @volume.create_file(path, "stranger") }
+  }
+
+  @parts[number].folder = folder
+  @parts[number].name = name
 }
 
 fn Library.expect_found(self, number: Int, mark: Bookmark) {
@@ -115,18 +163,31 @@ fn Library.expect_found(self, number: Int, mark: Bookmark) {
 }
 
 test "bookmarks find each part's latest version while librarians and editors overlap" (seed: u64) {
-  var library = Library {}, rng = random.new(seed)
-  for number in 0..4 {
-    folder = library.volume.create_folder("/folder {number}")
-    library.folders.push(folder)
-    library.parts.push(Part { folder, name: "0.pdf" })
-    library.volume.create_file(library.part_path(number), library.contents(number))
-  }
-
+  var library = Library.new(""), rng = random.new(seed)
   for _ in 0..200 {
     library.act(rng.below(library.parts.size), edit rng)
     for number, part in library.parts {
       if not part.unsaved.is_empty() { continue }
+      for mark in part.marks { library.expect_found(number, mark) }
+    }
+  }
+}
+
+test "however parts are renumbered, one with an ordinary name has its own bookmarks" (seed: u64) {
+  var library = Library.new(each("", "/.library", "/.music.old")), rng = random.new(seed)
+  sorting = ["{library.top}/~Sorting", "/~Desk"].map(path => library.volume.create_folder(path))
+  for _ in 0..200 {
+    chosen = rng.below(library.parts.size)
+    if library.parts[chosen].unsaved.is_empty() and rng.chance(0.5) {
+      library.renumber(chosen, sorting, edit rng)
+    } else if library.is_parked(chosen) {
+      library.parts[chosen].marks.push(library.volume.bookmark(library.part_path(chosen)))
+    } else {
+      library.act(chosen, edit rng)
+    }
+
+    for number, part in library.parts {
+      if library.is_parked(number) or not part.unsaved.is_empty() { continue }
       for mark in part.marks { library.expect_found(number, mark) }
     }
   }
