@@ -7,6 +7,7 @@
 //
 // Some editors clear the name first, by removing the file or setting it aside as a backup. Its
 // trail then waits at the vacant name, and the next arrival there either takes it or ends the wait.
+import ./followers { Followers }
 import ./identities { FileId }
 import ./scratch { Shift }
 import ./tree { Kind, Place }
@@ -20,7 +21,7 @@ fn Spot.place(self) -> Place { Place { folder: @folder, name: @name } }
 
 // The latest version of a bookmarked file, which may be gone, and the name that it had last.
 // `former` is the name that its last move left, and that move may have set it aside. If the name
-// was removed while the file had others, `detour` is the trail of one of those.
+// was removed while the file had others, `detour` is a number that follows one of those.
 pub type Trail {
   pub readonly file: FileId,
   kind: Kind,
@@ -38,15 +39,13 @@ pub fn Trail.last_places(self) -> List<Place> {
   if @is_set_aside { [former, @place()] } else { [@place(), former] }
 }
 
-// Trails join when one bookmarked file replaces another. `height` is the longest chain of joins
-// that ends at a slot, and is kept logarithmic by joining the lower slot to the higher.
-type Slot { state: State, height: u8 = 0 }
-type State = open(Trail) | joined(Size)
-
-// A trail's number is its index in `slots`. `named` has the open trails whose name is still there,
-// and `waiting` has those that wait at a vacant name. A trail is in each at most once.
+// A bookmark holds a number, and `followers` knows the index in `slots` of that number's trail.
+// `named` has the trails whose name is still there, and `waiting` has those that wait at a vacant
+// name. A trail is in each at most once. `free` has the slots that hold no trail.
 pub type Trails {
-  slots: List<Slot> = [],
+  followers: Followers = Followers.new(),
+  slots: List<Trail?> = [],
+  free: List<Size> = [],
   named: Map<Spot, Size> = Map(),
   waiting: Map<Spot, Size> = Map(),
 }
@@ -56,26 +55,13 @@ pub data Arrival { file: FileId, kind: Kind, place: Place }
 
 pub fn Trails.new() -> Trails { Trails {} }
 
-// Returns the number of this name's trail, and starts one if it has none.
+// Returns a number that follows this name's trail, and starts one if it has none.
 pub fn Trails.follow(edit self, file: FileId, kind: Kind, place: Place) -> Size {
-  number = @named.get_or_insert(spot_of(place), @slots.size)
-  if number == @slots.size {
-    @slots.push(Slot { state: :open(Trail { file, kind, spot: spot_of(place) }) })
-  }
-
-  number
+  @followers.enroll(@start(file, kind, place))
 }
 
-// Returns where a trail has led, or none if there's no trail with this number.
-pub fn Trails.get(self, number: Size) -> read Trail? {
-  var at = number
-  loop {
-    match (try @slots.get(at)).state {
-      :open(trail) => return trail
-      :joined(next) => at = next
-    }
-  }
-}
+// Returns the trail that a number follows, or none if the number was never issued.
+pub fn Trails.get(self, number: Size) -> read Trail? { @trail(try @followers.trail_of(number)) }
 
 // Follows a trail's detours to their end. There's no cycle, since a detour is made to a trail that
 // still has its name, and such a trail has no detour.
@@ -87,26 +73,26 @@ pub fn Trails.latest(self, trail: Trail) -> read Trail {
 
 // A file that's made where one was merely removed isn't a save, since nothing ties the two.
 pub fn Trails.created(edit self, arrival: Arrival) {
-  number = @end_wait(arrival) else return
-  if @open(number).is_set_aside { @hand_over(number, none, arrival) }
+  slot = @end_wait(arrival) else return
+  if @trail(slot).is_set_aside { @hand_over(slot, none, arrival) }
 }
 
 pub fn Trails.linked(edit self, arrival: Arrival, shift: Shift) {
-  if @end_wait(arrival) is some(number) and shift == :back { @hand_over(number, none, arrival) }
+  if @end_wait(arrival) is some(slot) and shift == :back { @hand_over(slot, none, arrival) }
 }
 
 // `left` is one of the names that the file still has, if any.
 pub fn Trails.removed(edit self, place: Place, file: FileId, left: Place?) {
-  number = take_at(edit @named, place) else return
+  slot = take_at(edit @named, place) else return
 
   // A backup's trail belongs to the name that the file was set aside from.
-  if @open(number).is_set_aside { return }
-  @waiting.put(spot_of(place), number)
+  if @trail(slot).is_set_aside { return }
+  @waiting.put(spot_of(place), slot)
 
   // The two trails don't join, as a save may yet come to this name and leave the other alone.
   if left is some(other) {
     detour = @follow(file, :file, other)
-    @open(number).detour = detour
+    @trail(slot).detour = detour
   }
 }
 
@@ -115,12 +101,12 @@ pub fn Trails.renamed(edit self, source: Place, arrival: Arrival, shift: Shift) 
   waiting = @end_wait(arrival)
   if take_at(edit @named, arrival.place) is some(replaced) {
     // Backups of unrelated files can share a name, so one isn't a version of the last.
-    is_backup = shift == :aside and (own is not none or @open(replaced).is_set_aside)
+    is_backup = shift == :aside and (own is not none or @trail(replaced).is_set_aside)
     if not is_backup { return @hand_over(replaced, own, arrival) }
   }
 
-  if waiting is some(number) and shift == :back { return @hand_over(number, own, arrival) }
-  if own is some(number) { @carry(number, arrival.place, shift) }
+  if waiting is some(slot) and shift == :back { return @hand_over(slot, own, arrival) }
+  if own is some(slot) { @carry(slot, arrival.place, shift) }
 }
 
 // Two files have traded names, and `shift` is that of the file that's now at `other`. Between
@@ -132,66 +118,75 @@ pub fn Trails.exchanged(edit self, one: Arrival, other: Arrival, shift: Shift) {
     :level => {
       from_one = @lift(one.place)
       from_other = @lift(other.place)
-      if from_one is some(number) { @carry(number, other.place, :level) }
-      if from_other is some(number) { @carry(number, one.place, :level) }
+      if from_one is some(slot) { @carry(slot, other.place, :level) }
+      if from_other is some(slot) { @carry(slot, one.place, :level) }
     }
   }
 }
 
+// Returns the slot of this name's trail, and starts one if it has none.
+fn Trails.start(edit self, file: FileId, kind: Kind, place: Place) -> Size {
+  vacant = @free.last() else @slots.size
+  slot = @named.get_or_insert(spot_of(place), vacant)
+  if slot == vacant {
+    if @free.pop() is none { @slots.push(none) }
+    @slots[slot] = Trail { file, kind, spot: spot_of(place) }
+  }
+
+  slot
+}
+
+// Frees the slot of a trail that has no followers and is in neither map.
+fn Trails.discard(edit self, slot: Size) {
+  @slots[slot] = none
+  @free.push(slot)
+}
+
 // Takes the trail off a name that its file is leaving, if it has one.
 fn Trails.lift(edit self, place: Place) -> Size? {
-  number = try take_at(edit @named, place)
-  @unindex(number)
-  number
+  slot = try take_at(edit @named, place)
+  @unindex(slot)
+  slot
 }
 
 // Ends any wait at the arrival's name. Returns the trail, if it's for the same kind of file.
 fn Trails.end_wait(edit self, arrival: Arrival) -> Size? {
-  number = try take_at(edit @waiting, arrival.place)
-  if @open(number).kind == arrival.kind { number } else { none }
+  slot = try take_at(edit @waiting, arrival.place)
+  if @trail(slot).kind == arrival.kind { slot } else { none }
 }
 
 // Moves a lifted trail along with its file.
-fn Trails.carry(edit self, number: Size, place: Place, shift: Shift) {
-  edit trail = @open(number)
+fn Trails.carry(edit self, slot: Size, place: Place, shift: Shift) {
+  edit trail = @trail(slot)
   former = replace(edit trail.spot, spot_of(place))
   trail.former = former
   trail.is_set_aside = shift == :aside
-  if shift == :aside { @waiting.put(former, number) }
-  @named.put(spot_of(place), number)
+  if shift == :aside { @waiting.put(former, slot) }
+  @named.put(spot_of(place), slot)
 }
 
 // Passes a trail to the file that was swapped in, which may bring a lifted trail of its own.
-fn Trails.hand_over(edit self, number: Size, own: Size?, arrival: Arrival) {
-  @unindex(number)
-  kept = if own is some(other) { @join(number, other) } else { number }
-  @open(kept) = Trail { file: arrival.file, kind: arrival.kind, spot: spot_of(arrival.place) }
-  @named.put(spot_of(arrival.place), kept)
+fn Trails.hand_over(edit self, slot: Size, own: Size?, arrival: Arrival) {
+  @unindex(slot)
+  if own is some(other) {
+    @followers.merge(other, slot)
+    @discard(other)
+  }
+
+  @slots[slot] = Trail { file: arrival.file, kind: arrival.kind, spot: spot_of(arrival.place) }
+  @named.put(spot_of(arrival.place), slot)
 }
 
 // Only a trail that's set aside can be in both maps, and so still be in one after leaving the
 // other.
-fn Trails.unindex(edit self, number: Size) {
-  trail = @open(number)
+fn Trails.unindex(edit self, slot: Size) {
+  trail = @trail(slot)
   if not trail.is_set_aside { return }
-  if @named.get(trail.spot) == number { @named.swap_remove(trail.spot) }
-  if trail.former is some(former) and @waiting.get(former) == number {
-    @waiting.swap_remove(former)
-  }
+  if @named.get(trail.spot) == slot { @named.swap_remove(trail.spot) }
+  if trail.former is some(former) and @waiting.get(former) == slot { @waiting.swap_remove(former) }
 }
 
-// Returns the one of the two trails that stays open.
-fn Trails.join(edit self, one: Size, other: Size) -> Size {
-  (low, high) = if @slots[one].height < @slots[other].height { (one, other) } else { (other, one) }
-  @slots[low].state = :joined(high)
-  @slots[high].height = max(@slots[high].height, @slots[low].height + 1)
-  high
-}
-
-fn Trails.open(self, number: Size) -> edit Trail {
-  :open(trail) = edit @slots[number].state else panic("only open trails are indexed by name")
-  trail
-}
+fn Trails.trail(self, slot: Size) -> edit Trail { @slots[slot] else panic("the slot is in use") }
 
 fn take_at(edit trails: Map<Spot, Size>, place: Place) -> Size? {
   if trails.is_empty() { none } else { trails.swap_remove(spot_of(place)) }

@@ -1,3 +1,4 @@
+import ./followers { height, token_count }
 import ./tree { root }
 
 fn file(number: Int) -> FileId { FileId { record: u32(number), reuse: 0 } }
@@ -13,6 +14,7 @@ test "saving and bookmarking again and again needs no more memory" {
   }
 
   expect trails.slots.size == 1 and trails.named.size == 1
+  expect token_count(trails.followers) == 1
   expect trails.get(0)?.file == file(1000) and trails.get(1) is none
 }
 
@@ -24,7 +26,5 @@ test "joining many trails doesn't make a long chain" {
     trails.renamed(draft, Arrival { file: file(version), kind: :file, place: part }, :level)
   }
 
-  for slot in trails.slots {
-    if slot.state is :joined(next) { expect trails.slots[next].state is :open(_) }
-  }
+  expect height(trails.followers) <= 30 and trails.slots.size == 2
 }
