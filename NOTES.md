@@ -1,11 +1,11 @@
 # Notes
 
 ## Open questions
-- **An editor keeps the old version as a backup. Which file wins?** SPEC.md asks both that a
-  surviving original wins and that replacement saves are recognized. Here the original wins, under
-  its backup name, and the answer offers the saved version beside it as a guess.
-- **Is a recognized replacement save a guess?** Here it is, with a label of its own. No volume can
-  tell an editor's save from a librarian dropping a different part on top.
+- **Which hidden folder is a library?** The volume can't tell /.library from /.Trash. Here a folder
+  with a scratch name is ordinary only for a file that was in it, and bookmarked, before it was set
+  aside.
+- **Is a returning part a save of the one whose name it takes?** Here it isn't, even if that one
+  never comes back, since the part "was moved, not saved". That's only known of a bookmarked part.
 
 ## Rules that must always hold
 1. A bookmark never mistakes a reused record number for my file.
@@ -15,6 +15,9 @@
 5. My bookmark keeps finding my part through any mix of moves, renames and replacement saves.
 6. A damaged bookmark is refused, and isn't taken for some other file's.
 7. A change that's refused leaves the volume as it was.
+8. However I renumber my parts by way of temporary names, each bookmark stays with its own part,
+   before and after saves.
+9. A part that an editor saves by way of a backup is still followed.
 
 ## Other rules
 - Names are compared byte for byte, so case matters. Extra slashes in a path are ignored, and a
@@ -29,5 +32,9 @@
 - A vacant name waits for its save without any time limit, since the volume has no clock.
 - A move to a scratch name, over a backup, doesn't count as a save of that backup if the file that
   moves is bookmarked or the backup was set aside from a bookmarked name.
+- A set-aside file comes back by a rename or an exchange of the name that it was set aside under.
+  Making, renaming or removing its other hard links doesn't bring it back.
+- If a part's own name is a scratch name, as `.1.pdf` is, any name that shows no more signs of being
+  one, such as `.2.pdf`, is ordinary for it.
 - A record number is retired after 2^32 files have used it. A volume has at most 2^32 records, and
   then refuses to create files. A folder can't have more names than that, and nor can a file.

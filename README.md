@@ -70,10 +70,28 @@ A scratch name starts with `.` or `~`, ends with `~`, or has the extension backu
 orig, part, temp or tmp. So does any path through a folder with such a name. An editor that uses
 other names is still found by `:last_name`, until its file is moved.
 
+### Renumbering
+When a file that was set aside under a scratch name is later renamed to an ordinary name, it was
+moved, not saved. Every bookmark that followed it then follows it again, including those made on its
+earlier versions. What took its old name meanwhile is no longer offered as its saved version, and
+keeps its own bookmarks. The file can pass through any number of scratch names, and parts can move
+in any order. The folders that it was already in, such as a hidden library, don't make its new name
+a scratch name. Renaming a folder above it doesn't bring it back.
+
+There are limits:
+- A real backup that's renamed to an ordinary name can't be told from this, so it counts as the part
+  too, and the saved version is no longer offered.
+- Until the file comes back, a new file under its old name looks like a save, and is offered as one.
+- If an editor replaces the file while it's set aside and its old name is taken, the new version can
+  only come back in its place after a plain rename over it, as from /x.tmp to /~Sorting/flute.pdf.
+  After other saves, the bookmarks stay with what took the old name.
+
 ## Speed
 With a million bookmarked parts, a reverse lookup takes about a microsecond, resolving under half
 of one, and a save under two. test/scale.stet measures these. A bookmarked name costs the volume
-some memory for good, but bookmarking it again or saving it costs no more.
+some memory for good, and a save costs none once its backup is gone. Bookmarking the name again
+costs no more, unless a backup was set aside since the last bookmark and is still there. That costs
+about 50 bytes, since the backup could come back for the older bookmarks alone.
 
 ## What's proved
 These hold for every call that returns.
@@ -88,6 +106,8 @@ These hold for every call that returns.
 - Reverse lookup returns exactly a file's current names, a file exists just as long as it has one,
   and each answer's path is right. Random changes are compared with a plain table of paths.
 - Which file is guessed, and by which clue. Random seasons overlap moves with nine ways of saving.
+- Renumbered parts keep their bookmarks. Random seasons move and exchange them among ordinary and
+  scratch names, in plain and hidden libraries.
 - A damaged bookmark is refused, by its CRC-32C. That doesn't stop a deliberate forgery.
 - Nothing scans the volume, with a million files, 200,000 names for one file, or folders nested
   200,000 deep.

@@ -116,7 +116,7 @@ pub fn Volume.link(edit self, existing: Str, path: Str) fails Refusal {
 pub fn Volume.rename(edit self, source: Str, target: Str) fails Refusal {
   (old_place, new_place) = (@tree.locate(source), @tree.locate(target))
   file = @tree.rename(old_place, new_place) else return
-  @trails.renamed(old_place, arrival(@tree, file, new_place), shift(source, target))
+  @trails.renamed(@tree, old_place, arrival(@tree, file, new_place), shift(source, target))
 }
 
 // Makes two files, or two folders, trade names in one step. Each keeps its identity.
@@ -125,7 +125,7 @@ pub fn Volume.exchange(edit self, one: Str, other: Str) fails Refusal {
   (one_file, other_file) = @tree.exchange(one_place, other_place) else return
   at_one = arrival(@tree, one_file, one_place)
   at_other = arrival(@tree, other_file, other_place)
-  @trails.exchanged(at_one, at_other, shift(one, other))
+  @trails.exchanged(@tree, at_one, at_other, shift(one, other))
 }
 
 // Removes a name of a file, or an empty folder. A file is gone once it has no names.

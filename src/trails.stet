@@ -2,15 +2,19 @@
 //
 // A save that swaps in a new file ends the old identity, and the part may have moved since it was
 // bookmarked, so the bookmark's own clues can all be stale. The volume therefore keeps a trail for
-// the name, which a move carries along and a save hands over. A trail keeps no history, so saves
-// cost no memory.
+// the name, which a move carries along and a save hands over. A trail keeps no history, so a
+// finished save costs no memory.
 //
 // Some editors clear the name first, by removing the file or setting it aside as a backup. Its
 // trail then waits at the vacant name, and the next arrival there either takes it or ends the wait.
-import ./followers { Followers }
+//
+// A librarian who renumbers parts makes the same moves, and only shows it by giving the set-aside
+// file an ordinary name again. So when a trail leaves such a file, its followers are kept as a
+// group, which the file takes back if it returns. Once the file is gone, the save is final.
+import ./followers { Followers, Group }
 import ./identities { FileId }
-import ./scratch { Shift }
-import ./tree { Kind, Place }
+import ./scratch { Home, Shift }
+import ./tree { Kind, Place, Tree }
 
 // A Place that owns its name.
 data Spot { folder: FileId, name: Text }
@@ -39,15 +43,24 @@ pub fn Trail.last_places(self) -> List<Place> {
   if @is_set_aside { [former, @place()] } else { [@place(), former] }
 }
 
+// A followed file's time under scratch names. `group` has the followers that it lost to the file
+// that took its old name, if one did.
+type Stay { home: Home, group: Group? = none }
+
+// The stays that a moving file takes along, and whether the move has ended any.
+type Departure { stays: List<Stay>, is_return: Bool }
+
 // A bookmark holds a number, and `followers` knows the index in `slots` of that number's trail.
 // `named` has the trails whose name is still there, and `waiting` has those that wait at a vacant
 // name. A trail is in each at most once. `free` has the slots that hold no trail.
+// `parked` has the stays of the file at each name, oldest first, as it can be set aside again.
 pub type Trails {
   followers: Followers = Followers.new(),
   slots: List<Trail?> = [],
   free: List<Size> = [],
   named: Map<Spot, Size> = Map(),
   waiting: Map<Spot, Size> = Map(),
+  parked: Map<Spot, List<Stay>> = Map(),
 }
 
 // A file that has just been given a name.
@@ -83,6 +96,7 @@ pub fn Trails.linked(edit self, arrival: Arrival, shift: Shift) {
 
 // `left` is one of the names that the file still has, if any.
 pub fn Trails.removed(edit self, place: Place, file: FileId, left: Place?) {
+  @settle(place)
   slot = take_at(edit @named, place) else return
 
   // A backup's trail belongs to the name that the file was set aside from.
@@ -96,7 +110,95 @@ pub fn Trails.removed(edit self, place: Place, file: FileId, left: Place?) {
   }
 }
 
-pub fn Trails.renamed(edit self, source: Place, arrival: Arrival, shift: Shift) {
+pub fn Trails.renamed(edit self, tree: Tree, source: Place, arrival: Arrival, shift: Shift) {
+  Departure { stays, is_return } = @depart(tree, source, arrival)
+
+  // If a parked file is replaced, only an editor's new version of it takes over its stays.
+  if @has_stays(arrival.place) {
+    is_known = is_return or not stays.is_empty() or @named.has(spot_of(source))
+    if is_known or shift == :aside { @settle(arrival.place) }
+  }
+
+  @move_trail(source, arrival, if is_return { :level } else { shift })
+  @park(arrival.place, stays)
+}
+
+// Two files have traded names, and `shift` is that of the file that's now at `other`. Between
+// ordinary names, each trail goes with its file. With a temporary name, it's a save, unless the
+// file that had that name is returning.
+pub fn Trails.exchanged(edit self, tree: Tree, one: Arrival, other: Arrival, shift: Shift) {
+  if shift == :aside { return @exchanged(tree, other, one, :back) }
+  incoming = @depart(tree, one.place, other)
+  outgoing = @depart(tree, other.place, one)
+  is_save = shift == :back and not incoming.is_return and not outgoing.is_return
+  @park(other.place, incoming.stays)
+  @park(one.place, outgoing.stays)
+  if is_save {
+    if @named.get(spot_of(other.place)) is some(slot) { @leave_behind(slot, spot_of(one.place)) }
+    return @move_trail(one.place, other, :back)
+  }
+
+  from_one = @lift(one.place)
+  from_other = @lift(other.place)
+  if from_one is some(slot) { @carry(slot, other.place, :level) }
+  if from_other is some(slot) { @carry(slot, one.place, :level) }
+}
+
+// Takes the stays off a name that its file is leaving. The move ends those for which the new name
+// is an ordinary one, and otherwise may begin another. It may free any trail that it empties,
+// so it has to run before one is lifted.
+fn Trails.depart(edit self, tree: Tree, source: Place, arrival: Arrival) -> Departure {
+  var stays = take_at(edit @parked, source) else []
+  if stays.find_where(stay => stay.home.is_ordinary(tree, arrival.place)) is some(first) {
+    for stay in stays.split_off(first) {
+      group = stay.group else continue
+      own = @start(arrival.file, arrival.kind, source)
+      other = @followers.withdraw(group, own)
+      if other != own { @prune(other) }
+      @prune(own)
+    }
+
+    return Departure { stays, is_return: true }
+  }
+
+  // This doesn't go by the shift, since a move out of a hidden library can reach a scratch name
+  // without gaining any marks.
+  if @named.has(spot_of(source)) {
+    home = Home.of(tree, source)
+    if not home.is_ordinary(tree, arrival.place) {
+      // The first two stays may be a move into a hidden library and one out of it. Later ones only
+      // last if they have a group, or a tour of scratch folders would slow down with each move.
+      if stays.size > 2 and stays[stays.size - 1].group is none { _ = stays.pop() }
+      stays.push(Stay { home })
+    }
+  }
+
+  Departure { stays, is_return: false }
+}
+
+fn Trails.has_stays(self, place: Place) -> Bool {
+  not @parked.is_empty() and @parked.has(spot_of(place))
+}
+
+fn Trails.park(edit self, place: Place, take stays: List<Stay>) {
+  if not stays.is_empty() { @parked.put(spot_of(place), stays) }
+}
+
+// A trail is about to leave the file that was last set aside at this spot.
+fn Trails.leave_behind(edit self, slot: Size, spot: Spot) {
+  edit stays = @parked[spot]
+  stays[stays.size - 1].group = @followers.enclose(slot)
+}
+
+// The file at this name can no longer return, so its groups stay with the saved versions.
+fn Trails.settle(edit self, place: Place) {
+  for stay in take_at(edit @parked, place) else return {
+    if stay.group is some(group) { @prune(@followers.dissolve(group)) }
+  }
+}
+
+// Carries or hands over the trails that a rename touches.
+fn Trails.move_trail(edit self, source: Place, arrival: Arrival, shift: Shift) {
   own = @lift(source)
   waiting = @end_wait(arrival)
   if take_at(edit @named, arrival.place) is some(replaced) {
@@ -109,21 +211,6 @@ pub fn Trails.renamed(edit self, source: Place, arrival: Arrival, shift: Shift) 
   if own is some(slot) { @carry(slot, arrival.place, shift) }
 }
 
-// Two files have traded names, and `shift` is that of the file that's now at `other`. Between
-// ordinary names, each trail goes with its file. With a temporary name, it's a save.
-pub fn Trails.exchanged(edit self, one: Arrival, other: Arrival, shift: Shift) {
-  match shift {
-    :back => @renamed(one.place, other, :back)
-    :aside => @renamed(other.place, one, :back)
-    :level => {
-      from_one = @lift(one.place)
-      from_other = @lift(other.place)
-      if from_one is some(slot) { @carry(slot, other.place, :level) }
-      if from_other is some(slot) { @carry(slot, one.place, :level) }
-    }
-  }
-}
-
 // Returns the slot of this name's trail, and starts one if it has none.
 fn Trails.start(edit self, file: FileId, kind: Kind, place: Place) -> Size {
   vacant = @free.last() else @slots.size
@@ -134,6 +221,16 @@ fn Trails.start(edit self, file: FileId, kind: Kind, place: Place) -> Size {
   }
 
   slot
+}
+
+// Ends a trail if it has lost all of its followers.
+fn Trails.prune(edit self, slot: Size) {
+  if @followers.uses(slot) { return }
+  @unindex(slot)
+  spot = @trail(slot).spot
+  if @named.get(spot) == slot { @named.swap_remove(spot) }
+  if @waiting.get(spot) == slot { @waiting.swap_remove(spot) }
+  @discard(slot)
 }
 
 // Frees the slot of a trail that has no followers and is in neither map.
@@ -167,6 +264,8 @@ fn Trails.carry(edit self, slot: Size, place: Place, shift: Shift) {
 
 // Passes a trail to the file that was swapped in, which may bring a lifted trail of its own.
 fn Trails.hand_over(edit self, slot: Size, own: Size?, arrival: Arrival) {
+  trail = @trail(slot)
+  if trail.is_set_aside and @named.get(trail.spot) == slot { @leave_behind(slot, trail.spot) }
   @unindex(slot)
   if own is some(other) {
     @followers.merge(other, slot)
@@ -188,6 +287,6 @@ fn Trails.unindex(edit self, slot: Size) {
 
 fn Trails.trail(self, slot: Size) -> edit Trail { @slots[slot] else panic("the slot is in use") }
 
-fn take_at(edit trails: Map<Spot, Size>, place: Place) -> Size? {
-  if trails.is_empty() { none } else { trails.swap_remove(spot_of(place)) }
+fn take_at<T>(edit index: Map<Spot, T>, place: Place) -> T? {
+  if index.is_empty() { none } else { index.swap_remove(spot_of(place)) }
 }

@@ -8,9 +8,15 @@ const draft = Place { folder: root, name: "draft" }
 
 test "saving and bookmarking again and again needs no more memory" {
   var trails = Trails.new()
+  tree = Tree.new()
   for version in 1..1000 {
     expect trails.follow(file(version), :file, part) == 0
-    trails.renamed(draft, Arrival { file: file(version + 1), kind: :file, place: part }, :level)
+    trails.renamed(
+      tree,
+      draft,
+      Arrival { file: file(version + 1), kind: :file, place: part },
+      :level,
+    )
   }
 
   expect trails.slots.size == 1 and trails.named.size == 1
@@ -20,11 +26,40 @@ test "saving and bookmarking again and again needs no more memory" {
 
 test "joining many trails doesn't make a long chain" {
   var trails = Trails.new()
+  tree = Tree.new()
   _ = trails.follow(file(1), :file, part)
   for version in 2..1000 {
     _ = trails.follow(file(version), :file, draft)
-    trails.renamed(draft, Arrival { file: file(version), kind: :file, place: part }, :level)
+    trails.renamed(tree, draft, Arrival { file: file(version), kind: :file, place: part }, :level)
   }
 
   expect height(trails.followers) <= 30 and trails.slots.size == 2
+}
+
+fn at(place: Place, number: Int) -> Arrival { Arrival { file: file(number), kind: :file, place } }
+
+test "a save by way of a backup leaves nothing behind once the backup is gone or back" {
+  var trails = Trails.new()
+  tree = Tree.new()
+  _ = trails.follow(file(1), :file, part)
+  ending = each("removed", "replaced", "undone", "exchanged")
+  for version in 1..1000 {
+    backup = Place { folder: root, name: if ending == "replaced" { "part~" } else { "{version}~" } }
+    if ending == "exchanged" {
+      trails.exchanged(tree, at(part, version + 1), at(backup, version), :aside)
+    } else {
+      trails.renamed(tree, part, at(backup, version), :aside)
+      trails.created(at(part, version + 1))
+    }
+
+    match ending {
+      "replaced" => {}
+      "undone" => trails.renamed(tree, backup, at(part, version), :back)
+      else => trails.removed(backup, file(version), none)
+    }
+  }
+
+  trails.removed(Place { folder: root, name: "part~" }, file(999), none)
+  expect trails.parked.is_empty() and trails.waiting.is_empty() and trails.named.size == 1
+  expect trails.slots.size <= 2 and token_count(trails.followers) == 1
 }

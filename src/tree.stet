@@ -148,7 +148,7 @@ pub fn Tree.path_of(self, place: Place) -> Text {
 }
 
 // The place of the folder that this place is in, or none if that's the root.
-fn Tree.place_above(self, place: Place) -> Place? {
+pub fn Tree.place_above(self, place: Place) -> Place? {
   from self
 
   @first_place(place.folder)

@@ -108,8 +108,12 @@ fn Library.act(edit self, number: Int, edit rng: Rng) {
     }
     4 if is_free and @volume.lookup(elsewhere) is not none => @volume.remove(elsewhere)
     5 => @move_folder(@parts[number].folder, folder, rng.next())
-    else => @parts[number].marks.push(@volume.bookmark(path))
+    else => @bookmark(number)
   }
+}
+
+fn Library.bookmark(edit self, number: Int) {
+  @parts[number].marks.push(@volume.bookmark(@part_path(number)))
 }
 
 fn Library.move_folder(edit self, folder: FileId, parent: FileId, name: u64) {
@@ -175,13 +179,20 @@ test "bookmarks find each part's latest version while librarians and editors ove
 
 test "however parts are renumbered, one with an ordinary name has its own bookmarks" (seed: u64) {
   var library = Library.new(each("", "/.library", "/.music.old")), rng = random.new(seed)
-  sorting = ["{library.top}/~Sorting", "/~Desk"].map(path => library.volume.create_folder(path))
+  desk = each("{library.top}/~Desk", "/~Desk")
+  sorting = ["{library.top}/~Sorting", desk].map(path => library.volume.create_folder(path))
+
+  // A hidden folder is a scratch folder for a file that was first bookmarked outside it.
+  if not desk.starts_with(library.top) {
+    for number in 0..library.parts.size { library.bookmark(number) }
+  }
+
   for _ in 0..200 {
     chosen = rng.below(library.parts.size)
     if library.parts[chosen].unsaved.is_empty() and rng.chance(0.5) {
       library.renumber(chosen, sorting, edit rng)
     } else if library.is_parked(chosen) {
-      library.parts[chosen].marks.push(library.volume.bookmark(library.part_path(chosen)))
+      library.bookmark(chosen)
     } else {
       library.act(chosen, edit rng)
     }
