@@ -109,7 +109,7 @@ These hold for every call that returns.
 - Renumbered parts keep their bookmarks. Random seasons move and exchange them among ordinary and
   scratch names, in plain and hidden libraries.
 - A damaged bookmark is refused, by its CRC-32C. That doesn't stop a deliberate forgery.
-- Nothing scans the volume, with a million files, 200,000 names for one file, or folders nested
-  200,000 deep.
+- Nothing scans the volume, with a million files, 200,000 parked scans that had one name, 200,000
+  names for one file, or folders nested 200,000 deep.
 
 The volume's own indexes and sums are checked at run time.

@@ -4,6 +4,7 @@ import bookmarks { Bookmark, FileId, Volume }
 
 fn main() {
   for works in [10, 10_000] { large_library(works) }
+  parked_scans(200_000)
   many_names(200_000)
   deep_folders(200_000)
 }
@@ -60,8 +61,51 @@ fn large_library(works: Int) {
     )
   })
 
+  timed("save with a backup", count, step => {
+    volume.rename(moved[step], "/scan.bak")
+    volume.create_file(moved[step], "rescan")
+    volume.remove("/scan.bak")
+  })
+
   volume.remove_all("/Library")
   timed("resolve a lost part", count, step => check(volume.resolve(marks[step]) is :missing))
+}
+
+// Each scan looks like a save of the one before, until they're filed.
+fn parked_scans(count: Int) {
+  Console.print("{count.with_commas()} scans that all had one name")
+  var volume = Volume.new(4), marks = List<Bookmark>()
+  for folder in ["/~Sorting", "/Parts"] { volume.create_folder(folder) }
+  timed("scan and park", count, step => {
+    volume.create_file("/scan.pdf", "scan")
+    marks.push(volume.bookmark("/scan.pdf"))
+    volume.rename("/scan.pdf", "/~Sorting/{step}.pdf")
+  })
+
+  last = volume.create_file("/scan.pdf", "scan")
+  timed("resolve a parked scan", count, step => {
+    check(volume.resolve(marks[step]) is :original(found) and found.newer?.file == last)
+  })
+
+  timed("file a scan", count, step => {
+    at = scattered(step, count)
+    volume.rename("/~Sorting/{at}.pdf", "/Parts/{at}.pdf")
+  })
+
+  for step, mark in marks {
+    check(
+      volume.resolve(mark) is :original(found)
+        and found.path == "/Parts/{step}.pdf"
+        and found.newer is none
+    )
+  }
+
+  var path = "/Parts/0.pdf"
+  timed("tour scratch folders", count, step => {
+    volume.create_folder("/~{step}")
+    volume.rename(path, "/~{step}/0.pdf")
+    path = "/~{step}/0.pdf"
+  })
 }
 
 fn many_names(count: Int) {
