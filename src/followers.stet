@@ -139,6 +139,7 @@ fn Followers.split_at(edit self, token: Size) -> (Size?, Size?) {
 }
 
 // Joins two rows, and returns the root. A token's priority is the hash of its index.
+// allow(may-not-terminate): each call goes one level down a treap.
 fn Followers.concat(edit self, before: Size?, after: Size?) -> Size? {
   first = before else return after
   second = after else return first

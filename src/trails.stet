@@ -126,6 +126,7 @@ pub fn Trails.renamed(edit self, tree: Tree, source: Place, arrival: Arrival, sh
 // Two files have traded names, and `shift` is that of the file that's now at `other`. Between
 // ordinary names, each trail goes with its file. With a temporary name, it's a save, unless the
 // file that had that name is returning.
+// allow(may-not-terminate): it calls itself once, and not with :aside.
 pub fn Trails.exchanged(edit self, tree: Tree, one: Arrival, other: Arrival, shift: Shift) {
   if shift == :aside { return @exchanged(tree, other, one, :back) }
   incoming = @depart(tree, one.place, other)
