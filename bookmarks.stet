@@ -61,6 +61,14 @@ pub fn Volume.resolve(self, mark: Bookmark) -> Resolution {
   // A guess is a file that exists, and is of the bookmarked kind.
   claim if result is :guess(guess) { @kind(guess.file) == mark.kind }
 
+  // So is a newer version, which is never the original itself.
+  claim if result is :original(found) and found.newer is some(newer) {
+    @has(newer.file)
+      and @kind(newer.file) == mark.kind
+      and newer.file != found.file
+      and newer.clue == :swapped_in
+  }
+
   resolution.resolve(mark, @serial, @tree, @trails)
 }
 
