@@ -21,6 +21,7 @@ pub type Unreadable = bookmark.Unreadable
 
 // A volume can't be copied, since two copies would give one identity to different files.
 pub unique type Volume { pub readonly serial: u64, tree: Tree, trails: Trails }
+  claim @tree.names_every_file()
   // Once a file is gone, no change gives its identity to another.
   claim every pub method {
     every file: FileId { not (old self).has_lost(file) or @has_lost(file) }

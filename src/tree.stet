@@ -2,6 +2,8 @@
 //
 // A folder's entry leads to a file, and the file's link leads back to that entry. Each holds the
 // other's position, so a name is stored once, and is added or removed in constant time.
+part tree_rules
+
 import ./identities { FileId, Identities }
 
 pub type Kind = file | folder
@@ -34,6 +36,7 @@ type Link { folder: FileId, entry: u32 }
 
 // Most files have one name, so the first link is inline and costs no allocation.
 type Links { first: Link? = none, others: List<Link> = [] }
+  claim if @first is none { @others.is_empty() }
 
 type Body = file(List<u8>) | folder(Box<Map<Text, Entry>>)
 type Node { links: Links = Links {}, body: Body }
@@ -41,20 +44,27 @@ type Node { links: Links = Links {}, body: Body }
 // `nodes` is indexed by record number.
 pub type Tree { identities: Identities, nodes: List<Node> }
   // No change brings back the identity of a file that's gone, or forgets that one was issued.
-  claim every method except [entries] {
+  claim every method {
     every id: FileId {
       (not (old self).was_issued(id) or @was_issued(id))
         and (not (old self).has_ended(id) or @has_ended(id))
     }
+  }
+  claim @is_linked()
+  // A file has no name only partway through a change.
+  claim every pub method {
+    if (old self).names_every_file() { @names_every_file() }
   }
 
 // The first identity that a volume issues.
 pub const root = FileId { record: 0, reuse: 0 }
 
 pub fn Tree.new() -> Tree {
-  var tree = Tree { identities: Identities.new(), nodes: [] }
-  _ = tree.add_node(:folder(Box.of(Map()))) else panic("a new volume has room for its root")
-  tree
+  claim result.names_every_file()
+
+  var identities = Identities.new()
+  _ = identities.issue() else panic("a new volume has room for its root")
+  Tree { identities, nodes: [Node { body: :folder(Box.of(Map())) }] }
 }
 
 pub fn Tree.has(self, file: FileId) -> Bool { @identities.is_live(file) }
@@ -74,10 +84,13 @@ pub fn Tree.kind(self, file: FileId) -> Kind? {
 // Walks to the folder that holds the path's last name. That name doesn't have to exist.
 pub fn Tree.locate(self, path: Str) -> Place fails Refusal {
   from path
+  claim if succeeds { @is_folder(result.folder) }
 
   if not is_valid_path(path) { fail :invalid_path }
   var folder = root, last = path[..0]
   for name in path.split('/') {
+    invariant @is_folder(folder)
+
     if name.is_empty() { continue }
     if not last.is_empty() {
       folder = @entries(folder).get(last)?.file else fail :not_found
@@ -183,14 +196,22 @@ pub fn Tree.write(edit self, file: FileId, take contents: List<u8>) fails Refusa
 }
 
 pub fn Tree.create_file(edit self, place: Place, take contents: List<u8>) -> FileId fails Refusal {
+  proved require @is_folder(place.folder)
+
   @create(place, :file(contents))
 }
 
 pub fn Tree.create_folder(edit self, place: Place) -> FileId fails Refusal {
+  proved require @is_folder(place.folder)
+
   @create(place, :folder(Box.of(Map())))
 }
 
 fn Tree.create(edit self, place: Place, take body: Body) -> FileId fails Refusal {
+  proved require @is_folder(place.folder)
+  proved require body.entry_list().size == 0
+  claim if (old self).names_every_file() { @names_every_file() }
+
   if @occupant(place) is not none { fail :already_exists }
   file = @add_node(body) else fail :volume_full
   @attach(file, place)
@@ -199,6 +220,8 @@ fn Tree.create(edit self, place: Place, take body: Body) -> FileId fails Refusal
 
 // Gives a file one more name. A folder has only one, so that no folder can be inside itself.
 pub fn Tree.link(edit self, existing: Place, place: Place) -> FileId fails Refusal {
+  proved require @is_folder(place.folder)
+
   file = @occupant(existing) else fail :not_found
   if @kind(file) == :folder { fail :is_a_folder }
   if @occupant(place) is not none { fail :already_exists }
@@ -209,6 +232,8 @@ pub fn Tree.link(edit self, existing: Place, place: Place) -> FileId fails Refus
 // Moves a name, and replaces what's at the target, as POSIX's rename does. Returns the file that
 // moved, or none if both places already led to it.
 pub fn Tree.rename(edit self, source: Place, target: Place) -> FileId? fails Refusal {
+  proved require @is_folder(source.folder), @is_folder(target.folder)
+
   file = @movable_occupant(source)
   replaced = @occupant(target)
   if replaced == file { return none }
@@ -227,6 +252,8 @@ pub fn Tree.rename(edit self, source: Place, target: Place) -> FileId? fails Ref
 // Makes two files, or two folders, trade names. Returns the files that are now at the two places,
 // or none if both already led to the same file.
 pub fn Tree.exchange(edit self, one: Place, other: Place) -> (FileId, FileId)? fails Refusal {
+  proved require @is_folder(one.folder), @is_folder(other.folder)
+
   one_file = @movable_occupant(one)
   other_file = @movable_occupant(other)
   if one_file == other_file { return none }
@@ -264,6 +291,12 @@ pub fn Tree.remove_all(edit self, place: Place, removed: fn(Place, FileId, Place
   // A list takes the place of recursion, since folders can be nested to any depth.
   var open: List<FileId> = if @has_entries(top) { [top] } else { [] }
   while open.last() is some(folder) {
+    invariant if (old self).names_every_file() { @names_every_file() }
+    invariant every held in open { @has(held) or @entries_of(held).size == 0 }
+    invariant @has(place.folder) or @entries_of(place.folder).size == 0
+    invariant if @child(place.folder, place.name) is some(file) { file == top }
+    invariant if open.is_empty() { @entries_of(top).size == 0 } else { open[0] == top }
+
     if not @has_entries(folder) {
       _ = open.pop()
       continue
@@ -296,6 +329,22 @@ fn Tree.has_entries(self, file: FileId) -> Bool {
 
 // Removes a name, and the file too if that was its last.
 fn Tree.unlink(edit self, place: Place) {
+  proved require @has(place.folder) or @entries_of(place.folder).size == 0
+  proved require if @child(place.folder, place.name) is some(file) { @entries_of(file).size == 0 }
+  claim if (old self).names_every_file() { @names_every_file() }
+  claim every other: FileId {
+    if other != (old self).child(place.folder, place.name) {
+      @is_folder(other) == (old self).is_folder(other)
+    }
+  }
+
+  claim every other: FileId {
+    @entries_of(other).size
+      == (old self).entries_of(other).size - Int(other.record == place.folder.record)
+  }
+
+  claim @differs_at(old self, place, none)
+
   file = @detach(place)
   if @nodes[file.record].links.size() == 0 {
     @nodes[file.record] = Node { body: :file([]) }
@@ -304,11 +353,25 @@ fn Tree.unlink(edit self, place: Place) {
 }
 
 fn Tree.add_node(edit self, take body: Body) -> FileId? {
+  proved require body.entry_list().size == 0
+  claim if result is some(file) {
+    @is_nameless(file) and not (old self).was_issued(file)
+  } else {
+    identical(self, old self)
+  }
+
+  claim every other: FileId {
+    if result != other {
+      @has(other) == (old self).has(other)
+        and if @has(other) { identical(@nodes[other.record], (old @nodes)[other.record]) }
+    }
+  }
+
   file = try @identities.issue()
   if file.record == @nodes.size {
     @nodes.push(Node { body })
   } else {
-    @nodes[file.record].body = body
+    @nodes[file.record] = Node { body }
   }
 
   file
@@ -316,20 +379,45 @@ fn Tree.add_node(edit self, take body: Body) -> FileId? {
 
 // Gives the file a name at a vacant place.
 fn Tree.attach(edit self, file: FileId, place: Place) {
-  link = Link { folder: place.folder, entry: u32(@entries(place.folder).size) }
+  proved require @has(file), file != root, @is_folder(place.folder)
+  proved require @child(place.folder, place.name) is none
+  proved require if @is_folder(file) { @is_nameless(file) }
+  claim @has_same_files(old self)
+  claim every other: FileId {
+    @links_of(other).size == (old self).links_of(other).size + Int(other.record == file.record)
+  }
+
+  claim @differs_at(old self, place, file)
+
+  link = Link { folder: place.folder, entry: u32(@nodes[place.folder.record].entries().size) }
   entry = Entry { file, link: u32(@nodes[file.record].links.size()) }
-  @entries(place.folder)[place.name] = entry
+  @nodes[place.folder.record].entries()[place.name] = entry
   @nodes[file.record].links.push(link)
 }
 
 // Takes a name away from its file, and returns the file.
 fn Tree.detach(edit self, place: Place) -> FileId {
-  entry = @entries(place.folder).swap_remove(place.name) else panic("the place is occupied")
+  proved require @has(place.folder) or @entries_of(place.folder).size == 0
+  claim @has_same_files(old self)
+  claim result == (old self).child(place.folder, place.name), @has(result), result != root
+  claim every other: FileId {
+    @links_of(other).size == (old self).links_of(other).size - Int(other.record == result.record)
+  }
+
+  claim every other: FileId {
+    @entries_of(other).size
+      == (old self).entries_of(other).size - Int(other.record == place.folder.record)
+  }
+
+  claim @differs_at(old self, place, none)
+
+  entry = @nodes[place.folder.record].entries().swap_remove(place.name)
+    else panic("the place is occupied")
 
   // The folder's last entry has moved into the gap, so its file's link has to follow.
   gap = @nodes[entry.file.record].links.at(entry.link).entry
-  if gap < @entries(place.folder).size {
-    moved = @entries(place.folder).value_at(gap)
+  if gap < @nodes[place.folder.record].entries().size {
+    moved = @nodes[place.folder.record].entries().value_at(gap)
     @nodes[moved.file.record].links.at(moved.link).entry = gap
   }
 
@@ -338,18 +426,66 @@ fn Tree.detach(edit self, place: Place) -> FileId {
   last = links.pop()
   if entry.link < links.size() {
     links.at(entry.link) = last
-    @entries(last.folder).value_at(last.entry).link = entry.link
+    @nodes[last.folder.record].entries().value_at(last.entry).link = entry.link
+  }
+
+  // Only the last entry and the last link have moved, and what led to each has followed it.
+  spec before = old self
+  spec last_entry = before.entries_of(place.folder).size - 1
+  spec last_link = before.links_of(entry.file).size - 1
+  prove gap <= last_entry
+    and before.entries_of(place.folder)[gap].value == entry
+    and before.entries_of(place.folder)[gap].key == place.name
+  prove every id: FileId {
+    @entries_of(id).size == before.entries_of(id).size - Int(id.record == place.folder.record)
+  }
+
+  prove every id: FileId {
+    @links_of(id).size == before.links_of(id).size - Int(id.record == entry.file.record)
+  }
+
+  prove every id: FileId {
+    every at in 0..@entries_of(id).size {
+      was = before.entries_of(id)[if id == place.folder and at == gap { last_entry } else { at }]
+      now = @entries_of(id)[at]
+      if before.has(id) {
+        now.key == was.key
+          and now.value.file == was.value.file
+          and now.value.link
+            == if was.value.file == entry.file and was.value.link == last_link {
+              entry.link
+            } else {
+              was.value.link
+            }
+      }
+    }
+  }
+
+  prove every id: FileId {
+    every at in 0..@links_of(id).size {
+      was = before.links_of(id)[if id == entry.file and at == entry.link { last_link } else { at }]
+      now = @links_of(id)[at]
+      if before.has(id) {
+        now.folder == was.folder
+          and now.entry
+            == if was.folder == place.folder and was.entry == last_entry { gap } else { was.entry }
+      }
+    }
   }
 
   entry.file
 }
 
-fn Tree.entries(self, folder: FileId) -> edit Map<Text, Entry> {
-  :folder(entries) = edit @nodes[folder.record].body else panic("only a folder has entries")
+fn Tree.entries(self, folder: FileId) -> read Map<Text, Entry> { @nodes[folder.record].entries() }
+
+fn Node.entries(self) -> edit Map<Text, Entry> {
+  :folder(entries) = edit @body else panic("only a folder has entries")
   entries.value
 }
 
 fn Links.size(self) -> Int {
+  claim result == @items().size
+
   if @first is none { 0 } else { 1 + @others.size }
 }
 
@@ -358,9 +494,13 @@ fn Links.at(self, index: Int) -> edit Link {
 }
 
 fn Links.push(edit self, link: Link) {
+  claim @items() == (old self).items() + [link]
+
   if @first is none { @first = link } else { @others.push(link) }
 }
 
 fn Links.pop(edit self) -> Link {
+  claim (old self).items() == @items() + [result]
+
   @others.pop() else @first.take() else panic("the file has a name")
 }

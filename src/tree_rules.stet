@@ -1,0 +1,104 @@
+// What it means for a tree to be sound. These definitions are only for claims, and never run.
+part of tree
+
+// Whether each file but the root has a name.
+pub spec fn Tree.names_every_file(self) -> Bool {
+  every file: FileId { not @is_nameless(file) }
+}
+
+// The root is a folder with no name, any other folder has at most one, and the two directions
+// agree.
+spec fn Tree.is_linked(self) -> Bool {
+  @is_folder(root)
+    and @links_of(root).size == 0
+    and (every file: FileId {
+      if @has(file) { file.record < @nodes.size }
+    })
+    and (every folder: FileId {
+      if @is_folder(folder) { @links_of(folder).size <= 1 }
+    })
+    and @entries_lead_back()
+    and @links_lead_back()
+}
+
+// Each entry is for a file that exists, and that file has the link back to it.
+spec fn Tree.entries_lead_back(self) -> Bool {
+  every folder: FileId {
+    every at in 0..@entries_of(folder).size {
+      entry = @entries_of(folder)[at].value
+      if @has(folder) {
+        @has(entry.file)
+          and entry.link < @links_of(entry.file).size
+          and @links_of(entry.file)[entry.link].folder == folder
+          and @links_of(entry.file)[entry.link].entry == at
+      }
+    }
+  }
+}
+
+// Each link is to a folder that exists, and that folder has the entry for it.
+spec fn Tree.links_lead_back(self) -> Bool {
+  every file: FileId {
+    every at in 0..@links_of(file).size {
+      link = @links_of(file)[at]
+      if @has(file) {
+        @has(link.folder)
+          and link.entry < @entries_of(link.folder).size
+          and @entries_of(link.folder)[link.entry].value.file == file
+          and @entries_of(link.folder)[link.entry].value.link == at
+      }
+    }
+  }
+}
+
+spec fn Tree.is_nameless(self, file: FileId) -> Bool {
+  @has(file) and file != root and @links_of(file).size == 0
+}
+
+pub spec fn Tree.is_folder(self, file: FileId) -> Bool {
+  @has(file) and file.record < @nodes.size and @nodes[file.record].body is :folder(_)
+}
+
+spec fn Tree.entries_of(self, folder: FileId) -> [MapEntry<Text, Entry>] {
+  if folder.record < @nodes.size { @nodes[folder.record].body.entry_list() } else { [] }
+}
+
+spec fn Body.entry_list(self) -> [MapEntry<Text, Entry>] {
+  if self is :folder(entries) { entries.value.entry_list() } else { [] }
+}
+
+spec fn Tree.links_of(self, file: FileId) -> [Link] {
+  if file.record < @nodes.size { @nodes[file.record].links.items() } else { [] }
+}
+
+spec fn Links.items(self) -> [Link] {
+  if @first is some(first) { [first] + @others } else { [] }
+}
+
+// The file that has this name in this folder, going by the folder's entries alone.
+spec fn Tree.child(self, folder: FileId, name: Text) -> FileId? {
+  if @is_folder(folder) and @nodes[folder.record].body is :folder(entries) {
+    entries.value.get(name)?.file
+  } else {
+    none
+  }
+}
+
+spec fn Tree.has_same_files(self, other: Tree) -> Bool {
+  identical(@identities, other.identities)
+    and every file: FileId { @is_folder(file) == other.is_folder(file) }
+}
+
+// Whether the place has this occupant, and every other place has the one that it had before.
+spec fn Tree.differs_at(self, before: Tree, place: Place, occupant: FileId?) -> Bool {
+  every folder: FileId {
+    every name: Text {
+      @child(folder, name)
+        == if folder == place.folder and name == place.name {
+          occupant
+        } else {
+          before.child(folder, name)
+        }
+    }
+  }
+}
