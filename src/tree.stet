@@ -2,7 +2,7 @@
 //
 // A folder's entry leads to a file, and the file's link leads back to that entry. Each holds the
 // other's position, so a name is stored once, and is added or removed in constant time.
-part tree_rules
+part tree_rules, tree_lemmas
 
 import ./identities { FileId, Identities }
 
@@ -41,8 +41,8 @@ type Links { first: Link? = none, others: List<Link> = [] }
 type Body = file(List<u8>) | folder(Box<Map<Text, Entry>>)
 type Node { links: Links = Links {}, body: Body }
 
-// `nodes` is indexed by record number.
-pub type Tree { identities: Identities, nodes: List<Node> }
+// `nodes` and `ranks` are indexed by record number. The ranks show that folders have no cycle.
+pub type Tree { identities: Identities, nodes: List<Node>, ranks: ProofOnly<List<Rank>> }
   // No change brings back the identity of a file that's gone, or forgets that one was issued.
   claim every method {
     every id: FileId {
@@ -51,6 +51,7 @@ pub type Tree { identities: Identities, nodes: List<Node> }
     }
   }
   claim @is_linked()
+  claim @is_ranked()
   // A file has no name only partway through a change.
   claim every pub method {
     if (old self).names_every_file() { @names_every_file() }
@@ -64,7 +65,11 @@ pub fn Tree.new() -> Tree {
 
   var identities = Identities.new()
   _ = identities.issue() else panic("a new volume has room for its root")
-  Tree { identities, nodes: [Node { body: :folder(Box.of(Map())) }] }
+  Tree {
+    identities,
+    nodes: [Node { body: :folder(Box.of(Map())) }],
+    ranks: proof_only([Rank { value: 0 }]),
+  }
 }
 
 pub fn Tree.has(self, file: FileId) -> Bool { @identities.is_live(file) }
@@ -213,7 +218,7 @@ fn Tree.create(edit self, place: Place, take body: Body) -> FileId fails Refusal
   claim if (old self).names_every_file() { @names_every_file() }
 
   if @occupant(place) is not none { fail :already_exists }
-  file = @add_node(body) else fail :volume_full
+  file = @add_node(body, place.folder) else fail :volume_full
   @attach(file, place)
   file
 }
@@ -242,9 +247,11 @@ pub fn Tree.rename(edit self, source: Place, target: Place) -> FileId? fails Ref
   if replaced is some(other) {
     @check_same_kind(file, other)
     if @has_entries(other) { fail :not_empty }
-    @unlink(target)
   }
 
+  proof ranks_stay_ordered(self, file, file, @rank(target.folder))
+  @ranks = proof_only(@ranks_raised(file, file, @rank(target.folder)))
+  if replaced is not none { @unlink(target) }
   @attach(@detach(source), target)
   file
 }
@@ -260,6 +267,9 @@ pub fn Tree.exchange(edit self, one: Place, other: Place) -> (FileId, FileId)? f
   if @encloses(one_file, other) or @encloses(other_file, one) { fail :into_itself }
   @check_same_kind(one_file, other_file)
 
+  spec floor = max(@rank(one.folder), @rank(other.folder))
+  proof ranks_stay_ordered(self, one_file, other_file, floor)
+  @ranks = proof_only(@ranks_raised(one_file, other_file, floor))
   _ = @detach(one)
   @attach(@detach(other), one)
   @attach(one_file, other)
@@ -268,9 +278,19 @@ pub fn Tree.exchange(edit self, one: Place, other: Place) -> (FileId, FileId)? f
 
 // Whether the place is inside this folder, at any depth.
 fn Tree.encloses(self, folder: FileId, place: Place) -> Bool {
+  proved require @is_folder(place.folder), @has(folder)
+  claim result == @is_within(place.folder, folder)
+
+  proof only_full_folders_enclose(self, place.folder, folder)
   if not @has_entries(folder) { return place.folder == folder }
   var step = place
-  while step.folder != folder { step = @place_above(step) else return false }
+  while step.folder != folder {
+    invariant @is_folder(step.folder)
+    invariant @is_within(step.folder, folder) == @is_within(place.folder, folder)
+
+    step = @place_above(step) else return false
+  }
+
   true
 }
 
@@ -344,6 +364,7 @@ fn Tree.unlink(edit self, place: Place) {
   }
 
   claim @differs_at(old self, place, none)
+  claim @ranks == old @ranks
 
   file = @detach(place)
   if @nodes[file.record].links.size() == 0 {
@@ -352,10 +373,12 @@ fn Tree.unlink(edit self, place: Place) {
   }
 }
 
-fn Tree.add_node(edit self, take body: Body) -> FileId? {
+// The new file has no name yet, but is ranked so that it can get one in `_parent`.
+fn Tree.add_node(edit self, take body: Body, _parent: FileId) -> FileId? {
+  proved require @has(_parent)
   proved require body.entry_list().size == 0
   claim if result is some(file) {
-    @is_nameless(file) and not (old self).was_issued(file)
+    @is_nameless(file) and not (old self).was_issued(file) and @rank(_parent) < @rank(file)
   } else {
     identical(self, old self)
   }
@@ -374,6 +397,11 @@ fn Tree.add_node(edit self, take body: Body) -> FileId? {
     @nodes[file.record] = Node { body }
   }
 
+  spec rank = Rank { value: (old self).rank(_parent) + 1 }
+  @ranks = proof_only(
+    if file.record < @ranks.size { @ranks.with_item_at(file.record, rank) } else { @ranks + [rank] }
+  )
+
   file
 }
 
@@ -381,7 +409,7 @@ fn Tree.add_node(edit self, take body: Body) -> FileId? {
 fn Tree.attach(edit self, file: FileId, place: Place) {
   proved require @has(file), file != root, @is_folder(place.folder)
   proved require @child(place.folder, place.name) is none
-  proved require if @is_folder(file) { @is_nameless(file) }
+  proved require if @is_folder(file) { @is_nameless(file) and @rank(place.folder) < @rank(file) }
   claim @has_same_files(old self)
   claim every other: FileId {
     @links_of(other).size == (old self).links_of(other).size + Int(other.record == file.record)

@@ -51,6 +51,32 @@ spec fn Tree.links_lead_back(self) -> Bool {
   }
 }
 
+// Each folder has a higher rank than the one that it's in, so none is inside itself, and the way up
+// from any folder comes to an end.
+spec fn Tree.is_ranked(self) -> Bool {
+  @ranks.size == @nodes.size and every folder: FileId {
+    if @parent(folder) is some(parent) { @rank(parent) < @rank(folder) }
+  }
+}
+
+spec data Rank { value: Int } where value >= 0
+
+spec fn Tree.rank(self, folder: FileId) -> Int {
+  if folder.record < @ranks.size { @ranks[folder.record].value } else { 0 }
+}
+
+spec fn Tree.parent(self, folder: FileId) -> FileId? {
+  if @is_folder(folder) and @links_of(folder).size > 0 { @links_of(folder)[0].folder } else { none }
+}
+
+// Whether a folder is the top one, or is inside it at any depth.
+spec fn Tree.is_within(self, folder: FileId, top: FileId) -> Bool {
+  decreases @rank(folder)
+  claim if result { @rank(top) <= @rank(folder) }
+
+  folder == top or (@parent(folder) is some(parent) and @is_within(parent, top))
+}
+
 spec fn Tree.is_nameless(self, file: FileId) -> Bool {
   @has(file) and file != root and @links_of(file).size == 0
 }
@@ -86,6 +112,7 @@ spec fn Tree.child(self, folder: FileId, name: Text) -> FileId? {
 
 spec fn Tree.has_same_files(self, other: Tree) -> Bool {
   identical(@identities, other.identities)
+    and @ranks == other.ranks
     and every file: FileId { @is_folder(file) == other.is_folder(file) }
 }
 
