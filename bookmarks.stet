@@ -47,7 +47,9 @@ pub fn Volume.bookmark(edit self, path: Str) -> Bookmark fails Refusal {
     result.serial == @serial and @kind(result.file) == result.kind
   }
 
-  claim if succeeds { @lookup(path) == result.file }
+  claim if succeeds {
+    @lookup(path) == result.file and @lookup(result.path) == result.file
+  }
 
   bookmark.issue(@serial, @tree, edit @trails, @tree.locate(path))
 }
@@ -68,6 +70,15 @@ pub fn Volume.resolve(self, mark: Bookmark) -> Resolution {
       and @kind(newer.file) == mark.kind
       and newer.file != found.file
       and newer.clue == :swapped_in
+  }
+
+  // Each path in the answer leads to the file that it's given for. Nothing is called missing while
+  // a file of its kind has its old path.
+  claim match result {
+    :original(found) => @lookup(found.path) == found.file
+      and if found.newer is some(newer) { @lookup(newer.path) == newer.file }
+    :guess(guess) => @lookup(guess.path) == guess.file
+    :missing => if @lookup(mark.path) is some(file) { @kind(file) != mark.kind }
   }
 
   resolution.resolve(mark, @serial, @tree, @trails)

@@ -38,6 +38,8 @@ pub fn resolve(bookmark: Bookmark, serial: u64, tree: Tree, trails: Trails) -> R
 }
 
 fn original(bookmark: Bookmark, tree: Tree, trails: Trails) -> Original {
+  proved require tree.has(bookmark.file)
+
   file = bookmark.file
   trail = trails.get(bookmark.trail)
     else return Original { file, path: tree.path_near(file, old_place(bookmark)) }

@@ -52,6 +52,7 @@ pub type Tree { identities: Identities, nodes: List<Node>, ranks: ProofOnly<List
   }
   claim @is_linked()
   claim @is_ranked()
+  claim @has_valid_names()
   // A file has no name only partway through a change.
   claim every pub method {
     if (old self).names_every_file() { @names_every_file() }
@@ -89,13 +90,21 @@ pub fn Tree.kind(self, file: FileId) -> Kind? {
 // Walks to the folder that holds the path's last name. That name doesn't have to exist.
 pub fn Tree.locate(self, path: Str) -> Place fails Refusal {
   from path
-  claim if succeeds { @is_folder(result.folder) }
+  claim if succeeds {
+    @is_place(result) and @file_in(result) == @file_at(path.bytes)
+  } else {
+    @file_at(path.bytes) is none
+  }
 
   if not is_valid_path(path) { fail :invalid_path }
   var folder = root, last = path[..0]
-  for name in path.split('/') {
-    invariant @is_folder(folder)
+  spec names = path.bytes.parts('/')
+  for at, name in path.split('/') {
+    invariant @is_place(Place { folder, name: last })
+    invariant @walk(names[..at]) == @file_in(Place { folder, name: last })
 
+    prove names[..at + 1] == names[..at] + [name.bytes]
+    proof lost_walks_stay_lost(self, names, at + 1)
     if name.is_empty() { continue }
     if not last.is_empty() {
       folder = @entries(folder).get(last)?.file else fail :not_found
@@ -111,6 +120,8 @@ pub fn Tree.locate(self, path: Str) -> Place fails Refusal {
 // With . or .. as a name, one place would have two spellings, or a path would mean something else
 // here than on a real disk.
 fn is_valid_path(path: Str) -> Bool {
+  claim result == is_path(path.bytes)
+
   path.starts_with("/")
     and not path.has('\0')
     and path.split('/').all(name => name != "." and name != "..")
@@ -118,12 +129,16 @@ fn is_valid_path(path: Str) -> Bool {
 
 // Returns none if the place is vacant, or if its folder is gone.
 pub fn Tree.occupant(self, place: Place) -> FileId? {
+  claim result == @file_in(place)
+
   if place.folder == root and place.name.is_empty() { return root }
   if @kind(place.folder) != :folder { return none }
   @entries(place.folder).get(place.name)?.file
 }
 
 pub fn Tree.lookup(self, path: Str) -> FileId? {
+  claim result == @file_at(path.bytes)
+
   // Each refusal of `locate` means that nothing has this path.
   @occupant(@locate(path) catch _ { return none })
 }
@@ -140,16 +155,31 @@ pub fn Tree.paths(self, file: FileId) -> List<Text> {
 
 // Returns one path of a file that exists: the preferred place's, if that's among its names.
 pub fn Tree.path_near(self, file: FileId, preferred: Place) -> Text {
+  proved require @has(file)
+  claim if @names_every_file() { @file_at(result.bytes) == file }
+
   links = @nodes[file.record].links
   if links.size() > 1 and @occupant(preferred) == file { return @path_of(preferred) }
+  proof slash_is_the_root(self)
   if @first_place(file) is some(place) { @path_of(place) } else { "/" }
 }
 
 // Spells out a place whose folder exists.
 pub fn Tree.path_of(self, place: Place) -> Text {
+  proved require @is_folder(place.folder)
+  claim result.bytes == @spelling(place)
+  claim if @names_every_file() and @file_in(place) is some(file) {
+    @file_at(result.bytes) == file
+  } by {
+    spelling_leads_back(self, place)
+  }
+
   // The names are met last to first, so one walk measures the path and another fills it in.
+  spec whole = @spelling(place)
   var size = 1 + place.name.size, step = place
   while @place_above(step) is some(above) {
+    invariant @is_folder(step.folder) and @prefix(step.folder).size + size == whole.size
+
     size += 1 + above.name.size
     step = above
   }
@@ -157,17 +187,33 @@ pub fn Tree.path_of(self, place: Place) -> Text {
   var path = List.filled(size, u8('/')), end = size
   step = place
   loop {
+    invariant @is_folder(step.folder) and 0 <= end <= size and path.size == size
+    invariant whole[..end] == @spelling(step)
+    invariant every at in 0..size {
+      path[at] == if at < end { '/' } else { whole[at] }
+    }
+
     path[end - step.name.size..end].copy_from(step.name.bytes)
     end -= 1 + step.name.size
     step = @place_above(step) else break
   }
 
+  prove path == whole
   path.into_text() else panic("names are text")
 }
 
 // The place of the folder that this place is in, or none if that's the root.
 pub fn Tree.place_above(self, place: Place) -> Place? {
   from self
+  claim if @is_folder(place.folder) {
+    if result is some(above) {
+      @parent(place.folder) == above.folder
+        and @is_folder(above.folder)
+        and @prefix(place.folder) == @spelling(above)
+    } else {
+      @parent(place.folder) is none and @prefix(place.folder).size == 0
+    }
+  }
 
   @first_place(place.folder)
 }
@@ -201,19 +247,19 @@ pub fn Tree.write(edit self, file: FileId, take contents: List<u8>) fails Refusa
 }
 
 pub fn Tree.create_file(edit self, place: Place, take contents: List<u8>) -> FileId fails Refusal {
-  proved require @is_folder(place.folder)
+  proved require @is_place(place)
 
   @create(place, :file(contents))
 }
 
 pub fn Tree.create_folder(edit self, place: Place) -> FileId fails Refusal {
-  proved require @is_folder(place.folder)
+  proved require @is_place(place)
 
   @create(place, :folder(Box.of(Map())))
 }
 
 fn Tree.create(edit self, place: Place, take body: Body) -> FileId fails Refusal {
-  proved require @is_folder(place.folder)
+  proved require @is_place(place)
   proved require body.entry_list().size == 0
   claim if (old self).names_every_file() { @names_every_file() }
 
@@ -225,7 +271,7 @@ fn Tree.create(edit self, place: Place, take body: Body) -> FileId fails Refusal
 
 // Gives a file one more name. A folder has only one, so that no folder can be inside itself.
 pub fn Tree.link(edit self, existing: Place, place: Place) -> FileId fails Refusal {
-  proved require @is_folder(place.folder)
+  proved require @is_place(place)
 
   file = @occupant(existing) else fail :not_found
   if @kind(file) == :folder { fail :is_a_folder }
@@ -237,7 +283,7 @@ pub fn Tree.link(edit self, existing: Place, place: Place) -> FileId fails Refus
 // Moves a name, and replaces what's at the target, as POSIX's rename does. Returns the file that
 // moved, or none if both places already led to it.
 pub fn Tree.rename(edit self, source: Place, target: Place) -> FileId? fails Refusal {
-  proved require @is_folder(source.folder), @is_folder(target.folder)
+  proved require @is_place(source), @is_place(target)
 
   file = @movable_occupant(source)
   replaced = @occupant(target)
@@ -259,7 +305,7 @@ pub fn Tree.rename(edit self, source: Place, target: Place) -> FileId? fails Ref
 // Makes two files, or two folders, trade names. Returns the files that are now at the two places,
 // or none if both already led to the same file.
 pub fn Tree.exchange(edit self, one: Place, other: Place) -> (FileId, FileId)? fails Refusal {
-  proved require @is_folder(one.folder), @is_folder(other.folder)
+  proved require @is_place(one), @is_place(other)
 
   one_file = @movable_occupant(one)
   other_file = @movable_occupant(other)
@@ -314,7 +360,7 @@ pub fn Tree.remove_all(edit self, place: Place, removed: fn(Place, FileId, Place
     invariant if (old self).names_every_file() { @names_every_file() }
     invariant every held in open { @has(held) or @entries_of(held).size == 0 }
     invariant @has(place.folder) or @entries_of(place.folder).size == 0
-    invariant if @child(place.folder, place.name) is some(file) { file == top }
+    invariant if @child(place.folder, place.name.bytes) is some(file) { file == top }
     invariant if open.is_empty() { @entries_of(top).size == 0 } else { open[0] == top }
 
     if not @has_entries(folder) {
@@ -350,10 +396,13 @@ fn Tree.has_entries(self, file: FileId) -> Bool {
 // Removes a name, and the file too if that was its last.
 fn Tree.unlink(edit self, place: Place) {
   proved require @has(place.folder) or @entries_of(place.folder).size == 0
-  proved require if @child(place.folder, place.name) is some(file) { @entries_of(file).size == 0 }
+  proved require if @child(place.folder, place.name.bytes) is some(file) {
+    @entries_of(file).size == 0
+  }
+
   claim if (old self).names_every_file() { @names_every_file() }
   claim every other: FileId {
-    if other != (old self).child(place.folder, place.name) {
+    if other != (old self).child(place.folder, place.name.bytes) {
       @is_folder(other) == (old self).is_folder(other)
     }
   }
@@ -407,8 +456,8 @@ fn Tree.add_node(edit self, take body: Body, _parent: FileId) -> FileId? {
 
 // Gives the file a name at a vacant place.
 fn Tree.attach(edit self, file: FileId, place: Place) {
-  proved require @has(file), file != root, @is_folder(place.folder)
-  proved require @child(place.folder, place.name) is none
+  proved require @has(file), file != root, @is_folder(place.folder), is_name(place.name.bytes)
+  proved require @child(place.folder, place.name.bytes) is none
   proved require if @is_folder(file) { @is_nameless(file) and @rank(place.folder) < @rank(file) }
   claim @has_same_files(old self)
   claim every other: FileId {
@@ -427,7 +476,7 @@ fn Tree.attach(edit self, file: FileId, place: Place) {
 fn Tree.detach(edit self, place: Place) -> FileId {
   proved require @has(place.folder) or @entries_of(place.folder).size == 0
   claim @has_same_files(old self)
-  claim result == (old self).child(place.folder, place.name), @has(result), result != root
+  claim result == (old self).child(place.folder, place.name.bytes), @has(result), result != root
   claim every other: FileId {
     @links_of(other).size == (old self).links_of(other).size - Int(other.record == result.record)
   }

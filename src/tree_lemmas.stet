@@ -42,3 +42,50 @@ proof fn only_full_folders_enclose(tree: Tree, folder: FileId, top: FileId) {
 
   if tree.parent(folder) is some(parent) { only_full_folders_enclose(tree, parent, top) }
 }
+
+proof fn lost_walks_stay_lost(tree: Tree, names: [[u8]], count: Int) {
+  require 0 <= count <= names.size
+  decreases names.size
+  claim if tree.walk(names[..count]) is none { tree.walk(names) is none }
+
+  if count < names.size { lost_walks_stay_lost(tree, names[..names.size - 1], count) }
+}
+
+proof fn one_more_name(tree: Tree, prefix: [u8], folder: FileId, name: [u8]) {
+  require is_name(name), tree.walk(prefix.parts('/')) == folder, prefix.size == 0 or is_path(prefix)
+
+  spec path = prefix + ['/'] + name
+  claim is_path(path) and tree.walk(path.parts('/')) == tree.child(folder, name)
+
+  parts_join(prefix, '/', name)
+}
+
+proof fn prefix_leads_back(tree: Tree, folder: FileId) {
+  require tree.names_every_file(), tree.is_folder(folder)
+  decreases tree.rank(folder)
+  claim tree.walk(tree.prefix(folder).parts('/')) == folder
+  claim tree.prefix(folder).size == 0 or is_path(tree.prefix(folder))
+
+  if tree.parent(folder) is some(parent) {
+    prefix_leads_back(tree, parent)
+    one_more_name(tree, tree.prefix(parent), parent, tree.name_of(tree.links_of(folder)[0]))
+  }
+}
+
+proof fn spelling_leads_back(tree: Tree, place: Place) {
+  require tree.names_every_file(), tree.file_in(place) is not none
+  claim tree.file_at(tree.spelling(place)) == tree.file_in(place)
+
+  prefix_leads_back(tree, place.folder)
+  if place.name.size > 0 {
+    one_more_name(tree, tree.prefix(place.folder), place.folder, place.name.bytes)
+  } else {
+    slash_is_the_root(tree)
+  }
+}
+
+proof fn slash_is_the_root(tree: Tree) {
+  claim tree.file_at("/".bytes) == root
+
+  parts_join([], '/', [])
+}

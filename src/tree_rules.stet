@@ -102,12 +102,10 @@ spec fn Links.items(self) -> [Link] {
 }
 
 // The file that has this name in this folder, going by the folder's entries alone.
-spec fn Tree.child(self, folder: FileId, name: Text) -> FileId? {
-  if @is_folder(folder) and @nodes[folder.record].body is :folder(entries) {
-    entries.value.get(name)?.file
-  } else {
-    none
-  }
+spec fn Tree.child(self, folder: FileId, name: [u8]) -> FileId? {
+  if not @has(folder) { return none }
+  at = @entries_of(folder).find_where(entry => entry.key.bytes == name) else return none
+  @entries_of(folder)[at].value.file
 }
 
 spec fn Tree.has_same_files(self, other: Tree) -> Bool {
@@ -124,8 +122,77 @@ spec fn Tree.differs_at(self, before: Tree, place: Place, occupant: FileId?) -> 
         == if folder == place.folder and name == place.name {
           occupant
         } else {
-          before.child(folder, name)
+          before.child(folder, name.bytes)
         }
     }
+  }
+}
+
+spec fn Tree.has_valid_names(self) -> Bool {
+  every folder: FileId {
+    if @has(folder) {
+      every entry in @entries_of(folder) { is_name(entry.key.bytes) }
+    }
+  }
+}
+
+spec fn is_name(name: [u8]) -> Bool {
+  name.size > 0 and not name.has('/') and not name.has('\0') and not is_dots(name)
+}
+
+spec fn is_dots(name: [u8]) -> Bool { name == ".".bytes or name == "..".bytes }
+
+spec fn is_path(path: [u8]) -> Bool {
+  path.size > 0
+    and path[0] == '/'
+    and not path.has('\0')
+    and every name in path.parts('/') { not is_dots(name) }
+}
+
+// Whether a file could be here.
+pub spec fn Tree.is_place(self, place: Place) -> Bool {
+  @is_folder(place.folder)
+    and (is_name(place.name.bytes) or (place.folder == root and place.name.size == 0))
+}
+
+pub spec fn Tree.file_in(self, place: Place) -> FileId? {
+  if place.folder == root and place.name.size == 0 {
+    root
+  } else {
+    @child(place.folder, place.name.bytes)
+  }
+}
+
+// What a path means. This goes down from the root, and never reads a link.
+pub spec fn Tree.file_at(self, path: [u8]) -> FileId? {
+  if is_path(path) { @walk(path.parts('/')) } else { none }
+}
+
+spec fn Tree.walk(self, names: [[u8]]) -> FileId? {
+  decreases names.size
+
+  name = names.last() else return root
+  folder = @walk(names[..names.size - 1]) else return none
+  if name.size == 0 { folder } else { @child(folder, name) }
+}
+
+// A place's path. This goes up by the links.
+pub spec fn Tree.spelling(self, place: Place) -> [u8] {
+  @prefix(place.folder) + ['/'] + place.name.bytes
+}
+
+// A folder's path, but empty for the root.
+spec fn Tree.prefix(self, folder: FileId) -> [u8] {
+  decreases @rank(folder)
+
+  parent = @parent(folder) else return []
+  @prefix(parent) + ['/'] + @name_of(@links_of(folder)[0])
+}
+
+spec fn Tree.name_of(self, link: Link) -> [u8] {
+  if link.entry < @entries_of(link.folder).size {
+    @entries_of(link.folder)[link.entry].key.bytes
+  } else {
+    []
   }
 }
