@@ -89,7 +89,27 @@ pub fn Volume.lookup(self, path: Str) -> FileId? { @tree.lookup(path) }
 
 // Returns all of the file's current paths, sorted, and no paths once the file is gone. The time
 // that it takes depends on those paths, and not on the size of the volume.
-pub fn Volume.paths(self, file: FileId) -> List<Text> { @tree.paths(file) }
+pub fn Volume.paths(self, file: FileId) -> List<Text> {
+  // Each of these paths leads to the file, and has no extra slashes.
+  claim every path in result {
+    @lookup(path) == file and path.bytes == tree.tidied(path.bytes)
+  }
+
+  // No other path does, apart from these with extra slashes.
+  claim every path: Text {
+    if @lookup(path) == file {
+      any found in result { found.bytes == tree.tidied(path.bytes) }
+    }
+  }
+
+  // They're in order, and none is given twice.
+  claim every at in 1..result.size { result[at - 1] < result[at] }
+
+  // A file exists just as long as it has a path.
+  claim @has(file) == not result.is_empty()
+
+  @tree.paths(file)
+}
 
 // Whether the file still exists, under any name.
 pub fn Volume.has(self, file: FileId) -> Bool { @tree.has(file) }

@@ -145,12 +145,22 @@ pub fn Tree.lookup(self, path: Str) -> FileId? {
 
 // Returns each of the file's paths, sorted. It reads only the file and the folders above it.
 pub fn Tree.paths(self, file: FileId) -> List<Text> {
+  proved require @names_every_file()
+  claim @are_paths_of(file, result) and result.is_sorted()
+
+  var paths = @unsorted_paths(file)
+  proof links_give_all_paths(self, file, paths)
+  paths.sort()
+  paths
+}
+
+fn Tree.unsorted_paths(self, file: FileId) -> List<Text> {
+  claim @are_link_paths(file, result)
+
   if not @has(file) { return [] }
   if file == root { return ["/"] }
   links = @nodes[file.record].links
-  var paths = List.filled_by(links.size(), index => @path_of(@place_of(links.at(index))))
-  paths.sort()
-  paths
+  List.filled_by(links.size(), index => @path_of(@place_of(links.at(index))))
 }
 
 // Returns one path of a file that exists: the preferred place's, if that's among its names.

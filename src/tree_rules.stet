@@ -196,3 +196,34 @@ spec fn Tree.name_of(self, link: Link) -> [u8] {
     []
   }
 }
+
+spec fn Tree.link_path(self, link: Link) -> [u8] { @prefix(link.folder) + ['/'] + @name_of(link) }
+
+// Whether these are all of the paths that lead to the file, each once and with no extra slashes.
+pub spec fn Tree.are_paths_of(self, file: FileId, paths: [Text]) -> Bool {
+  (every path in paths {
+    @file_at(path.bytes) == file and tidied(path.bytes) == path.bytes
+  })
+    and (every path: Text {
+      if @file_at(path.bytes) == file {
+        any found in paths { found.bytes == tidied(path.bytes) }
+      }
+    })
+    and every later in 0..paths.size {
+      every earlier in 0..later { paths[earlier] != paths[later] }
+    }
+}
+
+// A path without its extra slashes.
+pub spec fn tidied(path: [u8]) -> [u8] {
+  tidy = joined(path.parts('/'))
+  if tidy.size == 0 { "/".bytes } else { tidy }
+}
+
+spec fn joined(names: [[u8]]) -> [u8] {
+  decreases names.size
+
+  name = names.last() else return []
+  above = joined(names[..names.size - 1])
+  if name.size == 0 { above } else { above + ['/'] + name }
+}
