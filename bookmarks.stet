@@ -2,6 +2,7 @@
 
 pub module
 
+import cost
 import ./src/bookmark
 import ./src/identities
 import ./src/resolution
@@ -85,7 +86,12 @@ pub fn Volume.resolve(self, mark: Bookmark) -> Resolution {
 }
 
 // Returns the file or folder that has this path, if any does.
-pub fn Volume.lookup(self, path: Str) -> FileId? { @tree.lookup(path) }
+pub fn Volume.lookup(self, path: Str) -> FileId? {
+  claim cost.steps() <= 33 * (1 + path.size)
+  claim never panics
+
+  @tree.lookup(path)
+}
 
 // Returns all of the file's current paths, sorted, and no paths once the file is gone. The time
 // that it takes depends on those paths, and not on the size of the volume.
@@ -115,7 +121,12 @@ pub fn Volume.paths(self, file: FileId) -> List<Text> {
 pub fn Volume.has(self, file: FileId) -> Bool { @tree.has(file) }
 
 // Returns none once the file is gone.
-pub fn Volume.kind(self, file: FileId) -> Kind? { @tree.kind(file) }
+pub fn Volume.kind(self, file: FileId) -> Kind? {
+  claim cost.steps() == 0
+  claim never panics
+
+  @tree.kind(file)
+}
 
 // Returns the names in a folder, sorted.
 pub fn Volume.list(self, folder: FileId) -> List<Text> fails Refusal { @tree.list(folder) }

@@ -4,6 +4,7 @@
 // other's position, so a name is stored once, and is added or removed in constant time.
 part tree_rules, tree_lemmas
 
+import cost
 import ./identities { FileId, Identities }
 
 pub type Kind = file | folder
@@ -90,6 +91,8 @@ pub fn Tree.kind(self, file: FileId) -> Kind? {
 // Walks to the folder that holds the path's last name. That name doesn't have to exist.
 pub fn Tree.locate(self, path: Str) -> Place fails Refusal {
   from path
+  claim cost.steps() <= 32 * (1 + path.size)
+  claim if succeeds { result.name.size <= path.size }
   claim if succeeds {
     @is_place(result) and @file_in(result) == @file_at(path.bytes)
   } else {
@@ -99,8 +102,11 @@ pub fn Tree.locate(self, path: Str) -> Place fails Refusal {
   if not is_valid_path(path) { fail :invalid_path }
   var folder = root, last = path[..0]
   spec names = path.bytes.parts('/')
+  proof names_fill_the_path(path.bytes)
   for at, name in path.split('/') {
     invariant @is_place(Place { folder, name: last })
+    invariant cost.steps() + last.size
+      <= 16 * (1 + path.size + names[..at].sum(done => 1 + done.size))
     invariant @walk(names[..at]) == @file_in(Place { folder, name: last })
 
     prove names[..at + 1] == names[..at] + [name.bytes]
@@ -120,6 +126,7 @@ pub fn Tree.locate(self, path: Str) -> Place fails Refusal {
 // With . or .. as a name, one place would have two spellings, or a path would mean something else
 // here than on a real disk.
 fn is_valid_path(path: Str) -> Bool {
+  claim cost.steps() <= 16 * (1 + path.size)
   claim result == is_path(path.bytes)
 
   path.starts_with("/")
@@ -129,6 +136,7 @@ fn is_valid_path(path: Str) -> Bool {
 
 // Returns none if the place is vacant, or if its folder is gone.
 pub fn Tree.occupant(self, place: Place) -> FileId? {
+  claim cost.steps() <= place.name.size
   claim result == @file_in(place)
 
   if place.folder == root and place.name.is_empty() { return root }
@@ -156,16 +164,28 @@ pub fn Tree.paths(self, file: FileId) -> List<Text> {
 
 fn Tree.unsorted_paths(self, file: FileId) -> List<Text> {
   claim @are_link_paths(file, result)
+  claim cost.steps() <= 8 * (1 + result.sum(path => path.size))
 
-  if not @has(file) { return [] }
-  if file == root { return ["/"] }
+  var paths = List<Text>()
+  if not @has(file) { return paths }
+  if file == root { paths.push("/") }
   links = @nodes[file.record].links
-  List.filled_by(links.size(), index => @path_of(@place_of(links.at(index))))
+  paths.reserve(links.size())
+  for index in 0..links.size() {
+    invariant paths.size == index + Int(file == root) and if file == root { paths[0] == "/" }
+    invariant every at in 0..index { paths[at].bytes == @link_path(@links_of(file)[at]) }
+    invariant cost.steps() <= 8 * (1 + paths.sum(path => path.size))
+
+    paths.push(@path_of(@place_of(links.at(index))))
+  }
+
+  paths
 }
 
 // Returns one path of a file that exists: the preferred place's, if that's among its names.
 pub fn Tree.path_near(self, file: FileId, preferred: Place) -> Text {
   proved require @has(file)
+  claim cost.steps() <= 8 * (result.size + preferred.name.size)
   claim if @names_every_file() { @file_at(result.bytes) == file }
 
   links = @nodes[file.record].links
@@ -178,6 +198,7 @@ pub fn Tree.path_near(self, file: FileId, preferred: Place) -> Text {
 pub fn Tree.path_of(self, place: Place) -> Text {
   proved require @is_folder(place.folder)
   claim result.bytes == @spelling(place)
+  claim cost.steps() <= 6 * result.size
   claim if @names_every_file() and @file_in(place) is some(file) {
     @file_at(result.bytes) == file
   } by {
@@ -189,6 +210,8 @@ pub fn Tree.path_of(self, place: Place) -> Text {
   var size = 1 + place.name.size, step = place
   while @place_above(step) is some(above) {
     invariant @is_folder(step.folder) and @prefix(step.folder).size + size == whole.size
+    invariant cost.steps() <= size
+    decreases @rank(step.folder)
 
     size += 1 + above.name.size
     step = above
@@ -199,6 +222,8 @@ pub fn Tree.path_of(self, place: Place) -> Text {
   loop {
     invariant @is_folder(step.folder) and 0 <= end <= size and path.size == size
     invariant whole[..end] == @spelling(step)
+    invariant cost.steps() <= 4 * size - end
+    decreases end
     invariant every at in 0..size {
       path[at] == if at < end { '/' } else { whole[at] }
     }
@@ -336,6 +361,7 @@ pub fn Tree.exchange(edit self, one: Place, other: Place) -> (FileId, FileId)? f
 fn Tree.encloses(self, folder: FileId, place: Place) -> Bool {
   proved require @is_folder(place.folder), @has(folder)
   claim result == @is_within(place.folder, folder)
+  claim cost.steps() <= @spelling(place).size
 
   proof only_full_folders_enclose(self, place.folder, folder)
   if not @has_entries(folder) { return place.folder == folder }
@@ -343,6 +369,8 @@ fn Tree.encloses(self, folder: FileId, place: Place) -> Bool {
   while step.folder != folder {
     invariant @is_folder(step.folder)
     invariant @is_within(step.folder, folder) == @is_within(place.folder, folder)
+    invariant cost.steps() + @prefix(step.folder).size <= @prefix(place.folder).size
+    decreases @rank(step.folder)
 
     step = @place_above(step) else return false
   }
@@ -466,6 +494,7 @@ fn Tree.add_node(edit self, take body: Body, _parent: FileId) -> FileId? {
 
 // Gives the file a name at a vacant place.
 fn Tree.attach(edit self, file: FileId, place: Place) {
+  claim cost.steps() <= 100 + 10 * place.name.size
   proved require @has(file), file != root, @is_folder(place.folder), is_name(place.name.bytes)
   proved require @child(place.folder, place.name.bytes) is none
   proved require if @is_folder(file) { @is_nameless(file) and @rank(place.folder) < @rank(file) }
@@ -484,6 +513,7 @@ fn Tree.attach(edit self, file: FileId, place: Place) {
 
 // Takes a name away from its file, and returns the file.
 fn Tree.detach(edit self, place: Place) -> FileId {
+  claim cost.steps() <= 100 + 10 * place.name.size
   proved require @has(place.folder) or @entries_of(place.folder).size == 0
   claim @has_same_files(old self)
   claim result == (old self).child(place.folder, place.name.bytes), @has(result), result != root

@@ -164,3 +164,7 @@ proof fn links_give_all_paths(tree: Tree, file: FileId, paths: [Text]) {
     any found in paths { found.bytes == tree.link_path(link) }
   }
 }
+
+proof fn names_fill_the_path(path: [u8]) {
+  claim path.parts('/').sum(name => 1 + name.size) == 1 + path.size
+}
