@@ -26,7 +26,8 @@
   other or be exchanged, and one is never offered as a guess for the other.
 - A rename or an exchange between two names of the same file changes nothing.
 - A bookmark follows the saves of the hard link that it was made on. If that name is removed, it
-  follows one of the file's other names, unless a save then fills the first.
+  follows one of the file's other names, unless a save then fills the first. The same goes if the
+  name is set aside, as in a trash folder, and then removed or overwritten by another backup.
 - Removing a file and creating another under its name isn't a replacement save. The new file is
   guessed by `:last_name`, and isn't followed when it moves.
 - A vacant name waits for its save without any time limit, since the volume has no clock.

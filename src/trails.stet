@@ -100,14 +100,15 @@ pub fn Trails.removed(edit self, place: Place, file: FileId, left: Place?) {
   slot = take_at(edit @named, place) else return
 
   // A backup's trail belongs to the name that the file was set aside from.
-  if @trail(slot).is_set_aside { return }
-  @waiting.put(spot_of(place), slot)
+  if not @trail(slot).is_set_aside { @waiting.put(spot_of(place), slot) }
+  if left is some(other) { @divert(slot, file, other) }
+}
 
-  // The two trails don't join, as a save may yet come to this name and leave the other alone.
-  if left is some(other) {
-    detour = @follow(file, :file, other)
-    @trail(slot).detour = detour
-  }
+// Gives a trail that has lost its name a detour to another name of its file. The two trails don't
+// join, as a save may yet come to the first name and leave the other alone.
+fn Trails.divert(edit self, slot: Size, file: FileId, place: Place) {
+  detour = @follow(file, :file, place)
+  @trail(slot).detour = detour
 }
 
 pub fn Trails.renamed(edit self, tree: Tree, source: Place, arrival: Arrival, shift: Shift) {
@@ -119,7 +120,7 @@ pub fn Trails.renamed(edit self, tree: Tree, source: Place, arrival: Arrival, sh
     if is_known or shift == :aside { @settle(arrival.place) }
   }
 
-  @move_trail(source, arrival, if is_return { :level } else { shift })
+  @move_trail(tree, source, arrival, if is_return { :level } else { shift })
   @park(arrival.place, stays)
 }
 
@@ -136,7 +137,7 @@ pub fn Trails.exchanged(edit self, tree: Tree, one: Arrival, other: Arrival, shi
   @park(one.place, outgoing.stays)
   if is_save {
     if @named.get(spot_of(other.place)) is some(slot) { @leave_behind(slot, spot_of(one.place)) }
-    return @move_trail(one.place, other, :back)
+    return @move_trail(tree, one.place, other, :back)
   }
 
   from_one = @lift(one.place)
@@ -199,13 +200,15 @@ fn Trails.settle(edit self, place: Place) {
 }
 
 // Carries or hands over the trails that a rename touches.
-fn Trails.move_trail(edit self, source: Place, arrival: Arrival, shift: Shift) {
+fn Trails.move_trail(edit self, tree: Tree, source: Place, arrival: Arrival, shift: Shift) {
   own = @lift(source)
   waiting = @end_wait(arrival)
   if take_at(edit @named, arrival.place) is some(replaced) {
     // Backups of unrelated files can share a name, so one isn't a version of the last.
     is_backup = shift == :aside and (own is not none or @trail(replaced).is_set_aside)
     if not is_backup { return @hand_over(replaced, own, arrival) }
+    lost = @trail(replaced).file
+    if tree.has(lost) and tree.first_place(lost) is some(other) { @divert(replaced, lost, other) }
   }
 
   if waiting is some(slot) and shift == :back { return @hand_over(slot, own, arrival) }

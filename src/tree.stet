@@ -254,7 +254,9 @@ pub fn Tree.place_above(self, place: Place) -> Place? {
 }
 
 // Returns none for the root, and for a file that has just lost its last name.
-fn Tree.first_place(self, file: FileId) -> Place? { @place_of(try @nodes[file.record].links.first) }
+pub fn Tree.first_place(self, file: FileId) -> Place? {
+  @place_of(try @nodes[file.record].links.first)
+}
 
 fn Tree.place_of(self, link: Link) -> Place {
   from self

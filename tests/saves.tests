@@ -65,6 +65,27 @@ test "when the bookmarked name is removed, the saves of a surviving name are fol
   expect answer(volume, mark) == "swapped_in /flute.pdf"
 }
 
+test "a surviving name is also followed when the bookmarked one goes by way of the trash" {
+  var volume = library()
+  volume.create_folder("/.Trash")
+  volume.link("/Parts/flute.pdf", "/Archive/flute.pdf")
+  mark = volume.bookmark("/Archive/flute.pdf")
+  volume.rename("/Archive/flute.pdf", "/.Trash/part.pdf")
+  if each("emptied", "overwritten") == "emptied" {
+    volume.remove_all("/.Trash")
+  } else {
+    volume.rename("/Parts/oboe.pdf", "/.Trash/part.pdf")
+  }
+
+  expect answer(volume, mark) == "original /Parts/flute.pdf"
+  save_by_rename(edit volume, "/Parts/flute.pdf")
+  expect answer(volume, mark) == "swapped_in /Parts/flute.pdf"
+
+  // It may have been an editor's backup after all.
+  volume.create_file("/Archive/flute.pdf", "saved")
+  expect answer(volume, mark) == "swapped_in /Archive/flute.pdf"
+}
+
 test "a save that removes one hard link first leaves the other's bookmark alone" {
   var volume = library()
   volume.link("/Parts/flute.pdf", "/Archive/flute.pdf")

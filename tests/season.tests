@@ -29,14 +29,19 @@ const saves: List<List<Step>> = [
   [:set_aside, :write_part],
 ]
 
-// `unsaved` is what's left of the save that's under way.
+// `unsaved` is what's left of the save that's under way. Parts that have the same contents are hard
+// links to one file, until one of them is saved.
 data Part {
   folder: FileId,
   name: Text,
+  contents: Text,
   version: Int = 0,
   unsaved: List<Step> = [],
   marks: List<Bookmark> = [],
 }
+
+// A bookmark whose own name was removed. It has to follow one of these parts, and keep to it.
+data Stray { mark: Bookmark, parts: List<Int> }
 
 // `top` is the path of the folder that holds the library, and is empty for the root.
 data Library {
@@ -44,6 +49,7 @@ data Library {
   volume: Volume = Volume.new(1),
   folders: List<FileId> = [],
   parts: List<Part> = [],
+  strays: List<Stray> = [],
 }
 
 // A library of four parts, each in its own folder.
@@ -53,8 +59,8 @@ fn Library.new(top: Str) -> Library {
   for number in 0..4 {
     folder = library.volume.create_folder("{top}/folder {number}")
     library.folders.push(folder)
-    library.parts.push(Part { folder, name: "0.pdf" })
-    library.volume.create_file(library.part_path(number), library.contents(number))
+    library.parts.push(Part { folder, name: "0.pdf", contents: "part {number}" })
+    library.volume.create_file(library.part_path(number), library.parts[number].contents)
   }
 
   library
@@ -66,15 +72,17 @@ fn Library.part_path(self, number: Int) -> Text {
   @path(@parts[number].folder, @parts[number].name)
 }
 
-fn Library.contents(self, number: Int) -> Text { "part {number}, version {@parts[number].version}" }
-
 fn Library.continue_save(edit self, number: Int) {
-  (path, contents) = (@part_path(number), @contents(number))
+  (path, contents) = (@part_path(number), @parts[number].contents)
   (temporary, backup) = ("{path}.tmp", "{path}~")
   match @parts[number].unsaved.remove(0) {
     :write_temporary => @volume.create_file(temporary, contents)
     :write_part => @volume.create_file(path, contents)
-    :set_aside => @volume.rename(path, backup)
+    :set_aside => {
+      // An old backup may be a hard link to this very file, and a rename onto that does nothing.
+      if @volume.lookup(backup) == @volume.lookup(path) { @volume.remove(backup) }
+      @volume.rename(path, backup)
+    }
     :link_backup => {
       if @volume.lookup(backup) is not none { @volume.remove(backup) }
       @volume.link(path, backup)
@@ -98,6 +106,7 @@ fn Library.act(edit self, number: Int, edit rng: Rng) {
   match rng.below(7) {
     0 | 1 => {
       @parts[number].version += 1
+      @parts[number].contents = "part {number}, version {@parts[number].version}"
       @parts[number].unsaved = saves[rng.below(saves.size)]
     }
     2 | 3 if is_free => {
@@ -136,6 +145,9 @@ fn Library.renumber(edit self, number: Int, sorting: [FileId], edit rng: Rng) {
   if @parts.find_where(part => part.folder == folder and part.name == name) is some(other) {
     if other == number or not @parts[other].unsaved.is_empty() { return }
     @volume.exchange(path, target)
+
+    // An exchange between two names of the same file changes nothing.
+    if @parts[other].contents == @parts[number].contents { return }
     @parts[other].folder = @parts[number].folder
     @parts[other].name = @parts[number].name
   } else if @volume.lookup(target) is not none and rng.chance(0.5) {
@@ -149,7 +161,74 @@ fn Library.renumber(edit self, number: Int, sorting: [FileId], edit rng: Rng) {
   @parts[number].name = name
 }
 
-fn Library.expect_found(self, number: Int, mark: Bookmark) {
+fn Library.is_settled(self, number: Int) -> Bool {
+  @parts[number].unsaved.is_empty() and not @is_parked(number)
+}
+
+// Removes a part's name, and starts the part afresh as a hard link to another, in any folder.
+fn Library.relink(edit self, number: Int, other: Int, edit rng: Rng) {
+  if number == other or not @is_settled(number) or not @is_settled(other) { return }
+  (folder, name) = (@folders[rng.below(@folders.size)], "{rng.below(3)}.pdf")
+  if @parts.any(part => part.folder == folder and part.name == name) { return }
+
+  // A bookmark may also follow a backup of its file, so this waits until there's none.
+  path = @part_path(number)
+  twins = List.filled_by(@parts.size, twin => twin).filter(twin => {
+    twin != number and @parts[twin].contents == @parts[number].contents
+  })
+
+  if @volume.paths(@volume.lookup(path) else panic("a part is lost")).size > twins.size + 1 {
+    return
+  }
+
+  @discard(path, edit rng)
+  for mark in @parts[number].marks { @strays.push(Stray { mark, parts: [number] }) }
+  if twins.is_empty() { @strays.retain(stray => not stray.parts.has(number)) }
+  for edit stray in @strays {
+    at = stray.parts.find(number) else continue
+    stray.parts.remove(at)
+    for twin in twins { stray.parts.push_unique(twin) }
+  }
+
+  @parts[number] = Part {
+    ..@parts[number],
+    folder,
+    name,
+    contents: @parts[other].contents,
+    marks: [],
+  }
+
+  if @volume.lookup(@part_path(number)) is not none { @volume.remove(@part_path(number)) }
+  @volume.link(@part_path(other), @part_path(number))
+}
+
+// The ways that librarians get rid of a name.
+fn Library.discard(edit self, path: Str, edit rng: Rng) {
+  if rng.chance(0.4) { return @volume.remove(path) }
+  bin = if rng.chance(0.3) { "{@top}/Unwanted" } else { "{@top}/.Trash" }
+  @volume.create_folder(bin)
+  @volume.rename(path, "{bin}/part.pdf")
+  if bin.ends_with("Trash") and rng.chance(0.5) {
+    @volume.create_file("{@top}/part.pdf", "stranger")
+    @volume.rename("{@top}/part.pdf", "{bin}/part.pdf")
+  }
+
+  @volume.remove_all(bin)
+}
+
+fn Library.expect_strays_found(edit self) {
+  for at in 0..@strays.size {
+    Stray { mark, parts } = @strays[at]
+    if not parts.all(number => @is_settled(number)) { continue }
+    found = parts.filter(number => @finds(number, mark))
+    expect found.size == 1
+    @strays[at].parts = found
+  }
+}
+
+fn Library.expect_found(self, number: Int, mark: Bookmark) { expect @finds(number, mark) }
+
+fn Library.finds(self, number: Int, mark: Bookmark) -> Bool {
   (file, path) = match @volume.resolve(mark) {
     :original(found) => if found.newer is some(newer) {
       (newer.file, newer.path)
@@ -163,7 +242,7 @@ fn Library.expect_found(self, number: Int, mark: Bookmark) {
     :missing => panic("part {number} was lost")
   }
 
-  expect path == @part_path(number) and @volume.read(file) == @contents(number).bytes
+  path == @part_path(number) and @volume.read(file) == @parts[number].contents.bytes
 }
 
 test "bookmarks find each part's latest version while librarians and editors overlap" (seed: u64) {
@@ -199,6 +278,35 @@ test "however parts are renumbered, one with an ordinary name has its own bookma
 
     for number, part in library.parts {
       if library.is_parked(number) or not part.unsaved.is_empty() { continue }
+      for mark in part.marks { library.expect_found(number, mark) }
+    }
+  }
+}
+
+test "a bookmark follows its own hard link, and another once that's removed" (seed: u64) {
+  var library = Library.new(each("", "/.library")), rng = random.new(seed)
+  sorting = [library.volume.create_folder("{library.top}/~Sorting")]
+  is_renumbering = each(false, true)
+  for _ in 0..300 {
+    (chosen, other) = (rng.below(library.parts.size), rng.below(library.parts.size))
+    if rng.chance(0.25) {
+      library.relink(chosen, other, edit rng)
+    } else if is_renumbering and library.parts[chosen].unsaved.is_empty() and rng.chance(0.4) {
+      // Only a bookmarked part is known not to be a save of a removed name that it comes back to.
+      for number in 0..library.parts.size {
+        if library.is_settled(number) and library.parts[number].marks.is_empty() {
+          library.bookmark(number)
+        }
+      }
+
+      library.renumber(chosen, sorting, edit rng)
+    } else if not library.is_parked(chosen) {
+      library.act(chosen, edit rng)
+    }
+
+    library.expect_strays_found()
+    for number, part in library.parts {
+      if not library.is_settled(number) { continue }
       for mark in part.marks { library.expect_found(number, mark) }
     }
   }
