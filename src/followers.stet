@@ -4,32 +4,36 @@
 // Each trail has a row of tokens. A token is a number, or one of the two brackets around a group.
 // A group starts as a whole row, so groups nest and never overlap. A row is stored as a treap, so
 // each call takes logarithmic time, however many numbers move and however deeply groups are nested.
-import splitmix
+import ./rows { Rows }
 
 // A bracket has no `number`. `trail` is only kept up to date in a row's root.
-type Token {
-  number: Size?,
-  trail: Size = 0,
-  parent: Size? = none,
-  left: Size? = none,
-  right: Size? = none,
-}
+type Token { number: Size?, trail: Size = 0 }
 
 // `numbers` has each number's token, and `roots` has the root of each trail's row.
 pub type Followers {
+  rows: Rows = Rows.new(),
   tokens: List<Token> = [],
   free: List<Size> = [],
   numbers: List<Size> = [],
   roots: List<Size?> = [],
 }
+  claim every pub method { @is_sound() }
 
 // The numbers that followed one trail at one time. It lasts until it's dissolved or withdrawn.
 pub type Group { opening: Size, closing: Size }
 
-pub fn Followers.new() -> Followers { Followers {} }
+pub fn Followers.new() -> Followers {
+  claim result.is_sound()
+
+  Followers {}
+}
 
 // Returns none if the number was never issued.
-pub fn Followers.trail_of(self, number: Size) -> Size? { @trail_at(try @numbers.get(number)) }
+pub fn Followers.trail_of(self, number: Size) -> Size? {
+  claim result == @followed(number)
+
+  @trail_at(try @numbers.get(number))
+}
 
 // Whether any number follows the trail, or any group is on it.
 pub fn Followers.uses(self, trail: Size) -> Bool { @row(trail) is not none }
@@ -37,56 +41,73 @@ pub fn Followers.uses(self, trail: Size) -> Bool { @row(trail) is not none }
 // Returns a number that follows the trail and is in no group. It's only new if the row doesn't end
 // with one.
 pub fn Followers.enroll(edit self, trail: Size) -> Size {
-  if @row(trail) is some(root) {
-    var last = root
-    while @tokens[last].right is some(next) { last = next }
-    if @tokens[last].number is some(number) { return number }
+  proved require @is_sound()
+  claim @followed(result) == trail
+  claim every number: Size {
+    if (old self).followed(number) is some(was) { @followed(number) == was }
+  }
+
+  if @row(trail) is some(root) and @tokens[@rows.last(root)].number is some(number) {
+    return number
   }
 
   number = @numbers.size
   token = @add_token(number)
   @numbers.push(token)
-  @set_row(trail, @concat(@row(trail), token))
+  @set_row(trail, @rows.concat(@row(trail), token))
   number
 }
 
 // Moves all of one trail's followers to another.
 pub fn Followers.merge(edit self, source: Size, target: Size) {
   require source != target
+  proved require @is_sound()
+  claim every number: Size {
+    was = (old self).followed(number)
+    @followed(number) == if was == source { target } else { was }
+  }
 
-  @set_row(target, @concat(@row(source), @row(target)))
+  @set_row(target, @rows.concat(@row(source), @row(target)))
   @set_row(source, none)
 }
 
 // Makes a group of the trail's present followers, who go on following it.
 pub fn Followers.enclose(edit self, trail: Size) -> Group {
+  proved require @is_sound()
+  claim every number: Size { @followed(number) == (old self).followed(number) }
+
   (opening, closing) = (@add_token(none), @add_token(none))
-  @set_row(trail, @concat(@concat(opening, @row(trail)), closing))
+  @set_row(trail, @rows.concat(@rows.concat(opening, @row(trail)), closing))
   Group { opening, closing }
 }
 
 // Ends a group, and leaves its members where they are. Returns the trail that they're on.
 pub fn Followers.dissolve(edit self, group: Group) -> Size {
+  proved require @is_sound()
+  claim every number: Size { @followed(number) == (old self).followed(number) }
+
   trail = @trail_at(group.opening)
   (before, members, after) = @cut(group)
-  @set_row(trail, @concat(@concat(before, members), after))
+  @set_row(trail, @rows.concat(@rows.concat(before, members), after))
   trail
 }
 
 // Ends a group, and moves its members to the target. Returns the trail that they were on.
 pub fn Followers.withdraw(edit self, group: Group, target: Size) -> Size {
+  proved require @is_sound()
+  claim every number: Size {
+    was = (old self).followed(number)
+    @followed(number) == was or (was == result and @followed(number) == target)
+  }
+
   trail = @trail_at(group.opening)
   (before, members, after) = @cut(group)
-  @set_row(trail, @concat(before, after))
-  @set_row(target, @concat(members, @row(target)))
+  @set_row(trail, @rows.concat(before, after))
+  @set_row(target, @rows.concat(members, @row(target)))
   trail
 }
 
-fn Followers.trail_at(self, token: Size) -> Size {
-  var root = token
-  while @tokens[root].parent is some(parent) { root = parent }
-  @tokens[root].trail
-}
+fn Followers.trail_at(self, token: Size) -> Size { @tokens[@rows.root(token)].trail }
 
 fn Followers.row(self, trail: Size) -> Size? {
   if trail < @roots.size { @roots[trail] } else { none }
@@ -105,59 +126,52 @@ fn Followers.add_token(edit self, number: Size?) -> Size {
   }
 
   @tokens.push(Token { number })
-  @tokens.size - 1
+  @rows.add()
 }
 
-// Frees a group's brackets, and returns the rows before, between and after them.
+// Frees a group's brackets, and returns the rows before, between and after them. A group that had
+// already ended would scatter other numbers, so this checks that its brackets are still a pair.
 fn Followers.cut(edit self, group: Group) -> (Size?, Size?, Size?) {
-  (before, _) = @split_at(group.opening)
-  (members, after) = @split_at(group.closing)
+  Group { opening, closing } = group
+  is_open = @tokens[opening].number is none
+    and @tokens[closing].number is none
+    and @row(@trail_at(opening)) == @rows.root(opening)
+  (before, rest) = @rows.split_at(opening)
+  if not is_open or rest != @rows.root(closing) {
+    panic("a group's brackets are in one row, in order")
+  }
+
+  (members, after) = @rows.split_at(closing)
+  @free.push(opening)
+  @free.push(closing)
   (before, members, after)
 }
 
-// Frees a token, and returns the rows before and after it.
-fn Followers.split_at(edit self, token: Size) -> (Size?, Size?) {
-  var before = @tokens[token].left, after = @tokens[token].right
-  var child = token, above = @tokens[token].parent
-  while above is some(parent) {
-    above = @tokens[parent].parent
-    if @tokens[parent].right == child {
-      @set_right(parent, before)
-      before = parent
-    } else {
-      @set_left(parent, after)
-      after = parent
+// The trail that a number follows.
+pub spec fn Followers.followed(self, number: Size) -> Size? {
+  token = @numbers.get(number) else return none
+  @tokens.get(@rows.root_of(token))?.trail
+}
+
+// Each trail's root is marked with that trail, and each number is in a trail's row.
+pub spec fn Followers.is_sound(self) -> Bool {
+  @tokens.size == @rows.size()
+    and (every trail, row in @roots {
+      if row is some(root) { @rows.is_row(root) and @tokens[root].trail == trail }
+    })
+    and (every number, token in @numbers {
+      token < @tokens.size and @tokens[token].number == number and @is_placed(token)
+    })
+    and (every token in 0..@tokens.size {
+      if @tokens[token].number is some(number) { @numbers.get(number) == token }
+    })
+    and (every token in @free { @rows.is_alone(token) and not @is_placed(token) })
+    and every later in 0..@free.size {
+      every earlier in 0..later { @free[earlier] != @free[later] }
     }
-
-    child = parent
-  }
-
-  if before is some(root) { @tokens[root].parent = none }
-  if after is some(root) { @tokens[root].parent = none }
-  @free.push(token)
-  (before, after)
 }
 
-// Joins two rows, and returns the root. A token's priority is the hash of its index.
-// allow(may-not-terminate): each call goes one level down a treap.
-fn Followers.concat(edit self, before: Size?, after: Size?) -> Size? {
-  first = before else return after
-  second = after else return first
-  if splitmix.mix(u64(first)) > splitmix.mix(u64(second)) {
-    @set_right(first, @concat(@tokens[first].right, second))
-    first
-  } else {
-    @set_left(second, @concat(first, @tokens[second].left))
-    second
-  }
-}
-
-fn Followers.set_left(edit self, parent: Size, child: Size?) {
-  @tokens[parent].left = child
-  if child is some(token) { @tokens[token].parent = parent }
-}
-
-fn Followers.set_right(edit self, parent: Size, child: Size?) {
-  @tokens[parent].right = child
-  if child is some(token) { @tokens[token].parent = parent }
+spec fn Followers.is_placed(self, token: Size) -> Bool {
+  root = @rows.root_of(token)
+  root < @tokens.size and @row(@tokens[root].trail) == root
 }

@@ -1,22 +1,12 @@
 import random
+import ./rows { steps_to_root }
 
 // How many tokens are in use.
 pub fn token_count(followers: Followers) -> Int { followers.tokens.size - followers.free.size }
 
 // The most steps that it takes to find a number's trail.
 pub fn height(followers: Followers) -> Int {
-  var most = 0
-  for token in followers.numbers {
-    var steps = 0, at = token
-    while followers.tokens[at].parent is some(parent) {
-      steps += 1
-      at = parent
-    }
-
-    most = max(most, steps)
-  }
-
-  most
+  followers.numbers.map(token => steps_to_root(followers.rows, token)).max() else 0
 }
 
 // `members` are the group's numbers, and `inner` has the ids of the groups inside it.

@@ -62,6 +62,7 @@ pub type Trails {
   waiting: Map<Spot, Size> = Map(),
   parked: Map<Spot, List<Stay>> = Map(),
 }
+  claim @followers.is_sound()
 
 // A file that has just been given a name.
 pub data Arrival { file: FileId, kind: Kind, place: Place }

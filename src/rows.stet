@@ -1,0 +1,191 @@
+// Rows of tokens that can be joined and split in logarithmic time. A row is stored as a treap, and
+// is known by its root. A token that's in no row with others is a row by itself.
+part rows_rules
+
+import cost
+import splitmix
+
+type Node { parent: Size? = none, left: Size? = none, right: Size? = none }
+type Side = left | right
+
+pub type Rows { nodes: List<Node> = [] }
+  // Parents and children agree, and a parent has the higher priority, so there's no cycle.
+  claim every token, node in @nodes {
+    if node.parent is some(parent) {
+      parent < @nodes.size
+        and (@nodes[parent].left == token) != (@nodes[parent].right == token)
+        and level(parent) < level(token)
+    }
+  }
+  claim every token, node in @nodes {
+    (if node.left is some(child) { child < @nodes.size and @nodes[child].parent == token })
+      and (if node.right is some(child) { child < @nodes.size and @nodes[child].parent == token })
+  }
+
+pub fn Rows.new() -> Rows { Rows {} }
+
+pub fn Rows.size(self) -> Size { @nodes.size }
+
+// Returns a new token.
+pub fn Rows.add(edit self) -> Size {
+  claim result == (old self).size() and @size() == result + 1 and @is_alone(result)
+  claim every token in 0..@size() { @root_of(token) == (old self).root_of(token) }
+
+  @nodes.push(Node {})
+  prove every token in 0..@size() { @root_of(token) == (old self).root_of(token) } by {
+    same_roots(old self, self, token)
+  }
+
+  @nodes.size - 1
+}
+
+pub fn Rows.root(self, token: Size) -> Size {
+  claim result == @root_of(token) and token < @size()
+  claim cost.steps() <= @depth(token)
+
+  var root = token
+  while @nodes[root].parent is some(parent) {
+    invariant @root_of(root) == @root_of(token) and cost.steps() + @depth(root) <= @depth(token)
+    decreases level(root)
+
+    root = parent
+  }
+
+  root
+}
+
+// Returns the last token of the row that has this root.
+pub fn Rows.last(self, root: Size) -> Size {
+  claim @root_of(result) == @root_of(root)
+
+  var last = root
+  while @nodes[last].right is some(next) {
+    invariant @root_of(last) == @root_of(root)
+
+    last = next
+  }
+
+  last
+}
+
+// Joins two rows, and returns the root.
+// allow(may-not-terminate): each call goes one level down a treap.
+pub fn Rows.concat(edit self, before: Size?, after: Size?) -> Size? {
+  proved require @is_row(before), @is_row(after), before is none or before != after
+  claim @size() == (old self).size() and (result == before or result == after)
+  claim (result is none) == (before is none and after is none)
+  claim every token in 0..@size() {
+    was = (old self).root_of(token)
+    if before == was or after == was { result == @root_of(token) } else { @root_of(token) == was }
+  }
+
+  first = before else return after
+  second = after else return first
+  if outranks(first, second) {
+    inner = @cut_off(first, :right)
+    @hang(first, :right, @concat(inner, second))
+    first
+  } else {
+    inner = @cut_off(second, :left)
+    @hang(second, :left, @concat(first, inner))
+    second
+  }
+}
+
+// Takes a token out of its row, and returns the rows that were before and after it.
+pub fn Rows.split_at(edit self, token: Size) -> (Size?, Size?) {
+  claim @size() == (old self).size() and token < @size()
+  claim @is_split(old self, token, result.0, result.1, none) and @is_alone(token)
+
+  var before = @cut_off(token, :left), after = @cut_off(token, :right), child = token
+  while @nodes[child].parent is some(parent) {
+    invariant @size() == (old self).size() and child < @size()
+    invariant child == token or before == child or after == child
+    invariant level(child) <= level(token) and @is_leaf(token)
+    invariant if before is some(top) { level(child) <= level(top) }
+    invariant if after is some(top) { level(child) <= level(top) }
+    invariant @is_split(old self, token, before, after, child)
+
+    if @nodes[parent].right == child {
+      _ = @cut_off(parent, :right)
+      @hang(parent, :right, before)
+      before = parent
+    } else {
+      _ = @cut_off(parent, :left)
+      @hang(parent, :left, after)
+      after = parent
+    }
+
+    child = parent
+  }
+
+  prove every other in 0..@size() {
+    if @root_of(other) == token { other == token }
+  } by {
+    leaves_are_alone(self, token, other)
+  }
+
+  (before, after)
+}
+
+// Makes a row of a token's child and all that's under it, and returns that child.
+fn Rows.cut_off(edit self, parent: Size, side: Side) -> Size? {
+  claim parent < @size() and @size() == (old self).size()
+  claim result == (old @nodes)[parent].child(side)
+  claim @root_of(parent) == (old self).root_of(parent)
+  claim @is_row(result) and if result is some(child) { level(parent) < level(child) }
+  claim (old self).is_joined(self, result, parent) and @has_new_child(old self, parent, side, none)
+
+  child = try @nodes[parent].child(side)
+  @nodes[parent].set_child(side, none)
+  @nodes[child].parent = none
+  prove every token in 0..@size() {
+    (old self).root_of(token)
+      == if @root_of(token) == child { @root_of(parent) } else { @root_of(token) }
+  } by {
+    hung_roots(self, old self, child, parent, token)
+  }
+
+  child
+}
+
+// Makes a row's root the child of a token, on a side where it has none.
+fn Rows.hang(edit self, parent: Size, side: Side, row: Size?) {
+  require parent < @nodes.size and @nodes[parent].child(side) is none
+  proved require @is_row(row) and if row is some(child) { level(parent) < level(child) }
+  claim @size() == (old self).size() and @is_joined(old self, row, parent)
+  claim @has_new_child(old self, parent, side, row)
+
+  child = row else return
+  @nodes[parent].set_child(side, child)
+  @nodes[child].parent = parent
+  prove every token in 0..@size() {
+    @root_of(token)
+      == if (old self).root_of(token) == child {
+        (old self).root_of(parent)
+      } else {
+        (old self).root_of(token)
+      }
+  } by {
+    hung_roots(old self, self, child, parent, token)
+  }
+}
+
+fn Node.child(self, side: Side) -> Size? {
+  if side == :left { @left } else { @right }
+}
+
+fn Node.set_child(edit self, side: Side, child: Size?) {
+  if side == :left { @left = child } else { @right = child }
+}
+
+// A token's priority is the hash of its index. The indexes would break a tie, which spares a proof
+// that there's never one.
+fn outranks(one: Size, other: Size) -> Bool {
+  claim result == (level(one) < level(other))
+  claim if one != other { level(one) != level(other) }
+
+  (priority(one), one) > (priority(other), other)
+}
+
+fn priority(token: Size) -> u64 { splitmix.mix(u64(token)) }
