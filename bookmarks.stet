@@ -58,6 +58,8 @@ pub fn Volume.bookmark(edit self, path: Str) -> Bookmark fails Refusal {
 // Finds the bookmarked file, wherever it is now. Once that's gone, it makes the best guess that it
 // can, and says what the guess rests on.
 pub fn Volume.resolve(self, mark: Bookmark) -> Resolution {
+  claim terminates
+
   // The answer is the original exactly when the bookmarked file survives on this volume.
   claim (result is :original(_)) == (mark.serial == @serial and @has(mark.file))
   claim if result is :original(found) { found.file == mark.file }

@@ -36,7 +36,14 @@ pub fn Followers.trail_of(self, number: Size) -> Size? {
 }
 
 // Whether any number follows the trail, or any group is on it.
-pub fn Followers.uses(self, trail: Size) -> Bool { @row(trail) is not none }
+pub fn Followers.uses(self, trail: Size) -> Bool {
+  proved require @is_sound()
+  claim every number: Size {
+    if @followed(number) == trail { result }
+  }
+
+  @row(trail) is not none
+}
 
 // Returns a number that follows the trail and is in no group. It's only new if the row doesn't end
 // with one.
@@ -44,7 +51,8 @@ pub fn Followers.enroll(edit self, trail: Size) -> Size {
   proved require @is_sound()
   claim @followed(result) == trail
   claim every number: Size {
-    if (old self).followed(number) is some(was) { @followed(number) == was }
+    was = (old self).followed(number)
+    @followed(number) == was or (was is none and number == result)
   }
 
   if @row(trail) is some(root) and @tokens[@rows.last(root)].number is some(number) {

@@ -11,6 +11,8 @@
 // A librarian who renumbers parts makes the same moves, and only shows it by giving the set-aside
 // file an ordinary name again. So when a trail leaves such a file, its followers are kept as a
 // group, which the file takes back if it returns. Once the file is gone, the save is final.
+part trails_rules
+
 import ./followers { Followers, Group }
 import ./identities { FileId }
 import ./scratch { Home, Shift }
@@ -54,6 +56,7 @@ type Departure { stays: List<Stay>, is_return: Bool }
 // `named` has the trails whose name is still there, and `waiting` has those that wait at a vacant
 // name. A trail is in each at most once. `free` has the slots that hold no trail.
 // `parked` has the stays of the file at each name, oldest first, as it can be set aside again.
+// `ages` has the age of each slot's detour.
 pub type Trails {
   followers: Followers = Followers.new(),
   slots: List<Trail?> = [],
@@ -61,8 +64,15 @@ pub type Trails {
   named: Map<Spot, Size> = Map(),
   waiting: Map<Spot, Size> = Map(),
   parked: Map<Spot, List<Stay>> = Map(),
+  ages: ProofOnly<List<Age>> = proof_only([]),
 }
   claim @followers.is_sound()
+  claim @is_indexed()
+  claim @has_no_cycle()
+  // No number is left on a free slot, where the next trail to start would inherit it.
+  claim every number: Size {
+    if @followers.followed(number) is some(slot) { @held(slot) is not none }
+  }
 
 // A file that has just been given a name.
 pub data Arrival { file: FileId, kind: Kind, place: Place }
@@ -78,10 +88,18 @@ pub fn Trails.follow(edit self, file: FileId, kind: Kind, place: Place) -> Size 
 pub fn Trails.get(self, number: Size) -> read Trail? { @trail(try @followers.trail_of(number)) }
 
 // Follows a trail's detours to their end. There's no cycle, since a detour is made to a trail that
-// still has its name, and such a trail has no detour.
+// has none, and a number only moves to a trail that has none.
 pub fn Trails.latest(self, trail: Trail) -> read Trail {
+  claim terminates
+  claim result.detour is none
+
   var end: read Trail = trail
-  while end.detour is some(number) { end = @get(number) else panic("a detour is a trail") }
+  while end.detour is some(number) {
+    decreases @age_ahead(end) + Int(end.detour is not none)
+
+    end = @get(number) else panic("a detour is a trail")
+  }
+
   end
 }
 
@@ -108,8 +126,13 @@ pub fn Trails.removed(edit self, place: Place, file: FileId, left: Place?) {
 // Gives a trail that has lost its name a detour to another name of its file. The two trails don't
 // join, as a save may yet come to the first name and leave the other alone.
 fn Trails.divert(edit self, slot: Size, file: FileId, place: Place) {
+  proved require @held(slot) is not none and not @is_named(slot)
+  claim @keeps_loose_trails(old self, slot)
+
   detour = @follow(file, :file, place)
   @trail(slot).detour = detour
+  @ages =
+    proof_only(@ages.map(age => Age { value: age.value + 1 }).with_item_at(slot, Age { value: 0 }))
 }
 
 pub fn Trails.renamed(edit self, tree: Tree, source: Place, arrival: Arrival, shift: Shift) {
@@ -218,10 +241,21 @@ fn Trails.move_trail(edit self, tree: Tree, source: Place, arrival: Arrival, shi
 
 // Returns the slot of this name's trail, and starts one if it has none.
 fn Trails.start(edit self, file: FileId, kind: Kind, place: Place) -> Size {
+  claim @is_named(result)
+  claim every slot: Size {
+    if (old self).held(slot) is some(trail) {
+      @held(slot) == trail and @is_named(slot) == (old self).is_named(slot)
+    }
+  }
+
   vacant = @free.last() else @slots.size
   slot = @named.get_or_insert(spot_of(place), vacant)
   if slot == vacant {
-    if @free.pop() is none { @slots.push(none) }
+    if @free.pop() is none {
+      @slots.push(none)
+      @ages = proof_only(@ages + [Age { value: 0 }])
+    }
+
     @slots[slot] = Trail { file, kind, spot: spot_of(place) }
   }
 
@@ -240,12 +274,21 @@ fn Trails.prune(edit self, slot: Size) {
 
 // Frees the slot of a trail that has no followers and is in neither map.
 fn Trails.discard(edit self, slot: Size) {
+  proved require @is_loose(slot)
+  proved require every number: Size { @followers.followed(number) != slot }
+  claim @slots == (old @slots).with_item_at(slot, none)
+
   @slots[slot] = none
   @free.push(slot)
 }
 
 // Takes the trail off a name that its file is leaving, if it has one.
 fn Trails.lift(edit self, place: Place) -> Size? {
+  claim @is_lifted(result)
+  claim every slot: Size {
+    if (old self).is_loose(slot) { @is_loose(slot) and result != slot }
+  }
+
   slot = try take_at(edit @named, place)
   @unindex(slot)
   slot
@@ -253,12 +296,20 @@ fn Trails.lift(edit self, place: Place) -> Size? {
 
 // Ends any wait at the arrival's name. Returns the trail, if it's for the same kind of file.
 fn Trails.end_wait(edit self, arrival: Arrival) -> Size? {
+  claim if result is some(slot) { @can_come_loose(slot) }
+  claim every slot: Size {
+    if (old self).is_loose(slot) { @is_loose(slot) }
+  }
+
   slot = try take_at(edit @waiting, arrival.place)
   if @trail(slot).kind == arrival.kind { slot } else { none }
 }
 
 // Moves a lifted trail along with its file.
 fn Trails.carry(edit self, slot: Size, place: Place, shift: Shift) {
+  proved require @is_lifted(slot)
+  claim @keeps_loose_trails(old self, slot)
+
   edit trail = @trail(slot)
   former = replace(edit trail.spot, spot_of(place))
   trail.former = former
@@ -269,21 +320,27 @@ fn Trails.carry(edit self, slot: Size, place: Place, shift: Shift) {
 
 // Passes a trail to the file that was swapped in, which may bring a lifted trail of its own.
 fn Trails.hand_over(edit self, slot: Size, own: Size?, arrival: Arrival) {
+  proved require @can_come_loose(slot), @is_lifted(own)
+
   trail = @trail(slot)
   if trail.is_set_aside and @named.get(trail.spot) == slot { @leave_behind(slot, trail.spot) }
   @unindex(slot)
+  @slots[slot] = Trail { file: arrival.file, kind: arrival.kind, spot: spot_of(arrival.place) }
+  @named.put(spot_of(arrival.place), slot)
   if own is some(other) {
     @followers.merge(other, slot)
     @discard(other)
   }
-
-  @slots[slot] = Trail { file: arrival.file, kind: arrival.kind, spot: spot_of(arrival.place) }
-  @named.put(spot_of(arrival.place), slot)
 }
 
 // Only a trail that's set aside can be in both maps, and so still be in one after leaving the
 // other.
 fn Trails.unindex(edit self, slot: Size) {
+  claim if (old self).can_come_loose(slot) { @is_loose(slot) }
+  claim every other: Size {
+    if (old self).is_loose(other) { @is_loose(other) }
+  }
+
   trail = @trail(slot)
   if not trail.is_set_aside { return }
   if @named.get(trail.spot) == slot { @named.swap_remove(trail.spot) }
