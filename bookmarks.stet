@@ -58,8 +58,6 @@ pub fn Volume.bookmark(edit self, path: Str) -> Bookmark fails Refusal {
 // Finds the bookmarked file, wherever it is now. Once that's gone, it makes the best guess that it
 // can, and says what the guess rests on.
 pub fn Volume.resolve(self, mark: Bookmark) -> Resolution {
-  claim terminates
-
   // The answer is the original exactly when the bookmarked file survives on this volume.
   claim (result is :original(_)) == (mark.serial == @serial and @has(mark.file))
   claim if result is :original(found) { found.file == mark.file }
@@ -83,6 +81,10 @@ pub fn Volume.resolve(self, mark: Bookmark) -> Resolution {
     :guess(guess) => @lookup(guess.path) == guess.file
     :missing => if @lookup(mark.path) is some(file) { @kind(file) != mark.kind }
   }
+
+  // It ends, and its work depends only on this bookmark, its trail and the answer.
+  claim cost.steps()
+    <= 64 * (1 + mark.path.size + @trail_length(mark) + resolution.path_sizes(result))
 
   resolution.resolve(mark, @serial, @tree, @trails)
 }
@@ -197,6 +199,9 @@ pub spec fn Volume.has_lost(self, file: FileId) -> Bool {
 
   @tree.has_ended(file)
 }
+
+// The names and the steps that are on a bookmark's trail, up to its latest version.
+pub spec fn Volume.trail_length(self, mark: Bookmark) -> Int { @trails.length_from(mark.trail) }
 
 fn arrival(files: Tree, file: FileId, place: Place) -> Arrival {
   from place

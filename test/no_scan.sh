@@ -1,0 +1,18 @@
+#!/bin/sh
+# Counts the work that ten rounds of every call take, on a small volume and on one that's 256 times
+# as large. The count doesn't depend on the machine, and one scan in any call would multiply it.
+set -eu
+
+# The first ten rounds are subtracted, along with making the volume.
+costs=$(stet eval tests/work.tests --cost \
+  'var volume = crowded(each(100, 25600)); for _ in 0..each(10, 20) { make_every_call(volume) }; true')
+echo "$costs"
+echo "$costs" | awk '
+  /=> true \(all 4 cases\)/ { passed = 1 }
+  /cost for/ { work[count++] = $5 }
+  END {
+    small = work[1] - work[0]
+    large = work[3] - work[2]
+    print "small volume: " small ", large volume: " large
+    exit !(passed && count == 4 && small > 0 && large > 0 && large <= 1.25 * small)
+  }'

@@ -1,0 +1,50 @@
+// The volumes and calls whose work test/no_scan.sh counts.
+import bookmarks { Volume }
+import ./helpers { answer }
+
+// A volume with this many folders, bookmarked parts, kept backups and vacant names that wait for a
+// save. They're all in the folder where `make_every_call` works.
+fn crowded(count: Int) -> Volume {
+  var volume = Volume.new(1)
+  for number in 0..count {
+    volume.create_folder("/{number}")
+    volume.create_file("/{number}.pdf", "scan")
+    volume.link("/{number}.pdf", "/{number}.link")
+    _ = volume.bookmark("/{number}.link")
+    volume.remove("/{number}.link")
+    volume.rename("/{number}.pdf", "/{number}.bak")
+    volume.create_file("/{number}.pdf", "rescan")
+  }
+
+  volume
+}
+
+// This leaves the volume with the names that it had.
+fn make_every_call(edit volume: Volume) {
+  folder = volume.create_folder("/Brahms")
+  oboe = volume.create_file("/oboe.pdf", "scan")
+  volume.link("/oboe.pdf", "/Brahms/oboe.pdf")
+  mark = volume.bookmark("/Brahms/oboe.pdf")
+  volume.rename("/Brahms", "/Winds")
+  volume.write(oboe, "cues")
+  expect volume.has(oboe) and volume.kind(oboe) == :file and volume.read(oboe) == "cues".bytes
+  expect volume.paths(oboe) == ["/Winds/oboe.pdf", "/oboe.pdf"]
+  expect volume.paths(folder) == ["/Winds"] and volume.list(folder) == ["oboe.pdf"]
+
+  volume.remove_all("/Winds")
+  volume.rename("/oboe.pdf", "/oboe.bak")
+  volume.create_file("/oboe.pdf", "saved")
+  expect answer(volume, mark) == "original /oboe.bak, newer /oboe.pdf"
+  volume.rename("/oboe.bak", "/oboe.pdf")
+  volume.create_file("/oboe.tmp", "saved")
+  volume.exchange("/oboe.tmp", "/oboe.pdf")
+  volume.remove("/oboe.tmp")
+  expect answer(volume, mark) == "swapped_in /oboe.pdf" and volume.paths(oboe) == []
+  volume.remove("/oboe.pdf")
+  expect answer(volume, mark) == "missing"
+}
+
+test "every call works among other bookmarked parts, again and again" {
+  var volume = crowded(10)
+  for _ in 0..3 { make_every_call(edit volume) }
+}
