@@ -1,6 +1,29 @@
 import ./followers { height, token_count }
 import ./tree { root }
 
+// What the proofs leave out: that the trails keep in step with the tree, and hold nothing needless.
+pub fn expect_in_step(trails: Trails, tree: Tree) {
+  for spot, slot in trails.named {
+    trail = trails.trail(slot)
+    expect tree.occupant(spot.place()) == trail.file and tree.kind(trail.file) == trail.kind
+  }
+
+  for spot, _ in trails.waiting { expect tree.occupant(spot.place()) is none }
+  for spot, stays in trails.parked {
+    expect tree.occupant(spot.place()) is not none and not stays.is_empty()
+  }
+
+  for slot, held in trails.slots {
+    expect trails.followers.uses(slot) == (held is not none)
+    trail = held else continue
+
+    // A file that survives is followed by one of its names, or its next save would be missed.
+    if tree.has(trail.file) {
+      expect trails.named.get(trail.spot) == slot or trail.detour is not none
+    }
+  }
+}
+
 fn file(number: Int) -> FileId { FileId { record: u32(number), reuse: 0 } }
 
 const part = Place { folder: root, name: "part" }

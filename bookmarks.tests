@@ -1,0 +1,33 @@
+import random { Rng }
+import ./src/trails { expect_in_step }
+
+// With so few names, removed hard links, backups and returning files keep running into each other.
+const few_paths: List<Text> = ["/a", "/b", "/a~", "/.b~", "/in/a", "/in/a~", "/.bin/a", "/.bin/a~"]
+
+fn change_at_random(edit volume: Volume, edit marks: List<Bookmark>, edit rng: Rng) {
+  (one, other) = (few_paths[rng.below(few_paths.size)], few_paths[rng.below(few_paths.size)])
+  match rng.below(20) {
+    0..=2 => volume.create_file(one, "")
+    3..=6 => volume.link(one, other)
+    7..=11 => volume.rename(one, other)
+    12..=13 => volume.exchange(one, other)
+    14..=16 => volume.remove(one)
+    17 => volume.exchange("/in", "/.bin")
+    else => marks.push(volume.bookmark(one))
+  }
+}
+
+test "trails keep in step with the tree, however a few names are shuffled" (seed: u64) {
+  var volume = Volume.new(1), marks = List<Bookmark>(), rng = random.new(seed)
+  for folder in ["/in", "/.bin"] { volume.create_folder(folder) }
+  for _ in 0..400 {
+    change_at_random(edit volume, edit marks, edit rng) catch refusal {
+      expect refusal is :not_found | :already_exists
+    }
+
+    expect_in_step(volume.trails, volume.tree)
+    for mark in marks {
+      expect (volume.resolve(mark) is :original(_)) == volume.has(mark.file)
+    }
+  }
+}
