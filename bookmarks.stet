@@ -22,6 +22,7 @@ pub type Unreadable = bookmark.Unreadable
 
 // A volume can't be copied, since two copies would give one identity to different files.
 pub unique type Volume { pub readonly serial: u64, tree: Tree, trails: Trails }
+  // Each file has a name, so none is cut off from the root.
   claim @tree.names_every_file()
   // Once a file is gone, no change gives its identity to another.
   claim every pub method {
@@ -30,6 +31,8 @@ pub unique type Volume { pub readonly serial: u64, tree: Tree, trails: Trails }
   claim every pub method {
     every file: FileId { not (old self).has(file) or @has(file) or @has_lost(file) }
   }
+  // Only removing or replacing a name can destroy a file.
+  claim every pub method except [rename, remove, remove_all] { @spares_all_but(none, old self) }
   // A change that's refused leaves the volume as it was.
   claim every pub method {
     if fails { identical(self, old self) }
@@ -169,6 +172,9 @@ pub fn Volume.link(edit self, existing: Str, path: Str) fails Refusal {
 // file at the target, and a folder replaces an empty folder. If both paths already lead to the
 // same file, nothing changes.
 pub fn Volume.rename(edit self, source: Str, target: Str) fails Refusal {
+  claim @spares_all_but((old self).lookup(target), old self)
+  claim if (old self).lookup(source) is some(moved) { @has(moved) }
+
   (old_place, new_place) = (@tree.locate(source), @tree.locate(target))
   file = @tree.rename(old_place, new_place) else return
   @trails.renamed(@tree, old_place, arrival(@tree, file, new_place), shift(source, target))
@@ -185,6 +191,8 @@ pub fn Volume.exchange(edit self, one: Str, other: Str) fails Refusal {
 
 // Removes a name of a file, or an empty folder. A file is gone once it has no names.
 pub fn Volume.remove(edit self, path: Str) fails Refusal {
+  claim @spares_all_but((old self).lookup(path), old self)
+
   @tree.remove(@tree.locate(path), (place, file, left) => @trails.removed(place, file, left))
 }
 
@@ -198,6 +206,13 @@ pub spec fn Volume.has_lost(self, file: FileId) -> Bool {
   claim if result { not @has(file) }
 
   @tree.has_ended(file)
+}
+
+// Whether each file from before is still there and of the same kind, with one possible exception.
+pub spec fn Volume.spares_all_but(self, lost: FileId?, before: Volume) -> Bool {
+  every file: FileId {
+    if before.has(file) and file != lost { @kind(file) == before.kind(file) }
+  }
 }
 
 // The names and the steps that are on a bookmark's trail, up to its latest version.

@@ -74,6 +74,10 @@ pub fn Bookmark.to_bytes(self) -> List<u8> {
 // another file's, which would then pass for the original.
 pub fn Bookmark.from_bytes(bytes: [u8]) -> Bookmark fails Unreadable {
   claim never panics
+  claim if succeeds {
+    end = bytes.size - checksum_size
+    end > 0 and bytes.load_le32(end) == crc.crc32c(0, bytes[..end])
+  }
 
   if bytes.size <= checksum_size { fail :damaged }
   body = bytes[..bytes.size - checksum_size]

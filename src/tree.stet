@@ -321,6 +321,8 @@ pub fn Tree.link(edit self, existing: Place, place: Place) -> FileId fails Refus
 // moved, or none if both places already led to it.
 pub fn Tree.rename(edit self, source: Place, target: Place) -> FileId? fails Refusal {
   proved require @is_place(source), @is_place(target)
+  claim @spares_all_but((old self).file_in(target), old self)
+  claim if (old self).file_in(source) is some(moved) { @has(moved) }
 
   file = @movable_occupant(source)
   replaced = @occupant(target)
@@ -392,12 +394,20 @@ pub fn Tree.remove(edit self, place: Place, removed: fn(Place, FileId, Place?)) 
 }
 
 pub fn Tree.remove_all(edit self, place: Place, removed: fn(Place, FileId, Place?)) fails Refusal {
+  claim if (old self).file_in(place) is some(file) and (old self).entries_of(file).size == 0 {
+    @spares_all_but(file, old self)
+  }
+
   top = @movable_occupant(place)
 
   // A list takes the place of recursion, since folders can be nested to any depth.
   var open: List<FileId> = if @has_entries(top) { [top] } else { [] }
   while open.last() is some(folder) {
     invariant if (old self).names_every_file() { @names_every_file() }
+    invariant if (old self).entries_of(top).size == 0 {
+      open.is_empty() and identical(self, old self)
+    }
+
     invariant every held in open { @has(held) or @entries_of(held).size == 0 }
     invariant @has(place.folder) or @entries_of(place.folder).size == 0
     invariant if @child(place.folder, place.name.bytes) is some(file) { file == top }
@@ -441,12 +451,7 @@ fn Tree.unlink(edit self, place: Place) {
   }
 
   claim if (old self).names_every_file() { @names_every_file() }
-  claim every other: FileId {
-    if other != (old self).child(place.folder, place.name.bytes) {
-      @is_folder(other) == (old self).is_folder(other)
-    }
-  }
-
+  claim @spares_all_but((old self).child(place.folder, place.name.bytes), old self)
   claim every other: FileId {
     @entries_of(other).size
       == (old self).entries_of(other).size - Int(other.record == place.folder.record)

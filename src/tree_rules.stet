@@ -114,6 +114,14 @@ spec fn Tree.has_same_files(self, other: Tree) -> Bool {
     and every file: FileId { @is_folder(file) == other.is_folder(file) }
 }
 
+pub spec fn Tree.spares_all_but(self, lost: FileId?, before: Tree) -> Bool {
+  every file: FileId {
+    if before.has(file) and file != lost {
+      @has(file) and @is_folder(file) == before.is_folder(file)
+    }
+  }
+}
+
 // Whether the place has this occupant, and every other place has the one that it had before.
 spec fn Tree.differs_at(self, before: Tree, place: Place, occupant: FileId?) -> Bool {
   every folder: FileId {
