@@ -32,9 +32,7 @@ pub fn Rows.add(edit self) -> Size {
   claim every token in 0..@size() { @root_of(token) == (old self).root_of(token) }
 
   @nodes.push(Node {})
-  prove every token in 0..@size() { @root_of(token) == (old self).root_of(token) } by {
-    same_roots(old self, self, token)
-  }
+  prove every token in 0..@size() { @root_of(token) == (old self).root_of(token) }
 
   @nodes.size - 1
 }
@@ -59,11 +57,7 @@ pub fn Rows.last(self, root: Size) -> Size {
   claim @root_of(result) == @root_of(root)
 
   var last = root
-  while @nodes[last].right is some(next) {
-    invariant @root_of(last) == @root_of(root)
-
-    last = next
-  }
+  while @nodes[last].right is some(next) { last = next }
 
   last
 }
@@ -99,7 +93,6 @@ pub fn Rows.split_at(edit self, token: Size) -> (Size?, Size?) {
 
   var before = @cut_off(token, :left), after = @cut_off(token, :right), child = token
   while @nodes[child].parent is some(parent) {
-    invariant @size() == (old self).size() and child < @size()
     invariant child == token or before == child or after == child
     invariant level(child) <= level(token) and @is_leaf(token)
     invariant if before is some(top) { level(child) <= level(top) }
@@ -182,8 +175,7 @@ fn Node.set_child(edit self, side: Side, child: Size?) {
 // A token's priority is the hash of its index. The indexes would break a tie, which spares a proof
 // that there's never one.
 fn outranks(one: Size, other: Size) -> Bool {
-  claim result == (level(one) < level(other))
-  claim if one != other { level(one) != level(other) }
+  claim if result { level(one) < level(other) } else { one == other or level(other) < level(one) }
 
   (priority(one), one) > (priority(other), other)
 }

@@ -95,14 +95,6 @@ pub spec fn Rows.is_split(
     }
 }
 
-proof fn same_roots(one: Rows, other: Rows, token: Size) {
-  require every each: Size { one.parent(each) == other.parent(each) }
-  decreases level(token)
-  claim one.root_of(token) == other.root_of(token)
-
-  if one.parent(token) is some(above) { same_roots(one, other, above) }
-}
-
 proof fn hung_roots(apart: Rows, joined: Rows, child: Size, parent: Size, token: Size) {
   require apart.parent(child) is none, joined.parent(child) == parent
   require every each: Size { each == child or apart.parent(each) == joined.parent(each) }

@@ -174,7 +174,6 @@ fn Tree.unsorted_paths(self, file: FileId) -> List<Text> {
   for index in 0..links.size() {
     invariant paths.size == index + Int(file == root) and if file == root { paths[0] == "/" }
     invariant every at in 0..index { paths[at].bytes == @link_path(@links_of(file)[at]) }
-    invariant cost.steps() <= 8 * (1 + paths.sum(path => path.size))
 
     paths.push(@path_of(@place_of(links.at(index))))
   }
@@ -220,7 +219,6 @@ pub fn Tree.path_of(self, place: Place) -> Text {
   var path = List.filled(size, u8('/')), end = size
   step = place
   loop {
-    invariant @is_folder(step.folder) and 0 <= end <= size and path.size == size
     invariant whole[..end] == @spelling(step)
     invariant cost.steps() <= 4 * size - end
     decreases end
@@ -233,7 +231,6 @@ pub fn Tree.path_of(self, place: Place) -> Text {
     step = @place_above(step) else break
   }
 
-  prove path == whole
   path.into_text() else panic("names are text")
 }
 
@@ -371,7 +368,6 @@ fn Tree.encloses(self, folder: FileId, place: Place) -> Bool {
   if not @has_entries(folder) { return place.folder == folder }
   var step = place
   while step.folder != folder {
-    invariant @is_folder(step.folder)
     invariant @is_within(step.folder, folder) == @is_within(place.folder, folder)
     invariant cost.steps() + @prefix(step.folder).size <= @prefix(place.folder).size
     decreases @rank(step.folder)
@@ -394,6 +390,7 @@ pub fn Tree.remove(edit self, place: Place, removed: fn(Place, FileId, Place?)) 
 }
 
 pub fn Tree.remove_all(edit self, place: Place, removed: fn(Place, FileId, Place?)) fails Refusal {
+  claim if fails { identical(self, old self) }
   claim if (old self).file_in(place) is some(file) and (old self).entries_of(file).size == 0 {
     @spares_all_but(file, old self)
   }

@@ -57,8 +57,6 @@ proof fn one_more_name(tree: Tree, prefix: [u8], folder: FileId, name: [u8]) {
   spec path = prefix + ['/'] + name
   claim is_path(path) and tree.walk(path.parts('/')) == tree.child(folder, name)
   claim joined(path.parts('/')) == joined(prefix.parts('/')) + ['/'] + name
-
-  parts_join(prefix, '/', name)
 }
 
 proof fn prefix_leads_back(tree: Tree, folder: FileId) {
@@ -81,15 +79,11 @@ proof fn spelling_leads_back(tree: Tree, place: Place) {
   prefix_leads_back(tree, place.folder)
   if place.name.size > 0 {
     one_more_name(tree, tree.prefix(place.folder), place.folder, place.name.bytes)
-  } else {
-    slash_is_the_root(tree)
   }
 }
 
 proof fn slash_is_the_root(tree: Tree) {
   claim tree.file_at("/".bytes) == root and tidied("/".bytes) == "/".bytes
-
-  parts_join([], '/', [])
 }
 
 proof fn link_leads_back(tree: Tree, file: FileId, at: Int) {
@@ -140,7 +134,6 @@ proof fn links_give_all_paths(tree: Tree, file: FileId, paths: [Text]) {
   require tree.names_every_file(), tree.are_link_paths(file, paths)
   claim tree.are_paths_of(file, paths)
 
-  slash_is_the_root(tree)
   prove every path: Text {
     if tree.file_at(path.bytes) == file { tree.is_spelled(file, path.bytes.parts('/')) }
   } by {
@@ -158,10 +151,6 @@ proof fn links_give_all_paths(tree: Tree, file: FileId, paths: [Text]) {
     every earlier in 0..later { paths[earlier] != paths[later] }
   } by {
     links_differ(tree, file, earlier, later)
-  }
-
-  prove every link in tree.links_of(file) {
-    any found in paths { found.bytes == tree.link_path(link) }
   }
 }
 
