@@ -162,7 +162,7 @@ pub fn Tree.paths(self, file: FileId) -> List<Text> {
   paths
 }
 
-fn Tree.unsorted_paths(self, file: FileId) -> List<Text> {
+inline fn Tree.unsorted_paths(self, file: FileId) -> List<Text> {
   claim @are_link_paths(file, result)
   claim cost.steps() <= 8 * (1 + result.sum(path => path.size))
 
@@ -170,7 +170,7 @@ fn Tree.unsorted_paths(self, file: FileId) -> List<Text> {
   if not @has(file) { return paths }
   if file == root { paths.push("/") }
   links = @nodes[file.record].links
-  paths.reserve(links.size())
+  paths.reserve_exact(links.size())
   for index in 0..links.size() {
     invariant paths.size == index + Int(file == root) and if file == root { paths[0] == "/" }
     invariant every at in 0..index { paths[at].bytes == @link_path(@links_of(file)[at]) }
