@@ -6,6 +6,8 @@
   aside.
 - **Is a returning part a save of the one whose name it takes?** Here it isn't, even if that one
   never comes back, since the part "was moved, not saved". That's only known of a bookmarked part.
+- **Does a trashed hard link's bookmark follow the other links?** Here it does once the trash is
+  emptied, just as if the name had been removed outright.
 
 ## Rules that must always hold
 1. A bookmark never mistakes a reused record number for my file.
@@ -18,6 +20,9 @@
 8. However I renumber my parts by way of temporary names, each bookmark stays with its own part,
    before and after saves.
 9. A part that an editor saves by way of a backup is still followed.
+10. Each path that I'm given leads to the file that it's given for.
+11. A change never destroys a file of mine that it didn't remove or replace.
+12. Resolving my bookmark always ends.
 
 ## Other rules
 - Names are compared byte for byte, so case matters. Extra slashes in a path are ignored, and a

@@ -93,23 +93,50 @@ some memory for good, and a save costs none once its backup is gone. Bookmarking
 costs no more, unless a backup was set aside since the last bookmark and is still there. That costs
 about 50 bytes, since the backup could come back for the older bookmarks alone.
 
+Each time that a bookmark's name is removed and it goes on to another hard link, its trail gets a
+detour. That costs about 220 bytes for good, and one more hop whenever the bookmark is resolved. So
+move a file with `rename`, and not with `link` and `remove`.
+
 ## What's proved
-These hold for every call that returns.
+These hold after any series of changes, for every call that returns.
 - Once a bookmarked file is gone, no other file is ever called the original, whatever changes are
   made and whoever gets its record number.
 - While the file exists, the answer is `:original` with that file's id. Any other file is offered
-  only as a guess, and a `:guess` is a file that exists and is of the bookmarked kind.
+  only as a guess. A `:guess` or a `newer` is a file that exists and is of the bookmarked kind, and
+  a `newer` is never the original itself.
+- Each path in an answer leads to its file. The answer isn't `:missing` while a file of the
+  bookmarked kind has the bookmarked path.
+- Reverse lookup returns exactly the paths at which `lookup` finds the file, without extra slashes,
+  sorted and each once. A file exists just as long as it has a path.
+- Each folder entry and its file's link lead to each other, and no folder is inside itself.
+- Only `rename`, `remove` and `remove_all` can destroy a file. `rename` can only destroy the one at
+  its target, and `remove` the one that it names.
 - A refused change leaves the volume as it was.
-- A stored bookmark reads back the same, and no bytes can make the reader panic.
+- Resolving always ends. A trail's detours have no cycle, even after bookmarks move back to a file
+  that returns.
+- `lookup` takes steps in proportion to its path, and reverse lookup to the paths that it returns,
+  not counting their sorting. `resolve` takes steps in proportion to the bookmark's path, the
+  answer's paths and the bookmark's trail, which is its names, its detours and the depth of each in
+  a tree of bookmarks. These limits use Stet's model of steps, where a hash lookup costs the size of
+  its key.
+- A stored bookmark reads back the same, none is accepted unless its CRC-32C matches, and no bytes
+  can make the reader panic.
 
 ## What's only tested
-- Reverse lookup returns exactly a file's current names, a file exists just as long as it has one,
-  and each answer's path is right. Random changes are compared with a plain table of paths.
-- Which file is guessed, and by which clue. Random seasons overlap moves with nine ways of saving.
+- A valid change is accepted, and gives the names that it should. Random changes are compared with a
+  plain table of paths. This includes which files `remove_all` destroys.
+- Which file is guessed or called `newer`, and by which clue. Random seasons overlap moves with nine
+  ways of saving.
 - Renumbered parts keep their bookmarks. Random seasons move and exchange them among ordinary and
   scratch names, in plain and hidden libraries.
-- A damaged bookmark is refused, by its CRC-32C. That doesn't stop a deliberate forgery.
-- Nothing scans the volume, with a million files, 200,000 parked scans that had one name, 200,000
-  names for one file, or folders nested 200,000 deep.
+- A bookmark follows the saves of its own hard link, and of another once that's removed. Random
+  seasons link parts into other folders, and save, renumber, trash and remove the links.
+- A bookmark that has a byte changed or is cut short is refused. The checksum doesn't stop a
+  deliberate forgery.
+- The other calls don't scan the volume either, and the tree of bookmarks stays shallow.
+  test/no_scan.sh counts the work of every call on a small volume and a large one. test/scale.stet
+  times a million files, 200,000 parked scans that had one name, 200,000 names for one file, and
+  folders nested 200,000 deep.
 
-The volume's own indexes and sums are checked at run time.
+The volume's own indexes and sums are checked at run time, and so is that a group of bookmarks is
+still whole when its set-aside file comes back or is gone.
