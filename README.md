@@ -112,13 +112,8 @@ These hold after any series of changes, for every call that returns.
 - Only `rename`, `remove` and `remove_all` can destroy a file. `rename` can only destroy the one at
   its target, and `remove` the one that it names.
 - A refused change leaves the volume as it was.
-- Resolving always ends. A trail's detours have no cycle, even after bookmarks move back to a file
-  that returns.
-- `lookup` takes steps in proportion to its path, and reverse lookup to the paths that it returns,
-  not counting their sorting. `resolve` takes steps in proportion to the bookmark's path, the
-  answer's paths and the bookmark's trail, which is its names, its detours and the depth of each in
-  a tree of bookmarks. These limits use Stet's model of steps, where a hash lookup costs the size of
-  its key.
+- `lookup`, `paths` and `resolve` always end. A trail's detours have no cycle, even after bookmarks
+  move back to a file that returns.
 - A stored bookmark reads back the same, none is accepted unless its CRC-32C matches, and no bytes
   can make the reader panic.
 
@@ -133,10 +128,9 @@ These hold after any series of changes, for every call that returns.
   seasons link parts into other folders, and save, renumber, trash and remove the links.
 - A bookmark that has a byte changed or is cut short is refused. The checksum doesn't stop a
   deliberate forgery.
-- The other calls don't scan the volume either, and the tree of bookmarks stays shallow.
-  test/no_scan.sh counts the work of every call on a small volume and a large one. test/scale.stet
-  times a million files, 200,000 parked scans that had one name, 200,000 names for one file, and
-  folders nested 200,000 deep.
+- Nothing scans the volume. test/no_scan.sh counts the work of every call, without a clock, on a
+  small volume and on one that's 256 times as large. test/scale.stet times a million files, 200,000
+  parked scans that had one name, 200,000 names for one file, and folders nested 200,000 deep.
 
 The volume's own indexes and sums are checked at run time, and so is that a group of bookmarks is
 still whole when its set-aside file comes back or is gone.

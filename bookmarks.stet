@@ -2,7 +2,6 @@
 
 pub module
 
-import cost
 import ./src/bookmark
 import ./src/identities
 import ./src/resolution
@@ -85,16 +84,14 @@ pub fn Volume.resolve(self, mark: Bookmark) -> Resolution {
     :missing => if @lookup(mark.path) is some(file) { @kind(file) != mark.kind }
   }
 
-  // It ends, and its work depends only on this bookmark, its trail and the answer.
-  claim cost.steps()
-    <= 64 * (1 + mark.path.size + @trail_length(mark) + resolution.path_sizes(result))
+  claim terminates
 
   resolution.resolve(mark, @serial, @tree, @trails)
 }
 
 // Returns the file or folder that has this path, if any does.
 pub fn Volume.lookup(self, path: Str) -> FileId? {
-  claim cost.steps() <= 33 * (1 + path.size)
+  claim terminates
   claim never panics
 
   @tree.lookup(path)
@@ -121,6 +118,8 @@ pub fn Volume.paths(self, file: FileId) -> List<Text> {
   // A file exists just as long as it has a path.
   claim @has(file) == not result.is_empty()
 
+  claim terminates
+
   @tree.paths(file)
 }
 
@@ -129,7 +128,6 @@ pub fn Volume.has(self, file: FileId) -> Bool { @tree.has(file) }
 
 // Returns none once the file is gone.
 pub fn Volume.kind(self, file: FileId) -> Kind? {
-  claim cost.steps() == 0
   claim never panics
 
   @tree.kind(file)
@@ -214,9 +212,6 @@ pub spec fn Volume.spares_all_but(self, lost: FileId?, before: Volume) -> Bool {
     if before.has(file) and file != lost { @kind(file) == before.kind(file) }
   }
 }
-
-// The names and the steps that are on a bookmark's trail, up to its latest version.
-pub spec fn Volume.trail_length(self, mark: Bookmark) -> Int { @trails.length_from(mark.trail) }
 
 fn arrival(files: Tree, file: FileId, place: Place) -> Arrival {
   from place

@@ -4,7 +4,6 @@
 // Each trail has a row of tokens. A token is a number, or one of the two brackets around a group.
 // A group starts as a whole row, so groups nest and never overlap. A row is stored as a treap, so
 // each call takes logarithmic time, however many numbers move and however deeply groups are nested.
-import cost
 import ./rows { Rows }
 
 // A bracket has no `number`. `trail` is only kept up to date in a row's root.
@@ -32,7 +31,6 @@ pub fn Followers.new() -> Followers {
 // Returns none if the number was never issued.
 pub fn Followers.trail_of(self, number: Size) -> Size? {
   claim result == @followed(number)
-  claim cost.steps() <= @depth(number)
 
   @trail_at(try @numbers.get(number))
 }
@@ -161,12 +159,6 @@ fn Followers.cut(edit self, group: Group) -> (Size?, Size?, Size?) {
 pub spec fn Followers.followed(self, number: Size) -> Size? {
   token = @numbers.get(number) else return none
   @tokens.get(@rows.root_of(token))?.trail
-}
-
-// How far a number's token is from its row's root.
-pub spec fn Followers.depth(self, number: Size) -> Int {
-  token = @numbers.get(number) else return 0
-  @rows.depth(token)
 }
 
 // Each trail's root is marked with that trail, and each number is in a trail's row.

@@ -70,11 +70,3 @@ fn guess_at(place: Place, clue: Clue, bookmark: Bookmark, tree: Tree) -> Guess? 
   if tree.kind(file) != bookmark.kind { return none }
   Guess { file, path: tree.path_of(place), clue }
 }
-
-pub spec fn path_sizes(answer: Resolution) -> Int {
-  match answer {
-    :original(found) => found.path.size + (found.newer?.path.size else 0)
-    :guess(guess) => guess.path.size
-    :missing => 0
-  }
-}

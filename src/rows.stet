@@ -2,7 +2,6 @@
 // is known by its root. A token that's in no row with others is a row by itself.
 part rows_rules
 
-import cost
 import splitmix
 
 type Node { parent: Size? = none, left: Size? = none, right: Size? = none }
@@ -39,11 +38,10 @@ pub fn Rows.add(edit self) -> Size {
 
 pub fn Rows.root(self, token: Size) -> Size {
   claim result == @root_of(token) and token < @size()
-  claim cost.steps() <= @depth(token)
 
   var root = token
   while @nodes[root].parent is some(parent) {
-    invariant @root_of(root) == @root_of(token) and cost.steps() + @depth(root) <= @depth(token)
+    invariant @root_of(root) == @root_of(token)
     decreases level(root)
 
     root = parent

@@ -22,14 +22,6 @@ pub spec fn Rows.root_of(self, token: Size) -> Size {
   @root_of(parent)
 }
 
-pub spec fn Rows.depth(self, token: Size) -> Int {
-  decreases level(token)
-  claim result >= 0
-
-  parent = @parent(token) else return 0
-  1 + @depth(parent)
-}
-
 // Whether this is a root, or none for an empty row.
 pub spec fn Rows.is_row(self, row: Size?) -> Bool {
   if row is some(root) { root < @size() and @root_of(root) == root }

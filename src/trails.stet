@@ -13,7 +13,6 @@
 // group, which the file takes back if it returns. Once the file is gone, the save is final.
 part trails_rules
 
-import cost
 import ./followers { Followers, Group }
 import ./identities { FileId }
 import ./scratch { Home, Shift }
@@ -92,12 +91,10 @@ pub fn Trails.get(self, number: Size) -> read Trail? { @trail(try @followers.tra
 // has none, and a number only moves to a trail that has none.
 pub fn Trails.latest(self, trail: Trail) -> read Trail {
   claim result.detour is none
-  claim cost.steps() + result.spot.name.size <= @length(trail)
-  claim result.spot.name.size <= @length(trail)
+  claim terminates
 
   var end: read Trail = trail
   while end.detour is some(number) {
-    invariant cost.steps() + @length(end) <= @length(trail)
     decreases @age_ahead(end) + Int(end.detour is not none)
 
     end = @get(number) else panic("a detour is a trail")

@@ -85,24 +85,3 @@ spec fn Trails.keeps_loose_trails(self, before: Trails, changed: Size) -> Bool {
     }
   }
 }
-
-// How much there is to read on the way from a number to the end of its trail's detours.
-pub spec fn Trails.length_from(self, number: Size) -> Int {
-  claim result >= 0
-
-  slot = @followers.followed(number) else return 0
-  trail = @held(slot) else return 0
-  @followers.depth(number) + @length(trail)
-}
-
-spec fn Trails.length(self, trail: Trail) -> Int {
-  decreases @age_ahead(trail) + Int(trail.detour is not none)
-  claim result >= trail.name_sizes()
-
-  number = trail.detour else return trail.name_sizes()
-  slot = @followers.followed(number) else return trail.name_sizes()
-  next = @held(slot) else return trail.name_sizes()
-  trail.name_sizes() + 1 + @followers.depth(number) + @length(next)
-}
-
-spec fn Trail.name_sizes(self) -> Int { @spot.name.size + (@former?.name.size else 0) }

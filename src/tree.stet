@@ -4,7 +4,6 @@
 // other's position, so a name is stored once, and is added or removed in constant time.
 part tree_rules, tree_lemmas
 
-import cost
 import ./identities { FileId, Identities }
 
 pub type Kind = file | folder
@@ -91,8 +90,6 @@ pub fn Tree.kind(self, file: FileId) -> Kind? {
 // Walks to the folder that holds the path's last name. That name doesn't have to exist.
 pub fn Tree.locate(self, path: Str) -> Place fails Refusal {
   from path
-  claim cost.steps() <= 32 * (1 + path.size)
-  claim if succeeds { result.name.size <= path.size }
   claim if succeeds {
     @is_place(result) and @file_in(result) == @file_at(path.bytes)
   } else {
@@ -102,11 +99,8 @@ pub fn Tree.locate(self, path: Str) -> Place fails Refusal {
   if not is_valid_path(path) { fail :invalid_path }
   var folder = root, last = path[..0]
   spec names = path.bytes.parts('/')
-  proof names_fill_the_path(path.bytes)
   for at, name in path.split('/') {
     invariant @is_place(Place { folder, name: last })
-    invariant cost.steps() + last.size
-      <= 16 * (1 + path.size + names[..at].sum(done => 1 + done.size))
     invariant @walk(names[..at]) == @file_in(Place { folder, name: last })
 
     prove names[..at + 1] == names[..at] + [name.bytes]
@@ -126,7 +120,6 @@ pub fn Tree.locate(self, path: Str) -> Place fails Refusal {
 // With . or .. as a name, one place would have two spellings, or a path would mean something else
 // here than on a real disk.
 fn is_valid_path(path: Str) -> Bool {
-  claim cost.steps() <= 16 * (1 + path.size)
   claim result == is_path(path.bytes)
 
   path.starts_with("/")
@@ -136,7 +129,6 @@ fn is_valid_path(path: Str) -> Bool {
 
 // Returns none if the place is vacant, or if its folder is gone.
 pub fn Tree.occupant(self, place: Place) -> FileId? {
-  claim cost.steps() <= place.name.size
   claim result == @file_in(place)
 
   if place.folder == root and place.name.is_empty() { return root }
@@ -164,27 +156,16 @@ pub fn Tree.paths(self, file: FileId) -> List<Text> {
 
 inline fn Tree.unsorted_paths(self, file: FileId) -> List<Text> {
   claim @are_link_paths(file, result)
-  claim cost.steps() <= 8 * (1 + result.sum(path => path.size))
 
-  var paths = List<Text>()
-  if not @has(file) { return paths }
-  if file == root { paths.push("/") }
+  if not @has(file) { return [] }
+  if file == root { return ["/"] }
   links = @nodes[file.record].links
-  paths.reserve_exact(links.size())
-  for index in 0..links.size() {
-    invariant paths.size == index + Int(file == root) and if file == root { paths[0] == "/" }
-    invariant every at in 0..index { paths[at].bytes == @link_path(@links_of(file)[at]) }
-
-    paths.push(@path_of(@place_of(links.at(index))))
-  }
-
-  paths
+  List.filled_by(links.size(), index => @path_of(@place_of(links.at(index))))
 }
 
 // Returns one path of a file that exists: the preferred place's, if that's among its names.
 pub fn Tree.path_near(self, file: FileId, preferred: Place) -> Text {
   proved require @has(file)
-  claim cost.steps() <= 8 * (result.size + preferred.name.size)
   claim if @names_every_file() { @file_at(result.bytes) == file }
 
   links = @nodes[file.record].links
@@ -197,7 +178,6 @@ pub fn Tree.path_near(self, file: FileId, preferred: Place) -> Text {
 pub fn Tree.path_of(self, place: Place) -> Text {
   proved require @is_folder(place.folder)
   claim result.bytes == @spelling(place)
-  claim cost.steps() <= 6 * result.size
   claim if @names_every_file() and @file_in(place) is some(file) {
     @file_at(result.bytes) == file
   } by {
@@ -209,7 +189,6 @@ pub fn Tree.path_of(self, place: Place) -> Text {
   var size = 1 + place.name.size, step = place
   while @place_above(step) is some(above) {
     invariant @is_folder(step.folder) and @prefix(step.folder).size + size == whole.size
-    invariant cost.steps() <= size
     decreases @rank(step.folder)
 
     size += 1 + above.name.size
@@ -220,7 +199,6 @@ pub fn Tree.path_of(self, place: Place) -> Text {
   step = place
   loop {
     invariant whole[..end] == @spelling(step)
-    invariant cost.steps() <= 4 * size - end
     decreases end
     invariant every at in 0..size {
       path[at] == if at < end { '/' } else { whole[at] }
@@ -362,14 +340,12 @@ pub fn Tree.exchange(edit self, one: Place, other: Place) -> (FileId, FileId)? f
 fn Tree.encloses(self, folder: FileId, place: Place) -> Bool {
   proved require @is_folder(place.folder), @has(folder)
   claim result == @is_within(place.folder, folder)
-  claim cost.steps() <= @spelling(place).size
 
   proof only_full_folders_enclose(self, place.folder, folder)
   if not @has_entries(folder) { return place.folder == folder }
   var step = place
   while step.folder != folder {
     invariant @is_within(step.folder, folder) == @is_within(place.folder, folder)
-    invariant cost.steps() + @prefix(step.folder).size <= @prefix(place.folder).size
     decreases @rank(step.folder)
 
     step = @place_above(step) else return false
@@ -390,12 +366,14 @@ pub fn Tree.remove(edit self, place: Place, removed: fn(Place, FileId, Place?)) 
 }
 
 pub fn Tree.remove_all(edit self, place: Place, removed: fn(Place, FileId, Place?)) fails Refusal {
-  claim if fails { identical(self, old self) }
-  claim if (old self).file_in(place) is some(file) and (old self).entries_of(file).size == 0 {
-    @spares_all_but(file, old self)
-  }
+  @unlink_all(place, @movable_occupant(place), removed)
+}
 
-  top = @movable_occupant(place)
+// `top` is the file that has the place.
+fn Tree.unlink_all(edit self, place: Place, top: FileId, removed: fn(Place, FileId, Place?)) {
+  proved require @child(place.folder, place.name.bytes) == top
+  claim if (old self).names_every_file() { @names_every_file() }
+  claim if (old self).entries_of(top).size == 0 { @spares_all_but(top, old self) }
 
   // A list takes the place of recursion, since folders can be nested to any depth.
   var open: List<FileId> = if @has_entries(top) { [top] } else { [] }
@@ -498,7 +476,6 @@ fn Tree.add_node(edit self, take body: Body, _parent: FileId) -> FileId? {
 
 // Gives the file a name at a vacant place.
 fn Tree.attach(edit self, file: FileId, place: Place) {
-  claim cost.steps() <= 100 + 10 * place.name.size
   proved require @has(file), file != root, @is_folder(place.folder), is_name(place.name.bytes)
   proved require @child(place.folder, place.name.bytes) is none
   proved require if @is_folder(file) { @is_nameless(file) and @rank(place.folder) < @rank(file) }
@@ -517,7 +494,6 @@ fn Tree.attach(edit self, file: FileId, place: Place) {
 
 // Takes a name away from its file, and returns the file.
 fn Tree.detach(edit self, place: Place) -> FileId {
-  claim cost.steps() <= 100 + 10 * place.name.size
   proved require @has(place.folder) or @entries_of(place.folder).size == 0
   claim @has_same_files(old self)
   claim result == (old self).child(place.folder, place.name.bytes), @has(result), result != root

@@ -153,7 +153,3 @@ proof fn links_give_all_paths(tree: Tree, file: FileId, paths: [Text]) {
     links_differ(tree, file, earlier, later)
   }
 }
-
-proof fn names_fill_the_path(path: [u8]) {
-  claim path.parts('/').sum(name => 1 + name.size) == 1 + path.size
-}
