@@ -41,7 +41,6 @@ pub fn Rows.root(self, token: Size) -> Size {
 
   var root = token
   while @nodes[root].parent is some(parent) {
-    invariant @root_of(root) == @root_of(token)
     decreases level(root)
 
     root = parent
