@@ -58,6 +58,17 @@ test "the name that a file had last is a better clue than the one that was bookm
   expect answer(volume, mark) == "last_name /2026/flute.pdf"
 }
 
+test "a file's last name may be another of its hard links" {
+  var volume = library()
+  mark = volume.bookmark("/Parts/flute.pdf")
+  volume.link("/Parts/flute.pdf", "/Archive/flute.pdf")
+  volume.remove("/Parts/flute.pdf")
+  if each(false, true) { volume.create_file("/Parts/flute.pdf", "stranger") }
+  volume.remove("/Archive/flute.pdf")
+  volume.create_file("/Archive/flute.pdf", "rescanned")
+  expect answer(volume, mark) == "last_name /Archive/flute.pdf"
+}
+
 test "a folder that reuses the old folder's record is no clue" {
   var volume = library()
   mark = volume.bookmark("/Parts/flute.pdf")
