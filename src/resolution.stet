@@ -50,8 +50,9 @@ fn original(bookmark: Bookmark, tree: Tree, trails: Trails) -> Original {
 
 fn guess_by_ids(bookmark: Bookmark, tree: Tree, trails: Trails) -> Guess? {
   if trails.get(bookmark.trail) is some(trail) {
-    if successor(bookmark, tree, trails.latest(trail)) is some(guess) { return guess }
-    for place in trail.last_places() {
+    end = trails.latest(trail)
+    if successor(bookmark, tree, end) is some(guess) { return guess }
+    for place in end.last_places() {
       if guess_at(place, :last_name, bookmark, tree) is some(guess) { return guess }
     }
   }

@@ -129,7 +129,10 @@ fn Trails.divert(edit self, slot: Size, file: FileId, place: Place) {
   proved require @held(slot) is not none and not @is_named(slot)
   claim @keeps_loose_trails(old self, slot)
 
-  detour = @follow(file, :file, place)
+  is_new = not @named.has(spot_of(place))
+  other = @start(file, :file, place)
+  if is_new { @trail(other).former = @trail(slot).spot }
+  detour = @followers.enroll(other)
   @trail(slot).detour = detour
   @ages =
     proof_only(@ages.map(age => Age { value: age.value + 1 }).with_item_at(slot, Age { value: 0 }))
