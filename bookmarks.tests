@@ -1,5 +1,5 @@
 import random { Rng }
-import ./src/trails { expect_in_step }
+import ./src/trails { expect_in_step, footprint }
 
 // With so few names, removed hard links, backups and returning files keep running into each other.
 const few_paths: List<Text> = ["/a", "/b", "/a~", "/.b~", "/in/a", "/in/a~", "/.bin/a", "/.bin/a~"]
@@ -30,4 +30,34 @@ test "trails keep in step with the tree, however a few names are shuffled" (seed
       expect (volume.resolve(mark) is :original(_)) == volume.has(mark.file)
     }
   }
+}
+
+test "a save that links a backup and then removes the part costs no lasting memory" {
+  var volume = Volume.new(1)
+  volume.create_file("/oboe.pdf", "scan")
+  mark = volume.bookmark("/oboe.pdf")
+  before = footprint(volume.trails)
+  for version in 0..100 {
+    saved = volume.create_file("/oboe.tmp", "saved")
+    volume.link("/oboe.pdf", "/{version}.bak")
+    volume.remove("/oboe.pdf")
+    volume.rename("/oboe.tmp", "/oboe.pdf")
+    volume.remove("/{version}.bak")
+    expect volume.resolve(mark) is :guess(guess) and guess.file == saved
+  }
+
+  expect footprint(volume.trails) == before
+}
+
+test "moving a part to and fro by a link and a removal needs no more memory" {
+  var volume = Volume.new(1), sizes = List<Int>()
+  volume.create_file("/0.pdf", "scan")
+  _ = volume.bookmark("/0.pdf")
+  for move in 0..100 {
+    volume.link("/{move % 2}.pdf", "/{(move + 1) % 2}.pdf")
+    volume.remove("/{move % 2}.pdf")
+    sizes.push(footprint(volume.trails))
+  }
+
+  expect sizes[99] == sizes[0]
 }

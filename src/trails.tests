@@ -24,6 +24,12 @@ pub fn expect_in_step(trails: Trails, tree: Tree) {
   }
 }
 
+// How many things the trails are holding on to.
+pub fn footprint(trails: Trails) -> Int {
+  indexed = trails.named.size + trails.waiting.size + trails.parked.size
+  trails.slots.size - trails.free.size + indexed + token_count(trails.followers)
+}
+
 fn file(number: Int) -> FileId { FileId { record: u32(number), reuse: 0 } }
 
 const part = Place { folder: root, name: "part" }
