@@ -1,12 +1,23 @@
 // The volumes and calls whose work test/no_scan.sh counts.
-import bookmarks { Volume }
+import bookmarks { Bookmark, Volume }
 import ./helpers { answer }
 
 // A volume with this many folders, bookmarked parts, kept backups and vacant names that wait for a
-// save. They're all in the folder where `make_every_call` works.
+// save. They're all in the folder where `make_every_call` works. /concert holds the bookmark of a
+// part that has been moved and saved this many times, in several ways.
 fn crowded(count: Int) -> Volume {
   var volume = Volume.new(1)
+  volume.create_file("/horn 0", "scan")
+  horn = volume.bookmark("/horn 0")
+  volume.create_file("/concert", horn.to_bytes())
   for number in 0..count {
+    volume.link("/horn {number}", "/horn")
+    volume.remove("/horn {number}")
+    volume.rename("/horn", "/horn~")
+    volume.create_file("/horn", "rescan")
+    volume.rename("/horn", "/horn.tmp")
+    volume.rename("/horn.tmp", "/horn {number + 1}")
+
     volume.create_folder("/{number}")
     volume.create_file("/{number}.pdf", "scan")
     volume.link("/{number}.pdf", "/{number}.link")
@@ -21,6 +32,9 @@ fn crowded(count: Int) -> Volume {
 
 // This leaves the volume with the names that it had.
 fn make_every_call(edit volume: Volume) {
+  horn = Bookmark.from_bytes(volume.read(volume.lookup("/concert") else panic("it's never moved")))
+  expect answer(volume, horn).starts_with("swapped_in /horn ")
+
   folder = volume.create_folder("/Brahms")
   oboe = volume.create_file("/oboe.pdf", "scan")
   volume.link("/oboe.pdf", "/Brahms/oboe.pdf")
