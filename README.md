@@ -93,9 +93,9 @@ some memory for good, and a save costs none once its backup is gone. Bookmarking
 costs no more, unless a backup was set aside since the last bookmark and is still there. That costs
 about 50 bytes, since the backup could come back for the older bookmarks alone.
 
-Each time that a bookmark's name is removed and it goes on to another hard link, its trail gets a
-detour. That costs about 220 bytes for good, and one more hop whenever the bookmark is resolved. So
-move a file with `rename`, and not with `link` and `remove`.
+When a bookmark's name is removed and it goes on to another hard link, the vacant name waits for a
+save. That costs a few hundred bytes until the name is used again, and a new bookmark of the file
+costs those 50. Resolving takes time that's logarithmic in the number of such names.
 
 ## What's proved
 These hold after any series of changes, for every call that returns.
@@ -112,8 +112,7 @@ These hold after any series of changes, for every call that returns.
 - Only `rename`, `remove` and `remove_all` can destroy a file. `rename` can only destroy the one at
   its target, and `remove` the one that it names.
 - A refused change leaves the volume as it was.
-- `lookup`, `paths` and `resolve` always end. A trail's detours have no cycle, even after bookmarks
-  move back to a file that returns.
+- `lookup`, `paths` and `resolve` always end.
 - A stored bookmark reads back the same, none is accepted unless its CRC-32C matches, and no bytes
   can make the reader panic.
 
@@ -133,4 +132,4 @@ These hold after any series of changes, for every call that returns.
   parked scans that had one name, 200,000 names for one file, and folders nested 200,000 deep.
 
 The volume's own indexes and sums are checked at run time, and so is that a group of bookmarks is
-still whole when its set-aside file comes back or is gone.
+still whole when it's taken back or given up.

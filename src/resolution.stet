@@ -44,15 +44,14 @@ fn original(bookmark: Bookmark, tree: Tree, trails: Trails) -> Original {
   trail = trails.get(bookmark.trail)
     else return Original { file, path: tree.path_near(file, old_place(bookmark)) }
 
-  end = trails.latest(trail)
-  Original { file, path: tree.path_near(file, end.place()), newer: successor(bookmark, tree, end) }
+  path = tree.path_near(file, trail.place())
+  Original { file, path, newer: successor(bookmark, tree, trail) }
 }
 
 fn guess_by_ids(bookmark: Bookmark, tree: Tree, trails: Trails) -> Guess? {
   if trails.get(bookmark.trail) is some(trail) {
-    end = trails.latest(trail)
-    if successor(bookmark, tree, end) is some(guess) { return guess }
-    for place in end.last_places() {
+    if successor(bookmark, tree, trail) is some(guess) { return guess }
+    for place in trail.last_places() {
       if guess_at(place, :last_name, bookmark, tree) is some(guess) { return guess }
     }
   }

@@ -11,6 +11,9 @@
 // A librarian who renumbers parts makes the same moves, and only shows it by giving the set-aside
 // file an ordinary name again. So when a trail leaves such a file, its followers are kept as a
 // group, which the file takes back if it returns. Once the file is gone, the save is final.
+//
+// A trail whose name is removed lends its followers to another name of the file, if there is one.
+// They go as a group too, which the trail takes back if a save comes while it waits.
 part trails_rules
 
 import ./followers { Followers, Group }
@@ -27,14 +30,14 @@ fn Spot.place(self) -> Place { Place { folder: @folder, name: @name } }
 
 // The latest version of a bookmarked file, which may be gone, and the name that it had last.
 // `former` is the name that its last move left, and that move may have set it aside. If the name
-// was removed while the file had others, `detour` is a number that follows one of those.
+// was removed while the file had others, `loan` has the followers that went to one of those.
 pub type Trail {
   pub readonly file: FileId,
   kind: Kind,
   spot: Spot,
   former: Spot? = none,
   is_set_aside: Bool = false,
-  detour: Size? = none,
+  loan: Group? = none,
 }
 
 pub fn Trail.place(self) -> Place { @spot.place() }
@@ -56,7 +59,6 @@ type Departure { stays: List<Stay>, is_return: Bool }
 // `named` has the trails whose name is still there, and `waiting` has those that wait at a vacant
 // name. A trail is in each at most once. `free` has the slots that hold no trail.
 // `parked` has the stays of the file at each name, oldest first, as it can be set aside again.
-// `ages` has the age of each slot's detour.
 pub type Trails {
   followers: Followers = Followers.new(),
   slots: List<Trail?> = [],
@@ -64,11 +66,9 @@ pub type Trails {
   named: Map<Spot, Size> = Map(),
   waiting: Map<Spot, Size> = Map(),
   parked: Map<Spot, List<Stay>> = Map(),
-  ages: ProofOnly<List<Age>> = proof_only([]),
 }
   claim @followers.is_sound()
   claim @is_indexed()
-  claim @has_no_cycle()
   // No number is left on a free slot, where the next trail to start would inherit it.
   claim every number: Size {
     if @followers.followed(number) is some(slot) { @held(slot) is not none }
@@ -87,31 +87,9 @@ pub fn Trails.follow(edit self, file: FileId, kind: Kind, place: Place) -> Size 
 // Returns the trail that a number follows, or none if the number was never issued.
 pub fn Trails.get(self, number: Size) -> read Trail? { @trail(try @followers.trail_of(number)) }
 
-// Follows a trail's detours to their end. There's no cycle, since a detour is made to a trail that
-// has none, and a number only moves to a trail that has none.
-pub fn Trails.latest(self, trail: Trail) -> read Trail {
-  claim result.detour is none
-  claim terminates
+pub fn Trails.created(edit self, arrival: Arrival) { @end_wait(arrival, none) }
 
-  var end: read Trail = trail
-  while end.detour is some(number) {
-    decreases @age_ahead(end) + Int(end.detour is not none)
-
-    end = @get(number) else panic("a detour is a trail")
-  }
-
-  end
-}
-
-// A file that's made where one was merely removed isn't a save, since nothing ties the two.
-pub fn Trails.created(edit self, arrival: Arrival) {
-  slot = @end_wait(arrival) else return
-  if @trail(slot).is_set_aside { @hand_over(slot, none, arrival) }
-}
-
-pub fn Trails.linked(edit self, arrival: Arrival, shift: Shift) {
-  if @end_wait(arrival) is some(slot) and shift == :back { @hand_over(slot, none, arrival) }
-}
+pub fn Trails.linked(edit self, arrival: Arrival, shift: Shift) { @end_wait(arrival, shift) }
 
 // `left` is one of the names that the file still has, if any.
 pub fn Trails.removed(edit self, place: Place, file: FileId, left: Place?) {
@@ -120,22 +98,35 @@ pub fn Trails.removed(edit self, place: Place, file: FileId, left: Place?) {
 
   // A backup's trail belongs to the name that the file was set aside from.
   if not @trail(slot).is_set_aside { @waiting.put(spot_of(place), slot) }
-  if left is some(other) { @divert(slot, file, other) }
+  if left is some(other) { @lend(slot, file, other) }
 }
 
-// Gives a trail that has lost its name a detour to another name of its file. The two trails don't
-// join, as a save may yet come to the first name and leave the other alone.
-fn Trails.divert(edit self, slot: Size, file: FileId, place: Place) {
-  proved require @held(slot) is not none and not @is_named(slot)
-  claim @keeps_loose_trails(old self, slot)
-
+// Lends the followers of a trail that has lost its name to another name of its file. The two trails
+// don't join yet, as a save may still come to the first name and leave the other alone.
+fn Trails.lend(edit self, slot: Size, file: FileId, place: Place) {
   is_new = not @named.has(spot_of(place))
   other = @start(file, :file, place)
   if is_new { @trail(other).former = @trail(slot).spot }
-  detour = @followers.enroll(other)
-  @trail(slot).detour = detour
-  @ages =
-    proof_only(@ages.map(age => Age { value: age.value + 1 }).with_item_at(slot, Age { value: 0 }))
+  @trail(slot).loan = @followers.enclose(slot)
+  @followers.merge(slot, other)
+  @end_loan(slot)
+}
+
+// Once a trail waits no more, the followers that it lent stay where they are, and it ends.
+fn Trails.end_loan(edit self, slot: Size) {
+  if @is_waiting(slot) { return }
+  group = @trail(slot).loan.take() else return
+  @prune(slot)
+  @prune(@followers.dissolve(group))
+}
+
+fn Trails.is_waiting(self, slot: Size) -> Bool {
+  trail = @trail(slot)
+  if trail.is_set_aside {
+    trail.former is some(former) and @waiting.get(former) == slot
+  } else {
+    @waiting.get(trail.spot) == slot
+  }
 }
 
 pub fn Trails.renamed(edit self, tree: Tree, source: Place, arrival: Arrival, shift: Shift) {
@@ -180,11 +171,9 @@ fn Trails.depart(edit self, tree: Tree, source: Place, arrival: Arrival) -> Depa
   var stays = take_at(edit @parked, source) else []
   if stays.find_where(stay => stay.home.is_ordinary(tree, arrival.place)) is some(first) {
     for stay in stays.split_off(first) {
-      group = stay.group else continue
-      own = @start(arrival.file, arrival.kind, source)
-      other = @followers.withdraw(group, own)
-      if other != own { @prune(other) }
-      @prune(own)
+      if stay.group is some(group) {
+        @take_back(group, @start(arrival.file, arrival.kind, source))
+      }
     }
 
     return Departure { stays, is_return: true }
@@ -203,6 +192,15 @@ fn Trails.depart(edit self, tree: Tree, source: Place, arrival: Arrival) -> Depa
   }
 
   Departure { stays, is_return: false }
+}
+
+// Moves a group's members to a trail, and frees either trail if it's left with no followers.
+fn Trails.take_back(edit self, group: Group, slot: Size) {
+  proved require @held(slot) is not none
+
+  other = @followers.withdraw(group, slot)
+  if other != slot { @prune(other) }
+  @prune(slot)
 }
 
 fn Trails.has_stays(self, place: Place) -> Bool {
@@ -229,17 +227,17 @@ fn Trails.settle(edit self, place: Place) {
 // Carries or hands over the trails that a rename touches.
 fn Trails.move_trail(edit self, tree: Tree, source: Place, arrival: Arrival, shift: Shift) {
   own = @lift(source)
-  waiting = @end_wait(arrival)
-  if take_at(edit @named, arrival.place) is some(replaced) {
+  replaced = take_at(edit @named, arrival.place)
+  if replaced is some(slot) {
     // Backups of unrelated files can share a name, so one isn't a version of the last.
-    is_backup = shift == :aside and (own is not none or @trail(replaced).is_set_aside)
-    if not is_backup { return @hand_over(replaced, own, arrival) }
-    lost = @trail(replaced).file
-    if tree.has(lost) and tree.first_place(lost) is some(other) { @divert(replaced, lost, other) }
+    is_backup = shift == :aside and (own is not none or @trail(slot).is_set_aside)
+    if not is_backup { return @hand_over(slot, own, arrival) }
   }
 
-  if waiting is some(slot) and shift == :back { return @hand_over(slot, own, arrival) }
   if own is some(slot) { @carry(slot, arrival.place, shift) }
+  slot = replaced else return @end_wait(arrival, shift)
+  lost = @trail(slot).file
+  if tree.has(lost) and tree.first_place(lost) is some(other) { @lend(slot, lost, other) }
 }
 
 // Returns the slot of this name's trail, and starts one if it has none.
@@ -254,11 +252,7 @@ fn Trails.start(edit self, file: FileId, kind: Kind, place: Place) -> Size {
   vacant = @free.last() else @slots.size
   slot = @named.get_or_insert(spot_of(place), vacant)
   if slot == vacant {
-    if @free.pop() is none {
-      @slots.push(none)
-      @ages = proof_only(@ages + [Age { value: 0 }])
-    }
-
+    if @free.pop() is none { @slots.push(none) }
     @slots[slot] = Trail { file, kind, spot: spot_of(place) }
   }
 
@@ -297,15 +291,14 @@ fn Trails.lift(edit self, place: Place) -> Size? {
   slot
 }
 
-// Ends any wait at the arrival's name. Returns the trail, if it's for the same kind of file.
-fn Trails.end_wait(edit self, arrival: Arrival) -> Size? {
-  claim if result is some(slot) { @can_come_loose(slot) }
-  claim every slot: Size {
-    if (old self).is_loose(slot) { @is_loose(slot) }
-  }
-
-  slot = try take_at(edit @waiting, arrival.place)
-  if @trail(slot).kind == arrival.kind { slot } else { none }
+// Ends any wait at the arrival's name, and hands the trail over if this is its save. A file that
+// was made there has no `shift`. It's only a save of one that was set aside, since nothing ties it
+// to one that was merely removed.
+fn Trails.end_wait(edit self, arrival: Arrival, shift: Shift?) {
+  slot = take_at(edit @waiting, arrival.place) else return
+  is_save = if shift is none { @trail(slot).is_set_aside } else { shift == :back }
+  if not is_save or @trail(slot).kind != arrival.kind { return @end_loan(slot) }
+  @hand_over(slot, @lift(arrival.place), arrival)
 }
 
 // Moves a lifted trail along with its file.
@@ -326,6 +319,7 @@ fn Trails.hand_over(edit self, slot: Size, own: Size?, arrival: Arrival) {
   proved require @can_come_loose(slot), @is_lifted(own)
 
   trail = @trail(slot)
+  loan = trail.loan
   if trail.is_set_aside and @named.get(trail.spot) == slot { @leave_behind(slot, trail.spot) }
   @unindex(slot)
   @slots[slot] = Trail { file: arrival.file, kind: arrival.kind, spot: spot_of(arrival.place) }
@@ -334,6 +328,8 @@ fn Trails.hand_over(edit self, slot: Size, own: Size?, arrival: Arrival) {
     @followers.merge(other, slot)
     @discard(other)
   }
+
+  if loan is some(group) { @take_back(group, slot) }
 }
 
 // Only a trail that's set aside can be in both maps, and so still be in one after leaving the

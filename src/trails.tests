@@ -14,12 +14,15 @@ pub fn expect_in_step(trails: Trails, tree: Tree) {
   }
 
   for slot, held in trails.slots {
-    expect trails.followers.uses(slot) == (held is not none)
+    expect trails.followers.uses(slot) == (held is some(trail) and trail.loan is none)
     trail = held else continue
 
-    // A file that survives is followed by one of its names, or its next save would be missed.
-    if tree.has(trail.file) {
-      expect trails.named.get(trail.spot) == slot or trail.detour is not none
+    // A trail with a loan is only kept for a save that may yet come. Otherwise a file that survives
+    // is followed by one of its names, or its next save would be missed.
+    if trail.loan is not none {
+      expect trails.waiting.any((_, waiting) => waiting == slot)
+    } else if tree.has(trail.file) {
+      expect trails.named.get(trail.spot) == slot
     }
   }
 }
