@@ -120,6 +120,32 @@ test "a kept backup is still the original, with the saved version beside it" {
   expect answer(volume, mark) == "swapped_in /Parts/flute.pdf"
 }
 
+test "a save is followed though its backup moves before the new version arrives" {
+  var volume = library()
+  volume.create_folder("/.Trash")
+  mark = volume.bookmark("/Parts/flute.pdf")
+  backup = each("/Parts/flute.bak", "/.Trash/flute.tmp", "/.Trash/flute.pdf")
+  volume.rename("/Parts/flute.pdf", "/Parts/flute.tmp")
+  volume.rename("/Parts/flute.tmp", backup)
+  volume.create_file("/Parts/flute.pdf", "saved")
+  expect answer(volume, mark) == "original {backup}, newer /Parts/flute.pdf"
+  volume.remove(backup)
+  volume.rename("/Parts/flute.pdf", "/flute.pdf")
+  expect answer(volume, mark) == "swapped_in /flute.pdf"
+}
+
+test "a parked part is followed through a save that removes it first" {
+  var volume = library()
+  volume.create_folder("/~Sorting")
+  mark = volume.bookmark("/Parts/flute.pdf")
+  volume.rename("/Parts/flute.pdf", "/~Sorting/flute.pdf")
+  volume.create_file("/~Sorting/flute.tmp", "saved")
+  volume.remove("/~Sorting/flute.pdf")
+  volume.rename("/~Sorting/flute.tmp", "/~Sorting/flute.pdf")
+  volume.rename("/~Sorting/flute.pdf", "/Archive/flute.pdf")
+  expect answer(volume, mark) == "swapped_in /Archive/flute.pdf"
+}
+
 test "a save that's undone leaves the bookmark with the original" {
   var volume = library()
   mark = volume.bookmark("/Parts/flute.pdf")
