@@ -9,6 +9,9 @@ type Step =
   | write_part
   | set_aside
   | link_backup
+  | hide_backup
+  | unhide_backup
+  | remove_hidden
   | remove_part
   | rename_temporary
   | link_temporary
@@ -27,6 +30,9 @@ const saves: List<List<Step>> = [
   [:set_aside, :write_part, :remove_backup],
   [:set_aside, :remove_backup, :write_part],
   [:set_aside, :write_part],
+  [:set_aside, :hide_backup, :write_part, :remove_hidden],
+  [:set_aside, :hide_backup, :unhide_backup, :write_part],
+  [:write_temporary, :set_aside, :hide_backup, :remove_hidden, :rename_temporary],
 ]
 
 // `unsaved` is what's left of the save that's under way. Parts that have the same contents are hard
@@ -72,9 +78,16 @@ fn Library.part_path(self, number: Int) -> Text {
   @path(@parts[number].folder, @parts[number].name)
 }
 
+fn Library.begin_save(edit self, number: Int, edit rng: Rng) {
+  @parts[number].version += 1
+  @parts[number].contents = "part {number}, version {@parts[number].version}"
+  @parts[number].unsaved = saves[rng.below(saves.size)]
+}
+
 fn Library.continue_save(edit self, number: Int) {
   (path, contents) = (@part_path(number), @parts[number].contents)
   (temporary, backup) = ("{path}.tmp", "{path}~")
+  hidden = @path(@parts[number].folder, ".{@parts[number].name}~")
   match @parts[number].unsaved.remove(0) {
     :write_temporary => @volume.create_file(temporary, contents)
     :write_part => @volume.create_file(path, contents)
@@ -87,6 +100,9 @@ fn Library.continue_save(edit self, number: Int) {
       if @volume.lookup(backup) is not none { @volume.remove(backup) }
       @volume.link(path, backup)
     }
+    :hide_backup => @volume.rename(backup, hidden)
+    :unhide_backup => @volume.rename(hidden, backup)
+    :remove_hidden => @volume.remove(hidden)
     :remove_part => @volume.remove(path)
     :rename_temporary => @volume.rename(temporary, path)
     :link_temporary => @volume.link(temporary, path)
@@ -104,11 +120,7 @@ fn Library.act(edit self, number: Int, edit rng: Rng) {
   (path, elsewhere) = (@part_path(number), @path(folder, name))
   is_free = not @parts.any(part => part.folder == folder and part.name == name)
   match rng.below(7) {
-    0 | 1 => {
-      @parts[number].version += 1
-      @parts[number].contents = "part {number}, version {@parts[number].version}"
-      @parts[number].unsaved = saves[rng.below(saves.size)]
-    }
+    0 | 1 => @begin_save(number, edit rng)
     2 | 3 if is_free => {
       @volume.rename(path, elsewhere)
       @parts[number].folder = folder
@@ -278,6 +290,32 @@ test "however parts are renumbered, one with an ordinary name has its own bookma
 
     for number, part in library.parts {
       if library.is_parked(number) or not part.unsaved.is_empty() { continue }
+      for mark in part.marks { library.expect_found(number, mark) }
+    }
+  }
+}
+
+test "parked parts are followed through every save, if nothing takes their old names" (seed: u64) {
+  var library = Library.new(each("", "/.library")), rng = random.new(seed)
+  sorting = ["{library.top}/~Sorting", "/~Desk"].map(path => library.volume.create_folder(path))
+  folders = library.folders + sorting
+  for step in 1..200 {
+    chosen = rng.below(library.parts.size)
+    if not library.parts[chosen].unsaved.is_empty() {
+      library.continue_save(chosen)
+    } else if rng.chance(0.2) {
+      library.bookmark(chosen)
+    } else if rng.chance(0.4) {
+      library.begin_save(chosen, edit rng)
+    } else {
+      (folder, name) = (folders[rng.below(folders.size)], "{step}.pdf")
+      library.volume.rename(library.part_path(chosen), library.path(folder, name))
+      library.parts[chosen].folder = folder
+      library.parts[chosen].name = name
+    }
+
+    for number, part in library.parts {
+      if not part.unsaved.is_empty() { continue }
       for mark in part.marks { library.expect_found(number, mark) }
     }
   }
