@@ -36,6 +36,9 @@
 - Removing a file and creating another under its name isn't a replacement save. The new file is
   guessed by `:last_name`, and isn't followed when it moves.
 - A vacant name waits for its save without any time limit, since the volume has no clock.
+- A set-aside file waits for a save at each name that it was set aside from, until it comes back or
+  one save arrives. If it's set aside more than nine times over, that's the first eight and the last.
+- A bookmarked file that's been set aside is never a save for a vacant name that it moves to.
 - A move to a scratch name, over a backup, doesn't count as a save of that backup if the file that
   moves is bookmarked or the backup was set aside from a bookmarked name.
 - A set-aside file comes back by a rename or an exchange of the name that it was set aside under.

@@ -119,8 +119,8 @@ These hold after any series of changes, for every call that returns.
 ## What's only tested
 - A valid change is accepted, and gives the names that it should. Random changes are compared with a
   plain table of paths. This includes which files `remove_all` destroys.
-- Which file is guessed or called `newer`, and by which clue. Random seasons overlap moves with nine
-  ways of saving.
+- Which file is guessed or called `newer`, and by which clue. Random seasons overlap moves with
+  twelve ways of saving.
 - Renumbered parts keep their bookmarks. Random seasons move and exchange them among ordinary and
   scratch names, in plain and hidden libraries.
 - A bookmark follows the saves of its own hard link, and of another once that's removed. Random

@@ -28,6 +28,10 @@ fn spot_of(place: Place) -> Spot { Spot { folder: place.folder, name: place.name
 
 fn Spot.place(self) -> Place { Place { folder: @folder, name: @name } }
 
+// A vacant name where a save may come. `stay` is the index of the stay that began when the file was
+// set aside from it, and is none if the name was removed.
+type Wait { spot: Spot, stay: Size? }
+
 // The latest version of a bookmarked file, which may be gone, and the name that it had last.
 // `former` is the name that its last move left, and that move may have set it aside. If the name
 // was removed while the file had others, `loan` has the followers that went to one of those.
@@ -37,6 +41,7 @@ pub type Trail {
   spot: Spot,
   former: Spot? = none,
   is_set_aside: Bool = false,
+  waits: List<Wait> = [],
   loan: Group? = none,
 }
 
@@ -48,16 +53,26 @@ pub fn Trail.last_places(self) -> List<Place> {
   if @is_set_aside { [former, @place()] } else { [@place(), former] }
 }
 
+fn Trail.take_wait(edit self, place: Place) -> Wait {
+  at = @waits.find_where(wait => wait.spot.place() == place)
+  @waits.remove(at else panic("a trail lists its waits"))
+}
+
 // A followed file's time under scratch names. `group` has the followers that it lost to the file
 // that took its old name, if one did.
 type Stay { home: Home, group: Group? = none }
 
-// The stays that a moving file takes along, and whether the move has ended any.
-type Departure { stays: List<Stay>, is_return: Bool }
+// A file's later stays only last if they have a group, or a tour of scratch folders would slow down
+// with each move. This leaves room for a hidden library, a few sorting folders and a save.
+const lasting_stays = 8
+
+// The stays that a moving file takes along, how many of them it already had, and whether the move
+// has ended any.
+type Departure { stays: List<Stay>, kept: Size, is_return: Bool }
 
 // A bookmark holds a number, and `followers` knows the index in `slots` of that number's trail.
-// `named` has the trails whose name is still there, and `waiting` has those that wait at a vacant
-// name. A trail is in each at most once. `free` has the slots that hold no trail.
+// `named` has the trails whose name is still there, and `waiting` has the trail that waits at each
+// vacant name. `free` has the slots that hold no trail.
 // `parked` has the stays of the file at each name, oldest first, as it can be set aside again.
 pub type Trails {
   followers: Followers = Followers.new(),
@@ -95,9 +110,7 @@ pub fn Trails.linked(edit self, arrival: Arrival, shift: Shift) { @end_wait(arri
 pub fn Trails.removed(edit self, place: Place, file: FileId, left: Place?) {
   @settle(place)
   slot = take_at(edit @named, place) else return
-
-  // A backup's trail belongs to the name that the file was set aside from.
-  if not @trail(slot).is_set_aside { @waiting.put(spot_of(place), slot) }
+  @begin_wait(slot, Wait { spot: spot_of(place), stay: none })
   if left is some(other) { @lend(slot, file, other) }
 }
 
@@ -114,23 +127,14 @@ fn Trails.lend(edit self, slot: Size, file: FileId, place: Place) {
 
 // Once a trail waits no more, the followers that it lent stay where they are, and it ends.
 fn Trails.end_loan(edit self, slot: Size) {
-  if @is_waiting(slot) { return }
+  if not @trail(slot).waits.is_empty() { return }
   group = @trail(slot).loan.take() else return
   @prune(slot)
   @prune(@followers.dissolve(group))
 }
 
-fn Trails.is_waiting(self, slot: Size) -> Bool {
-  trail = @trail(slot)
-  if trail.is_set_aside {
-    trail.former is some(former) and @waiting.get(former) == slot
-  } else {
-    @waiting.get(trail.spot) == slot
-  }
-}
-
 pub fn Trails.renamed(edit self, tree: Tree, source: Place, arrival: Arrival, shift: Shift) {
-  Departure { stays, is_return } = @depart(tree, source, arrival)
+  Departure { stays, kept, is_return } = @depart(tree, source, arrival)
 
   // If a parked file is replaced, only an editor's new version of it takes over its stays.
   if @has_stays(arrival.place) {
@@ -138,7 +142,9 @@ pub fn Trails.renamed(edit self, tree: Tree, source: Place, arrival: Arrival, sh
     if is_known or shift == :aside { @settle(arrival.place) }
   }
 
-  @move_trail(tree, source, arrival, if is_return { :level } else { shift })
+  // A part that was set aside isn't an editor's new version of another.
+  is_part = is_return or (kept > 0 and shift == :back)
+  @move_trail(tree, source, arrival, kept, if is_part { :level } else { shift })
   @park(arrival.place, stays)
 }
 
@@ -154,14 +160,17 @@ pub fn Trails.exchanged(edit self, tree: Tree, one: Arrival, other: Arrival, shi
   @park(other.place, incoming.stays)
   @park(one.place, outgoing.stays)
   if is_save {
-    if @named.get(spot_of(other.place)) is some(slot) { @leave_behind(slot, spot_of(one.place)) }
-    return @move_trail(tree, one.place, other, :back)
+    if @named.get(spot_of(other.place)) is some(slot) {
+      @leave_behind(slot, spot_of(one.place), outgoing.kept)
+    }
+
+    return @move_trail(tree, one.place, other, incoming.kept, :back)
   }
 
   from_one = @lift(one.place)
   from_other = @lift(other.place)
-  if from_one is some(slot) { @carry(slot, other.place, :level) }
-  if from_other is some(slot) { @carry(slot, one.place, :level) }
+  if from_one is some(slot) { @carry(slot, other.place, incoming.kept, :level) }
+  if from_other is some(slot) { @carry(slot, one.place, outgoing.kept, :level) }
 }
 
 // Takes the stays off a name that its file is leaving. The move ends those for which the new name
@@ -176,7 +185,7 @@ fn Trails.depart(edit self, tree: Tree, source: Place, arrival: Arrival) -> Depa
       }
     }
 
-    return Departure { stays, is_return: true }
+    return Departure { stays, kept: first, is_return: true }
   }
 
   // This doesn't go by the shift, since a move out of a hidden library can reach a scratch name
@@ -184,14 +193,14 @@ fn Trails.depart(edit self, tree: Tree, source: Place, arrival: Arrival) -> Depa
   if @named.has(spot_of(source)) {
     home = Home.of(tree, source)
     if not home.is_ordinary(tree, arrival.place) {
-      // The first two stays may be a move into a hidden library and one out of it. Later ones only
-      // last if they have a group, or a tour of scratch folders would slow down with each move.
-      if stays.size > 2 and stays[stays.size - 1].group is none { _ = stays.pop() }
+      if stays.size > lasting_stays and stays[stays.size - 1].group is none { _ = stays.pop() }
+      kept = stays.size
       stays.push(Stay { home })
+      return Departure { stays, kept, is_return: false }
     }
   }
 
-  Departure { stays, is_return: false }
+  Departure { kept: stays.size, stays, is_return: false }
 }
 
 // Moves a group's members to a trail, and frees either trail if it's left with no followers.
@@ -211,10 +220,9 @@ fn Trails.park(edit self, place: Place, take stays: List<Stay>) {
   if not stays.is_empty() { @parked.put(spot_of(place), stays) }
 }
 
-// A trail is about to leave the file that was last set aside at this spot.
-fn Trails.leave_behind(edit self, slot: Size, spot: Spot) {
-  edit stays = @parked[spot]
-  stays[stays.size - 1].group = @followers.enclose(slot)
+// A trail is about to leave the set-aside file at this spot, until this stay ends.
+fn Trails.leave_behind(edit self, slot: Size, spot: Spot, stay: Size) {
+  @parked[spot][stay].group = @followers.enclose(slot)
 }
 
 // The file at this name can no longer return, so its groups stay with the saved versions.
@@ -225,7 +233,14 @@ fn Trails.settle(edit self, place: Place) {
 }
 
 // Carries or hands over the trails that a rename touches.
-fn Trails.move_trail(edit self, tree: Tree, source: Place, arrival: Arrival, shift: Shift) {
+fn Trails.move_trail(
+  edit self,
+  tree: Tree,
+  source: Place,
+  arrival: Arrival,
+  kept: Size,
+  shift: Shift,
+) {
   own = @lift(source)
   replaced = take_at(edit @named, arrival.place)
   if replaced is some(slot) {
@@ -234,7 +249,7 @@ fn Trails.move_trail(edit self, tree: Tree, source: Place, arrival: Arrival, shi
     if not is_backup { return @hand_over(slot, own, arrival) }
   }
 
-  if own is some(slot) { @carry(slot, arrival.place, shift) }
+  if own is some(slot) { @carry(slot, arrival.place, kept, shift) }
   slot = replaced else return @end_wait(arrival, shift)
   lost = @trail(slot).file
   if tree.has(lost) and tree.first_place(lost) is some(other) { @lend(slot, lost, other) }
@@ -262,33 +277,24 @@ fn Trails.start(edit self, file: FileId, kind: Kind, place: Place) -> Size {
 // Ends a trail if it has lost all of its followers.
 fn Trails.prune(edit self, slot: Size) {
   if @followers.uses(slot) { return }
-  @unindex(slot)
-  spot = @trail(slot).spot
-  if @named.get(spot) == slot { @named.swap_remove(spot) }
-  if @waiting.get(spot) == slot { @waiting.swap_remove(spot) }
   @discard(slot)
 }
 
-// Frees the slot of a trail that has no followers and is in neither map.
 fn Trails.discard(edit self, slot: Size) {
-  proved require @is_loose(slot)
   proved require every number: Size { @followers.followed(number) != slot }
-  claim @slots == (old @slots).with_item_at(slot, none)
 
+  @unindex(slot)
   @slots[slot] = none
   @free.push(slot)
 }
 
 // Takes the trail off a name that its file is leaving, if it has one.
-fn Trails.lift(edit self, place: Place) -> Size? {
-  claim @is_lifted(result)
-  claim every slot: Size {
-    if (old self).is_loose(slot) { @is_loose(slot) and result != slot }
-  }
+fn Trails.lift(edit self, place: Place) -> Size? { take_at(edit @named, place) }
 
-  slot = try take_at(edit @named, place)
-  @unindex(slot)
-  slot
+fn Trails.begin_wait(edit self, slot: Size, take wait: Wait) {
+  spot = wait.spot
+  @trail(slot).waits.push(wait)
+  @waiting.put(spot, slot)
 }
 
 // Ends any wait at the arrival's name, and hands the trail over if this is its save. A file that
@@ -296,31 +302,41 @@ fn Trails.lift(edit self, place: Place) -> Size? {
 // to one that was merely removed.
 fn Trails.end_wait(edit self, arrival: Arrival, shift: Shift?) {
   slot = take_at(edit @waiting, arrival.place) else return
-  is_save = if shift is none { @trail(slot).is_set_aside } else { shift == :back }
+  wait = @trail(slot).take_wait(arrival.place)
+  is_save = if shift is none { wait.stay is not none } else { shift == :back }
   if not is_save or @trail(slot).kind != arrival.kind { return @end_loan(slot) }
+  backup = @trail(slot).spot
+  if wait.stay is some(stay) and @named.get(backup) == slot { @leave_behind(slot, backup, stay) }
   @hand_over(slot, @lift(arrival.place), arrival)
 }
 
-// Moves a lifted trail along with its file.
-fn Trails.carry(edit self, slot: Size, place: Place, shift: Shift) {
-  proved require @is_lifted(slot)
-  claim @keeps_loose_trails(old self, slot)
+// Ends a trail's waits, apart from its first few.
+fn Trails.drop_waits(edit self, slot: Size, spared: Size) {
+  while @trail(slot).waits.size > spared {
+    @waiting.swap_remove(@trail(slot).waits[@trail(slot).waits.size - 1].spot)
+    _ = @trail(slot).waits.pop()
+  }
+}
 
+// Moves a lifted trail along with its file. It goes on waiting for the stays that the file kept.
+fn Trails.carry(edit self, slot: Size, place: Place, kept: Size, shift: Shift) {
+  proved require @is_lifted(slot)
+  claim every other: Size {
+    if other != slot and (old self).is_lifted(other) { @is_lifted(other) }
+  }
+
+  @drop_waits(slot, @trail(slot).waits.count(wait => wait.stay is some(stay) and stay < kept))
   edit trail = @trail(slot)
   former = replace(edit trail.spot, spot_of(place))
   trail.former = former
   trail.is_set_aside = shift == :aside
-  if shift == :aside { @waiting.put(former, slot) }
+  if shift == :aside { @begin_wait(slot, Wait { spot: former, stay: kept }) }
   @named.put(spot_of(place), slot)
 }
 
 // Passes a trail to the file that was swapped in, which may bring a lifted trail of its own.
 fn Trails.hand_over(edit self, slot: Size, own: Size?, arrival: Arrival) {
-  proved require @can_come_loose(slot), @is_lifted(own)
-
-  trail = @trail(slot)
-  loan = trail.loan
-  if trail.is_set_aside and @named.get(trail.spot) == slot { @leave_behind(slot, trail.spot) }
+  loan = @trail(slot).loan
   @unindex(slot)
   @slots[slot] = Trail { file: arrival.file, kind: arrival.kind, spot: spot_of(arrival.place) }
   @named.put(spot_of(arrival.place), slot)
@@ -332,18 +348,10 @@ fn Trails.hand_over(edit self, slot: Size, own: Size?, arrival: Arrival) {
   if loan is some(group) { @take_back(group, slot) }
 }
 
-// Only a trail that's set aside can be in both maps, and so still be in one after leaving the
-// other.
 fn Trails.unindex(edit self, slot: Size) {
-  claim if (old self).can_come_loose(slot) { @is_loose(slot) }
-  claim every other: Size {
-    if (old self).is_loose(other) { @is_loose(other) }
-  }
-
-  trail = @trail(slot)
-  if not trail.is_set_aside { return }
-  if @named.get(trail.spot) == slot { @named.swap_remove(trail.spot) }
-  if trail.former is some(former) and @waiting.get(former) == slot { @waiting.swap_remove(former) }
+  @drop_waits(slot, 0)
+  spot = @trail(slot).spot
+  if @named.get(spot) == slot { @named.swap_remove(spot) }
 }
 
 fn Trails.trail(self, slot: Size) -> edit Trail { @slots[slot] else panic("the slot is in use") }

@@ -16,6 +16,7 @@ pub fn expect_in_step(trails: Trails, tree: Tree) {
   for slot, held in trails.slots {
     expect trails.followers.uses(slot) == (held is some(trail) and trail.loan is none)
     trail = held else continue
+    for wait in trail.waits { expect trails.waiting.get(wait.spot) == slot }
 
     // A trail with a loan is only kept for a save that may yet come. Otherwise a file that survives
     // is followed by one of its names, or its next save would be missed.

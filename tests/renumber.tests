@@ -226,3 +226,16 @@ test "a backup that comes back takes the bookmarks of earlier backups, and not o
   expect answer(volume, second) == "original /2.pdf"
   expect answer(volume, third) == "original /3.bak, newer /Parts/oboe.pdf"
 }
+
+test "a parked part isn't a save of one that was thrown out while it was parked" {
+  var volume = Volume.new(1)
+  volume.create_folder("/~Sorting")
+  flute = add_part(edit volume, "/1.pdf")
+  _ = add_part(edit volume, "/2.pdf")
+  volume.rename("/1.pdf", "/~Sorting/1.pdf")
+  volume.rename("/2.pdf", "/~Sorting/2.tmp")
+  volume.remove("/~Sorting/1.pdf")
+  volume.rename("/~Sorting/2.tmp", "/~Sorting/1.pdf")
+  volume.rename("/~Sorting/1.pdf", "/3.pdf")
+  expect answer(volume, flute) == "missing"
+}

@@ -134,6 +134,19 @@ test "a save is followed though its backup moves before the new version arrives"
   expect answer(volume, mark) == "swapped_in /flute.pdf"
 }
 
+test "a save is followed though the part has been through several scratch folders" {
+  var volume = library(), path = "/Parts/flute.pdf"
+  for folder in ["/~Sorting", "/~Desk", "/.Trash"] { volume.create_folder(folder) }
+  mark = volume.bookmark(path)
+  for next in ["/~Sorting/flute.pdf", "/~Desk/flute.pdf", "/~Desk/flute.bak", "/.Trash/flute.bak"] {
+    volume.rename(path, next)
+    path = next
+  }
+
+  volume.create_file("/~Desk/flute.pdf", "saved")
+  expect answer(volume, mark) == "original /.Trash/flute.bak, newer /~Desk/flute.pdf"
+}
+
 test "a parked part is followed through a save that removes it first" {
   var volume = library()
   volume.create_folder("/~Sorting")
