@@ -1,0 +1,72 @@
+// Libraries in hidden folders, whose temporary files, backups and trash are kept outside them.
+import bookmarks { Bookmark, Volume }
+import ./helpers { answer }
+
+const tops: List<Text> = ["/library", "/.library", "/.music.old"]
+
+// A library of a flute part, which is bookmarked, and an oboe part.
+fn library_in(top: Str) -> (Volume, Bookmark) {
+  var volume = Volume.new(1)
+  for folder in [top, "{top}/~Sorting", "/.Trash"] { volume.create_folder(folder) }
+  for part in ["flute", "oboe"] { volume.create_file("{top}/{part}.pdf", part) }
+  flute = volume.bookmark("{top}/flute.pdf")
+  (volume, flute)
+}
+
+test "a save is followed though its scratch name is outside the library" {
+  top = each(tops)
+  var (volume, flute) = library_in(top)
+  path = "{top}/flute.pdf"
+  volume.create_file("/x.tmp", "saved")
+  match each("removed", "exchanged", "set aside") {
+    "removed" => {
+      volume.remove(path)
+      volume.rename("/x.tmp", path)
+    }
+    "exchanged" => {
+      volume.exchange("/x.tmp", path)
+      volume.remove("/x.tmp")
+    }
+    else => {
+      volume.rename(path, "/flute.bak")
+      volume.create_file(path, "saved")
+      volume.remove("/flute.bak")
+    }
+  }
+
+  volume.rename(path, "{top}/1.pdf")
+  expect answer(volume, flute) == "swapped_in {top}/1.pdf"
+}
+
+test "a parked part that's saved from outside the library comes back as its saved version" {
+  top = each(tops)
+  var (volume, flute) = library_in(top)
+  parked = each("{top}/~Sorting/flute.pdf", "{top}/1.tmp")
+  volume.rename("{top}/flute.pdf", parked)
+  volume.create_file("{top}/flute.pdf", "piccolo")
+  volume.create_file("/x.tmp", "saved")
+  volume.rename("/x.tmp", parked)
+  volume.rename(parked, "{top}/1.pdf")
+  expect answer(volume, flute) == "swapped_in {top}/1.pdf"
+}
+
+test "a part that's trashed over another isn't a version of it" {
+  top = each(tops)
+  var (volume, flute) = library_in(top)
+  if each(true, false) { _ = volume.bookmark("{top}/oboe.pdf") }
+  trashed = each("/.Trash/part.pdf", "/last.bak")
+  volume.rename("{top}/flute.pdf", trashed)
+  volume.rename("{top}/oboe.pdf", trashed)
+  volume.rename(trashed, "{top}/oboe.pdf")
+  expect answer(volume, flute) == "missing"
+}
+
+test "a bookmarked scan from outside the library can replace a part" {
+  top = each(tops)
+  var (volume, flute) = library_in(top)
+  volume.create_file("/scan.pdf", "rescanned")
+  _ = volume.bookmark("/scan.pdf")
+  volume.rename("/scan.pdf", "{top}/flute.pdf")
+  volume.rename("{top}/flute.pdf", "{top}/1.pdf")
+  expect answer(volume, flute) == "swapped_in {top}/1.pdf"
+}
