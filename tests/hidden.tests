@@ -1,5 +1,6 @@
 // Libraries in hidden folders, whose temporary files, backups and trash are kept outside them.
 import bookmarks { Bookmark, Volume }
+import random
 import ./helpers { answer }
 
 const tops: List<Text> = ["/library", "/.library", "/.music.old"]
@@ -69,4 +70,31 @@ test "a bookmarked scan from outside the library can replace a part" {
   volume.rename("/scan.pdf", "{top}/flute.pdf")
   volume.rename("{top}/flute.pdf", "{top}/1.pdf")
   expect answer(volume, flute) == "swapped_in {top}/1.pdf"
+}
+
+test "however parts are trashed and restored, none is taken for a save of another" (seed: u64) {
+  top = each(tops)
+  var (volume, flute) = library_in(top), rng = random.new(seed)
+  var marks: List<Bookmark> = [flute]
+  for step in 0..60 {
+    (part, sorted) = ("{top}/{step}.pdf", "{top}/~Sorting/{step}.pdf")
+    trashed = ["/.Trash/part.pdf", "/.Trash/part.bak", "/last.bak", "{top}/last.bak"][rng.below(4)]
+    if volume.lookup(trashed) is none or rng.chance(0.5) {
+      volume.create_file(part, "scan")
+      is_bookmarked = rng.chance(0.7)
+      if is_bookmarked { marks.push(volume.bookmark(part)) }
+      source = if is_bookmarked and rng.chance(0.3) { sorted } else { part }
+      volume.rename(part, source)
+      volume.rename(source, trashed)
+    } else if rng.chance(0.5) {
+      volume.remove(trashed)
+    } else {
+      volume.rename(trashed, part)
+    }
+
+    for mark in marks {
+      found = answer(volume, mark)
+      expect not found.starts_with("swapped_in") and not found.contains("newer")
+    }
+  }
 }

@@ -49,9 +49,11 @@ data Part {
 // A bookmark whose own name was removed. It has to follow one of these parts, and keep to it.
 data Stray { mark: Bookmark, parts: List<Int> }
 
-// `top` is the path of the folder that holds the library, and is empty for the root.
+// `top` is the path of the folder that holds the library, and is empty for the root. Editors
+// keep their scratch files beside each part, or else in the root.
 data Library {
   top: Text,
+  is_scratch_beside: Bool,
   volume: Volume = Volume.new(1),
   folders: List<FileId> = [],
   parts: List<Part> = [],
@@ -59,8 +61,8 @@ data Library {
 }
 
 // A library of four parts, each in its own folder.
-fn Library.new(top: Str) -> Library {
-  var library = Library { top }
+fn Library.new(top: Str, is_scratch_beside: Bool = true) -> Library {
+  var library = Library { top, is_scratch_beside }
   if not top.is_empty() { library.volume.create_folder(top) }
   for number in 0..4 {
     folder = library.volume.create_folder("{top}/folder {number}")
@@ -86,8 +88,13 @@ fn Library.begin_save(edit self, number: Int, edit rng: Rng) {
 
 fn Library.continue_save(edit self, number: Int) {
   (path, contents) = (@part_path(number), @parts[number].contents)
-  (temporary, backup) = ("{path}.tmp", "{path}~")
-  hidden = @path(@parts[number].folder, ".{@parts[number].name}~")
+  (folder, name) = if @is_scratch_beside {
+    (@path(@parts[number].folder, ""), @parts[number].name)
+  } else {
+    ("/", "part {number}")
+  }
+
+  (temporary, backup, hidden) = ("{folder}{name}.tmp", "{folder}{name}~", "{folder}.{name}~")
   match @parts[number].unsaved.remove(0) {
     :write_temporary => @volume.create_file(temporary, contents)
     :write_part => @volume.create_file(path, contents)
@@ -258,7 +265,8 @@ fn Library.finds(self, number: Int, mark: Bookmark) -> Bool {
 }
 
 test "bookmarks find each part's latest version while librarians and editors overlap" (seed: u64) {
-  var library = Library.new(""), rng = random.new(seed)
+  var library = Library.new(each("", "/.library", "/.music.old"), each(true, false))
+  var rng = random.new(seed)
   for _ in 0..200 {
     library.act(rng.below(library.parts.size), edit rng)
     for number, part in library.parts {
@@ -269,7 +277,8 @@ test "bookmarks find each part's latest version while librarians and editors ove
 }
 
 test "however parts are renumbered, one with an ordinary name has its own bookmarks" (seed: u64) {
-  var library = Library.new(each("", "/.library", "/.music.old")), rng = random.new(seed)
+  var library = Library.new(each("", "/.library", "/.music.old"), each(true, false))
+  var rng = random.new(seed)
   desk = each("{library.top}/~Desk", "/~Desk")
   sorting = ["{library.top}/~Sorting", desk].map(path => library.volume.create_folder(path))
 
@@ -296,7 +305,7 @@ test "however parts are renumbered, one with an ordinary name has its own bookma
 }
 
 test "parked parts are followed through every save, if nothing takes their old names" (seed: u64) {
-  var library = Library.new(each("", "/.library")), rng = random.new(seed)
+  var library = Library.new(each("", "/.library"), each(true, false)), rng = random.new(seed)
   sorting = ["{library.top}/~Sorting", "/~Desk"].map(path => library.volume.create_folder(path))
   folders = library.folders + sorting
   for step in 1..200 {
