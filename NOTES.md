@@ -39,8 +39,12 @@
 - A set-aside file waits for a save at each name that it was set aside from, until it comes back or
   one save arrives. If it's set aside more than nine times over, that's the first eight and the last.
 - A bookmarked file that's been set aside is never a save for a vacant name that it moves to.
-- A move to a scratch name, over a backup, doesn't count as a save of that backup if the file that
-  moves is bookmarked or the backup was set aside from a bookmarked name.
+- Of two paths that both show signs of being scratch names, the scratch one is that whose last name
+  shows more, or else whose folders do. For a file that arrives at a part's name, the folders that
+  the part was bookmarked in don't count.
+- A move to a scratch name, over a backup, doesn't count as a save of that backup if the backup was
+  set aside from a bookmarked name, or if the file that moves is bookmarked and its last name gains
+  a sign, as in /last.bak.
 - A set-aside file comes back by a rename or an exchange of the name that it was set aside under.
   Making, renaming or removing its other hard links doesn't bring it back.
 - If a part's own name is a scratch name, as `.1.pdf` is, any name that shows no more signs of being

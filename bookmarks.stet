@@ -163,7 +163,7 @@ pub fn Volume.create_folder(edit self, path: Str) -> ignorable FileId fails Refu
 pub fn Volume.link(edit self, existing: Str, path: Str) fails Refusal {
   (old_place, place) = (@tree.locate(existing), @tree.locate(path))
   file = @tree.link(old_place, place)
-  @trails.linked(Arrival { file, kind: :file, place }, shift(existing, path))
+  @trails.linked(@tree, old_place, Arrival { file, kind: :file, place })
 }
 
 // Moves or renames a file or a folder, which keeps its identity. As in POSIX, a file replaces a

@@ -10,10 +10,15 @@ const scratch_extensions: List<Text> = [
   "backup", "bak", "new", "old", "orig", "part", "temp", "tmp",
 ]
 
-// Marks are counted, so that those which both paths have, such as a hidden folder's, cancel out.
-pub fn shift(source: Str, target: Str) -> Shift {
-  gained = scratch_marks(target) - scratch_marks(source)
-  if gained > 0 { :aside } else if gained < 0 { :back } else { :level }
+// Judges a move by the marks of the two names, and only then by those of their folders. Otherwise a
+// hidden library's mark would cancel that of a temporary name outside it.
+pub fn shift(source: Str, target: Str) -> Shift { compare(path_marks(source), path_marks(target)) }
+
+// A name's marks, and then those of its folders.
+type Marks = (Int, Int)
+
+fn compare(source: Marks, target: Marks) -> Shift {
+  if source < target { :aside } else if target < source { :back } else { :level }
 }
 
 // Where a file was before it was set aside: the folders that it was in, and its name's marks. The
@@ -33,20 +38,34 @@ pub fn Home.of(tree: Tree, place: Place) -> Home {
 // Whether a name is an ordinary one for a file from here. The folders that it was already in, such
 // as a hidden library, don't make it a scratch name.
 pub fn Home.is_ordinary(self, tree: Tree, place: Place) -> Bool {
-  if name_marks(place.name) > @marks { return false }
-  var step = place
-  while not @folders.has(step.folder) {
-    step = tree.place_above(step) else panic("every file was in the root")
-    if name_marks(step.name) > 0 { return false }
-  }
-
-  true
+  (name, folders) = @place_marks(tree, place)
+  name <= @marks and folders == 0
 }
 
-fn scratch_marks(path: Str) -> Int {
-  var marks = 0
-  for name in path.split('/') { marks += name_marks(name) }
-  marks
+// Judges a move as `shift` does, but leaves out the marks of the folders that the file was in.
+pub fn Home.shift(self, tree: Tree, source: Place, target: Place) -> Shift {
+  compare(@place_marks(tree, source), @place_marks(tree, target))
+}
+
+fn Home.place_marks(self, tree: Tree, place: Place) -> Marks {
+  var folders = 0, step = place
+  while not @folders.has(step.folder) {
+    step = tree.place_above(step) else panic("every file was in the root")
+    folders += name_marks(step.name)
+  }
+
+  (name_marks(place.name), folders)
+}
+
+fn path_marks(path: Str) -> Marks {
+  var last = 0, folders = 0
+  for name in path.split('/') {
+    if name.is_empty() { continue }
+    folders += last
+    last = name_marks(name)
+  }
+
+  (last, folders)
 }
 
 fn name_marks(name: Str) -> Int {

@@ -29,8 +29,15 @@ fn spot_of(place: Place) -> Spot { Spot { folder: place.folder, name: place.name
 fn Spot.place(self) -> Place { Place { folder: @folder, name: @name } }
 
 // A vacant name where a save may come. `stay` is the index of the stay that began when the file was
-// set aside from it, and is none if the name was removed.
-type Wait { spot: Spot, stay: Size? }
+// set aside from it, and is none if the name was removed. If the file was parked under that name,
+// `home` is where it first came from.
+type Wait { spot: Spot, stay: Size?, home: Home? }
+
+// Whether a file that arrives from here comes from a scratch name.
+fn Wait.is_saved_from(self, tree: Tree, source: Place) -> Bool {
+  place = @spot.place()
+  (@home else Home.of(tree, place)).shift(tree, source, place) == :back
+}
 
 // The latest version of a bookmarked file, which may be gone, and the name that it had last.
 // `former` is the name that its last move left, and that move may have set it aside. If the name
@@ -70,6 +77,8 @@ const lasting_stays = 8
 // has ended any.
 type Departure { stays: List<Stay>, kept: Size, is_return: Bool }
 
+fn Departure.was_parked(self) -> Bool { @is_return or @kept > 0 }
+
 // A bookmark holds a number, and `followers` knows the index in `slots` of that number's trail.
 // `named` has the trails whose name is still there, and `waiting` has the trail that waits at each
 // vacant name. `free` has the slots that hold no trail.
@@ -102,15 +111,21 @@ pub fn Trails.follow(edit self, file: FileId, kind: Kind, place: Place) -> Size 
 // Returns the trail that a number follows, or none if the number was never issued.
 pub fn Trails.get(self, number: Size) -> read Trail? { @trail(try @followers.trail_of(number)) }
 
-pub fn Trails.created(edit self, arrival: Arrival) { @end_wait(arrival, none) }
+// A file that's made where one was merely removed isn't a save, since nothing ties the two.
+pub fn Trails.created(edit self, arrival: Arrival) {
+  @end_wait(arrival, wait => wait.stay is not none)
+}
 
-pub fn Trails.linked(edit self, arrival: Arrival, shift: Shift) { @end_wait(arrival, shift) }
+pub fn Trails.linked(edit self, tree: Tree, source: Place, arrival: Arrival) {
+  @end_wait(arrival, wait => wait.is_saved_from(tree, source))
+}
 
 // `left` is one of the names that the file still has, if any.
 pub fn Trails.removed(edit self, place: Place, file: FileId, left: Place?) {
+  home: Home? = @home_at(place)
   @settle(place)
   slot = take_at(edit @named, place) else return
-  @begin_wait(slot, Wait { spot: spot_of(place), stay: none })
+  @begin_wait(slot, Wait { spot: spot_of(place), stay: none, home })
   if left is some(other) { @lend(slot, file, other) }
 }
 
@@ -134,43 +149,77 @@ fn Trails.end_loan(edit self, slot: Size) {
 }
 
 pub fn Trails.renamed(edit self, tree: Tree, source: Place, arrival: Arrival, shift: Shift) {
-  Departure { stays, kept, is_return } = @depart(tree, source, arrival)
+  departure = @depart(tree, source, arrival)
+  is_backup = @is_next_backup(tree, source, arrival.place, departure)
 
   // If a parked file is replaced, only an editor's new version of it takes over its stays.
-  if @has_stays(arrival.place) {
-    is_known = is_return or not stays.is_empty() or @named.has(spot_of(source))
-    if is_known or shift == :aside { @settle(arrival.place) }
+  if @home_at(arrival.place) is not none {
+    is_known = departure.was_parked() or @named.has(spot_of(source))
+    if is_known or is_backup { @settle(arrival.place) }
   }
 
-  // A part that was set aside isn't an editor's new version of another.
-  is_part = is_return or (kept > 0 and shift == :back)
-  @move_trail(tree, source, arrival, kept, if is_part { :level } else { shift })
-  @park(arrival.place, stays)
+  own = @lift(source)
+  replaced = @lift(arrival.place)
+  if replaced is some(slot) and not is_backup {
+    @hand_over(slot, own, arrival)
+  } else {
+    if own is some(slot) { @carry(slot, arrival.place, departure, shift) }
+    if replaced is some(slot) { @bury(tree, slot) }
+
+    // A part that was set aside isn't an editor's new version of another.
+    @end_wait(arrival, wait => not departure.was_parked() and wait.is_saved_from(tree, source))
+  }
+
+  @park(arrival.place, departure.stays)
+}
+
+// Whether a move sets its file aside over a followed backup. Backups of unrelated files can share a
+// name, so one isn't a version of the last.
+fn Trails.is_next_backup(
+  self,
+  tree: Tree,
+  source: Place,
+  target: Place,
+  departure: Departure,
+) -> Bool {
+  if departure.is_return { return false }
+  begins_stay = departure.stays.size > departure.kept
+  home =
+    @home_at(target) else return begins_stay and scratch.shift(source.name, target.name) == :aside
+  match home.shift(tree, source, target) {
+    :aside => true
+    :level => begins_stay
+    :back => false
+  }
+}
+
+// A trail has lost its name to another backup, but its file may have other names.
+fn Trails.bury(edit self, tree: Tree, slot: Size) {
+  file = @trail(slot).file
+  if tree.has(file) and tree.first_place(file) is some(other) { @lend(slot, file, other) }
 }
 
 // Two files have traded names, and `shift` is that of the file that's now at `other`. Between
 // ordinary names, each trail goes with its file. With a temporary name, it's a save, unless the
-// file that had that name is returning.
+// file that had that name was parked there.
 // allow(may-not-terminate): it calls itself once, and not with :aside.
 pub fn Trails.exchanged(edit self, tree: Tree, one: Arrival, other: Arrival, shift: Shift) {
   if shift == :aside { return @exchanged(tree, other, one, :back) }
   incoming = @depart(tree, one.place, other)
-  outgoing = @depart(tree, other.place, one)
-  is_save = shift == :back and not incoming.is_return and not outgoing.is_return
-  @park(other.place, incoming.stays)
-  @park(one.place, outgoing.stays)
-  if is_save {
-    if @named.get(spot_of(other.place)) is some(slot) {
-      @leave_behind(slot, spot_of(one.place), outgoing.kept)
-    }
-
-    return @move_trail(tree, one.place, other, incoming.kept, :back)
-  }
-
+  var outgoing = @depart(tree, other.place, one)
+  is_save = shift == :back and not incoming.was_parked() and not outgoing.is_return
   from_one = @lift(one.place)
   from_other = @lift(other.place)
-  if from_one is some(slot) { @carry(slot, other.place, incoming.kept, :level) }
-  if from_other is some(slot) { @carry(slot, one.place, outgoing.kept, :level) }
+  if is_save and from_other is some(slot) {
+    outgoing.stays[outgoing.kept].group = @followers.enclose(slot)
+    @hand_over(slot, from_one, other)
+  } else {
+    if from_one is some(slot) { @carry(slot, other.place, incoming, :level) }
+    if from_other is some(slot) { @carry(slot, one.place, outgoing, :level) }
+  }
+
+  @park(other.place, incoming.stays)
+  @park(one.place, outgoing.stays)
 }
 
 // Takes the stays off a name that its file is leaving. The move ends those for which the new name
@@ -212,17 +261,16 @@ fn Trails.take_back(edit self, group: Group, slot: Size) {
   @prune(slot)
 }
 
-fn Trails.has_stays(self, place: Place) -> Bool {
-  not @parked.is_empty() and @parked.has(spot_of(place))
+// Where the file at this name first came from, if it's parked.
+fn Trails.home_at(self, place: Place) -> read Home? {
+  from self
+
+  if @parked.is_empty() { return none }
+  (try @parked.get(spot_of(place)))[0].home
 }
 
 fn Trails.park(edit self, place: Place, take stays: List<Stay>) {
   if not stays.is_empty() { @parked.put(spot_of(place), stays) }
-}
-
-// A trail is about to leave the set-aside file at this spot, until this stay ends.
-fn Trails.leave_behind(edit self, slot: Size, spot: Spot, stay: Size) {
-  @parked[spot][stay].group = @followers.enclose(slot)
 }
 
 // The file at this name can no longer return, so its groups stay with the saved versions.
@@ -230,29 +278,6 @@ fn Trails.settle(edit self, place: Place) {
   for stay in take_at(edit @parked, place) else return {
     if stay.group is some(group) { @prune(@followers.dissolve(group)) }
   }
-}
-
-// Carries or hands over the trails that a rename touches.
-fn Trails.move_trail(
-  edit self,
-  tree: Tree,
-  source: Place,
-  arrival: Arrival,
-  kept: Size,
-  shift: Shift,
-) {
-  own = @lift(source)
-  replaced = take_at(edit @named, arrival.place)
-  if replaced is some(slot) {
-    // Backups of unrelated files can share a name, so one isn't a version of the last.
-    is_backup = shift == :aside and (own is not none or @trail(slot).is_set_aside)
-    if not is_backup { return @hand_over(slot, own, arrival) }
-  }
-
-  if own is some(slot) { @carry(slot, arrival.place, kept, shift) }
-  slot = replaced else return @end_wait(arrival, shift)
-  lost = @trail(slot).file
-  if tree.has(lost) and tree.first_place(lost) is some(other) { @lend(slot, lost, other) }
 }
 
 // Returns the slot of this name's trail, and starts one if it has none.
@@ -297,16 +322,18 @@ fn Trails.begin_wait(edit self, slot: Size, take wait: Wait) {
   @waiting.put(spot, slot)
 }
 
-// Ends any wait at the arrival's name, and hands the trail over if this is its save. A file that
-// was made there has no `shift`. It's only a save of one that was set aside, since nothing ties it
-// to one that was merely removed.
-fn Trails.end_wait(edit self, arrival: Arrival, shift: Shift?) {
+// Ends any wait at the arrival's name, and hands the trail over if this is its save.
+fn Trails.end_wait(edit self, arrival: Arrival, is_save: fn(Wait) -> Bool) {
   slot = take_at(edit @waiting, arrival.place) else return
   wait = @trail(slot).take_wait(arrival.place)
-  is_save = if shift is none { wait.stay is not none } else { shift == :back }
-  if not is_save or @trail(slot).kind != arrival.kind { return @end_loan(slot) }
+  if not is_save(wait) or @trail(slot).kind != arrival.kind { return @end_loan(slot) }
+
+  // A backup that's still there may yet return for its followers.
   backup = @trail(slot).spot
-  if wait.stay is some(stay) and @named.get(backup) == slot { @leave_behind(slot, backup, stay) }
+  if wait.stay is some(stay) and @named.get(backup) == slot {
+    @parked[backup][stay].group = @followers.enclose(slot)
+  }
+
   @hand_over(slot, @lift(arrival.place), arrival)
 }
 
@@ -319,18 +346,23 @@ fn Trails.drop_waits(edit self, slot: Size, spared: Size) {
 }
 
 // Moves a lifted trail along with its file. It goes on waiting for the stays that the file kept.
-fn Trails.carry(edit self, slot: Size, place: Place, kept: Size, shift: Shift) {
+fn Trails.carry(edit self, slot: Size, place: Place, departure: Departure, shift: Shift) {
   proved require @is_lifted(slot)
   claim every other: Size {
     if other != slot and (old self).is_lifted(other) { @is_lifted(other) }
   }
 
+  kept = departure.kept
   @drop_waits(slot, @trail(slot).waits.count(wait => wait.stay is some(stay) and stay < kept))
   edit trail = @trail(slot)
   former = replace(edit trail.spot, spot_of(place))
   trail.former = former
-  trail.is_set_aside = shift == :aside
-  if shift == :aside { @begin_wait(slot, Wait { spot: former, stay: kept }) }
+  trail.is_set_aside = shift == :aside and not departure.is_return
+  if trail.is_set_aside {
+    home = departure.stays[..kept].first()?.home
+    @begin_wait(slot, Wait { spot: former, stay: kept, home })
+  }
+
   @named.put(spot_of(place), slot)
 }
 
