@@ -42,6 +42,7 @@ fn Wait.is_saved_from(self, tree: Tree, source: Place) -> Bool {
 // The latest version of a bookmarked file, which may be gone, and the name that it had last.
 // `former` is the name that its last move left, and that move may have set it aside. If the name
 // was removed while the file had others, `loan` has the followers that went to one of those.
+// `waits` are oldest first.
 pub type Trail {
   pub readonly file: FileId,
   kind: Kind,
@@ -124,7 +125,7 @@ pub fn Trails.linked(edit self, tree: Tree, source: Place, arrival: Arrival) {
 pub fn Trails.removed(edit self, place: Place, file: FileId, left: Place?) {
   home: Home? = @home_at(place)
   @settle(place)
-  slot = take_at(edit @named, place) else return
+  slot = @lift(place) else return
   @begin_wait(slot, Wait { spot: spot_of(place), stay: none, home })
   if left is some(other) { @lend(slot, file, other) }
 }
@@ -184,8 +185,11 @@ fn Trails.is_next_backup(
 ) -> Bool {
   if departure.is_return { return false }
   begins_stay = departure.stays.size > departure.kept
-  home =
-    @home_at(target) else return begins_stay and scratch.shift(source.name, target.name) == :aside
+  home = @home_at(target) else {
+    // What's there was bookmarked in those folders, so only its name can make it a backup.
+    return begins_stay and scratch.shift(source.name, target.name) == :aside
+  }
+
   match home.shift(tree, source, target) {
     :aside => true
     :level => begins_stay

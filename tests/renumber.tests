@@ -239,3 +239,15 @@ test "a parked part isn't a save of one that was thrown out while it was parked"
   volume.rename("/~Sorting/1.pdf", "/3.pdf")
   expect answer(volume, flute) == "missing"
 }
+
+test "two parked parts that trade names aren't versions of each other" {
+  var volume = Volume.new(1)
+  volume.create_folder("/~Sorting")
+  flute = add_part(edit volume, "/1.pdf")
+  oboe = add_part(edit volume, "/2.pdf")
+  volume.rename("/1.pdf", "/~Sorting/1.pdf")
+  volume.rename("/2.pdf", "/2.tmp")
+  volume.exchange("/~Sorting/1.pdf", "/2.tmp")
+  expect answer(volume, flute) == "original /2.tmp"
+  expect answer(volume, oboe) == "original /~Sorting/1.pdf"
+}
