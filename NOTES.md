@@ -3,11 +3,28 @@
 ## Open questions
 - **Which hidden folder is a library?** The volume can't tell /.library from /.Trash. Here a folder
   with a scratch name is ordinary only for a file that was in it, and bookmarked, before it was set
-  aside.
-- **Is a returning part a save of the one whose name it takes?** Here it isn't, even if that one
-  never comes back, since the part "was moved, not saved". That's only known of a bookmarked part.
+  aside. So if a bookmarked /scan.pdf is filed in /.library, the next /scan.pdf is taken for its
+  save. A move from /.library to /.backups under an ordinary name isn't taken for a backup. The
+  alternative is a call that says which folders are libraries.
+- **Should a parked part's saved version always be able to come back?** Once its old name is taken,
+  here it can only after a plain rename over it, and otherwise its bookmarks stay with the stranger.
+  This falls short of rule 8. But the other saves look just like a backup that's removed or trashed,
+  and whose name is used again, so following them would cost memory after each backup is gone.
+- **Is any file that's renamed to a set-aside part's name its save?** Here one from an ordinary name
+  isn't, so `sed -i.bak` isn't recognized, which falls short of rule 9. Otherwise a librarian's move
+  of another part to that name would be taken for a save.
+- **Does a link and a removal bring a set-aside file back?** Here only a rename or an exchange does,
+  so parts that are renumbered by links get their neighbors' bookmarks, against rule 8. Otherwise
+  archiving a real backup by a link would take the bookmarks from the saved version.
+- **Is a returning part a save of the one whose vacant name it takes?** Here it isn't, even if that
+  one never comes back, since the part "was moved, not saved". That's only known of a bookmarked
+  part.
 - **Does a trashed hard link's bookmark follow the other links?** Here it does once the trash is
   emptied, just as if the name had been removed outright.
+- **Which hard link does a removed name's bookmark follow?** Here it may be any, even one in the
+  trash, and it misses the others' saves. Preferring an ordinary name means reading them all.
+- **Is a folder that's swapped in a save of each part in it?** Here only the folder's own bookmark
+  follows it. Its parts are found by `:old_path`, so only at their bookmarked paths.
 
 ## Rules that must always hold
 1. A bookmark never mistakes a reused record number for my file.
@@ -37,7 +54,7 @@
   guessed by `:last_name`, and isn't followed when it moves.
 - A vacant name waits for its save without any time limit, since the volume has no clock.
 - A set-aside file waits for a save at each name that it was set aside from, until it comes back or
-  one save arrives. If it's set aside more than nine times over, that's the first eight and the last.
+  one save arrives. If there are more than nine such names, it keeps the first eight and the last.
 - A bookmarked file that's been set aside is never a save for a vacant name that it moves to.
 - Of two paths that both show signs of being scratch names, the scratch one is that whose last name
   shows more, or else whose folders do. For a file that arrives at a part's name, the folders that
@@ -48,6 +65,7 @@
 - A set-aside file comes back by a rename or an exchange of the name that it was set aside under.
   Making, renaming or removing its other hard links doesn't bring it back.
 - If a part's own name is a scratch name, as `.1.pdf` is, any name that shows no more signs of being
-  one, such as `.2.pdf`, is ordinary for it.
+  one, such as `.2.pdf`, is ordinary for it. Only the last extension is a sign, so `oboe.part.bak`
+  isn't taken for a backup of `oboe.part`.
 - A record number is retired after 2^32 files have used it. A volume has at most 2^32 records, and
   then refuses to create files. A folder can't have more names than that, and nor can a file.

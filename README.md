@@ -68,7 +68,8 @@ These count as replacement saves:
 
 A scratch name starts with `.` or `~`, ends with `~`, or has the extension backup, bak, new, old,
 orig, part, temp or tmp. So does any path through a folder with such a name. An editor that uses
-other names is still found by `:last_name`, until its file is moved.
+other names is still found by `:last_name`, but only once its backup is gone, and until its file is
+moved. NOTES.md has the stories that can't be told from others, and tests/limits.tests plays them.
 
 ### Renumbering
 When a file that was set aside under a scratch name is later renamed to an ordinary name, it was
@@ -79,6 +80,7 @@ in any order. The folders that it was already in, such as a hidden library, don'
 a scratch name. Renaming a folder above it doesn't bring it back.
 
 There are limits:
+- Parts have to move by `rename` or `exchange`. With `link` and `remove`, they look like saves.
 - A real backup that's renamed to an ordinary name can't be told from this, so it counts as the part
   too, and the saved version is no longer offered.
 - Until the file comes back, a new file under its old name looks like a save, and is offered as one.
@@ -91,14 +93,17 @@ With a million bookmarked parts, a reverse lookup takes about a microsecond, res
 of one, and a save under two. test/scale.stet measures these. A bookmarked name costs the volume
 some memory for good, and a save costs none once its backup is gone. Bookmarking the name again
 costs no more, unless a backup was set aside since the last bookmark and is still there. That costs
-about 50 bytes, since the backup could come back for the older bookmarks alone.
+about 50 bytes, since the backup could come back for the older bookmarks alone. If one set-aside
+file is bookmarked anew in many scratch folders, and loses its name to another file in each, its
+moves take time in proportion to their number.
 
 When a bookmark's name is removed and it goes on to another hard link, the vacant name waits for a
 save. That costs a few hundred bytes until the name is used again, and a new bookmark of the file
 costs those 50. Resolving takes time that's logarithmic in the number of such names.
 
 ## What's proved
-These hold after any series of changes, for every call that returns.
+These hold after any series of changes, for every call that returns. They rely on each volume having
+its own serial number, which nothing checks.
 - Once a bookmarked file is gone, no other file is ever called the original, whatever changes are
   made and whoever gets its record number.
 - While the file exists, the answer is `:original` with that file's id. Any other file is offered
@@ -120,16 +125,18 @@ These hold after any series of changes, for every call that returns.
 - A valid change is accepted, and gives the names that it should. Random changes are compared with a
   plain table of paths. This includes which files `remove_all` destroys.
 - Which file is guessed or called `newer`, and by which clue. Random seasons overlap moves with
-  twelve ways of saving.
+  twelve ways of saving, in plain and hidden libraries, and save, trash and restore parked parts.
 - Renumbered parts keep their bookmarks. Random seasons move and exchange them among ordinary and
   scratch names, in plain and hidden libraries.
 - A bookmark follows the saves of its own hard link, and of another once that's removed. Random
   seasons link parts into other folders, and save, renumber, trash and remove the links.
+- A finished save costs no lasting memory.
 - A bookmark that has a byte changed or is cut short is refused. The checksum doesn't stop a
   deliberate forgery.
 - Nothing scans the volume. test/no_scan.sh counts the work of every call, without a clock, on a
-  small volume and on one that's 256 times as large. test/scale.stet times a million files, 200,000
-  parked scans that had one name, 200,000 names for one file, and folders nested 200,000 deep.
+  small volume and on one that's 256 times as large, with a part whose history is 256 times as long.
+  test/scale.stet times a million files, 200,000 parked scans that had one name, 200,000 names for
+  one file, and folders nested 200,000 deep.
 
 The volume's own indexes and sums are checked at run time, and so is that a group of bookmarks is
 still whole when it's taken back or given up.
