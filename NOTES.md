@@ -1,30 +1,9 @@
 # Notes
 
 ## Open questions
-- **Which hidden folder is a library?** The volume can't tell /.library from /.Trash. Here a folder
-  with a scratch name is ordinary only for a file that was in it, and bookmarked, before it was set
-  aside. So if a bookmarked /scan.pdf is filed in /.library, the next /scan.pdf is taken for its
-  save. A move from /.library to /.backups under an ordinary name isn't taken for a backup. The
-  alternative is a call that says which folders are libraries.
-- **Should a parked part's saved version always be able to come back?** Once its old name is taken,
-  here it can only after a plain rename over it, and otherwise its bookmarks stay with the stranger.
-  This falls short of rule 8. But the other saves look just like a backup that's removed or trashed,
-  and whose name is used again, so following them would cost memory after each backup is gone.
 - **Is any file that's renamed to a set-aside part's name its save?** Here one from an ordinary name
   isn't, so `sed -i.bak` isn't recognized, which falls short of rule 9. Otherwise a librarian's move
   of another part to that name would be taken for a save.
-- **Does a link and a removal bring a set-aside file back?** Here only a rename or an exchange does,
-  so parts that are renumbered by links get their neighbors' bookmarks, against rule 8. Otherwise
-  archiving a real backup by a link would take the bookmarks from the saved version.
-- **Is a returning part a save of the one whose vacant name it takes?** Here it isn't, even if that
-  one never comes back, since the part "was moved, not saved". That's only known of a bookmarked
-  part.
-- **Does a trashed hard link's bookmark follow the other links?** Here it does once the trash is
-  emptied, just as if the name had been removed outright.
-- **Which hard link does a removed name's bookmark follow?** Here it may be any, even one in the
-  trash, and it misses the others' saves. Preferring an ordinary name means reading them all.
-- **Is a folder that's swapped in a save of each part in it?** Here only the folder's own bookmark
-  follows it. Its parts are found by `:old_path`, so only at their bookmarked paths.
 
 ## Rules that must always hold
 1. A bookmark never mistakes a reused record number for my file.
@@ -41,6 +20,8 @@
 11. A change never destroys a file of mine that it didn't remove or replace.
 12. Resolving my bookmark always ends.
 
+Rules 5, 8 and 9 hold within the limits in README.md, which the owner has accepted.
+
 ## Other rules
 - Names are compared byte for byte, so case matters. Extra slashes in a path are ignored, and a
   path with a NUL, or with `.` or `..` as a name, is refused.
@@ -55,7 +36,8 @@
 - A vacant name waits for its save without any time limit, since the volume has no clock.
 - A set-aside file waits for a save at each name that it was set aside from, until it comes back or
   one save arrives. If there are more than nine such names, it keeps the first eight and the last.
-- A bookmarked file that's been set aside is never a save for a vacant name that it moves to.
+- A bookmarked file that's been set aside is never a save for a vacant name that it moves to, even
+  if the part that had the name never comes back.
 - Of two paths that both show signs of being scratch names, the scratch one is that whose last name
   shows more, or else whose folders do. For a file that arrives at a part's name, the folders that
   the part was bookmarked in don't count.

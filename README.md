@@ -69,7 +69,7 @@ These count as replacement saves:
 A scratch name starts with `.` or `~`, ends with `~`, or has the extension backup, bak, new, old,
 orig, part, temp or tmp. So does any path through a folder with such a name. An editor that uses
 other names is still found by `:last_name`, but only once its backup is gone, and until its file is
-moved. NOTES.md has the stories that can't be told from others, and tests/limits.tests plays them.
+moved.
 
 ### Renumbering
 When a file that was set aside under a scratch name is later renamed to an ordinary name, it was
@@ -79,14 +79,30 @@ keeps its own bookmarks. The file can pass through any number of scratch names, 
 in any order. The folders that it was already in, such as a hidden library, don't make its new name
 a scratch name. Renaming a folder above it doesn't bring it back.
 
-There are limits:
-- Parts have to move by `rename` or `exchange`. With `link` and `remove`, they look like saves.
-- A real backup that's renamed to an ordinary name can't be told from this, so it counts as the part
-  too, and the saved version is no longer offered.
-- Until the file comes back, a new file under its old name looks like a save, and is offered as one.
-- If an editor replaces the file while it's set aside and its old name is taken, the new version can
-  only come back in its place after a plain rename over it, as from /x.tmp to /~Sorting/flute.pdf.
-  After other saves, the bookmarks stay with what took the old name.
+A real backup that's renamed to an ordinary name can't be told from this, so it counts as the part
+too, and the saved version is no longer offered. And until a set-aside part comes back, a new file
+under its old name looks like a save, and is offered as one.
+
+### Limits
+Some stories can't be told from others that make the same calls. tests/limits.tests plays them.
+1. **A hidden folder is a library only for a file that was in it, and bookmarked, before it was set
+   aside.** If a bookmarked /scan.pdf is filed in /.library, the next /scan.pdf is taken for its
+   save, and a move from /.library/1.pdf to /.backups/1.pdf isn't taken for a backup. To avoid this,
+   give the library an ordinary name. Or else file each scan before you bookmark it, and give
+   backups names such as 1.pdf.bak.
+2. **Once a parked part's old name is taken, its saved version can come back only after a plain
+   rename over it,** as from /x.tmp to /~Sorting/flute.pdf. After other saves, the bookmarks stay
+   with what took the old name. To avoid this, give the part an ordinary name before you edit it, or
+   leave its old name vacant until it's back.
+3. **A link and a removal don't bring a set-aside file back,** so parts that are renumbered that way
+   look like saves of their neighbors. To avoid this, move parts by `rename` or `exchange`.
+4. **A removed name's bookmark may follow any of the file's other names,** even one in the trash,
+   and it misses the saves of the rest. To avoid this, bookmark the name that you mean to keep, or
+   remove the other unwanted names before the bookmarked one.
+5. **A folder that's swapped in isn't a save of each part in it.** Only the folder's own bookmark
+   follows it. Its parts are found by `:old_path`, so only once the old ones are gone, and at their
+   bookmarked paths. To avoid this, rename each new part over the old one, or bookmark the parts
+   again after the swap.
 
 ## Speed
 With a million bookmarked parts, a reverse lookup takes about a microsecond, resolving under half

@@ -1,5 +1,5 @@
-// Stories that the volume gets wrong today, since the same calls could mean something else. Each is
-// an open question in NOTES.md, and its test changes when that's settled.
+// Stories that the volume gets wrong, since the same calls could mean something else. README.md
+// gives them as limits.
 import ./helpers { answer, library }
 
 test "a new scan is taken for a save of a part that was filed in a hidden library" {
