@@ -9,7 +9,8 @@ import ./rows { Rows }
 // A bracket has no `number`. `trail` is only kept up to date in a row's root.
 type Token { number: Size?, trail: Size = 0 }
 
-// `numbers` has each number's token, and `roots` has the root of each trail's row.
+// `numbers` has each number's token, and `roots` has the root of each trail's row. The rows count
+// only numbers, so the brackets in `free` are only used again as brackets.
 pub type Followers {
   rows: Rows = Rows.new(),
   tokens: List<Token> = [],
@@ -43,6 +44,14 @@ pub fn Followers.uses(self, trail: Size) -> Bool {
   }
 
   @row(trail) is not none
+}
+
+// Whether any number follows the trail. One that's in use may have only empty groups.
+pub fn Followers.is_followed(self, trail: Size) -> Bool { @rows.count(@row(trail)) > 0 }
+
+// A group is empty if all of its members have been withdrawn with groups that were inside it.
+pub fn Followers.has_members(self, group: Group) -> Bool {
+  @rows.count_before(group.opening) < @rows.count_before(group.closing)
 }
 
 // Returns a number that follows the trail and is in no group. It's only new if the row doesn't end
@@ -128,13 +137,13 @@ fn Followers.set_row(edit self, trail: Size, row: Size?) {
 }
 
 fn Followers.add_token(edit self, number: Size?) -> Size {
-  if @free.pop() is some(token) {
+  if number is none and @free.pop() is some(token) {
     @tokens[token] = Token { number }
     return token
   }
 
   @tokens.push(Token { number })
-  @rows.add()
+  @rows.add(is_counted: number is not none)
 }
 
 // Frees a group's brackets, and returns the rows before, between and after them. A group that had

@@ -65,6 +65,11 @@ test "followers agree with a plain list of each number's trail" (seed: u64) {
     for number, at in trails { expect followers.trail_of(number) == at }
     expect followers.trail_of(trails.size) is none
     expect followers.uses(trail) == (trails.has(trail) or groups.any(plain => plain.trail == trail))
+    expect followers.is_followed(trail) == trails.has(trail)
+    for plain in groups {
+      expect followers.has_members(plain.group) == not plain.members.is_empty()
+    }
+
     expect token_count(followers) == trails.size + 2 * groups.size
   }
 }

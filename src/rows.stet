@@ -4,7 +4,15 @@ part rows_rules
 
 import splitmix
 
-type Node { parent: Size? = none, left: Size? = none, right: Size? = none }
+// `count` is how many tokens are counted, of this one and all that are under it.
+type Node {
+  is_counted: Bool,
+  count: Int,
+  parent: Size? = none,
+  left: Size? = none,
+  right: Size? = none,
+}
+
 type Side = left | right
 
 pub type Rows { nodes: List<Node> = [] }
@@ -25,12 +33,12 @@ pub fn Rows.new() -> Rows { Rows {} }
 
 pub fn Rows.size(self) -> Size { @nodes.size }
 
-// Returns a new token.
-pub fn Rows.add(edit self) -> Size {
+// Returns a new token, which `count` and `count_before` leave out unless it's counted.
+pub fn Rows.add(edit self, is_counted: Bool) -> Size {
   claim result == (old self).size() and @size() == result + 1 and @is_alone(result)
   claim every token in 0..@size() { @root_of(token) == (old self).root_of(token) }
 
-  @nodes.push(Node {})
+  @nodes.push(Node { is_counted, count: Int(is_counted) })
   prove every token in 0..@size() { @root_of(token) == (old self).root_of(token) }
 
   @nodes.size - 1
@@ -57,6 +65,22 @@ pub fn Rows.last(self, root: Size) -> Size {
   while @nodes[last].right is some(next) { last = next }
 
   last
+}
+
+// How many counted tokens a row has.
+pub fn Rows.count(self, row: Size?) -> Int { @nodes[row else return 0].count }
+
+// How many counted tokens come before this one in its row.
+pub fn Rows.count_before(self, token: Size) -> Int {
+  var count = @count(@nodes[token].left), child = token
+  while @nodes[child].parent is some(parent) {
+    decreases level(child)
+
+    if @nodes[parent].right == child { count += @count(parent) - @count(child) }
+    child = parent
+  }
+
+  count
 }
 
 // Joins two rows, and returns the root.
@@ -129,6 +153,7 @@ fn Rows.cut_off(edit self, parent: Size, side: Side) -> Size? {
   child = try @nodes[parent].child(side)
   @nodes[parent].set_child(side, none)
   @nodes[child].parent = none
+  @nodes[parent].count = @recount(parent)
   prove every token in 0..@size() {
     (old self).root_of(token)
       == if @root_of(token) == child { @root_of(parent) } else { @root_of(token) }
@@ -149,6 +174,7 @@ fn Rows.hang(edit self, parent: Size, side: Side, row: Size?) {
   child = row else return
   @nodes[parent].set_child(side, child)
   @nodes[child].parent = parent
+  @nodes[parent].count += @count(child)
   prove every token in 0..@size() {
     @root_of(token)
       == if (old self).root_of(token) == child {
@@ -159,6 +185,12 @@ fn Rows.hang(edit self, parent: Size, side: Side, row: Size?) {
   } by {
     hung_roots(old self, self, child, parent, token)
   }
+}
+
+// A split changes a child's count before cutting it off, so that count can't just be subtracted.
+fn Rows.recount(self, token: Size) -> Int {
+  node = @nodes[token]
+  @count(node.left) + Int(node.is_counted) + @count(node.right)
 }
 
 fn Node.child(self, side: Side) -> Size? {

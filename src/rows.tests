@@ -15,11 +15,18 @@ fn in_order(rows: Rows, row: Size?) -> List<Size> {
   in_order(rows, rows.nodes[root].left) + [root] + in_order(rows, rows.nodes[root].right)
 }
 
+fn is_counted(token: Int) -> Bool { token % 3 == 0 }
+
 test "joins and splits keep tokens in the order that plain lists do" (seed: u64) {
   var rows = Rows.new(), rng = random.new(seed)
-  var lists = List<List<Size>>.filled_by(30, _ => [rows.add()])
+  var lists = List<List<Size>>.filled_by(30, token => [rows.add(is_counted(token))])
   for _ in 0..100 {
     one = lists.swap_remove(rng.below(lists.size))
+    expect rows.count(rows.root(one[0])) == one.count(token => is_counted(token))
+    for at, token in one {
+      expect rows.count_before(token) == one[..at].count(earlier => is_counted(earlier))
+    }
+
     if lists.is_empty() or rng.chance(0.25) {
       at = rng.below(one.size)
       (before, after) = rows.split_at(one[at])
