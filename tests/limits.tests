@@ -34,15 +34,21 @@ test "a parked part that's saved by way of a backup can't take its bookmarks bac
   expect answer(volume, mark) == "swapped_in /Parts/flute.pdf"
 }
 
-test "a save from an ordinary temporary name isn't recognized after a backup" {
+test "an unbookmarked part that takes its set-aside neighbor's name is taken for a save" {
   var volume = library()
   mark = volume.bookmark("/Parts/flute.pdf")
+  volume.rename("/Parts/flute.pdf", "/Parts/x.tmp")
+  volume.rename("/Parts/oboe.pdf", "/Parts/flute.pdf")
+  expect answer(volume, mark) == "original /Parts/x.tmp, newer /Parts/flute.pdf"
+
+  // That only lasts until the neighbor comes back.
+  volume.rename("/Parts/x.tmp", "/Parts/oboe.pdf")
+  expect answer(volume, mark) == "original /Parts/oboe.pdf"
   volume.create_file("/Parts/sedX41k", "saved")
-  volume.rename("/Parts/flute.pdf", "/Parts/flute.bak")
-  volume.rename("/Parts/sedX41k", "/Parts/flute.pdf")
-  expect answer(volume, mark) == "original /Parts/flute.bak"
-  volume.remove("/Parts/flute.bak")
-  expect answer(volume, mark) == "last_name /Parts/flute.pdf"
+  volume.rename("/Parts/oboe.pdf", "/Parts/oboe.pdf.bak")
+  volume.rename("/Parts/sedX41k", "/Parts/oboe.pdf")
+  volume.remove("/Parts/oboe.pdf.bak")
+  expect answer(volume, mark) == "swapped_in /Parts/oboe.pdf"
 }
 
 test "renumbering by links and removals looks like a save" {
