@@ -52,6 +52,26 @@ test "a save that links a backup and then removes the part costs no lasting memo
   expect footprint(volume.trails) == before
 }
 
+test "a save from a random name costs no lasting memory once its backup is gone" {
+  var volume = Volume.new(1)
+  volume.create_file("/oboe.pdf", "scan")
+  mark = volume.bookmark("/oboe.pdf")
+  before = footprint(volume.trails)
+  is_kept = each(true, false)
+  for version in 0..100 {
+    saved = volume.create_file("/sed{version}", "saved")
+    volume.rename("/oboe.pdf", "/oboe.bak")
+    volume.rename("/sed{version}", "/oboe.pdf")
+    if not is_kept { volume.remove("/oboe.bak") }
+    if version > 0 {
+      expect volume.resolve(mark) is :guess(guess) and guess.file == saved
+    }
+  }
+
+  if is_kept { volume.remove("/oboe.bak") }
+  expect footprint(volume.trails) == before
+}
+
 test "moving a part to and fro by a link and a removal needs no more memory" {
   var volume = Volume.new(1), sizes = List<Int>()
   volume.create_file("/0.pdf", "scan")

@@ -1,5 +1,6 @@
 // Parts that are set aside under scratch names, and later given ordinary names again.
 import bookmarks { Bookmark, Volume }
+import random
 import ./helpers { answer }
 
 fn add_part(edit volume: Volume, path: Str) -> Bookmark {
@@ -250,4 +251,26 @@ test "two parked parts that trade names aren't versions of each other" {
   volume.exchange("/~Sorting/1.pdf", "/2.tmp")
   expect answer(volume, flute) == "original /2.tmp"
   expect answer(volume, oboe) == "original /~Sorting/1.pdf"
+}
+
+test "each bookmark ends up with its own part, though only some parts have one" (seed: u64) {
+  var volume = Volume.new(1), rng = random.new(seed), marks = List<Bookmark>()
+  top = each("/Parts", "/.library")
+  for folder in [top, "{top}/~Sorting"] { volume.create_folder(folder) }
+  files = List.filled_by(4, number => volume.create_file("{top}/{number}.pdf", "scan"))
+  marks.push(volume.bookmark("{top}/0.pdf"))
+  for _ in 0..150 {
+    path = volume.paths(files[rng.below(files.size)])[0]
+    folder = if rng.chance(0.2) { "{top}/~Sorting" } else { "{top}" }
+    extension = if rng.chance(0.3) { "tmp" } else { "pdf" }
+    target = "{folder}/{rng.below(5)}.{extension}"
+    if rng.chance(0.02) { marks.push(volume.bookmark(path)) }
+    if volume.lookup(target) is none { volume.rename(path, target) }
+
+    for mark in marks {
+      now = volume.paths(mark.file)[0]
+      if now.contains("~Sorting") or now.ends_with(".tmp") { continue }
+      expect answer(volume, mark) == "original {now}"
+    }
+  }
 }

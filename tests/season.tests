@@ -6,6 +6,7 @@ import ./model { Pair }
 
 type Step =
   | write_temporary
+  | write_draft
   | write_part
   | set_aside
   | link_backup
@@ -14,12 +15,14 @@ type Step =
   | remove_hidden
   | remove_part
   | rename_temporary
+  | rename_draft
   | link_temporary
   | exchange_temporary
   | remove_temporary
   | remove_backup
 
-// The ways that editors save.
+// The ways that editors save. A temporary file has a scratch name. A draft is beside the part, and
+// may be called anything.
 const saves: List<List<Step>> = [
   [:write_temporary, :rename_temporary],
   [:write_temporary, :remove_part, :rename_temporary],
@@ -33,6 +36,9 @@ const saves: List<List<Step>> = [
   [:set_aside, :hide_backup, :write_part, :remove_hidden],
   [:set_aside, :hide_backup, :unhide_backup, :write_part],
   [:write_temporary, :set_aside, :hide_backup, :remove_hidden, :rename_temporary],
+  [:write_draft, :set_aside, :rename_draft],
+  [:write_draft, :set_aside, :rename_draft, :remove_backup],
+  [:set_aside, :write_draft, :hide_backup, :remove_hidden, :rename_draft],
 ]
 
 // `unsaved` is what's left of the save that's under way. Parts that have the same contents are hard
@@ -80,6 +86,12 @@ fn Library.part_path(self, number: Int) -> Text {
   @path(@parts[number].folder, @parts[number].name)
 }
 
+fn Library.draft_path(self, number: Int) -> Text {
+  part = @parts[number]
+  names: List<Text> = ["sedX4{number}k", "#{part.name}#", ".output-{number}", "{part.name}.a8Qz"]
+  @path(part.folder, names[(number + part.version) % names.size])
+}
+
 fn Library.begin_save(edit self, number: Int, edit rng: Rng) {
   @parts[number].version += 1
   @parts[number].contents = "part {number}, version {@parts[number].version}"
@@ -97,6 +109,7 @@ fn Library.continue_save(edit self, number: Int) {
   (temporary, backup, hidden) = ("{folder}{name}.tmp", "{folder}{name}~", "{folder}.{name}~")
   match @parts[number].unsaved.remove(0) {
     :write_temporary => @volume.create_file(temporary, contents)
+    :write_draft => @volume.create_file(@draft_path(number), contents)
     :write_part => @volume.create_file(path, contents)
     :set_aside => {
       // An old backup may be a hard link to this very file, and a rename onto that does nothing.
@@ -112,6 +125,7 @@ fn Library.continue_save(edit self, number: Int) {
     :remove_hidden => @volume.remove(hidden)
     :remove_part => @volume.remove(path)
     :rename_temporary => @volume.rename(temporary, path)
+    :rename_draft => @volume.rename(@draft_path(number), path)
     :link_temporary => @volume.link(temporary, path)
     :exchange_temporary => @volume.exchange(temporary, path)
     :remove_temporary => @volume.remove(temporary)
