@@ -1,9 +1,7 @@
 # Notes
 
 ## Open questions
-- **Is any file that's renamed to a set-aside part's name its save?** Here one from an ordinary name
-  isn't, so `sed -i.bak` isn't recognized, which falls short of rule 9. Otherwise a librarian's move
-  of another part to that name would be taken for a save.
+None.
 
 ## Rules that must always hold
 1. A bookmark never mistakes a reused record number for my file.
@@ -14,8 +12,9 @@
 6. A damaged bookmark is refused, and isn't taken for some other file's.
 7. A change that's refused leaves the volume as it was.
 8. However I renumber my parts by way of temporary names, each bookmark stays with its own part,
-   before and after saves.
-9. A part that an editor saves by way of a backup is still followed.
+   before and after saves, even when only some of the parts are bookmarked.
+9. A part that an editor saves by way of a backup is still followed, whatever the editor calls the
+   new file that it writes beside it.
 10. Each path that I'm given leads to the file that it's given for.
 11. A change never destroys a file of mine that it didn't remove or replace.
 12. Resolving my bookmark always ends.
@@ -38,7 +37,13 @@ Rules 5, 8 and 9 hold within the limits in README.md, which the owner has accept
   one save arrives. If there are more than nine such names, it keeps the first eight and the last.
 - A bookmarked file that's been set aside is never a save for a vacant name that it moves to, even
   if the part that had the name never comes back.
-- Of two paths that both show signs of being scratch names, the scratch one is that whose last name
+- A file that's renamed within a folder counts as bookmarked if any bookmark follows the name that
+  it leaves, or would if the file came back from being set aside. One that follows another of its
+  hard links doesn't count, and nor does one that a returning part has taken back.
+- A file that was taken for a save is followed like any saved version. So if it's set aside before
+  the part comes back, it isn't a save of a removed name, or of one in another folder, that it moves
+  to next.
+ show signs of being scratch names, the scratch one is that whose last name
   shows more, or else whose folders do. For a file that arrives at a part's name, the folders that
   the part was bookmarked in don't count.
 - A move to a scratch name, over a backup, doesn't count as a save of that backup if the backup was

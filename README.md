@@ -65,11 +65,15 @@ These count as replacement saves:
 - The old file is removed, and the next to have its name comes from a scratch name.
 - The old file is moved to a scratch name, and the next to have its name is created there or comes
   from a scratch name.
+- The old file is moved to a scratch name, and the next to have its name is renamed from any name in
+  the same folder, as by `sed -i.bak`. That counts just as if it had been created there, unless a
+  bookmark follows the name that it came from, even one that was made on an earlier version.
 
 A scratch name starts with `.` or `~`, ends with `~`, or has the extension backup, bak, new, old,
-orig, part, temp or tmp. So does any path through a folder with such a name. An editor that uses
-other names is still found by `:last_name`, but only once its backup is gone, and until its file is
-moved.
+orig, part, temp or tmp. So does any path through a folder with such a name. An editor that gives
+its backup some other name is still found by `:last_name`, but only once that backup is gone, and
+until its file is moved. So is one whose new file comes to the vacant name from an ordinary name in
+another folder, or from any ordinary name by a link or after a removal.
 
 ### Renumbering
 When a file that was set aside under a scratch name is later renamed to an ordinary name, it was
@@ -103,19 +107,23 @@ Some stories can't be told from others that make the same calls. tests/limits.te
    follows it. Its parts are found by `:old_path`, so only once the old ones are gone, and at their
    bookmarked paths. To avoid this, rename each new part over the old one, or bookmark the parts
    again after the swap.
+6. **An unbookmarked part that's renamed to its set-aside neighbor's name counts as that neighbor's
+   save.** The neighbor takes its bookmarks back when it gets an ordinary name again, but if it's
+   thrown out instead, they stay with the wrong part. To avoid this, bookmark the part before you
+   rename it, or first give the neighbor an ordinary name.
 
 ## Speed
 With a million bookmarked parts, a reverse lookup takes about a microsecond, resolving under half
 of one, and a save under two. test/scale.stet measures these. A bookmarked name costs the volume
 some memory for good, and a save costs none once its backup is gone. Bookmarking the name again
 costs no more, unless a backup was set aside since the last bookmark and is still there. That costs
-about 50 bytes, since the backup could come back for the older bookmarks alone. If one set-aside
+about 70 bytes, since the backup could come back for the older bookmarks alone. If one set-aside
 file is bookmarked anew in many scratch folders, and loses its name to another file in each, its
 moves take time in proportion to their number.
 
 When a bookmark's name is removed and it goes on to another hard link, the vacant name waits for a
 save. That costs a few hundred bytes until the name is used again, and a new bookmark of the file
-costs those 50. Resolving takes time that's logarithmic in the number of such names.
+costs those 70. Resolving takes time that's logarithmic in the number of such names.
 
 ## What's proved
 These hold after any series of changes, for every call that returns. They rely on each volume having
@@ -141,9 +149,10 @@ its own serial number, which nothing checks.
 - A valid change is accepted, and gives the names that it should. Random changes are compared with a
   plain table of paths. This includes which files `remove_all` destroys.
 - Which file is guessed or called `newer`, and by which clue. Random seasons overlap moves with
-  twelve ways of saving, in plain and hidden libraries, and save, trash and restore parked parts.
+  fifteen ways of saving, in plain and hidden libraries, and save, trash and restore parked parts.
+  Random stories compare each rename to a vacant name with creating a file there.
 - Renumbered parts keep their bookmarks. Random seasons move and exchange them among ordinary and
-  scratch names, in plain and hidden libraries.
+  scratch names, in plain and hidden libraries, with all or only some of them bookmarked.
 - A bookmark follows the saves of its own hard link, and of another once that's removed. Random
   seasons link parts into other folders, and save, renumber, trash and remove the links.
 - A finished save costs no lasting memory.

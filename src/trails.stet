@@ -33,6 +33,9 @@ fn Spot.place(self) -> Place { Place { folder: @folder, name: @name } }
 // `home` is where it first came from.
 type Wait { spot: Spot, stay: Size?, home: Home? }
 
+// A file that's made where one was merely removed isn't a save, since nothing ties the two.
+fn Wait.is_for_new_file(self) -> Bool { @stay is not none }
+
 // Whether a file that arrives from here comes from a scratch name.
 fn Wait.is_saved_from(self, tree: Tree, source: Place) -> Bool {
   place = @spot.place()
@@ -112,9 +115,8 @@ pub fn Trails.follow(edit self, file: FileId, kind: Kind, place: Place) -> Size 
 // Returns the trail that a number follows, or none if the number was never issued.
 pub fn Trails.get(self, number: Size) -> read Trail? { @trail(try @followers.trail_of(number)) }
 
-// A file that's made where one was merely removed isn't a save, since nothing ties the two.
 pub fn Trails.created(edit self, arrival: Arrival) {
-  @end_wait(arrival, wait => wait.stay is not none)
+  @end_wait(arrival, wait => wait.is_for_new_file())
 }
 
 pub fn Trails.linked(edit self, tree: Tree, source: Place, arrival: Arrival) {
@@ -161,17 +163,36 @@ pub fn Trails.renamed(edit self, tree: Tree, source: Place, arrival: Arrival, sh
 
   own = @lift(source)
   replaced = @lift(arrival.place)
+  var is_new_file = false
   if replaced is some(slot) and not is_backup {
     @hand_over(slot, own, arrival)
   } else {
+    // An editor may give any name to the new file that it writes beside a part.
+    is_draft = source.folder == arrival.place.folder and not @is_bookmarked(own, departure)
     if own is some(slot) { @carry(slot, arrival.place, departure, shift) }
     if replaced is some(slot) { @bury(tree, slot) }
 
-    // A part that was set aside isn't an editor's new version of another.
-    @end_wait(arrival, wait => not departure.was_parked() and wait.is_saved_from(tree, source))
+    is_save = @end_wait(arrival, wait => {
+      if is_draft and wait.is_for_new_file() { return true }
+
+      // A part that was set aside isn't an editor's new version of another.
+      not departure.was_parked() and wait.is_saved_from(tree, source)
+    })
+
+    is_new_file = is_draft and is_save
   }
 
   @park(arrival.place, departure.stays)
+
+  // It counts as created here, so it has no home to go back to.
+  if is_new_file { @settle(arrival.place) }
+}
+
+// Whether any bookmark follows a moving file, or would if it came back. Having a trail or a group
+// doesn't show that, since an earlier backup may have taken back all of their followers.
+fn Trails.is_bookmarked(self, own: Size?, departure: Departure) -> Bool {
+  (own is some(slot) and @followers.is_followed(slot))
+    or departure.stays.any(stay => stay.group is some(group) and @followers.has_members(group))
 }
 
 // Whether a move sets its file aside over a followed backup. Backups of unrelated files can share a
@@ -326,11 +347,15 @@ fn Trails.begin_wait(edit self, slot: Size, take wait: Wait) {
   @waiting.put(spot, slot)
 }
 
-// Ends any wait at the arrival's name, and hands the trail over if this is its save.
-fn Trails.end_wait(edit self, arrival: Arrival, is_save: fn(Wait) -> Bool) {
-  slot = take_at(edit @waiting, arrival.place) else return
+// Ends any wait at the arrival's name, and hands the trail over if this is its save. Returns
+// whether it was.
+fn Trails.end_wait(edit self, arrival: Arrival, is_save: fn(Wait) -> Bool) -> ignorable Bool {
+  slot = take_at(edit @waiting, arrival.place) else return false
   wait = @trail(slot).take_wait(arrival.place)
-  if not is_save(wait) or @trail(slot).kind != arrival.kind { return @end_loan(slot) }
+  if not is_save(wait) or @trail(slot).kind != arrival.kind {
+    @end_loan(slot)
+    return false
+  }
 
   // A backup that's still there may yet return for its followers.
   backup = @trail(slot).spot
@@ -339,6 +364,7 @@ fn Trails.end_wait(edit self, arrival: Arrival, is_save: fn(Wait) -> Bool) {
   }
 
   @hand_over(slot, @lift(arrival.place), arrival)
+  true
 }
 
 // Ends a trail's waits, apart from its first few.

@@ -51,6 +51,18 @@ test "an unbookmarked part that takes its set-aside neighbor's name is taken for
   expect answer(volume, mark) == "swapped_in /Parts/oboe.pdf"
 }
 
+test "only a bookmark keeps a part from being taken for a save of its trashed neighbor" {
+  var volume = library()
+  volume.create_folder("/.Trash")
+  mark = volume.bookmark("/Parts/flute.pdf")
+  clue = each("swapped_in", "last_name")
+  if clue == "last_name" { _ = volume.bookmark("/Parts/oboe.pdf") }
+  volume.rename("/Parts/flute.pdf", "/.Trash/flute.pdf")
+  volume.remove_all("/.Trash")
+  volume.rename("/Parts/oboe.pdf", "/Parts/flute.pdf")
+  expect answer(volume, mark) == "{clue} /Parts/flute.pdf"
+}
+
 test "renumbering by links and removals looks like a save" {
   var volume = library()
   mark = volume.bookmark("/Parts/oboe.pdf")

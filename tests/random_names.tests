@@ -78,6 +78,37 @@ test "a file that has lost its bookmarks to a restored backup can be a save" {
   expect answer(volume, flute) == "original /Parts/1.bak, newer /Parts/1.ly"
 }
 
+test "a backup that has lost its bookmarks counts as created at a parked part's name" {
+  var (volume, flute) = with_flute()
+  for suffix in [".1.bak", ".2.bak"] { save(edit volume, "/Parts/flute.ly", suffix) }
+  volume.rename("/Parts/flute.ly.1.bak", "/Parts/1.ly")
+  volume.rename("/Parts/1.ly", "/Parts/1.tmp")
+  volume.rename("/Parts/1.tmp", "/Parts/.1.tmp")
+  if each("created", "renamed") == "created" {
+    volume.create_file("/Parts/1.tmp", "saved")
+  } else {
+    volume.rename("/Parts/flute.ly.2.bak", "/Parts/1.tmp")
+  }
+
+  expect answer(volume, flute) == "original /Parts/.1.tmp, newer /Parts/1.tmp"
+
+  // If it were still a backup, this would be the next backup, and not its save.
+  volume.create_file("/Parts/sedX41k", "saved")
+  volume.rename("/Parts/sedX41k", "/Parts/1.tmp")
+  expect answer(volume, flute) == "original /Parts/.1.tmp, newer /Parts/1.tmp"
+}
+
+test "a parked neighbor isn't a save, though its bookmarks are with a stranger for now" {
+  var (volume, flute) = with_flute()
+  _ = add_part(edit volume, "/Parts/oboe.ly")
+  volume.create_folder("/~Sorting")
+  for name in ["flute.ly", "oboe.ly"] { volume.rename("/Parts/{name}", "/~Sorting/{name}") }
+  volume.create_file("/Parts/oboe.ly", "stranger")
+  volume.rename("/~Sorting/flute.ly", "/~Sorting/x.tmp")
+  volume.rename("/~Sorting/oboe.ly", "/~Sorting/flute.ly")
+  expect answer(volume, flute) == "original /~Sorting/x.tmp"
+}
+
 test "a file from an ordinary name in another folder isn't a save, and nor is a link" {
   var (volume, flute) = with_flute()
   for path in ["/Archive/horn.ly", "/Parts/sedX41k"] { volume.create_file(path, "horn") }

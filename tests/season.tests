@@ -56,7 +56,8 @@ data Part {
 data Stray { mark: Bookmark, parts: List<Int> }
 
 // `top` is the path of the folder that holds the library, and is empty for the root. Editors
-// keep their scratch files beside each part, or else in the root.
+// keep their scratch files beside each part, or else in the root. `trashed` has the folder and name
+// that each trashed part had.
 data Library {
   top: Text,
   is_scratch_beside: Bool,
@@ -64,6 +65,7 @@ data Library {
   folders: List<FileId> = [],
   parts: List<Part> = [],
   strays: List<Stray> = [],
+  trashed: List<(FileId, Text)> = [],
 }
 
 // A library of four parts, each in its own folder.
@@ -143,6 +145,9 @@ fn Library.act(edit self, number: Int, edit rng: Rng) {
   match rng.below(7) {
     0 | 1 => @begin_save(number, edit rng)
     2 | 3 if is_free => {
+      // With no bookmark, it would count as a save of the trashed part, as in limits.tests.
+      is_like_save = folder == @parts[number].folder and @trashed.has((folder, name))
+      if is_like_save and @parts[number].marks.is_empty() { @bookmark(number) }
       @volume.rename(path, elsewhere)
       @parts[number].folder = folder
       @parts[number].name = name
@@ -214,7 +219,7 @@ fn Library.relink(edit self, number: Int, other: Int, edit rng: Rng) {
     return
   }
 
-  @discard(path, edit rng)
+  @discard(number, edit rng)
   for mark in @parts[number].marks { @strays.push(Stray { mark, parts: [number] }) }
   if twins.is_empty() { @strays.retain(stray => not stray.parts.has(number)) }
   for edit stray in @strays {
@@ -236,11 +241,13 @@ fn Library.relink(edit self, number: Int, other: Int, edit rng: Rng) {
 }
 
 // The ways that librarians get rid of a name.
-fn Library.discard(edit self, path: Str, edit rng: Rng) {
+fn Library.discard(edit self, number: Int, edit rng: Rng) {
+  path = @part_path(number)
   if rng.chance(0.4) { return @volume.remove(path) }
   bin = if rng.chance(0.3) { "{@top}/Unwanted" } else { "{@top}/.Trash" }
   @volume.create_folder(bin)
   @volume.rename(path, "{bin}/part.pdf")
+  if bin.ends_with("Trash") { @trashed.push((@parts[number].folder, @parts[number].name)) }
   if bin.ends_with("Trash") and rng.chance(0.5) {
     @volume.create_file("{@top}/part.pdf", "stranger")
     @volume.rename("{@top}/part.pdf", "{bin}/part.pdf")
