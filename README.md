@@ -160,8 +160,8 @@ its own serial number, which nothing checks.
   deliberate forgery.
 - Nothing scans the volume. test/no_scan.sh counts the work of every call, without a clock, on a
   small volume and on one that's 256 times as large, with a part whose history is 256 times as long.
-  test/scale.stet times a million files, 200,000 parked scans that had one name, 200,000 names for
-  one file, and folders nested 200,000 deep.
+  test/scale.stet times a million files, 200,000 parked scans that had one name, 200,000 backups of
+  one part, 200,000 names for one file, and folders nested 200,000 deep.
 
 The volume's own indexes and sums are checked at run time, and so is that a group of bookmarks is
 still whole when it's taken back or given up.

@@ -5,6 +5,7 @@ import bookmarks { Bookmark, FileId, Volume }
 fn main() {
   for works in [10, 10_000] { large_library(works) }
   parked_scans(200_000)
+  kept_backups(200_000)
   many_names(200_000)
   deep_folders(200_000)
 }
@@ -67,6 +68,18 @@ fn large_library(works: Int) {
     volume.remove("/scan.bak")
   })
 
+  drafts = moved.map(path => "{path.cut_last('/').0}/sedX41k")
+  timed("save from a random name", count, step => {
+    volume.create_file(drafts[step], "rescan")
+    volume.rename(moved[step], "/scan.bak")
+    volume.rename(drafts[step], moved[step])
+    volume.remove("/scan.bak")
+  })
+
+  for mark in marks {
+    check(volume.resolve(mark) is :guess(guess) and guess.clue == :swapped_in)
+  }
+
   volume.remove_all("/Library")
   timed("resolve a lost part", count, step => check(volume.resolve(marks[step]) is :missing))
 }
@@ -106,6 +119,22 @@ fn parked_scans(count: Int) {
     volume.rename(path, "/~{step}/0.pdf")
     path = "/~{step}/0.pdf"
   })
+}
+
+// Each rename asks whether a bookmark follows the part, and its one bookmark is under every backup.
+fn kept_backups(count: Int) {
+  Console.print("One part with {count.with_commas()} backups")
+  var volume = Volume.new(5)
+  volume.create_file("/0.ly", "scan")
+  mark = volume.bookmark("/0.ly")
+  timed("save from a random name", count, step => {
+    volume.create_file("/sed{step}", "saved")
+    volume.rename("/0.ly", "/{step}.bak")
+    volume.rename("/sed{step}", "/0.ly")
+  })
+
+  timed("renumber", count, step => volume.rename("/{step}.ly", "/{step + 1}.ly"))
+  check(volume.resolve(mark) is :original(found) and found.newer?.path == "/{count}.ly")
 }
 
 fn many_names(count: Int) {

@@ -54,6 +54,11 @@ fn make_every_call(edit volume: Volume) {
   volume.exchange("/oboe.tmp", "/oboe.pdf")
   volume.remove("/oboe.tmp")
   expect answer(volume, mark) == "swapped_in /oboe.pdf" and volume.paths(oboe) == []
+  volume.create_file("/sedX41k", "saved")
+  volume.rename("/oboe.pdf", "/oboe.bak")
+  volume.rename("/sedX41k", "/oboe.pdf")
+  volume.remove("/oboe.bak")
+  expect answer(volume, mark) == "swapped_in /oboe.pdf"
   volume.remove("/oboe.pdf")
   expect answer(volume, mark) == "missing"
 }
