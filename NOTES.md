@@ -43,7 +43,10 @@ Rules 5, 8 and 9 hold within the limits in README.md, which the owner has accept
 - A file that was taken for a save is followed like any saved version. So if it's set aside before
   the part comes back, it isn't a save of a removed name, or of one in another folder, that it moves
   to next.
- show signs of being scratch names, the scratch one is that whose last name
+- If an editor writes its new file under an ordinary name that another part was set aside from, it's
+  that part's save, and stays so when it's renamed. Rule 9 gives way there, since a saved neighbor
+  that's renamed makes the same calls.
+- Of two paths that both show signs of being scratch names, the scratch one is that whose last name
   shows more, or else whose folders do. For a file that arrives at a part's name, the folders that
   the part was bookmarked in don't count.
 - A move to a scratch name, over a backup, doesn't count as a save of that backup if the backup was

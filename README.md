@@ -114,16 +114,16 @@ Some stories can't be told from others that make the same calls. tests/limits.te
 
 ## Speed
 With a million bookmarked parts, a reverse lookup takes about a microsecond, resolving under half
-of one, and a save under two. test/scale.stet measures these. A bookmarked name costs the volume
+of one, and a save one to three. test/scale.stet measures these. A bookmarked name costs the volume
 some memory for good, and a save costs none once its backup is gone. Bookmarking the name again
 costs no more, unless a backup was set aside since the last bookmark and is still there. That costs
-about 70 bytes, since the backup could come back for the older bookmarks alone. If one set-aside
+about 65 bytes, since the backup could come back for the older bookmarks alone. If one set-aside
 file is bookmarked anew in many scratch folders, and loses its name to another file in each, its
 moves take time in proportion to their number.
 
 When a bookmark's name is removed and it goes on to another hard link, the vacant name waits for a
 save. That costs a few hundred bytes until the name is used again, and a new bookmark of the file
-costs those 70. Resolving takes time that's logarithmic in the number of such names.
+costs those 65. Resolving takes time that's logarithmic in the number of such names.
 
 ## What's proved
 These hold after any series of changes, for every call that returns. They rely on each volume having
