@@ -18,6 +18,13 @@ None.
 10. Each path that I'm given leads to the file that it's given for.
 11. A change never destroys a file of mine that it didn't remove or replace.
 12. Resolving my bookmark always ends.
+13. Closing my volume and opening it again changes no answer of a bookmark that I made on it, then
+    or later.
+14. Whichever image I open, however old and however often, a bookmark never calls another file the
+    original, and always finds its own file if that's there.
+15. A damaged image is refused, and is never opened as some other library.
+16. No bytes make opening crash, hang, take memory out of proportion to their size, or give a volume
+    whose names and reverse lookup disagree.
 
 Rules 5, 8 and 9 hold within the limits in README.md, which the owner has accepted.
 
@@ -59,3 +66,10 @@ Rules 5, 8 and 9 hold within the limits in README.md, which the owner has accept
   isn't taken for a backup of `oboe.part`.
 - A record number is retired after 2^32 files have used it. A volume has at most 2^32 records, and
   then refuses to create files. A folder can't have more names than that, and nor can a file.
+- An image's checksum is tested first, then its format, then its contents, and the serial number
+  last. So bytes that don't end with their checksum, such as a PDF's, are refused as damaged, and a
+  stored bookmark is refused as an unknown format.
+- If an image doesn't know a bookmark, and its file has several names, the answer gives the
+  bookmarked path if that still leads to the file.
+- A bookmark that's made on a new volume, before its first image, is stored in the same bytes as
+  before there were images. Earlier versions refuse any other as an unknown format.
