@@ -40,7 +40,7 @@ pub unique type Volume { pub readonly serial: u64, tree: Tree, trails: Trails }
 // Returns a volume with only its root folder. Bookmarks tell volumes apart by their serial
 // numbers, so each volume needs its own, such as a random one.
 pub fn Volume.new(serial: u64) -> Volume {
-  Volume { serial, tree: Tree.new(), trails: Trails.new() }
+  Volume { serial, tree: Tree.new(serial), trails: Trails.new() }
 }
 
 // Bookmarks the file or folder that has this path. From then on the volume follows that name
@@ -146,7 +146,7 @@ pub fn Volume.write(edit self, file: FileId, contents: [u8]) fails Refusal {
 // Creates a file in a folder that exists, under a name that doesn't.
 pub fn Volume.create_file(edit self, path: Str, contents: [u8]) -> ignorable FileId fails Refusal {
   place = @tree.locate(path)
-  file = @tree.create_file(place, contents)
+  file = @tree.create_file(place, contents, @serial)
   @trails.created(Arrival { file, kind: :file, place })
   file
 }
@@ -154,7 +154,7 @@ pub fn Volume.create_file(edit self, path: Str, contents: [u8]) -> ignorable Fil
 // Creates a folder in a folder that exists, under a name that doesn't.
 pub fn Volume.create_folder(edit self, path: Str) -> ignorable FileId fails Refusal {
   place = @tree.locate(path)
-  file = @tree.create_folder(place)
+  file = @tree.create_folder(place, @serial)
   @trails.created(Arrival { file, kind: :folder, place })
   file
 }

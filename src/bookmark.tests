@@ -50,7 +50,7 @@ test "a right checksum doesn't excuse wrong contents" {
 }
 
 test "a bookmark with made-up clues finds nothing but what's there" (made_up: Bookmark) {
-  tree = Tree.new()
+  tree = Tree.new(made_up.serial)
   match resolve(made_up, made_up.serial, tree, Trails.new()) {
     :original(found) => expect found.file == made_up.file and found.path == "/"
     :guess(guess) => expect guess.path == "/" and made_up.kind == :folder

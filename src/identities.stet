@@ -1,5 +1,8 @@
 // Hands out file identities. A record number is used again once its file is gone, but always with
 // a higher reuse counter, so no identity is ever issued twice.
+//
+// Two volumes can give one id to different files, so each file also has an origin, which is the
+// serial number of the volume that created it. The two together name it on any volume.
 
 // Names one file for as long as it exists, on the volume that issued it.
 pub data FileId { record: u32, reuse: u32 }
@@ -11,9 +14,10 @@ FileId is Shown {
 // A record whose counter reaches this is retired, since wrapping around would revive old ids.
 const last_reuse: u32 = 0xffff_ffff
 
-type Record { reuse: u32, is_used: Bool }
+// `origin` means nothing while the record isn't used.
+type Record { reuse: u32, is_used: Bool, origin: u64 = 0 }
 
-// The counters are kept apart from the files, so that checking an id reads only eight bytes.
+// The records are kept apart from the files, so that checking an id reads only sixteen bytes.
 pub type Identities { records: List<Record> = [], free: List<u32> = [] }
   claim every number in @free {
     number < @records.size and not @records[number].is_used and @records[number].reuse < last_reuse
@@ -35,8 +39,13 @@ pub fn Identities.is_live(self, id: FileId) -> Bool {
   @records.get(id.record) is some(record) and record.is_used and record.reuse == id.reuse
 }
 
+// Returns none once the file is gone.
+pub fn Identities.origin(self, id: FileId) -> u64? {
+  if @is_live(id) { @records[id.record].origin } else { none }
+}
+
 // Returns an identity that was never issued before, or none if the record numbers have run out.
-pub fn Identities.issue(edit self) -> FileId? {
+pub fn Identities.issue(edit self, origin: u64) -> FileId? {
   claim (result is none) == (old @free.size == 0 and old @records.size >= 1 << 32)
   claim if result is some(id) { @is_live(id) and not (old self).was_issued(id) }
   claim every id: FileId {
@@ -44,14 +53,18 @@ pub fn Identities.issue(edit self) -> FileId? {
       or (@is_live(id) == (old self).is_live(id) and @was_issued(id) == (old self).was_issued(id))
   }
 
+  claim every id: FileId {
+    @origin(id) == if result == id { origin } else { (old self).origin(id) }
+  }
+
   if @free.pop() is some(number) {
     reuse = @records[number].reuse + 1
-    @records[number] = Record { reuse, is_used: true }
+    @records[number] = Record { reuse, is_used: true, origin }
     return FileId { record: number, reuse }
   }
 
   number = try u32.of(@records.size)
-  @records.push(Record { reuse: 0, is_used: true })
+  @records.push(Record { reuse: 0, is_used: true, origin })
   FileId { record: number, reuse: 0 }
 }
 
@@ -61,6 +74,7 @@ pub fn Identities.release(edit self, released: FileId) {
 
   claim every id: FileId { @is_live(id) == ((old self).is_live(id) and id != released) }
   claim every id: FileId { @was_issued(id) == (old self).was_issued(id) }
+  claim every id: FileId { id == released or @origin(id) == (old self).origin(id) }
 
   @records[released.record].is_used = false
   if released.reuse < last_reuse { @free.push(released.record) }

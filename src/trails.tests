@@ -41,7 +41,7 @@ const draft = Place { folder: root, name: "draft" }
 
 test "saving and bookmarking again and again needs no more memory" {
   var trails = Trails.new()
-  tree = Tree.new()
+  tree = Tree.new(1)
   for version in 1..1000 {
     expect trails.follow(file(version), :file, part) == 0
     trails.renamed(
@@ -59,7 +59,7 @@ test "saving and bookmarking again and again needs no more memory" {
 
 test "joining many trails doesn't make a long chain" {
   var trails = Trails.new()
-  tree = Tree.new()
+  tree = Tree.new(1)
   _ = trails.follow(file(1), :file, part)
   for version in 2..1000 {
     _ = trails.follow(file(version), :file, draft)
@@ -73,7 +73,7 @@ fn at(place: Place, number: Int) -> Arrival { Arrival { file: file(number), kind
 
 test "a save by way of a backup leaves nothing behind once the backup is gone or back" {
   var trails = Trails.new()
-  tree = Tree.new()
+  tree = Tree.new(1)
   _ = trails.follow(file(1), :file, part)
   ending = each("removed", "replaced", "undone", "exchanged")
   for version in 1..1000 {

@@ -50,6 +50,12 @@ pub type Tree { identities: Identities, nodes: List<Node>, ranks: ProofOnly<List
         and (not (old self).has_ended(id) or @has_ended(id))
     }
   }
+  // A file keeps its origin for life.
+  claim every method {
+    every id: FileId {
+      not ((old self).has(id) and @has(id)) or @origin(id) == (old self).origin(id)
+    }
+  }
   claim @is_linked()
   claim @is_ranked()
   claim @has_valid_names()
@@ -61,11 +67,11 @@ pub type Tree { identities: Identities, nodes: List<Node>, ranks: ProofOnly<List
 // The first identity that a volume issues.
 pub const root = FileId { record: 0, reuse: 0 }
 
-pub fn Tree.new() -> Tree {
+pub fn Tree.new(origin: u64) -> Tree {
   claim result.names_every_file()
 
   var identities = Identities.new()
-  _ = identities.issue() else panic("a new volume has room for its root")
+  _ = identities.issue(origin) else panic("a new volume has room for its root")
   Tree {
     identities,
     nodes: [Node { body: :folder(Box.of(Map())) }],
@@ -74,6 +80,8 @@ pub fn Tree.new() -> Tree {
 }
 
 pub fn Tree.has(self, file: FileId) -> Bool { @identities.is_live(file) }
+
+pub fn Tree.origin(self, file: FileId) -> u64? { @identities.origin(file) }
 
 pub spec fn Tree.was_issued(self, file: FileId) -> Bool { @identities.was_issued(file) }
 
@@ -258,25 +266,26 @@ pub fn Tree.write(edit self, file: FileId, take contents: List<u8>) fails Refusa
   @nodes[file.record].body = :file(contents)
 }
 
-pub fn Tree.create_file(edit self, place: Place, take contents: List<u8>) -> FileId fails Refusal {
+pub fn Tree.create_file(edit self, place: Place, take contents: List<u8>, origin: u64) -> FileId
+    fails Refusal {
   proved require @is_place(place)
 
-  @create(place, :file(contents))
+  @create(place, :file(contents), origin)
 }
 
-pub fn Tree.create_folder(edit self, place: Place) -> FileId fails Refusal {
+pub fn Tree.create_folder(edit self, place: Place, origin: u64) -> FileId fails Refusal {
   proved require @is_place(place)
 
-  @create(place, :folder(Box.of(Map())))
+  @create(place, :folder(Box.of(Map())), origin)
 }
 
-fn Tree.create(edit self, place: Place, take body: Body) -> FileId fails Refusal {
+fn Tree.create(edit self, place: Place, take body: Body, origin: u64) -> FileId fails Refusal {
   proved require @is_place(place)
   proved require body.entry_list().size == 0
   claim if (old self).names_every_file() { @names_every_file() }
 
   if @occupant(place) is not none { fail :already_exists }
-  file = @add_node(body, place.folder) else fail :volume_full
+  file = @add_node(body, origin, place.folder) else fail :volume_full
   @attach(file, place)
   file
 }
@@ -443,7 +452,7 @@ fn Tree.unlink(edit self, place: Place) {
 }
 
 // The new file has no name yet, but is ranked so that it can get one in `_parent`.
-fn Tree.add_node(edit self, take body: Body, _parent: FileId) -> FileId? {
+fn Tree.add_node(edit self, take body: Body, origin: u64, _parent: FileId) -> FileId? {
   proved require @has(_parent)
   proved require body.entry_list().size == 0
   claim if result is some(file) {
@@ -459,7 +468,7 @@ fn Tree.add_node(edit self, take body: Body, _parent: FileId) -> FileId? {
     }
   }
 
-  file = try @identities.issue()
+  file = try @identities.issue(origin)
   if file.record == @nodes.size {
     @nodes.push(Node { body })
   } else {
