@@ -4,10 +4,13 @@ pub module
 
 import ./src/bookmark
 import ./src/identities
+import ./src/lineage { Lineage }
 import ./src/resolution
 import ./src/scratch { shift }
 import ./src/trails { Arrival, Trails }
 import ./src/tree { Place, Tree }
+
+pub type ImageCount = lineage.ImageCount
 
 pub type Bookmark = bookmark.Bookmark
 pub type Clue = resolution.Clue
@@ -20,7 +23,8 @@ pub type Resolution = resolution.Resolution
 pub type Unreadable = bookmark.Unreadable
 
 // A volume can't be copied, since two copies would give one identity to different files.
-pub unique type Volume { pub readonly serial: u64, tree: Tree, trails: Trails }
+pub unique type Volume { pub readonly serial: u64, lineage: Lineage, tree: Tree, trails: Trails }
+  claim @serial == @lineage.serial
   // Each file has a name, so none is cut off from the root.
   claim @tree.names_every_file()
   // Once a file is gone, no change gives its identity to another.
@@ -40,28 +44,28 @@ pub unique type Volume { pub readonly serial: u64, tree: Tree, trails: Trails }
 // Returns a volume with only its root folder. Bookmarks tell volumes apart by their serial
 // numbers, so each volume needs its own, such as a random one.
 pub fn Volume.new(serial: u64) -> Volume {
-  Volume { serial, tree: Tree.new(serial), trails: Trails.new() }
+  Volume { serial, lineage: Lineage.new(serial), tree: Tree.new(serial), trails: Trails.new() }
 }
 
 // Bookmarks the file or folder that has this path. From then on the volume follows that name
 // through replacement saves, which is why this edits it.
 pub fn Volume.bookmark(edit self, path: Str) -> Bookmark fails Refusal {
   claim if succeeds {
-    result.serial == @serial and @kind(result.file) == result.kind
+    result.serial == @serial and @kind(result.file) == result.kind and @has_file_of(result)
   }
 
   claim if succeeds {
     @lookup(path) == result.file and @lookup(result.path) == result.file
   }
 
-  bookmark.issue(@serial, @tree, edit @trails, @tree.locate(path))
+  bookmark.issue(@lineage, @tree, edit @trails, @tree.locate(path))
 }
 
 // Finds the bookmarked file, wherever it is now. Once that's gone, it makes the best guess that it
 // can, and says what the guess rests on.
 pub fn Volume.resolve(self, mark: Bookmark) -> Resolution {
   // The answer is the original exactly when the bookmarked file survives on this volume.
-  claim (result is :original(_)) == (mark.serial == @serial and @has(mark.file))
+  claim (result is :original(_)) == @has_file_of(mark)
   claim if result is :original(found) { found.file == mark.file }
 
   // A guess is a file that exists, and is of the bookmarked kind.
@@ -86,7 +90,7 @@ pub fn Volume.resolve(self, mark: Bookmark) -> Resolution {
 
   claim terminates
 
-  resolution.resolve(mark, @serial, @tree, @trails)
+  resolution.resolve(mark, @lineage, @tree, @trails)
 }
 
 // Returns the file or folder that has this path, if any does.
@@ -198,6 +202,16 @@ pub fn Volume.remove(edit self, path: Str) fails Refusal {
 pub fn Volume.remove_all(edit self, path: Str) fails Refusal {
   @tree.remove_all(@tree.locate(path), (place, file, left) => @trails.removed(place, file, left))
 }
+
+// The serial number of the volume that created the file, or none once it's gone.
+pub spec fn Volume.origin(self, file: FileId) -> u64? {
+  claim (result is not none) == @has(file)
+
+  @tree.origin(file)
+}
+
+// Whether the very file that was bookmarked is on this volume.
+pub spec fn Volume.has_file_of(self, mark: Bookmark) -> Bool { @origin(mark.file) == mark.origin }
 
 // Whether the file was once on this volume, and is gone.
 pub spec fn Volume.has_lost(self, file: FileId) -> Bool {

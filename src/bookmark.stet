@@ -1,21 +1,28 @@
 // The clues that a bookmark holds, and its saved form:
 //
-//     1 byte     the format, which is 1 for a file and 2 for a folder
+//     1 byte     the format, which is 1 for a file and 2 for a folder, or 17 and 18 in the long form
 //     8 bytes    the volume's serial number, big-endian
+//     8 bytes    in the long form, the file's origin, big-endian
+//     1 varint   in the long form, how many images had been taken of the volume
 //     5 varints  the file's record and reuse counter, those of its folder, and the trail's number
 //     the rest   the path, in UTF-8
 //     4 bytes    the CRC-32C of all of the above, little-endian
+//
+// The short form is for a file that the volume created itself, before it had any image.
 import crc
 import cursor { Cursor }
 import leb128
 import ./identities { FileId }
+import ./lineage { ImageCount, Lineage }
 import ./trails { Trails }
 import ./tree { Kind, Place, Refusal, Tree }
 
-// What was true of a file when it was bookmarked. `serial` is its volume's, and `trail` is the
-// number under which that volume follows the name.
+// What was true of a file when it was bookmarked. `serial` is its volume's, and `origin` is that of
+// the volume that created it. `trail` is the number under which its volume follows the name.
 pub type Bookmark {
   pub readonly serial: u64,
+  pub readonly images_taken: ImageCount,
+  pub readonly origin: u64,
   pub readonly file: FileId,
   pub readonly kind: Kind,
   pub readonly folder: FileId,
@@ -35,15 +42,33 @@ Unreadable is Shown {
   fn text(self) -> Text { @message }
 }
 
-const file_format: u8 = 1
-const folder_format: u8 = 2
+table format_of(kind: Kind, is_long: Bool) -> u8 {
+  :file   | false => 1
+  :folder | false => 2
+  :file   | true  => 17
+  :folder | true  => 18
+}
+
+fn Bookmark.is_long(self) -> Bool { @origin != @serial or @images_taken > 0 }
+
 const checksum_size = 4
 
-pub fn issue(serial: u64, tree: Tree, edit trails: Trails, place: Place) -> Bookmark fails Refusal {
+pub fn issue(lineage: Lineage, tree: Tree, edit trails: Trails, place: Place) -> Bookmark
+    fails Refusal {
   file = tree.occupant(place) else fail :not_found
   kind = tree.kind(file) else panic("a named file exists")
+  origin = tree.origin(file) else panic("a named file exists")
   trail = trails.follow(file, kind, place)
-  Bookmark { serial, file, kind, folder: place.folder, trail, path: tree.path_of(place) }
+  Bookmark {
+    serial: lineage.serial,
+    images_taken: lineage.images_taken,
+    origin,
+    file,
+    kind,
+    folder: place.folder,
+    trail,
+    path: tree.path_of(place),
+  }
 }
 
 // The bookmarked name in the bookmarked folder, wherever that folder is now.
@@ -51,17 +76,22 @@ pub fn old_place(bookmark: Bookmark) -> Place {
   Place { folder: bookmark.folder, name: bookmark.path.cut_last('/').1 else bookmark.path }
 }
 
-// Returns the bytes to store, which are typically some 20 more than the path's.
+// Returns the bytes to store, which are typically 20 to 30 more than the path's.
 pub fn Bookmark.to_bytes(self) -> List<u8> {
   claim result.size > checksum_size
-  claim result[..result.size - checksum_size] == [format_of(@kind)] + clue_bytes(self)
+  claim result[..result.size - checksum_size] == [format_of(@kind, @is_long())] + clue_bytes(self)
   claim result.load_le32(result.size - checksum_size)
     == crc.crc32c(0, result[..result.size - checksum_size])
 
   var bytes = List<u8>()
-  bytes.reserve(@path.size + 32)
-  bytes.push(if @kind == :file { file_format } else { folder_format })
+  bytes.reserve(@path.size + 40)
+  bytes.push(format_of(@kind, @is_long()))
   bytes.put_be64(@serial)
+  if @is_long() {
+    bytes.put_be64(@origin)
+    leb128.put(edit bytes, u64(@images_taken))
+  }
+
   put_id(edit bytes, @file)
   put_id(edit bytes, @folder)
   leb128.put(edit bytes, u64(@trail))
@@ -82,24 +112,29 @@ pub fn Bookmark.from_bytes(bytes: [u8]) -> Bookmark fails Unreadable {
   if bytes.size <= checksum_size { fail :damaged }
   body = bytes[..bytes.size - checksum_size]
   if crc.crc32c(0, body) != bytes.load_le32(body.size) { fail :damaged }
-  if body[0] != file_format and body[0] != folder_format { fail :unknown_format }
-  read_clues(if body[0] == file_format { :file } else { :folder }, body[1..]) catch _ {
-    fail :damaged
-  }
+  is_long = body[0] == format_of(:file, true) or body[0] == format_of(:folder, true)
+  kind: Kind = if body[0] == format_of(:file, is_long) { :file } else { :folder }
+  if body[0] != format_of(kind, is_long) { fail :unknown_format }
+  read_clues(kind, is_long, body[1..]) catch _ { fail :damaged }
 }
 
-fn read_clues(kind: Kind, bytes: [u8]) -> Bookmark {
+fn read_clues(kind: Kind, is_long: Bool, bytes: [u8]) -> Bookmark {
   claim every mark: Bookmark {
-    if bytes == clue_bytes(mark) and kind == mark.kind { succeeds and result == mark }
+    if bytes == clue_bytes(mark) and kind == mark.kind and is_long == mark.is_long() {
+      succeeds and result == mark
+    }
   }
 
   var input = cursor.new(bytes)
   serial = input.be64()
+  origin = if is_long { input.be64() } else { serial }
+  count = if is_long { input.varint_size() } else { 0 }
+  images_taken = ImageCount.of(count) else fail Unreadable.damaged
   file = read_id(edit input)
   folder = read_id(edit input)
   trail = input.varint_size()
   path = input.rest.utf8() else fail Unreadable.damaged
-  Bookmark { serial, file, kind, folder, trail, path }
+  Bookmark { serial, images_taken, origin, file, kind, folder, trail, path }
 }
 
 fn put_id(edit bytes: List<u8>, id: FileId) {
@@ -124,8 +159,10 @@ fn read_id(edit input: Cursor) -> FileId {
 // A stored bookmark reads back as it was.
 pub proof fn reads_back(mark: Bookmark) { claim Bookmark.from_bytes(mark.to_bytes()) == mark }
 
-spec fn format_of(kind: Kind) -> u8 {
-  if kind == :file { file_format } else { folder_format }
+// What the long form adds.
+spec fn extra_bytes(mark: Bookmark) -> List<u8> {
+  if not mark.is_long() { return [] }
+  big_endian_bytes(Int(mark.origin), 8) + leb128.encoding(mark.images_taken)
 }
 
 spec fn id_bytes(id: FileId) -> List<u8> {
@@ -134,6 +171,7 @@ spec fn id_bytes(id: FileId) -> List<u8> {
 
 spec fn clue_bytes(mark: Bookmark) -> List<u8> {
   big_endian_bytes(Int(mark.serial), 8)
+    + extra_bytes(mark)
     + id_bytes(mark.file)
     + id_bytes(mark.folder)
     + leb128.encoding(mark.trail)

@@ -1,6 +1,7 @@
 // Weighs a bookmark's clues against each other. Only identity is certain, and the rest are guesses.
 import ./bookmark { Bookmark, old_place }
 import ./identities { FileId }
+import ./lineage { Lineage }
 import ./trails { Trail, Trails }
 import ./tree { Place, Tree }
 
@@ -25,11 +26,15 @@ Clue is Shown {
   fn text(self) -> Text { @explanation }
 }
 
-pub fn resolve(bookmark: Bookmark, serial: u64, tree: Tree, trails: Trails) -> Resolution {
-  // Another volume gives the same ids to other files, so only the path means anything there.
-  if bookmark.serial == serial {
-    if tree.has(bookmark.file) { return :original(original(bookmark, tree, trails)) }
+pub fn resolve(bookmark: Bookmark, lineage: Lineage, tree: Tree, trails: Trails) -> Resolution {
+  is_here = tree.origin(bookmark.file) == bookmark.origin
+
+  // An unknown bookmark's trail number and folder id may have been given out again on this volume.
+  if lineage.knows(bookmark.serial, bookmark.images_taken) {
+    if is_here { return :original(original(bookmark, tree, trails)) }
     if guess_by_ids(bookmark, tree, trails) is some(guess) { return :guess(guess) }
+  } else if is_here {
+    return :original(Original { file: bookmark.file, path: inherited_path(bookmark, tree) })
   }
 
   // Each refusal of `locate` means that nothing has this path.
@@ -46,6 +51,14 @@ fn original(bookmark: Bookmark, tree: Tree, trails: Trails) -> Original {
 
   path = tree.path_near(file, trail.place())
   Original { file, path, newer: successor(bookmark, tree, trail) }
+}
+
+// A path of an unknown bookmark's file, which is the bookmarked one if that still leads to it.
+fn inherited_path(bookmark: Bookmark, tree: Tree) -> Text {
+  proved require tree.has(bookmark.file)
+
+  if tree.lookup(bookmark.path) == bookmark.file { return bookmark.path }
+  tree.path_near(bookmark.file, old_place(bookmark))
 }
 
 fn guess_by_ids(bookmark: Bookmark, tree: Tree, trails: Trails) -> Guess? {
