@@ -3,9 +3,12 @@
 //
 // Two volumes can give one id to different files, so each file also has an origin, which is the
 // serial number of the volume that created it. The two together name it on any volume.
+import bytes { Bytes }
 
 // Names one file for as long as it exists, on the volume that issued it.
 pub data FileId { record: u32, reuse: u32 }
+
+pub FileId is Bytes
 
 FileId is Shown {
   fn text(self) -> Text { "{@record}.{@reuse}" }
@@ -38,6 +41,16 @@ pub fn Identities.is_live(self, id: FileId) -> Bool {
 
   @records.get(id.record) is some(record) and record.is_used and record.reuse == id.reuse
 }
+
+// The file that's using a record number, if any is.
+pub fn Identities.user_of(self, number: Int) -> FileId? {
+  claim every id: FileId { (result == id) == (id.record == number and @is_live(id)) }
+
+  record = try @records.get(number)
+  if record.is_used { FileId { record: try u32.of(number), reuse: record.reuse } } else { none }
+}
+
+pub fn Identities.record_count(self) -> Size { @records.size }
 
 // Returns none once the file is gone.
 pub fn Identities.origin(self, id: FileId) -> u64? {
@@ -78,6 +91,39 @@ pub fn Identities.release(edit self, released: FileId) {
 
   @records[released.record].is_used = false
   if released.reuse < last_reuse { @free.push(released.record) }
+}
+
+// `free` keeps its order, so that an opening gives out the ids that its volume would have.
+pub data IdentitiesImage { records: List<RecordImage>, free: List<u32> }
+
+// An unused record has no origin. It's kept as bytes, since a number's size in an image depends on
+// its value, and then one opening could make every later file cost more.
+pub data RecordImage { reuse: u32, origin: [u8; 8]? }
+
+pub fn Identities.image(self) -> IdentitiesImage {
+  IdentitiesImage { records: @records.map(record => record.image()), free: @free }
+}
+
+// Returns none if the free list could give out an identity twice.
+pub fn Identities.open(take image: IdentitiesImage) -> Identities? {
+  records = image.records.map(record => Record.open(record))
+  var is_listed = List.filled(records.size, false)
+  for number in image.free {
+    record = try records.get(number)
+    if record.is_used or record.reuse == last_reuse or is_listed[number] { return none }
+    is_listed[number] = true
+  }
+
+  Identities { records, free: image.free }
+}
+
+fn Record.image(self) -> RecordImage {
+  RecordImage { reuse: @reuse, origin: if @is_used { @origin.be_bytes() } else { none } }
+}
+
+fn Record.open(image: RecordImage) -> Record {
+  origin = image.origin else return Record { reuse: image.reuse, is_used: false }
+  Record { reuse: image.reuse, is_used: true, origin: origin.load_be64(0) }
 }
 
 // Whether this identity has ever belonged to a file.

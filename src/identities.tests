@@ -31,3 +31,23 @@ test "a record that's used again has its new file's origin" {
   second = try identities.issue(2)
   expect identities.origin(first) is none and identities.origin(second) == 2
 }
+
+test "an opening gives out the same ids as its volume" {
+  var identities = Identities.new(), ids = List<FileId>()
+  for origin in 0..4 { ids.push(try identities.issue(u64(origin))) }
+  for at in [2, 0, 3] { identities.release(ids[at]) }
+  var opened = try Identities.open(identities.image())
+  expect ids.map(id => opened.origin(id)) == [none, 1, none, none]
+  for _ in 0..4 { expect opened.issue(9) == identities.issue(9) }
+}
+
+test "a free record can't be used, retired, missing or listed twice" {
+  records: List<RecordImage> = [
+    RecordImage { reuse: 0, origin: none },
+    RecordImage { reuse: 0, origin: [0; 8] },
+    RecordImage { reuse: last_reuse, origin: none },
+  ]
+
+  expect Identities.open(IdentitiesImage { records, free: [0] }) is not none
+  expect Identities.open(IdentitiesImage { records, free: [0, u32(each(0..4))] }) is none
+}

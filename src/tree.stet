@@ -2,9 +2,10 @@
 //
 // A folder's entry leads to a file, and the file's link leads back to that entry. Each holds the
 // other's position, so a name is stored once, and is added or removed in constant time.
-part tree_rules, tree_lemmas
+part tree_image, tree_rules, tree_lemmas
 
-import ./identities { FileId, Identities }
+import bytes { Bytes }
+import ./identities { FileId, Identities, IdentitiesImage }
 
 pub type Kind = file | folder
 

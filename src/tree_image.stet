@@ -1,0 +1,100 @@
+// A tree's part of an image. The nodes are kept just as they are, since the order of a file's links
+// and of a folder's entries decides which name a bookmark follows once its own is removed.
+part of tree
+
+// `depths` has each folder's distance from the root, by record number. They let one pass show that
+// no folder is inside itself.
+pub type TreeImage { identities: IdentitiesImage, nodes: List<Node>, depths: List<Size> }
+
+pub TreeImage is Bytes
+pub Node is Bytes
+pub Links is Bytes
+pub Link is Bytes
+pub Entry is Bytes
+
+pub fn Tree.image(self) -> TreeImage {
+  TreeImage { identities: @identities.image(), nodes: @nodes, depths: @depths() }
+}
+
+fn Tree.depths(self) -> List<Size> {
+  var depths = List<Size>.filled(@nodes.size, 0), unvisited: List<FileId> = [root]
+  while unvisited.pop() is some(folder) {
+    for _, entry in @entries(folder) {
+      if @kind(entry.file) != :folder { continue }
+      depths[entry.file.record] = depths[folder.record] + 1
+      unvisited.push(entry.file)
+    }
+  }
+
+  depths
+}
+
+// Returns none unless the image keeps every rule of a tree.
+pub fn Tree.open(take image: TreeImage) -> Tree? {
+  claim if result is some(tree) { tree.names_every_file() }
+
+  TreeImage { identities: saved, nodes, depths } = take image
+  identities = try Identities.open(saved)
+  if nodes.size != identities.record_count() or depths.size != nodes.size { return none }
+  if not identities.is_live(root) { return none }
+  for number, node in nodes {
+    is_sound = if identities.user_of(number) is some(file) {
+      is_placed(file, node, depths)
+        and links_match(file, nodes, identities)
+        and entries_match(file, nodes, identities)
+    } else {
+      node.links.size() == 0 and node.body is :file([])
+    }
+
+    if not is_sound { return none }
+  }
+
+  Tree { identities, nodes, ranks: proof_only(depths.map(value => Rank { value })) }
+}
+
+// The root is a folder with no name, any other folder has one in a shallower folder, and a file has
+// at least one.
+fn is_placed(file: FileId, node: Node, depths: [Size]) -> Bool {
+  link = node.links.first else return file == root and node.body is :folder(_)
+  if file == root { return false }
+  if node.body is :file(_) { return true }
+  node.links.others.is_empty()
+    and depths.get(link.folder.record) is some(above)
+    and above < depths[file.record]
+}
+
+// Whether each of a file's links leads to an entry that leads back to it.
+fn links_match(file: FileId, nodes: [Node], identities: Identities) -> Bool {
+  links = nodes[file.record].links
+  for at in 0..links.size() {
+    link = links.at(at)
+    if not identities.is_live(link.folder) { return false }
+    :folder(entries) = nodes[link.folder.record].body else return false
+    if link.entry >= entries.size { return false }
+    entry = entries.value_at(link.entry)
+    if entry.file != file or entry.link != at { return false }
+  }
+
+  true
+}
+
+// Whether each of a folder's entries has a valid name, and leads to a link that leads back to it.
+fn entries_match(folder: FileId, nodes: [Node], identities: Identities) -> Bool {
+  :folder(entries) = nodes[folder.record].body else return true
+  for at in 0..entries.size {
+    entry = entries.value_at(at)
+    if not is_valid_name(entries.key_at(at)) or not identities.is_live(entry.file) { return false }
+    links = nodes[entry.file.record].links
+    if entry.link >= links.size() { return false }
+    link = links.at(entry.link)
+    if link.folder != folder or link.entry != at { return false }
+  }
+
+  true
+}
+
+fn is_valid_name(name: Str) -> Bool {
+  claim result == is_name(name.bytes)
+
+  not (name.is_empty() or name.has('/') or name.has('\0') or name == "." or name == "..")
+}
