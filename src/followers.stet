@@ -4,6 +4,9 @@
 // Each trail has a row of tokens. A token is a number, or one of the two brackets around a group.
 // A group starts as a whole row, so groups nest and never overlap. A row is stored as a treap, so
 // each call takes logarithmic time, however many numbers move and however deeply groups are nested.
+part followers_image
+
+import bytes { Bytes }
 import ./rows { Rows }
 
 // A bracket has no `number`. `trail` is only kept up to date in a row's root.

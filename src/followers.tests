@@ -1,4 +1,5 @@
 import random
+import splitmix
 import ./rows { steps_to_root }
 
 // How many tokens are in use.
@@ -15,7 +16,15 @@ data PlainGroup { id: Int, group: Group, trail: Size, members: List<Size>, inner
 test "followers agree with a plain list of each number's trail" (seed: u64) {
   var followers = Followers.new(), rng = random.new(seed)
   var trails = List<Size>(), groups = List<PlainGroup>()
+  is_reopened = each(false, true)
   for id in 0..200 {
+    if is_reopened and id % 7 == 0 {
+      (rows, renumbering) = followers.image([0, 1, 2, 3])
+      for edit plain in groups { plain.group = renumbering.of(plain.group) }
+      followers = try Followers.open(rows, groups.map(plain => plain.group))
+      expect followers.free.is_empty()
+    }
+
     (trail, other) = (Size(rng.below(4)), Size(rng.below(4)))
     match rng.below(8) {
       0 | 1 => {
@@ -82,4 +91,27 @@ test "deeply nested groups don't make a long chain" {
   }
 
   expect height(followers) <= 45
+}
+
+fn opens(rows: List<RowImage>, pairs: [(Size, Size)]) -> Bool {
+  Followers.open(rows, pairs.map(((opening, closing)) => Group { opening, closing })) is not none
+}
+
+test "an image has to have each number once" {
+  expect opens([[2, 0], [], [1]], [])
+  expect not opens([[0], [0]], []) and not opens([[0, 2]], []) and not opens([[1 << 50]], [])
+}
+
+test "an image's groups have to pair up its brackets, and nest within one row" {
+  row: RowImage = [none, none, 0, none, none]
+  expect opens([row], [(0, 4), (1, 3)]) and opens([row], [(3, 4), (0, 1)])
+  expect not opens([row], [(0, 3), (1, 4)]) and not opens([row], [(4, 0), (1, 3)])
+  expect not opens([row], [(0, 4)]) and not opens([row], [(0, 2), (1, 3)])
+  expect not opens([row], [(0, 4), (1, 3), (Size(each(0..6)), Size(each(0..6)))])
+  expect not opens([[none], [none]], [(0, 1)])
+}
+
+test "no order of an image's numbers makes a long chain" {
+  numbers = List.filled_by(10_000, number => number).sorted_by(number => splitmix.mix(u64(number)))
+  expect height(try Followers.open([numbers.map(number => Size.of(number))], [])) <= 45
 }

@@ -67,6 +67,21 @@ pub fn Rows.last(self, root: Size) -> Size {
   last
 }
 
+// Returns a row's tokens, in order.
+pub fn Rows.tokens(self, row: Size?) -> List<Size> {
+  var tokens = List<Size>(), above = List<Size>(), next = row
+  loop {
+    while next is some(token) {
+      above.push(token)
+      next = @nodes[token].left
+    }
+
+    token = above.pop() else return tokens
+    tokens.push(token)
+    next = @nodes[token].right
+  }
+}
+
 // How many counted tokens a row has.
 pub fn Rows.count(self, row: Size?) -> Int { @nodes[row else return 0].count }
 

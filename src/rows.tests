@@ -22,6 +22,7 @@ test "joins and splits keep tokens in the order that plain lists do" (seed: u64)
   var lists = List<List<Size>>.filled_by(30, token => [rows.add(is_counted(token))])
   for _ in 0..100 {
     one = lists.swap_remove(rng.below(lists.size))
+    expect rows.tokens(rows.root(one[0])) == one
     expect rows.count(rows.root(one[0])) == one.count(token => is_counted(token))
     for at, token in one {
       expect rows.count_before(token) == one[..at].count(earlier => is_counted(earlier))
