@@ -93,8 +93,10 @@ test "deeply nested groups don't make a long chain" {
   expect height(followers) <= 45
 }
 
+pub fn group_at(opening: Size, closing: Size) -> Group { Group { opening, closing } }
+
 fn opens(rows: List<RowImage>, pairs: [(Size, Size)]) -> Bool {
-  Followers.open(rows, pairs.map(((opening, closing)) => Group { opening, closing })) is not none
+  Followers.open(rows, pairs.map(pair => group_at(pair.0, pair.1))) is not none
 }
 
 test "an image has to have each number once" {

@@ -1,7 +1,8 @@
 // Tells an editor's moves from a librarian's. Both rename one file away and another into its place,
 // but an editor does it by way of a temporary or a backup name.
+import bytes { Bytes }
 import ./identities { FileId }
-import ./tree { Place, Tree }
+import ./tree { Place, Tree, root }
 
 // Whether a move goes toward such a name, comes back from one, or does neither.
 pub type Shift = aside | back | level
@@ -25,6 +26,8 @@ fn compare(source: Marks, target: Marks) -> Shift {
 // folders are kept by identity, since they may be renamed or removed while the file is away.
 pub type Home { folders: Set<FileId>, marks: Int }
 
+pub Home is Bytes
+
 pub fn Home.of(tree: Tree, place: Place) -> Home {
   var folders = Set.of([place.folder]), step = place
   while tree.place_above(step) is some(above) {
@@ -33,6 +36,14 @@ pub fn Home.of(tree: Tree, place: Place) -> Home {
   }
 
   Home { folders, marks: name_marks(place.name) }
+}
+
+// Every real home has the root, which is where a walk up from any other place stops.
+pub fn Home.has_root(self) -> Bool { @folders.has(root) }
+
+// Whether a name is an ordinary one for a file from here, wherever its folder may move.
+pub fn Home.includes(self, place: Place) -> Bool {
+  @folders.has(place.folder) and name_marks(place.name) <= @marks
 }
 
 // Whether a name is an ordinary one for a file from here. The folders that it was already in, such

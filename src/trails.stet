@@ -14,9 +14,10 @@
 //
 // A trail whose name is removed lends its followers to another name of the file, if there is one.
 // They go as a group too, which the trail takes back if a save comes while it waits.
-part trails_rules
+part trails_image, trails_rules
 
-import ./followers { Followers, Group }
+import bytes { Bytes }
+import ./followers { Followers, Group, RowImage }
 import ./identities { FileId }
 import ./scratch { Home, Shift }
 import ./tree { Kind, Place, Tree }

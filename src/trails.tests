@@ -1,4 +1,4 @@
-import ./followers { height, token_count }
+import ./followers { group_at, height, token_count }
 import ./tree { root }
 
 // What the proofs leave out: that the trails keep in step with the tree, and hold nothing needless.
@@ -95,4 +95,67 @@ test "a save by way of a backup leaves nothing behind once the backup is gone or
   trails.removed(Place { folder: root, name: "part~" }, file(999), none)
   expect trails.parked.is_empty() and trails.waiting.is_empty() and trails.named.size == 1
   expect trails.slots.size <= 2 and token_count(trails.followers) == 1
+}
+
+// Trail 0 was set aside from /part, and waits there. Trail 1 has lost the name /draft, and has lent
+// its follower to trail 2, at /link.
+fn halfway() -> (Trails, Tree) {
+  var trails = Trails.new(), tree = Tree.new(1)
+  (backup, link) = (Place { folder: root, name: "part~" }, Place { folder: root, name: "link" })
+  _ = trails.follow(tree.create_file(backup, [], 1), :file, part)
+  trails.renamed(tree, part, at(backup, 1), :aside)
+  _ = trails.follow(tree.create_file(link, [], 1), :file, draft)
+  trails.removed(draft, file(2), link)
+  (trails, tree)
+}
+
+test "opened trails can finish the saves that were halfway done" {
+  (closed, tree) = halfway()
+  var trails =
+    try Trails.open(try bytes.try_decode<TrailsImage>(bytes.encode(closed.image())), tree)
+  expect_in_step(trails, tree)
+  expect footprint(trails) == footprint(closed)
+  trails.created(at(part, 3))
+  trails.renamed(tree, Place { folder: root, name: "x.tmp" }, at(draft, 4), :back)
+  expect trails.get(0)?.file == file(3) and trails.get(1)?.file == file(4)
+}
+
+test "an image of trails that no volume could have is refused" {
+  (trails, tree) = halfway()
+  var image = trails.image()
+  backup = image.trails[0].trail.spot
+  match each(0..15) {
+    0 => _ = image.rows.pop()
+    1 => image.rows[1].push(2)
+    2 => image.trails[1].trail.loan = none
+    3 => image.trails[1].is_named = true
+    4 => image.trails[0].trail.file = file(2)
+    5 => image.trails[0].trail.kind = :folder
+    6 => image.trails[0].trail.waits[0].stay = each(none, Size.of(1))
+    7 => image.trails[0].trail.waits[0].spot.name = each("draft", "link", "other~")
+    8 => image.trails[0].trail.waits[0].spot.folder = file(9)
+    9 => image.trails[2].trail = Trail { file: file(1), kind: :file, spot: backup }
+    10 => image.parked.clear()
+    11 => image.parked[image.trails[2].trail.spot] = []
+    12 => image.parked[spot_of(part)] = image.parked[backup]
+    13 => {
+      image.rows[2].append([none, none])
+      image.parked[backup][0].group = group_at(4, 5)
+    }
+    else => image.parked[backup][0].group = image.trails[1].trail.loan
+  }
+
+  expect Trails.open(image, tree) is none
+}
+
+test "an image whose waits are out of order is refused" {
+  var trails = Trails.new(), tree = Tree.new(1)
+  (backup, hidden) = (Place { folder: root, name: "part~" }, Place { folder: root, name: ".part~" })
+  _ = trails.follow(tree.create_file(hidden, [], 1), :file, part)
+  trails.renamed(tree, part, at(backup, 1), :aside)
+  trails.renamed(tree, backup, at(hidden, 1), :aside)
+  var image = trails.image()
+  expect Trails.open(image, tree) is not none
+  image.trails[0].trail.waits.reverse()
+  expect Trails.open(image, tree) is none
 }

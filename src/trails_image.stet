@@ -1,0 +1,99 @@
+// The trails' part of an image. Free slots are left out, and the indexes are built again on
+// opening.
+//
+// A right checksum doesn't show that a volume wrote the image, so opening checks each thing that a
+// later change takes for granted.
+part of trails
+
+// `rows` has the followers of each of `trails`.
+pub type TrailsImage {
+  trails: List<TrailImage>,
+  rows: List<RowImage>,
+  parked: Map<Spot, List<Stay>>,
+}
+
+data TrailImage { trail: Trail, is_named: Bool }
+
+pub TrailsImage is Bytes
+pub Trail is Bytes
+pub Wait is Bytes
+pub Stay is Bytes
+
+pub fn Trails.image(self) -> TrailsImage {
+  var trails = List<TrailImage>(), slots = List<Size>(), parked = @parked
+  for slot, held in @slots {
+    trail = held else continue
+    trails.push(TrailImage { trail, is_named: @named.get(trail.spot) == slot })
+    slots.push(slot)
+  }
+
+  (rows, renumbering) = @followers.image(slots)
+  for edit saved in trails {
+    saved.trail.loan = saved.trail.loan.map(group => renumbering.of(group))
+  }
+
+  for _, edit stays in parked {
+    for edit stay in stays { stay.group = stay.group.map(group => renumbering.of(group)) }
+  }
+
+  TrailsImage { trails, rows, parked }
+}
+
+// Returns none if the image disagrees with itself or with the tree.
+pub fn Trails.open(take image: TrailsImage, tree: Tree) -> Trails? {
+  if not image.is_in_step(tree) { return none }
+  followers = try Followers.open(image.rows, image.groups())
+  var slots = List<Trail?>(), named = Map<Spot, Size>(), waiting = Map<Spot, Size>()
+  for slot, saved in take image.trails {
+    if saved.is_named and named.put(saved.trail.spot, slot) is not none { return none }
+    for wait in saved.trail.waits {
+      if waiting.put(wait.spot, slot) is not none { return none }
+    }
+
+    slots.push(take saved.trail)
+  }
+
+  Trails { followers, slots, named, waiting, parked: take image.parked }
+}
+
+fn TrailsImage.groups(self) -> List<Group> {
+  var groups = @trails.filter_map(saved => saved.trail.loan)
+  for _, stays in @parked { groups.append(stays.filter_map(stay => stay.group)) }
+
+  groups
+}
+
+fn TrailsImage.is_in_step(self, tree: Tree) -> Bool {
+  if @rows.size != @trails.size { return false }
+  for slot, saved in @trails {
+    // A trail is only kept for its followers, unless it has lent them all.
+    if @rows[slot].is_empty() != (saved.trail.loan is not none) { return false }
+    if not saved.trail.waits.all(wait => wait.is_in_step(tree)) { return false }
+    if saved.is_named and not @may_be_named(saved.trail, tree) { return false }
+  }
+
+  @parked.all((spot, stays) => {
+    tree.occupant(spot.place()) is not none
+      and not stays.is_empty()
+      and stays.all(stay => stay.home.has_root())
+  })
+}
+
+fn Wait.is_in_step(self, tree: Tree) -> Bool {
+  tree.occupant(@spot.place()) is none and @home?.has_root() != false
+}
+
+// A named trail has its file at its name, and waits only where that file's unsaved stays began, in
+// their order. So a save finds its stay, and a move back isn't taken for the file's own save.
+fn TrailsImage.may_be_named(self, trail: Trail, tree: Tree) -> Bool {
+  tree.occupant(trail.place()) == trail.file
+    and tree.kind(trail.file) == trail.kind
+    and trail.loan is none
+    and trail.waits.filter_map(wait => wait.stay).is_sorted()
+    and trail.waits.all(wait => {
+      wait.stay is some(at)
+        and @parked.get(trail.spot)?.get(at) is some(stay)
+        and stay.group is none
+        and stay.home.includes(wait.spot.place())
+    })
+}
