@@ -4,6 +4,7 @@ pub module
 
 import ./src/bookmark
 import ./src/identities
+import ./src/image { Image }
 import ./src/lineage { Lineage }
 import ./src/resolution
 import ./src/scratch { shift }
@@ -20,6 +21,7 @@ pub type Kind = tree.Kind
 pub type Original = resolution.Original
 pub type Refusal = tree.Refusal
 pub type Resolution = resolution.Resolution
+pub type Unopenable = image.Unopenable
 pub type Unreadable = bookmark.Unreadable
 
 // A volume can't be copied, since two copies would give one identity to different files.
@@ -45,6 +47,22 @@ pub unique type Volume { pub readonly serial: u64, lineage: Lineage, tree: Tree,
 // numbers, so each volume needs its own, such as a random one.
 pub fn Volume.new(serial: u64) -> Volume {
   Volume { serial, lineage: Lineage.new(serial), tree: Tree.new(serial), trails: Trails.new() }
+}
+
+// Returns the volume as bytes, for `Volume.open`. It stays in use, and no answer changes. It counts
+// its images, so that an opening can tell which bookmarks came later, which is why this edits it.
+pub fn Volume.take_image(edit self) -> List<u8> {
+  Image { lineage: @lineage.take_image(), tree: @tree.image(), trails: @trails.image() }.to_bytes()
+}
+
+// Returns the volume as it was when the image was taken, but with this serial number. Each opening
+// needs its own, even of the same image, and only those of its ancestors can be refused.
+pub fn Volume.open(stored: [u8], serial: u64) -> Volume fails Unopenable {
+  saved = Image.from_bytes(stored)
+  files = Tree.open(take saved.tree) else fail :damaged
+  trails = Trails.open(take saved.trails, files) else fail :damaged
+  ancestry = Lineage.open(take saved.lineage, serial) else fail :used_serial
+  Volume { serial, lineage: ancestry, tree: files, trails }
 }
 
 // Bookmarks the file or folder that has this path. From then on the volume follows that name

@@ -26,3 +26,6 @@ pub fn answer(volume: Volume, mark: Bookmark) -> Text {
     :missing => "missing"
   }
 }
+
+// Takes an image, and goes on with it under the next serial number.
+pub fn reopen(edit volume: Volume) { volume = Volume.open(volume.take_image(), volume.serial + 1) }
