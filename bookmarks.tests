@@ -84,3 +84,23 @@ test "moving a part to and fro by a link and a removal needs no more memory" {
 
   expect sizes[99] == sizes[0]
 }
+
+test "a volume that's often reopened answers like one that's never closed" (seed: u64) {
+  var kept = Volume.new(1), kept_marks = List<Bookmark>(), kept_rng = random.new(seed)
+  var volume = Volume.new(1), marks = List<Bookmark>(), rng = random.new(seed)
+  var timing = random.new(~seed)
+  for folder in ["/in", "/.bin"] {
+    expect volume.create_folder(folder) == kept.create_folder(folder)
+  }
+
+  for _ in 0..400 {
+    change_at_random(edit kept, edit kept_marks, edit kept_rng) catch _ {}
+    change_at_random(edit volume, edit marks, edit rng) catch _ {}
+    stored = volume.take_image()
+    opened = Volume.open(stored, volume.serial + 1)
+    expect_in_step(opened.trails, opened.tree)
+    expect footprint(opened.trails) == footprint(kept.trails)
+    if timing.chance(0.3) { volume = opened }
+    for at, mark in kept_marks { expect volume.resolve(marks[at]) == kept.resolve(mark) }
+  }
+}
