@@ -8,6 +8,7 @@ fn main() {
   kept_backups(200_000)
   many_names(200_000)
   deep_folders(200_000)
+  for count in [1, 5_000] { many_openings(count) }
 }
 
 const parts_per_work = 100
@@ -76,6 +77,7 @@ fn large_library(works: Int) {
     volume.remove("/scan.bak")
   })
 
+  timed_reopening(edit volume)
   for mark in marks {
     check(volume.resolve(mark) is :guess(guess) and guess.clue == :swapped_in)
   }
@@ -100,6 +102,7 @@ fn parked_scans(count: Int) {
     check(volume.resolve(marks[step]) is :original(found) and found.newer?.file == last)
   })
 
+  timed_reopening(edit volume)
   timed("file a scan", count, step => {
     at = scattered(step, count)
     volume.rename("/~Sorting/{at}.pdf", "/Parts/{at}.pdf")
@@ -133,6 +136,7 @@ fn kept_backups(count: Int) {
     volume.rename("/sed{step}", "/0.ly")
   })
 
+  timed_reopening(edit volume)
   timed("renumber", count, step => volume.rename("/{step}.ly", "/{step + 1}.ly"))
   check(volume.resolve(mark) is :original(found) and found.newer?.path == "/{count}.ly")
 }
@@ -142,6 +146,7 @@ fn many_names(count: Int) {
   var volume = Volume.new(2)
   tacet = volume.create_file("/tacet.pdf", "")
   timed("link", count, step => volume.link("/tacet.pdf", "/{step}.pdf"))
+  timed_reopening(edit volume)
   check(volume.paths(tacet).size == count + 1)
   timed("remove", count, step => volume.remove("/{scattered(step, count)}.pdf"))
   check(volume.paths(tacet) == ["/tacet.pdf"])
@@ -161,16 +166,45 @@ fn deep_folders(depth: Int) {
 
   path = "/a".repeat(depth) + "/part.pdf"
   timed("reverse lookup", 10, _ => check(volume.paths(file) == [path]))
+  timed_reopening(edit volume)
   check(volume.resolve(mark) is :original(found) and volume.lookup(found.path) == file)
   volume.remove_all("/a")
   check(volume.resolve(mark) is :missing)
 }
 
+fn many_openings(count: Int) {
+  Console.print("One part after {count.with_noun("opening", "openings")}")
+  var volume = Volume.new(6), marks = List<Bookmark>()
+  volume.create_file("/part.pdf", "scan")
+  for _ in 0..count {
+    marks.push(volume.bookmark("/part.pdf"))
+    volume = Volume.open(volume.take_image(), volume.serial + 1)
+  }
+
+  timed("resolve an original", 1_000_000, step => {
+    check(volume.resolve(marks[scattered(step, count)]) is :original(_))
+  })
+}
+
+fn timed_reopening(edit volume: Volume) {
+  start = Clock.monotonic()
+  image = volume.take_image()
+  taken = Clock.monotonic()
+  opened = Volume.open(image, volume.serial + 1)
+  report("take an image", (taken - start).micros(), "µs")
+  report("open it", (Clock.monotonic() - taken).micros(), "µs")
+  report("its size", image.size, "bytes")
+  volume = opened
+}
+
 fn timed<E>(title: Str, count: Int, run: fn(Int) fails E) fails E {
   start = Clock.monotonic()
   for step in 0..count { run(step) }
-  nanoseconds = (Clock.monotonic() - start).micros() * 1000 / count
-  Console.print("  {title.pad_end(24)}{nanoseconds.with_commas().pad_start(10)} ns")
+  report(title, (Clock.monotonic() - start).micros() * 1000 / count, "ns")
+}
+
+fn report(title: Str, amount: Int, unit: Str) {
+  Console.print("  {title.pad_end(24)}{amount.with_commas().pad_start(12)} {unit}")
 }
 
 fn check(is_right: Bool) {

@@ -1,15 +1,17 @@
 // The volumes and calls whose work test/no_scan.sh counts.
 import bookmarks { Bookmark, Volume }
-import ./helpers { answer }
+import ./helpers { answer, reopen }
 
 // A volume with this many folders, bookmarked parts, kept backups and vacant names that wait for a
 // save. They're all in the folder where `make_every_call` works. /concert holds the bookmark of a
-// part that has been moved and saved this many times, in several ways.
+// part that has been moved and saved this many times, in several ways. The volume has been reopened
+// a twentieth as many times.
 fn crowded(count: Int) -> Volume {
   var volume = Volume.new(1)
   volume.create_file("/horn 0", "scan")
   horn = volume.bookmark("/horn 0")
   volume.create_file("/concert", horn.to_bytes())
+  for _ in 0..count / 20 { reopen(edit volume) }
   for number in 0..count {
     volume.link("/horn {number}", "/horn")
     volume.remove("/horn {number}")
