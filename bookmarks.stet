@@ -36,6 +36,12 @@ pub unique type Volume { pub readonly serial: u64, lineage: Lineage, tree: Tree,
   claim every pub method {
     every file: FileId { not (old self).has(file) or @has(file) or @has_lost(file) }
   }
+  // A file keeps its origin, and a new one has this volume's serial number for its origin.
+  claim every pub method {
+    @serial == old @serial and every file: FileId {
+      if @has(file) { @origin(file) == ((old self).origin(file) else @serial) }
+    }
+  }
   // Only removing or replacing a name can destroy a file.
   claim every pub method except [rename, remove, remove_all] { @spares_all_but(none, old self) }
   // A change that's refused leaves the volume as it was.

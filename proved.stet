@@ -46,6 +46,8 @@ pub fn survivor_wins(edit volume: Volume, path: Str, changes: [Change]) -> Bool 
   file = volume.lookup(path) else return true
   mark = volume.bookmark(path) catch _ { return false }
   for change in changes {
+    invariant volume.has_file_of(mark) or volume.has_lost(file)
+
     apply(edit volume, change) catch _ {}
   }
 

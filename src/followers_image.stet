@@ -42,9 +42,12 @@ pub fn Followers.open(rows: [RowImage], groups: [Group]) -> Followers? {
   if not are_nested(rows, groups) { return none }
   var followers = Followers.new()
   for trail, row in rows {
+    invariant followers.is_laid_out() and followers.roots.size <= rows.size
+
     for number in row {
-      token = followers.add_token(number)
-      followers.set_row(trail, followers.rows.concat(followers.row(trail), token))
+      invariant followers.is_laid_out() and followers.roots.size <= rows.size
+
+      followers.append(trail, number)
     }
   }
 
@@ -52,18 +55,41 @@ pub fn Followers.open(rows: [RowImage], groups: [Group]) -> Followers? {
   followers
 }
 
+fn Followers.append(edit self, trail: Size, number: Size?) {
+  proved require @is_laid_out()
+  claim @is_laid_out()
+  claim @roots.size == max(old @roots.size, trail + 1)
+
+  token = @add_token(number)
+  @set_row(trail, @rows.concat(@row(trail), token))
+}
+
 // Returns each number's token, or none if a number is skipped or repeated.
 fn index_numbers(tokens: [Token]) -> List<Size>? {
-  var numbers = List<Size>.filled(tokens.count(token => token.number is not none), 0)
-  for at, token in tokens {
-    number = token.number else continue
-    if number >= numbers.size { return none }
-    numbers[number] = at
+  claim if result is some(numbers) {
+    (every number, at in numbers { at < tokens.size and tokens[at].number == number })
+      and every at, token in tokens {
+        if token.number is some(number) { numbers.get(number) == at }
+      }
   }
 
-  for number, at in numbers {
-    if tokens[at].number != number { return none }
+  var found = List<Size?>.filled(tokens.count(token => token.number is not none), none)
+  for at, token in tokens {
+    invariant every number, held in found {
+      if held is some(earlier) { earlier < at and tokens[earlier].number == number }
+    }
+
+    invariant every earlier in 0..at {
+      if tokens[earlier].number is some(number) { number < found.size and found[number] == earlier }
+    }
+
+    number = token.number else continue
+    if number >= found.size or found[number] is not none { return none }
+    found[number] = at
   }
+
+  var numbers = List<Size>()
+  for held in found { numbers.push(try held) }
 
   numbers
 }
@@ -90,4 +116,14 @@ fn are_nested(rows: [RowImage], groups: [Group]) -> Bool {
   }
 
   opened == groups.size
+}
+
+// What's true partway through an opening: each token is in a trail's row, and none is free.
+spec fn Followers.is_laid_out(self) -> Bool {
+  @tokens.size == @rows.size()
+    and @free.is_empty()
+    and (every trail, row in @roots {
+      if row is some(root) { @rows.is_row(root) and @tokens[root].trail == trail }
+    })
+    and every token in 0..@tokens.size { @is_placed(token) }
 }

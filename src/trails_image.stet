@@ -41,10 +41,12 @@ pub fn Trails.image(self) -> TrailsImage {
 
 // Returns none if the image disagrees with itself or with the tree.
 pub fn Trails.open(take image: TrailsImage, tree: Tree) -> Trails? {
-  if not image.is_in_step(tree) { return none }
+  if image.rows.size != image.trails.size or not image.is_in_step(tree) { return none }
   followers = try Followers.open(image.rows, image.groups())
   var slots = List<Trail?>(), named = Map<Spot, Size>(), waiting = Map<Spot, Size>()
   for slot, saved in take image.trails {
+    invariant slots.size == slot and every held in slots { held is not none }
+
     if saved.is_named and named.put(saved.trail.spot, slot) is not none { return none }
     for wait in saved.trail.waits {
       if waiting.put(wait.spot, slot) is not none { return none }
@@ -64,7 +66,6 @@ fn TrailsImage.groups(self) -> List<Group> {
 }
 
 fn TrailsImage.is_in_step(self, tree: Tree) -> Bool {
-  if @rows.size != @trails.size { return false }
   for slot, saved in @trails {
     // A trail is only kept for its followers, unless it has lent them all.
     if @rows[slot].is_empty() != (saved.trail.loan is not none) { return false }

@@ -457,7 +457,10 @@ fn Tree.add_node(edit self, take body: Body, origin: u64, _parent: FileId) -> Fi
   proved require @has(_parent)
   proved require body.entry_list().size == 0
   claim if result is some(file) {
-    @is_nameless(file) and not (old self).was_issued(file) and @rank(_parent) < @rank(file)
+    @is_nameless(file)
+      and @origin(file) == origin
+      and not (old self).was_issued(file)
+      and @rank(_parent) < @rank(file)
   } else {
     identical(self, old self)
   }

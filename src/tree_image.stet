@@ -38,6 +38,14 @@ pub fn Tree.open(take image: TreeImage) -> Tree? {
   if nodes.size != identities.record_count() or depths.size != nodes.size { return none }
   if not identities.is_live(root) { return none }
   for number, node in nodes {
+    invariant every file: FileId {
+      if identities.is_live(file) and file.record < number {
+        is_placed(file, nodes[file.record], depths)
+          and links_agree(file, nodes, identities)
+          and entries_agree(file, nodes, identities)
+      }
+    }
+
     is_sound = if identities.user_of(number) is some(file) {
       is_placed(file, node, depths)
         and links_match(file, nodes, identities)
@@ -65,6 +73,9 @@ fn is_placed(file: FileId, node: Node, depths: [Size]) -> Bool {
 
 // Whether each of a file's links leads to an entry that leads back to it.
 fn links_match(file: FileId, nodes: [Node], identities: Identities) -> Bool {
+  proved require identities.is_live(file), nodes.size == identities.record_count()
+  claim if result { links_agree(file, nodes, identities) }
+
   links = nodes[file.record].links
   for at in 0..links.size() {
     link = links.at(at)
@@ -80,6 +91,9 @@ fn links_match(file: FileId, nodes: [Node], identities: Identities) -> Bool {
 
 // Whether each of a folder's entries has a valid name, and leads to a link that leads back to it.
 fn entries_match(folder: FileId, nodes: [Node], identities: Identities) -> Bool {
+  proved require identities.is_live(folder), nodes.size == identities.record_count()
+  claim if result { entries_agree(folder, nodes, identities) }
+
   :folder(entries) = nodes[folder.record].body else return true
   for at in 0..entries.size {
     entry = entries.value_at(at)
@@ -97,4 +111,26 @@ fn is_valid_name(name: Str) -> Bool {
   claim result == is_name(name.bytes)
 
   not (name.is_empty() or name.has('/') or name.has('\0') or name == "." or name == "..")
+}
+
+spec fn links_agree(file: FileId, nodes: [Node], identities: Identities) -> Bool {
+  file.record < nodes.size and every at, link in nodes[file.record].links.items() {
+    identities.is_live(link.folder)
+      and link.folder.record < nodes.size
+      and link.entry < nodes[link.folder.record].body.entry_list().size
+      and nodes[link.folder.record].body.entry_list()[link.entry].value.file == file
+      and nodes[link.folder.record].body.entry_list()[link.entry].value.link == at
+  }
+}
+
+spec fn entries_agree(folder: FileId, nodes: [Node], identities: Identities) -> Bool {
+  folder.record < nodes.size and every at, entry in nodes[folder.record].body.entry_list() {
+    Entry { file, link } = entry.value
+    is_name(entry.key.bytes)
+      and identities.is_live(file)
+      and file.record < nodes.size
+      and link < nodes[file.record].links.items().size
+      and nodes[file.record].links.items()[link].folder == folder
+      and nodes[file.record].links.items()[link].entry == at
+  }
 }
