@@ -2,6 +2,7 @@
 
 pub module
 
+import crc
 import ./src/bookmark
 import ./src/identities
 import ./src/image { Image }
@@ -58,12 +59,25 @@ pub fn Volume.new(serial: u64) -> Volume {
 // Returns the volume as bytes, for `Volume.open`. It stays in use, and no answer changes. It counts
 // its images, so that an opening can tell which bookmarks came later, which is why this edits it.
 pub fn Volume.take_image(edit self) -> List<u8> {
+  claim @is_kept_in(result)
+
   Image { lineage: @lineage.take_image(), tree: @tree.image(), trails: @trails.image() }.to_bytes()
 }
 
 // Returns the volume as it was when the image was taken, but with this serial number. Each opening
 // needs its own, even of the same image, and only those of its ancestors can be refused.
 pub fn Volume.open(stored: [u8], serial: u64) -> Volume fails Unopenable {
+  claim every closed: Volume {
+    if closed.is_kept_in(stored) and succeeds { result.matches(closed) }
+  }
+
+  claim if succeeds {
+    end = stored.size - 4
+    result.serial == serial and end > 0 and stored.load_le32(end) == crc.crc32c(0, stored[..end])
+  }
+
+  claim terminates
+
   saved = Image.from_bytes(stored)
   files = Tree.open(take saved.tree) else fail :damaged
   trails = Trails.open(take saved.trails, files) else fail :damaged
@@ -236,6 +250,23 @@ pub spec fn Volume.origin(self, file: FileId) -> u64? {
 
 // Whether the very file that was bookmarked is on this volume.
 pub spec fn Volume.has_file_of(self, mark: Bookmark) -> Bool { @origin(mark.file) == mark.origin }
+
+// Whether these bytes are an image of the volume's files, as they are now.
+pub spec fn Volume.is_kept_in(self, stored: [u8]) -> Bool {
+  any saved: Image { saved.is_stored_as(stored) and @tree.is_kept_in(saved.tree) }
+}
+
+// Whether two volumes have the same files, with the same ids, origins, names and contents, and have
+// lost the same ones.
+pub spec fn Volume.matches(self, other: Volume) -> Bool {
+  claim if result {
+    every path: Text { @lookup(path) == other.lookup(path) }
+  } by {
+    tree.lookups_match(@tree, other.tree)
+  }
+
+  @tree.matches(other.tree)
+}
 
 // Whether the file was once on this volume, and is gone.
 pub spec fn Volume.has_lost(self, file: FileId) -> Bool {

@@ -101,11 +101,17 @@ pub data IdentitiesImage { records: List<RecordImage>, free: List<u32> }
 pub data RecordImage { reuse: u32, origin: [u8; 8]? }
 
 pub fn Identities.image(self) -> IdentitiesImage {
+  claim @is_kept_in(result)
+
   IdentitiesImage { records: @records.map(record => record.image()), free: @free }
 }
 
 // Returns none if the free list could give out an identity twice.
 pub fn Identities.open(take image: IdentitiesImage) -> Identities? {
+  claim every closed: Identities {
+    if closed.is_kept_in(image) and result is some(opened) { opened.matches(closed) }
+  }
+
   records = image.records.map(record => Record.open(record))
   var is_listed = List.filled(records.size, false)
   for number in image.free {
@@ -118,6 +124,8 @@ pub fn Identities.open(take image: IdentitiesImage) -> Identities? {
 }
 
 fn Record.image(self) -> RecordImage {
+  claim @is_kept_in(result)
+
   RecordImage { reuse: @reuse, origin: if @is_used { @origin.be_bytes() } else { none } }
 }
 
@@ -133,3 +141,23 @@ pub spec fn Identities.was_issued(self, id: FileId) -> Bool {
 
 // Whether this identity belonged to a file that's gone.
 pub spec fn Identities.has_ended(self, id: FileId) -> Bool { @was_issued(id) and not @is_live(id) }
+
+// Whether the same identities have been issued, and the same files exist.
+pub spec fn Identities.matches(self, other: Identities) -> Bool {
+  every id: FileId {
+    @was_issued(id) == other.was_issued(id)
+      and @is_live(id) == other.is_live(id)
+      and @origin(id) == other.origin(id)
+  }
+}
+
+pub spec fn Identities.is_kept_in(self, image: IdentitiesImage) -> Bool {
+  image.records.size == @records.size
+    and every number, record in @records { record.is_kept_in(image.records[number]) }
+}
+
+spec fn Record.is_kept_in(self, image: RecordImage) -> Bool {
+  image.reuse == @reuse
+    and (image.origin is not none) == @is_used
+    and if image.origin is some(origin) { origin.load_be64(0) == @origin }
+}

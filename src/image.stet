@@ -31,6 +31,8 @@ const format = "VOL1"
 const checksum_size = 4
 
 pub fn Image.to_bytes(self) -> List<u8> {
+  claim @is_stored_as(result)
+
   var stored = copy format.bytes
   bytes.encode_to(self, edit stored)
   stored.put_le32(crc.crc32c(0, stored))
@@ -40,9 +42,19 @@ pub fn Image.to_bytes(self) -> List<u8> {
 // The Image says where it ends, so one that's cut short or lengthened is refused even if its last
 // bytes happen to be a right checksum.
 pub fn Image.from_bytes(stored: [u8]) -> Image fails Unopenable {
+  claim never panics
+  claim every image: Image {
+    if image.is_stored_as(stored) and succeeds { result.tree.matches(image.tree) }
+  }
+
   if stored.size <= checksum_size { fail :damaged }
   body = stored[..stored.size - checksum_size]
   if crc.crc32c(0, body) != stored.load_le32(body.size) { fail :damaged }
   encoded = body.strip_prefix(format) else fail :unknown_format
   bytes.try_decode<Image>(encoded) else fail :damaged
+}
+
+pub spec fn Image.is_stored_as(self, stored: [u8]) -> Bool {
+  stored.size >= format.size + checksum_size
+    and bytes.spells(stored[format.size..stored.size - checksum_size], self)
 }

@@ -102,6 +102,7 @@ pub fn Rows.count_before(self, token: Size) -> Int {
 // allow(may-not-terminate): each call goes one level down a treap.
 pub fn Rows.concat(edit self, before: Size?, after: Size?) -> Size? {
   proved require @is_row(before), @is_row(after), before is none or before != after
+  decreases levels_below(before) + levels_below(after)
   claim @size() == (old self).size() and (result == before or result == after)
   claim (result is none) == (before is none and after is none)
   claim every token in 0..@size() {

@@ -5,10 +5,15 @@ part of rows
 spec fn level(token: Int) -> Int {
   opaque
 
-  claim result >= 0
+  claim 0 <= result <= 1 << 121
 
   if not 0 <= token <= 1 << 56 { return 0 }
   ((1 << 64) - Int(priority(token))) * (1 << 57) - token
+}
+
+// This falls with each step down a treap.
+spec fn levels_below(row: Size?) -> Int {
+  if row is some(root) { (1 << 121) + 1 - level(root) } else { 0 }
 }
 
 spec fn Rows.parent(self, token: Int) -> Size? { @nodes.get(token)?.parent }

@@ -13,6 +13,8 @@ pub Link is Bytes
 pub Entry is Bytes
 
 pub fn Tree.image(self) -> TreeImage {
+  claim @is_kept_in(result)
+
   TreeImage { identities: @identities.image(), nodes: @nodes, depths: @depths() }
 }
 
@@ -31,7 +33,11 @@ fn Tree.depths(self) -> List<Size> {
 
 // Returns none unless the image keeps every rule of a tree.
 pub fn Tree.open(take image: TreeImage) -> Tree? {
+  claim never panics
   claim if result is some(tree) { tree.names_every_file() }
+  claim every closed: Tree {
+    if closed.is_kept_in(image) and result is some(opened) { opened.matches(closed) }
+  }
 
   TreeImage { identities: saved, nodes, depths } = take image
   identities = try Identities.open(saved)
@@ -132,5 +138,30 @@ spec fn entries_agree(folder: FileId, nodes: [Node], identities: Identities) -> 
       and link < nodes[file.record].links.items().size
       and nodes[file.record].links.items()[link].folder == folder
       and nodes[file.record].links.items()[link].entry == at
+  }
+}
+
+pub spec fn Tree.is_kept_in(self, image: TreeImage) -> Bool {
+  @identities.is_kept_in(image.identities) and nodes_match(@nodes, image.nodes)
+}
+
+// Whether two trees have the same files, with the same ids, origins, names and contents.
+pub spec fn Tree.matches(self, other: Tree) -> Bool {
+  @identities.matches(other.identities) and nodes_match(@nodes, other.nodes)
+}
+
+pub spec fn TreeImage.matches(self, other: TreeImage) -> Bool {
+  @identities == other.identities and nodes_match(@nodes, other.nodes)
+}
+
+// This isn't `identical`, since a Map that's read back may have another hash table.
+spec fn nodes_match(nodes: [Node], others: [Node]) -> Bool {
+  nodes.size == others.size and every at, node in nodes {
+    node.links == others[at].links
+      and node.body.entry_list() == others[at].body.entry_list()
+      and match node.body {
+        :file(contents) => others[at].body is :file(other) and other == contents
+        :folder(_) => others[at].body is :folder(_)
+      }
   }
 }
