@@ -44,11 +44,7 @@ pub fn Followers.open(rows: [RowImage], groups: [Group]) -> Followers? {
   for trail, row in rows {
     invariant followers.is_laid_out() and followers.roots.size <= rows.size
 
-    for number in row {
-      invariant followers.is_laid_out() and followers.roots.size <= rows.size
-
-      followers.append(trail, number)
-    }
+    for number in row { followers.append(trail, number) }
   }
 
   followers.numbers = try index_numbers(followers.tokens)

@@ -154,17 +154,7 @@ proof fn links_give_all_paths(tree: Tree, file: FileId, paths: [Text]) {
   }
 }
 
-proof fn walks_match(one: Tree, other: Tree, names: [[u8]]) {
-  require one.matches(other)
-  decreases names.size
-  claim one.walk(names) == other.walk(names)
-
-  if names.size > 0 { walks_match(one, other, names[..names.size - 1]) }
-}
-
 pub proof fn lookups_match(one: Tree, other: Tree) {
   require one.matches(other)
-  claim every path: Text { one.file_at(path.bytes) == other.file_at(path.bytes) } by {
-    walks_match(one, other, path.bytes.parts('/'))
-  }
+  claim every path: Text { one.file_at(path.bytes) == other.file_at(path.bytes) }
 }
