@@ -1,4 +1,5 @@
 import bookmarks { Bookmark, Volume }
+import codec
 import ./helpers { answer, reopen }
 
 const flute = "/Parts/flute.ly"
@@ -226,4 +227,38 @@ test "finished saves leave only larger counters in the image" {
   // Five counters have grown by two bytes: that of the images, those of two records, and the copies
   // of the flute's in its entry and its trail.
   expect sizes[599] == sizes[0] + 10
+}
+
+// The first version with images wrote this, and every later one has to open it.
+const first_format: List<Text> = [
+  "564f4c31835e5962cbe4ee83f38614c122f646000101000000a6022473dfa282c09057eae060c1b36c664550617274",
+  "7382b20ba9fd0082fc01d6ba0100474172636869766582b20ba9fd0082fc01d6ba020045782e62616b82b20ba9fd00",
+  "82fc01d6ba030082c09057ea82501db36c0082fc01d6ba000060c1b36c6248666c7574652e6c7982b20ba9fd0082fc",
+  "01d6ba050082c09057ea82501db36c0182fc01d6ba000060c1b36c6082c09057ea82501db36c0282fc01d6ba000060",
+  "c1a9fd45666c75746582c09057eae060c1a9fd4082c09057ea82501db36c0082fc01d6ba010060c1a9fd4573617665",
+  "64826877b6924104a6023043d6ba480000000000000001004800000000000000010048000000000000000100480000",
+  "00000000000100e000480000000000000002008114a86401000200839a12af99e4ee6282df30b36c45782e62616b82",
+  "fc01d6ba0000a10246103541825fe1a2f7006282fc01d6ba010082fc01d6ba000082232fd73700056266e0e001e000",
+  "e060a202161f4ac8878835cb36503bc18d5c8f78d5a9fde060c0a9fd00e082df30b36c48666c7574652e6c7982fc01",
+  "d6ba010082fc01d6ba050001878835cb36503bc18d5c8f78d5a9fde0a103461078d51bd8e082df30b36c446c696e6b",
+  "82fc01d6ba0000e0c0a9fd0082232fd737010382df30b36c446c696e6b82fc01d6ba000082fc01d6ba030000318d08",
+  "c9",
+]
+
+test "an image in the first format opens with its backup, its vacant name and its ancestor" {
+  // These are the calls that its bookmarks came from. Then /link was removed, and the flute was
+  // saved by way of /x.bak, across an opening.
+  var first = Volume.new(1)
+  mark = start(edit first)
+  first.link(flute, "/link")
+  linked = first.bookmark("/link")
+
+  image = try codec.from_hex(first_format.join(""))
+  expect Volume.open(image, each(1, 2)) fails :used_serial
+  var volume = Volume.open(image, 3)
+  expect answer(volume, mark) == "original /x.bak, newer /Parts/flute.ly"
+  save(edit volume, "/link")
+  volume.rename("/x.bak", "/Archive/flute.ly")
+  expect answer(volume, mark) == "original /Archive/flute.ly"
+  expect answer(volume, linked) == "original /Archive/flute.ly, newer /link"
 }
