@@ -26,7 +26,8 @@ None.
 16. No bytes make opening crash, hang, take memory out of proportion to their size, or give a volume
     whose names and reverse lookup disagree.
 
-Rules 5, 8 and 9 hold within the limits in README.md, which the owner has accepted.
+Rules 5, 8 and 9 hold within the limits in README.md, which the owner has accepted. Rule 14 needs
+each opening to have its own serial number.
 
 ## Other rules
 - Names are compared byte for byte, so case matters. Extra slashes in a path are ignored, and a
@@ -71,5 +72,5 @@ Rules 5, 8 and 9 hold within the limits in README.md, which the owner has accept
   stored bookmark is refused as an unknown format.
 - If an image doesn't know a bookmark, and its file has several names, the answer gives the
   bookmarked path if that still leads to the file.
-- A bookmark that's made on a new volume, before its first image, is stored in the same bytes as
-  before there were images. Earlier versions refuse any other as an unknown format.
+- A bookmark of a file that its volume created, made before that volume's first image, is stored in
+  the same bytes as before there were images. Earlier versions refuse any other as an unknown format.

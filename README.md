@@ -32,6 +32,52 @@ fn main() {
 This prints `perhaps /Brahms/oboe.pdf, since it was swapped in for the original, as editors do when
 they save`. demo/main.stet follows a whole concert folder, and runs with `stet run demo/main.stet`.
 
+## Keeping a volume
+A volume can be turned into bytes, its image, and opened again in a later run:
+
+```stet
+import io
+import orchestra/bookmarks { Bookmark, Volume }
+
+fn fresh_serial() -> u64 { Random.bytes(8).load_le64(0) }
+
+fn tonight() {
+  var volume = Volume.new(fresh_serial())
+  volume.create_file("/oboe.pdf", "first scan")
+  io.save("oboe.bookmark", volume.bookmark("/oboe.pdf").to_bytes())
+  volume.rename("/oboe.pdf", "/oboe 1.pdf")
+  io.save("library.image", volume.take_image())
+}
+
+fn next_morning() {
+  volume = Volume.open(io.read("library.image"), fresh_serial())  // Each opening needs its own.
+  if volume.resolve(Bookmark.from_bytes(io.read("oboe.bookmark"))) is :original(found) {
+    Console.print("it's at {found.path}")  // This prints "it's at /oboe 1.pdf".
+  }
+}
+```
+You can take an image at any time, even halfway through a save or a renumbering, and go on using the
+volume. The opened volume has the same files, ids, names and contents. Each bookmark that was made
+before the image, on that volume or on the way to it, answers as if it had never been closed.
+
+An image doesn't know a bookmark that was made later, or on another opening. If both volumes
+inherited the bookmarked file and it's still here, the answer is `:original`, with nothing newer.
+Otherwise only its old path counts, since files that were created apart are never the same file.
+**So such a bookmark follows no saves here.** To avoid this, take an image after you make bookmarks.
+After you open an old image or get bookmarks from another librarian, resolve each one and bookmark
+the path that it gives, before anyone saves the part. Check a guess before you do that.
+
+`Volume.open` fails with an `Unopenable`:
+
+| Refusal | The cause |
+|-|-|
+| `:damaged` | The image was cut short, lengthened or changed |
+| `:unknown_format` | The checksum is right, but the bytes are something else, such as a bookmark |
+| `:used_serial` | The number is that of the imaged volume, or of one that it descends from |
+
+An image can't know which numbers its other openings took, and two volumes with one number can
+mistake each other's files. So draw each number at random, and don't just add one to the last.
+
 ## Calls
 | On a `Volume` | What it does |
 |-|-|
@@ -43,9 +89,11 @@ they save`. demo/main.stet follows a whole concert folder, and runs with `stet r
 | `create_file(path, contents)`, `create_folder(path)`, `link(existing, path)` | Add a file, a folder or a hard link |
 | `rename(source, target)`, `exchange(one, other)` | Move a name, replacing what's at the target, or trade two names |
 | `remove(path)`, `remove_all(path)` | Remove a name or an empty folder, or everything under a name |
+| `take_image()` | Returns the volume as bytes, which `Volume.open(bytes, serial)` opens |
 
 Paths start with `/`. A call that can't be done fails with a `Refusal`, such as `:not_found`. A bare
-`FileId` only means something on the volume that issued it, while a bookmark knows its volume.
+`FileId` only means something on the volume that issued it, and on those that inherited its file. A
+bookmark knows its volume.
 
 ## How a bookmark is resolved
 If the bookmarked file survives under any name, the answer is `:original`. When a save left it
@@ -57,7 +105,7 @@ version. Once the original is gone, the answer is a `:guess`, by the first clue 
 | `:swapped_in` | Took the original's place in a replacement save, or a series of them, wherever it has moved since |
 | `:last_name` | Has the name that the part had last, or the one before its last move |
 | `:old_folder` | Has the bookmarked name in the bookmarked folder, wherever that folder is now |
-| `:old_path` | Has the bookmarked path. This is the only clue on another volume |
+| `:old_path` | Has the bookmarked path. This is the only clue for a bookmark that the volume doesn't know |
 
 These count as replacement saves:
 - A file is renamed over the old one.
@@ -125,9 +173,23 @@ When a bookmark's name is removed and it goes on to another hard link, the vacan
 save. That costs a few hundred bytes until the name is used again, and a new bookmark of the file
 costs those 65. Resolving takes time that's logarithmic in the number of such names.
 
+test/scale.stet also measures images:
+
+| The volume | Taking an image | Opening it | Its size |
+|-|-|-|-|
+| 1,000 small bookmarked parts | 0.6 ms | 0.5 ms | 128 KB |
+| A million of them | 0.6 s | 0.9 s | 135 MB |
+| Folders nested 200,000 deep | 30 ms | 20 ms | 11 MB |
+
+Taking one briefly needs memory for a copy of the volume as well. An opening adds about 10 bytes
+to later images, and resolving finds an ancestor by one lookup, however many there are. A finished
+save leaves only counters there. The record that it freed takes about 15 bytes until the next file
+uses it. A stored bookmark is usually 9 bytes longer, and at most 16, if its file was inherited or
+an image has been taken of its volume.
+
 ## What's proved
-These hold after any series of changes, for every call that returns. They rely on each volume having
-its own serial number, which nothing checks.
+These hold after any series of changes, images and openings, for every call that returns. They rely
+on each volume having its own serial number, which is only checked against its ancestors'.
 - Once a bookmarked file is gone, no other file is ever called the original, whatever changes are
   made and whoever gets its record number.
 - While the file exists, the answer is `:original` with that file's id. Any other file is offered
@@ -141,7 +203,13 @@ its own serial number, which nothing checks.
 - Only `rename`, `remove` and `remove_all` can destroy a file. `rename` can only destroy the one at
   its target, and `remove` the one that it names.
 - A refused change leaves the volume as it was.
-- `lookup`, `paths` and `resolve` always end.
+- If a volume's image opens, it has the same file at each path, with the same id and contents. The
+  id of a file that was gone is never given out again.
+- When a volume and an opening of it are worked on apart, a bookmark is the original on both exactly
+  if both inherited its file and still have it.
+- No image is opened unless its CRC-32C matches. Any bytes that do open give a volume whose names
+  and reverse lookup agree. No bytes can make decoding an image or checking its folders panic.
+- `lookup`, `paths`, `resolve` and `Volume.open` always end.
 - A stored bookmark reads back the same, none is accepted unless its CRC-32C matches, and no bytes
   can make the reader panic.
 
@@ -155,11 +223,19 @@ its own serial number, which nothing checks.
   scratch names, in plain and hidden libraries, with all or only some of them bookmarked.
 - A bookmark follows the saves of its own hard link, and of another once that's removed. Random
   seasons link parts into other folders, and save, renumber, trash and remove the links.
-- A finished save costs no lasting memory.
-- A bookmark that has a byte changed or is cut short is refused. The checksum doesn't stop a
-  deliberate forgery.
-- Nothing scans the volume. test/no_scan.sh counts the work of every call, without a clock, on a
-  small volume and on one that's 256 times as large, with a part whose history is 256 times as long.
+- A volume's own image opens, unless the serial number is used, and reopening changes no guess,
+  `newer` or choice of path. Random stories compare a volume that's often reopened with one that
+  stays open, and check the answers to unknown bookmarks on old images and on copies.
+- A finished save costs no lasting memory, and leaves only counters in an image. The other sizes
+  above are tested or measured too.
+- A bookmark or an image that has a byte changed, is cut short or is lengthened is refused. The
+  checksum doesn't stop a deliberate forgery.
+- What a forged image says about saves and bookmarks can't make opening or a later call panic, and
+  its counts can't claim memory that its size doesn't justify. The time that opening takes relies on
+  Stet's hash tables, and names that were chosen to collide in those haven't been tried.
+- Only taking and opening an image scan the volume. test/no_scan.sh counts the work of every other
+  call, without a clock, on a small volume and on one that's 256 times as large, has been reopened
+  256 times as often, and has a part whose history is 256 times as long.
   test/scale.stet times a million files, 200,000 parked scans that had one name, 200,000 backups of
   one part, 200,000 names for one file, and folders nested 200,000 deep.
 
