@@ -42,7 +42,7 @@ Unreadable is Shown {
   fn text(self) -> Text { @message }
 }
 
-table format_of(kind: Kind, is_long: Bool) -> u8 {
+table format_byte(kind: Kind, is_long: Bool) -> u8 {
   :file   | false => 1
   :folder | false => 2
   :file   | true  => 17
@@ -79,13 +79,13 @@ pub fn old_place(bookmark: Bookmark) -> Place {
 // Returns the bytes to store, which are typically 20 to 30 more than the path's.
 pub fn Bookmark.to_bytes(self) -> List<u8> {
   claim result.size > checksum_size
-  claim result[..result.size - checksum_size] == [format_of(@kind, @is_long())] + clue_bytes(self)
+  claim result[..result.size - checksum_size] == [format_of(self)] + clue_bytes(self)
   claim result.load_le32(result.size - checksum_size)
     == crc.crc32c(0, result[..result.size - checksum_size])
 
   var bytes = List<u8>()
   bytes.reserve(@path.size + 40)
-  bytes.push(format_of(@kind, @is_long()))
+  bytes.push(format_byte(@kind, @is_long()))
   bytes.put_be64(@serial)
   if @is_long() {
     bytes.put_be64(@origin)
@@ -112,15 +112,15 @@ pub fn Bookmark.from_bytes(bytes: [u8]) -> Bookmark fails Unreadable {
   if bytes.size <= checksum_size { fail :damaged }
   body = bytes[..bytes.size - checksum_size]
   if crc.crc32c(0, body) != bytes.load_le32(body.size) { fail :damaged }
-  is_long = body[0] == format_of(:file, true) or body[0] == format_of(:folder, true)
-  kind: Kind = if body[0] == format_of(:file, is_long) { :file } else { :folder }
-  if body[0] != format_of(kind, is_long) { fail :unknown_format }
+  is_long = body[0] == format_byte(:file, true) or body[0] == format_byte(:folder, true)
+  kind: Kind = if body[0] == format_byte(:file, is_long) { :file } else { :folder }
+  if body[0] != format_byte(kind, is_long) { fail :unknown_format }
   read_clues(kind, is_long, body[1..]) catch _ { fail :damaged }
 }
 
 fn read_clues(kind: Kind, is_long: Bool, bytes: [u8]) -> Bookmark {
   claim every mark: Bookmark {
-    if bytes == clue_bytes(mark) and kind == mark.kind and is_long == mark.is_long() {
+    if bytes == clue_bytes(mark) and kind == mark.kind and is_long != fits_short_form(mark) {
       succeeds and result == mark
     }
   }
@@ -159,9 +159,21 @@ fn read_id(edit input: Cursor) -> FileId {
 // A stored bookmark reads back as it was.
 pub proof fn reads_back(mark: Bookmark) { claim Bookmark.from_bytes(mark.to_bytes()) == mark }
 
+spec fn fits_short_form(mark: Bookmark) -> Bool {
+  mark.origin == mark.serial and mark.images_taken == 0
+}
+
+spec fn format_of(mark: Bookmark) -> u8 {
+  if fits_short_form(mark) {
+    return if mark.kind == :file { 1 } else { 2 }
+  }
+
+  if mark.kind == :file { 17 } else { 18 }
+}
+
 // What the long form adds.
 spec fn extra_bytes(mark: Bookmark) -> List<u8> {
-  if not mark.is_long() { return [] }
+  if fits_short_form(mark) { return [] }
   big_endian_bytes(Int(mark.origin), 8) + leb128.encoding(mark.images_taken)
 }
 
