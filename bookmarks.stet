@@ -53,6 +53,11 @@ pub unique type Volume { pub readonly serial: u64, lineage: Lineage, tree: Tree,
 // Returns a volume with only its root folder. Bookmarks tell volumes apart by their serial
 // numbers, so each volume needs its own, such as a random one.
 pub fn Volume.new(serial: u64) -> Volume {
+  // It inherits nothing, so no unrelated volume's bookmark can find an original here.
+  claim every file: FileId {
+    if result.has(file) { result.origin(file) == serial }
+  }
+
   Volume { serial, lineage: Lineage.new(serial), tree: Tree.new(serial), trails: Trails.new() }
 }
 
