@@ -78,3 +78,9 @@ test "a bookmark with made-up clues finds nothing but what's there" (made_up: Bo
     :missing => expect not tree.has(made_up.file)
   }
 }
+
+test "an unknown bookmark's extra slashes don't get into the answer" {
+  made_up = Bookmark { ..long_sample(), file: FileId { record: 0, reuse: 0 }, path: "//" }
+  expect resolve(made_up, Lineage.new(9), Tree.new(9), Trails.new()) is :original(found)
+    and found.path == "/"
+}

@@ -57,8 +57,9 @@ fn original(bookmark: Bookmark, tree: Tree, trails: Trails) -> Original {
 fn inherited_path(bookmark: Bookmark, tree: Tree) -> Text {
   proved require tree.has(bookmark.file)
 
-  if tree.lookup(bookmark.path) == bookmark.file { return bookmark.path }
-  tree.path_near(bookmark.file, old_place(bookmark))
+  place = tree.locate(bookmark.path) catch _ { old_place(bookmark) }
+  is_there = tree.occupant(place) == bookmark.file
+  tree.path_near(bookmark.file, if is_there { place } else { old_place(bookmark) })
 }
 
 fn guess_by_ids(bookmark: Bookmark, tree: Tree, trails: Trails) -> Guess? {
