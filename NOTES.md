@@ -73,4 +73,4 @@ each opening to have its own serial number.
 - If an image doesn't know a bookmark, and its file has several names, the answer gives the
   bookmarked path if that still leads to the file.
 - A bookmark of a file that its volume created, made before that volume's first image, is stored in
-  the same bytes as before there were images. Earlier versions refuse any other as an unknown format.
+  the same bytes as before there were images. Earlier versions call any other an unknown format.
