@@ -1,7 +1,12 @@
 # Notes
 
 ## Open questions
-None.
+- Is a removed part thrown out while a backup that was set aside from it is still there? It's taken
+  not to be, since its bookmarks would follow that file if it came back. The same calls could be a
+  renumbering, so forgetting it would break rule 8.
+- Is a part thrown out if its saved version is removed, and the original is left under another hard
+  link? It's taken to be, since its bookmarks stopped following that file at the save, and nothing
+  in a volume or an image ties the two. They still find the original, by rule 2.
 
 ## Rules that must always hold
 1. A bookmark never mistakes a reused record number for my file.
@@ -25,6 +30,9 @@ None.
 15. A damaged image is refused, and is never opened as some other library.
 16. No bytes make opening crash, hang, take memory out of proportion to their size, or give a volume
     whose names and reverse lookup disagree.
+17. Once I've swept, a part that I threw out costs my images only a few bytes more than if I had
+    never bookmarked it.
+18. Sweeping never changes my files or their names.
 
 Rules 5, 8 and 9 hold within the limits in README.md, which the owner has accepted. Rule 14 needs
 each opening to have its own serial number.
@@ -40,7 +48,8 @@ each opening to have its own serial number.
   name is set aside, as in a trash folder, and then removed or overwritten by another backup.
 - Removing a file and creating another under its name isn't a replacement save. The new file is
   guessed by `:last_name`, and isn't followed when it moves.
-- A vacant name waits for its save without any time limit, since the volume has no clock.
+- A vacant name waits for its save without any time limit, since the volume has no clock. A sweep
+  ends the wait for the bookmarks that it forgets, and the name goes on waiting for any others.
 - A set-aside file waits for a save at each name that it was set aside from, until it comes back or
   one save arrives. If there are more than nine such names, it keeps the first eight and the last.
 - A bookmarked file that's been set aside is never a save for a vacant name that it moves to, even
@@ -74,3 +83,10 @@ each opening to have its own serial number.
   bookmarked path if that still leads to the file.
 - A bookmark of a file that its volume created, made before that volume's first image, is stored in
   the same bytes as before there were images. Earlier versions call any other an unknown format.
+- A sweep that finds nothing thrown out changes nothing. Any other also makes each file that has
+  lost all of its bookmarks, as to a part that came back, count as never followed or set aside. The
+  volume can't tell whose bookmarks those were, so rule 17 needs this.
+- If a forgotten bookmark's original survives under several names, the answer gives the bookmarked
+  name in the bookmarked folder if that leads to it.
+- An image is stored in the same bytes as before there were sweeps, until a part is forgotten.
+  Earlier versions refuse it as damaged from then on.
