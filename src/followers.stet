@@ -13,12 +13,12 @@ import ./rows { Rows }
 type Token { number: Size?, trail: Size = 0 }
 
 // `numbers` has each number's token, and `roots` has the root of each trail's row. The rows count
-// only numbers, so the brackets in `free` are only used again as brackets.
+// only numbers. A forgotten number has no token, but keeps its place so that it's not issued again.
 pub type Followers {
   rows: Rows = Rows.new(),
   tokens: List<Token> = [],
   free: List<Size> = [],
-  numbers: List<Size> = [],
+  numbers: List<Size?> = [],
   roots: List<Size?> = [],
 }
   claim every pub method { @is_sound() }
@@ -32,11 +32,11 @@ pub fn Followers.new() -> Followers {
   Followers {}
 }
 
-// Returns none if the number was never issued.
+// Returns none if the number was never issued, or is forgotten.
 pub fn Followers.trail_of(self, number: Size) -> Size? {
   claim result == @followed(number)
 
-  @trail_at(try @numbers.get(number))
+  @trail_at(try @token_of(number))
 }
 
 // Whether any number follows the trail, or any group is on it.
@@ -76,6 +76,21 @@ pub fn Followers.enroll(edit self, trail: Size) -> Size {
   @numbers.push(token)
   @set_row(trail, @rows.concat(@row(trail), token))
   number
+}
+
+// Takes a number off its trail, and out of any groups, for good.
+pub fn Followers.forget(edit self, forgotten: Size) {
+  proved require @is_sound()
+  claim every number: Size {
+    @followed(number) == if number == forgotten { none } else { (old self).followed(number) }
+  }
+
+  token = @numbers[forgotten].take() else panic("a number is only forgotten once")
+  trail = @trail_at(token)
+  (before, after) = @rows.split_at(token)
+  @set_row(trail, @rows.concat(before, after))
+  @tokens[token].number = none
+  @free.push(token)
 }
 
 // Moves all of one trail's followers to another.
@@ -127,6 +142,10 @@ pub fn Followers.withdraw(edit self, group: Group, target: Size) -> Size {
   trail
 }
 
+fn Followers.token_of(self, number: Size) -> Size? {
+  if number < @numbers.size { @numbers[number] } else { none }
+}
+
 fn Followers.trail_at(self, token: Size) -> Size { @tokens[@rows.root(token)].trail }
 
 fn Followers.row(self, trail: Size) -> Size? {
@@ -140,8 +159,9 @@ fn Followers.set_row(edit self, trail: Size, row: Size?) {
 }
 
 fn Followers.add_token(edit self, number: Size?) -> Size {
-  if number is none and @free.pop() is some(token) {
+  if @free.pop() is some(token) {
     @tokens[token] = Token { number }
+    @rows.reuse(token, is_counted: number is not none)
     return token
   }
 
@@ -169,21 +189,23 @@ fn Followers.cut(edit self, group: Group) -> (Size?, Size?, Size?) {
 
 // The trail that a number follows.
 pub spec fn Followers.followed(self, number: Size) -> Size? {
-  token = @numbers.get(number) else return none
+  token = @token_of(number) else return none
   @tokens.get(@rows.root_of(token))?.trail
 }
 
-// Each trail's root is marked with that trail, and each number is in a trail's row.
+// Each trail's root is marked with that trail, and each number's token is in a trail's row.
 pub spec fn Followers.is_sound(self) -> Bool {
   @tokens.size == @rows.size()
     and (every trail, row in @roots {
       if row is some(root) { @rows.is_row(root) and @tokens[root].trail == trail }
     })
-    and (every number, token in @numbers {
-      token < @tokens.size and @tokens[token].number == number and @is_placed(token)
+    and (every number, held in @numbers {
+      if held is some(token) {
+        token < @tokens.size and @tokens[token].number == number and @is_placed(token)
+      }
     })
     and (every token in 0..@tokens.size {
-      if @tokens[token].number is some(number) { @numbers.get(number) == token }
+      if @tokens[token].number is some(number) { @token_of(number) == token }
     })
     and (every token in @free { @rows.is_alone(token) and not @is_placed(token) })
     and every later in 0..@free.size {

@@ -7,7 +7,7 @@ pub fn token_count(followers: Followers) -> Int { followers.tokens.size - follow
 
 // The most steps that it takes to find a number's trail.
 pub fn height(followers: Followers) -> Int {
-  followers.numbers.map(token => steps_to_root(followers.rows, token)).max() else 0
+  followers.numbers.filter_map(token => steps_to_root(followers.rows, try token)).max() else 0
 }
 
 // `members` are the group's numbers, and `inner` has the ids of the groups inside it.
@@ -15,18 +15,18 @@ data PlainGroup { id: Int, group: Group, trail: Size, members: List<Size>, inner
 
 test "followers agree with a plain list of each number's trail" (seed: u64) {
   var followers = Followers.new(), rng = random.new(seed)
-  var trails = List<Size>(), groups = List<PlainGroup>()
+  var trails = List<Size?>(), groups = List<PlainGroup>()
   is_reopened = each(false, true)
   for id in 0..200 {
     if is_reopened and id % 7 == 0 {
       (rows, renumbering) = followers.image([0, 1, 2, 3])
       for edit plain in groups { plain.group = renumbering.of(plain.group) }
-      followers = try Followers.open(rows, groups.map(plain => plain.group))
+      followers = try Followers.open(rows, groups.map(plain => plain.group), followers.forgotten())
       expect followers.free.is_empty()
     }
 
     (trail, other) = (Size(rng.below(4)), Size(rng.below(4)))
-    match rng.below(8) {
+    match rng.below(9) {
       0 | 1 => {
         number = followers.enroll(trail)
         if number == trails.size { trails.push(trail) }
@@ -68,6 +68,11 @@ test "followers agree with a plain list of each number's trail" (seed: u64) {
           }
         }
       }
+      8 if not trails.is_empty() => {
+        number = rng.below(trails.size)
+        if trails[number].take() is not none { followers.forget(number) }
+        for edit plain in groups { plain.members.retain(member => member != number) }
+      }
       else => {}
     }
 
@@ -79,7 +84,7 @@ test "followers agree with a plain list of each number's trail" (seed: u64) {
       expect followers.has_members(plain.group) == not plain.members.is_empty()
     }
 
-    expect token_count(followers) == trails.size + 2 * groups.size
+    expect token_count(followers) == trails.count(at => at is not none) + 2 * groups.size
   }
 }
 
@@ -102,6 +107,23 @@ fn opens(rows: List<RowImage>, pairs: [(Size, Size)]) -> Bool {
 test "an image has to have each number once" {
   expect opens([[2, 0], [], [1]], [])
   expect not opens([[0], [0]], []) and not opens([[0, 2]], []) and not opens([[1 << 50]], [])
+}
+
+test "an image has to list just the numbers that its rows lack as forgotten" {
+  rows: List<RowImage> = [[2, 0]]
+  expect Followers.open(rows, [], [1, 3]) is not none
+  wrong: List<RowImage> = [[], [0], [3], [1, 1], [1, 2], [1, none], [1, 1 << 50]]
+  for forgotten in wrong { expect Followers.open(rows, [], forgotten) is none }
+}
+
+test "a forgotten number's token is used again, but the number isn't" {
+  var followers = Followers.new()
+  for number in 0..100 {
+    expect followers.enroll(0) == number
+    followers.forget(number)
+  }
+
+  expect followers.tokens.size == 1
 }
 
 test "an image's groups have to pair up its brackets, and nest within one row" {

@@ -30,9 +30,20 @@ pub fn Followers.image(self, trails: [Size]) -> (List<RowImage>, Renumbering) {
   (rows, Renumbering { tokens: renumbered })
 }
 
-// Gives each row to the trail that has its index. Returns none unless the rows have each number
-// once, and these are exactly their groups.
-pub fn Followers.open(rows: [RowImage], groups: [Group]) -> Followers? {
+// Returns the forgotten numbers, as a row with no brackets. A mere count of them would let a small
+// image claim any amount of memory.
+pub fn Followers.forgotten(self) -> RowImage {
+  var row = RowImage()
+  for number, token in @numbers {
+    if token is none { row.push(number) }
+  }
+
+  row
+}
+
+// Gives each row to the trail that has its index. Returns none unless the rows and `forgotten` have
+// each number once between them, and these are exactly the rows' groups.
+pub fn Followers.open(rows: [RowImage], groups: [Group], forgotten: [Size?] = []) -> Followers? {
   claim if result is some(followers) {
     followers.is_sound() and every number: Size {
       if followers.followed(number) is some(trail) { trail < rows.size }
@@ -47,7 +58,8 @@ pub fn Followers.open(rows: [RowImage], groups: [Group]) -> Followers? {
     for number in row { followers.append(trail, number) }
   }
 
-  followers.numbers = try index_numbers(followers.tokens)
+  followers.numbers = try index_numbers(followers.tokens, forgotten.size)
+  if followers.forgotten() != forgotten { return none }
   followers
 }
 
@@ -60,16 +72,19 @@ fn Followers.append(edit self, trail: Size, number: Size?) {
   @set_row(trail, @rows.concat(@row(trail), token))
 }
 
-// Returns each number's token, or none if a number is skipped or repeated.
-fn index_numbers(tokens: [Token]) -> List<Size>? {
+// Returns each number's token, or none if a number is too large or repeated.
+fn index_numbers(tokens: [Token], forgotten_count: Size) -> List<Size?>? {
   claim if result is some(numbers) {
-    (every number, at in numbers { at < tokens.size and tokens[at].number == number })
+    (every number, held in numbers {
+      if held is some(at) { at < tokens.size and tokens[at].number == number }
+    })
       and every at, token in tokens {
-        if token.number is some(number) { numbers.get(number) == at }
+        if token.number is some(number) { number < numbers.size and numbers[number] == at }
       }
   }
 
-  var found = List<Size?>.filled(tokens.count(token => token.number is not none), none)
+  count = tokens.count(token => token.number is not none) + forgotten_count
+  var found = List<Size?>.filled(count, none)
   for at, token in tokens {
     invariant every number, held in found {
       if held is some(earlier) { earlier < at and tokens[earlier].number == number }
@@ -84,10 +99,7 @@ fn index_numbers(tokens: [Token]) -> List<Size>? {
     found[number] = at
   }
 
-  var numbers = List<Size>()
-  for held in found { numbers.push(try held) }
-
-  numbers
+  found
 }
 
 // Whether each bracket is in just one group, and the groups nest within the rows.

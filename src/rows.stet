@@ -44,6 +44,16 @@ pub fn Rows.add(edit self, is_counted: Bool) -> Size {
   @nodes.size - 1
 }
 
+// Readies a token that's in no row with others to be used again.
+pub fn Rows.reuse(edit self, token: Size, is_counted: Bool) {
+  proved require @is_alone(token)
+  claim @size() == (old self).size()
+  claim every other in 0..@size() { @root_of(other) == (old self).root_of(other) }
+
+  @nodes[token].is_counted = is_counted
+  @nodes[token].count = Int(is_counted)
+}
+
 pub fn Rows.root(self, token: Size) -> Size {
   claim result == @root_of(token) and token < @size()
 
