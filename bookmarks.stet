@@ -246,6 +246,11 @@ pub fn Volume.remove_all(edit self, path: Str) fails Refusal {
   @tree.remove_all(@tree.locate(path), (place, file, left) => @trails.removed(place, file, left))
 }
 
+// Forgets each file or folder that's been thrown out, which is one whose bookmarks have no file
+// left to follow. They're no longer guessed by its last name, and its vacant names stop waiting.
+// Don't sweep during a save, since a part that an editor has just removed looks the same.
+pub fn Volume.sweep(edit self) { @trails.sweep(@tree) }
+
 // The serial number of the volume that created the file, or none once it's gone.
 pub spec fn Volume.origin(self, file: FileId) -> u64? {
   claim (result is not none) == @has(file)

@@ -11,6 +11,7 @@ pub type Change =
   | exchange(Text, Text)
   | remove(Text)
   | remove_all(Text)
+  | sweep
   | take_image
   | reopen(u64)
 
@@ -129,6 +130,7 @@ fn apply(edit volume: Volume, change: Change) {
     :exchange(one, other) => volume.exchange(one, other)
     :remove(path) => volume.remove(path)
     :remove_all(path) => volume.remove_all(path)
+    :sweep => volume.sweep()
     :take_image => _ = volume.take_image()
     :reopen(serial) => volume = Volume.open(volume.take_image(), serial)
   }

@@ -57,6 +57,26 @@ pub fn Followers.has_members(self, group: Group) -> Bool {
   @rows.count_before(group.opening) < @rows.count_before(group.closing)
 }
 
+// Returns the numbers that follow these trails, and are in none of these groups.
+pub fn Followers.numbers_outside(self, trails: [Size], groups: [Group]) -> List<Size> {
+  closings = Map.of(groups, group => (group.opening, group.closing))
+  var numbers = List<Size>()
+  for trail in trails {
+    var awaited: Size? = none  // This closes the outermost of the groups that the walk is in.
+    for token in @rows.tokens(@row(trail)) {
+      if awaited is some(closing) {
+        if token == closing { awaited = none }
+      } else if @tokens[token].number is some(number) {
+        numbers.push(number)
+      } else {
+        awaited = closings.get(token)
+      }
+    }
+  }
+
+  numbers
+}
+
 // Returns a number that follows the trail and is in no group. It's only new if the row doesn't end
 // with one.
 pub fn Followers.enroll(edit self, trail: Size) -> Size {

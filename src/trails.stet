@@ -14,7 +14,7 @@
 //
 // A trail whose name is removed lends its followers to another name of the file, if there is one.
 // They go as a group too, which the trail takes back if a save comes while it waits.
-part trails_image, trails_rules
+part trails_image, trails_rules, trails_sweep
 
 import bytes { Bytes }
 import ./followers { Followers, Group, RowImage }
@@ -113,7 +113,7 @@ pub fn Trails.follow(edit self, file: FileId, kind: Kind, place: Place) -> Size 
   @followers.enroll(@start(file, kind, place))
 }
 
-// Returns the trail that a number follows, or none if the number was never issued.
+// Returns the trail that a number follows, or none if the number was never issued or is forgotten.
 pub fn Trails.get(self, number: Size) -> read Trail? { @trail(try @followers.trail_of(number)) }
 
 pub fn Trails.created(edit self, arrival: Arrival) {

@@ -5,7 +5,7 @@
 // later change takes for granted.
 part of trails
 
-// `rows` has the followers of each of `trails`.
+// `rows` has the followers of each of `trails`, and then one more row if any numbers are forgotten.
 pub type TrailsImage {
   trails: List<TrailImage>,
   rows: List<RowImage>,
@@ -27,7 +27,9 @@ pub fn Trails.image(self) -> TrailsImage {
     slots.push(slot)
   }
 
-  (rows, renumbering) = @followers.image(slots)
+  var (rows, renumbering) = @followers.image(slots)
+  forgotten = @followers.forgotten()
+  if not forgotten.is_empty() { rows.push(forgotten) }
   for edit saved in trails {
     saved.trail.loan = saved.trail.loan.map(group => renumbering.of(group))
   }
@@ -41,8 +43,9 @@ pub fn Trails.image(self) -> TrailsImage {
 
 // Returns none if the image disagrees with itself or with the tree.
 pub fn Trails.open(take image: TrailsImage, tree: Tree) -> Trails? {
+  forgotten = if image.rows.size > image.trails.size { try image.rows.pop() } else { [] }
   if image.rows.size != image.trails.size or not image.is_in_step(tree) { return none }
-  followers = try Followers.open(image.rows, image.groups())
+  followers = try Followers.open(image.rows, image.groups(), forgotten)
   var slots = List<Trail?>(), named = Map<Spot, Size>(), waiting = Map<Spot, Size>()
   for slot, saved in take image.trails {
     invariant slots.size == slot and every held in slots { held is not none }
@@ -59,8 +62,12 @@ pub fn Trails.open(take image: TrailsImage, tree: Tree) -> Trails? {
 }
 
 fn TrailsImage.groups(self) -> List<Group> {
-  var groups = @trails.filter_map(saved => saved.trail.loan)
-  for _, stays in @parked { groups.append(stays.filter_map(stay => stay.group)) }
+  @trails.filter_map(saved => saved.trail.loan) + groups_of(@parked)
+}
+
+fn groups_of(parked: Map<Spot, List<Stay>>) -> List<Group> {
+  var groups = List<Group>()
+  for _, stays in parked { groups.append(stays.filter_map(stay => stay.group)) }
 
   groups
 }

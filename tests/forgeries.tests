@@ -3,7 +3,7 @@ import bookmarks { Bookmark, FileId, Volume }
 import crc
 import random { Rng }
 import ./helpers { answer, library, reopen }
-import ./model { Change, Pair }
+import ./model { Pair, make }
 
 fn sealed(body: [u8]) -> List<u8> { concat([body, crc.crc32c(0, body).le_bytes()]) }
 
@@ -91,17 +91,5 @@ test "a forged image is refused, or gives a sound volume that can be used and ke
     for mark in marks { _ = answer(volume, mark) }
     reopen(edit volume)
     expect_names_agree(volume)
-  }
-}
-
-fn make(edit volume: Volume, change: Change) {
-  match change {
-    :create_file(path) => volume.create_file(path, "")
-    :create_folder(path) => volume.create_folder(path)
-    :link(existing, path) => volume.link(existing, path)
-    :rename(source, target) => volume.rename(source, target)
-    :exchange(one, other) => volume.exchange(one, other)
-    :remove(path) => volume.remove(path)
-    :remove_all(path) => volume.remove_all(path)
   }
 }

@@ -262,3 +262,16 @@ test "an image in the first format opens with its backup, its vacant name and it
   expect answer(volume, mark) == "original /Archive/flute.ly"
   expect answer(volume, linked) == "original /Archive/flute.ly, newer /link"
 }
+
+test "a volume that's opened from the first format can be swept" {
+  var first = Volume.new(1)
+  mark = start(edit first)
+  var volume = Volume.open(try codec.from_hex(first_format.join("")), 3)
+  volume.rename(flute, "/last.ly")
+  for path in ["/x.bak", "/last.ly"] { volume.remove(path) }
+  volume.create_file("/last.ly", "horn")
+  expect answer(volume, mark) == "last_name /last.ly"
+  volume.sweep()
+  reopen(edit volume)
+  expect answer(volume, mark) == "missing"
+}

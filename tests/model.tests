@@ -12,6 +12,19 @@ pub type Change =
   | remove(Text)
   | remove_all(Text)
 
+// Makes a change on a volume alone.
+pub fn make(edit volume: Volume, change: Change) {
+  match change {
+    :create_file(path) => volume.create_file(path, "")
+    :create_folder(path) => volume.create_folder(path)
+    :link(existing, path) => volume.link(existing, path)
+    :rename(source, target) => volume.rename(source, target)
+    :exchange(one, other) => volume.exchange(one, other)
+    :remove(path) => volume.remove(path)
+    :remove_all(path) => volume.remove_all(path)
+  }
+}
+
 pub data Model { names: Map<Text, Int> = Map(), kinds: List<Kind> = [] }
 
 pub fn Model.paths(self, file: Int) -> List<Text> {

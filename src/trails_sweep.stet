@@ -1,0 +1,36 @@
+// Forgets the bookmarks that have no file left to follow.
+//
+// This goes number by number, and not trail by trail. A trail whose file is gone may also have a
+// group that a parked file would take back, and it has to go on as before for those followers.
+part of trails
+
+pub fn Trails.sweep(edit self, tree: Tree) {
+  thrown_out = @thrown_out(tree)
+  if thrown_out.is_empty() { return }
+  for number in thrown_out { @followers.forget(number) }
+  @end_unfollowed_trails()
+}
+
+// The numbers whose trail's file is gone, and that no parked file could take back.
+fn Trails.thrown_out(self, tree: Tree) -> List<Size> {
+  var ended = List<Size>()
+  for slot, held in @slots {
+    if held is some(trail) and not tree.has(trail.file) { ended.push(slot) }
+  }
+
+  @followers.numbers_outside(ended, groups_of(@parked))
+}
+
+// The loans go first, since even an empty one keeps the trail that it's on in use.
+fn Trails.end_unfollowed_trails(edit self) {
+  for slot in 0..@slots.size {
+    if @slots[slot]?.loan is some(group) and not @followers.has_members(group) {
+      @drop_waits(slot, 0)
+      @end_loan(slot)
+    }
+  }
+
+  for slot in 0..@slots.size {
+    if @slots[slot] is some(trail) and trail.loan is none { @prune(slot) }
+  }
+}
