@@ -8,7 +8,12 @@ pub fn Trails.sweep(edit self, tree: Tree) {
   thrown_out = @thrown_out(tree)
   if thrown_out.is_empty() { return }
   for number in thrown_out { @followers.forget(number) }
+
+  // A returning backup can leave other files with empty groups, trails and stays. Nothing says
+  // whose bookmarks those had, so they all go.
+  @end_empty_groups()
   @end_unfollowed_trails()
+  @parked.retain((spot, stays) => @named.has(spot) or stays.any(stay => stay.group is not none))
 }
 
 // The numbers whose trail's file is gone, and that no parked file could take back.
@@ -19,6 +24,17 @@ fn Trails.thrown_out(self, tree: Tree) -> List<Size> {
   }
 
   @followers.numbers_outside(ended, groups_of(@parked))
+}
+
+fn Trails.end_empty_groups(edit self) {
+  for _, edit stays in @parked {
+    for edit stay in stays {
+      if stay.group is some(group) and not @followers.has_members(group) {
+        _ = @followers.dissolve(group)
+        stay.group = none
+      }
+    }
+  }
 }
 
 // The loans go first, since even an empty one keeps the trail that it's on in use.

@@ -196,3 +196,25 @@ test "a forgotten bookmark still finds an original that a save left under anothe
   story.save(flute)
   expect story.answer(mark) == "original /Parts/flute.pdf"
 }
+
+test "nothing is kept for the files that a forgotten part's bookmark once followed" {
+  var volume = Volume.new(1), plain = Volume.new(1)
+  make_on_both(edit volume, edit plain, :create_file("/flute.pdf"))
+  _ = volume.bookmark("/flute.pdf")
+
+  // Each of these loses the bookmark when the first backup comes back, and is left on the volume.
+  later_versions: List<Change> = [
+    :create_file("/flute.pdf"),
+    :rename("/flute.pdf", "/2.bak"),
+    :create_file("/flute.pdf"),
+    :link("/flute.pdf", "/link.pdf"),
+    :remove("/flute.pdf"),
+  ]
+
+  make_on_both(edit volume, edit plain, :rename("/flute.pdf", "/1.bak"))
+  for change in later_versions[..each(0..=5)] { make_on_both(edit volume, edit plain, change) }
+  make_on_both(edit volume, edit plain, :rename("/1.bak", "/restored.pdf"))
+  make_on_both(edit volume, edit plain, :remove("/restored.pdf"))
+  volume.sweep()
+  expect volume.take_image().size <= plain.take_image().size + 8
+}
