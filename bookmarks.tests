@@ -104,3 +104,100 @@ test "a volume that's often reopened answers like one that's never closed" (seed
     for at, mark in kept_marks { expect volume.resolve(marks[at]) == kept.resolve(mark) }
   }
 }
+
+// Finds out which files each bookmark has left to follow, without looking at the trails. On a copy
+// of the volume, each file in turn is given an ordinary name and saved.
+fn followed_paths(edit volume: Volume, marks: [Bookmark]) -> List<List<Text>> {
+  var followed = List.filled(marks.size, List<Text>())
+  stored = volume.take_image()
+  for path in few_paths {
+    if volume.lookup(path) is none { continue }
+    var trial = Volume.open(stored, volume.serial + 1)
+    trial.rename(path, "/part")
+    saved = trial.create_file("/part.tmp", "")
+    trial.rename("/part.tmp", "/part")
+    for at, mark in marks {
+      offered = match trial.resolve(mark) {
+        :original(found) => found.newer?.file
+        :guess(guess) => guess.file
+        :missing => none
+      }
+
+      if offered == saved { followed[at].push(path) }
+    }
+  }
+
+  followed
+}
+
+fn expect_forgotten(volume: Volume, mark: Bookmark) {
+  answer = volume.resolve(mark)
+  in_old_folder = "{volume.paths(mark.folder)[0]}/{bookmark.old_place(mark).name}"
+  if volume.has(mark.file) {
+    expect answer is :original(found) and found.newer is none
+  } else if volume.lookup(in_old_folder) is some(file) {
+    expect answer is :guess(guess) and guess.file == file and guess.clue == :old_folder
+  } else if volume.lookup(mark.path) is some(file) {
+    expect answer is :guess(guess) and guess.file == file and guess.clue == :old_path
+  } else {
+    expect answer is :missing
+  }
+}
+
+test "a sweep forgets just the bookmarks with no file left to follow, and for good" (seed: u64) {
+  var volume = Volume.new(1), marks = List<Bookmark>(), rng = random.new(seed)
+  var forgotten = Set<Int>()
+  for folder in ["/in", "/.bin"] { volume.create_folder(folder) }
+  for _ in 0..300 {
+    change_at_random(edit volume, edit marks, edit rng) catch _ {}
+    if rng.chance(0.03) { volume = Volume.open(volume.take_image(), volume.serial + 1) }
+    if rng.chance(0.05) {
+      followed = followed_paths(edit volume, marks)
+      answers = marks.map(mark => volume.resolve(mark))
+      volume.sweep()
+      expect followed_paths(edit volume, marks) == followed
+      for at, mark in marks {
+        expect (volume.trails.get(mark.trail) is none) == followed[at].is_empty()
+        if followed[at].is_empty() {
+          forgotten.add(at)
+        } else {
+          expect volume.resolve(mark) == answers[at]
+        }
+      }
+
+      swept = volume.trails.image()
+      volume.sweep()
+      expect volume.trails.image() == swept
+    }
+
+    expect_in_step(volume.trails, volume.tree)
+    for at in forgotten { expect_forgotten(volume, marks[at]) }
+  }
+}
+
+test "once every part is thrown out and swept, only 8 bytes a bookmark are left" (seed: u64) {
+  var volume = Volume.new(1), marks = List<Bookmark>(), rng = random.new(seed)
+  for folder in ["/in", "/.bin"] { volume.create_folder(folder) }
+  for _ in 0..5 {
+    for _ in 0..80 {
+      change_at_random(edit volume, edit marks, edit rng) catch _ {}
+      if rng.chance(0.03) { volume.sweep() }
+    }
+
+    // Any file that no bookmark would follow is left where it is.
+    while rng.choice(followed_paths(edit volume, marks).flat_map(paths => paths)) is some(path) {
+      volume.remove(path)
+    }
+
+    volume.sweep()
+    var plain = Volume {
+      serial: volume.serial,
+      lineage: volume.lineage,
+      tree: volume.tree,
+      trails: Trails.new(),
+    }
+
+    expect footprint(volume.trails) == 0
+    expect volume.take_image().size <= plain.take_image().size + 8 * marks.size
+  }
+}

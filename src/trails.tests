@@ -124,7 +124,7 @@ test "an image of trails that no volume could have is refused" {
   (trails, tree) = halfway()
   var image = trails.image()
   backup = image.trails[0].trail.spot
-  match each(0..15) {
+  match each(0..17) {
     0 => _ = image.rows.pop()
     1 => image.rows[1].push(2)
     2 => image.trails[1].trail.loan = none
@@ -142,6 +142,8 @@ test "an image of trails that no volume could have is refused" {
       image.rows[2].append([none, none])
       image.parked[backup][0].group = group_at(4, 5)
     }
+    14 => image.rows.push([each(none, Size.of(1), Size.of(3))])
+    15 => image.rows.append([[2], [3]])
     else => image.parked[backup][0].group = image.trails[1].trail.loan
   }
 

@@ -80,11 +80,14 @@ test "a forged image is refused, or gives a sound volume that can be used and ke
     if pair.model.names.has(path) { marks.push(pair.volume.bookmark(path)) }
   }
 
+  is_swept = each(false, true)
+  if is_swept { pair.volume.sweep() }
   body = body_of(edit pair.volume)
   for _ in 0..60 {
     var volume = Volume.open(forged(body, edit rng), 100) catch _ { continue }
     expect_names_agree(volume)
-    for _ in 0..40 {
+    for step in 0..40 {
+      if is_swept and step % 10 == 0 { volume.sweep() }
       make(edit volume, pair.model.random_change(edit rng)) catch _ {}
     }
 
