@@ -4,9 +4,10 @@ import bookmarks { Bookmark, FileId, Volume }
 
 fn main() {
   for works in [10, 10_000] { large_library(works) }
-  parked_scans(200_000)
+  for is_swept in [false, true] { parked_scans(200_000, is_swept) }
   kept_backups(200_000)
   many_names(200_000)
+  thrown_out_links(200_000)
   deep_folders(200_000)
   for count in [1, 5_000] { many_openings(count) }
 }
@@ -84,10 +85,13 @@ fn large_library(works: Int) {
 
   volume.remove_all("/Library")
   timed("resolve a lost part", count, step => check(volume.resolve(marks[step]) is :missing))
+  timed_sweep(edit volume)
+  timed_reopening(edit volume)
+  for mark in marks { check(volume.resolve(mark) is :missing) }
 }
 
 // Each scan looks like a save of the one before, until they're filed.
-fn parked_scans(count: Int) {
+fn parked_scans(count: Int, is_swept: Bool) {
   Console.print("{count.with_commas()} scans that all had one name")
   var volume = Volume.new(4), marks = List<Bookmark>()
   for folder in ["/~Sorting", "/Parts"] { volume.create_folder(folder) }
@@ -103,6 +107,14 @@ fn parked_scans(count: Int) {
   })
 
   timed_reopening(edit volume)
+
+  // The last scan is thrown out, and all of the others are on its trail.
+  if is_swept {
+    _ = volume.bookmark("/scan.pdf")
+    volume.remove("/scan.pdf")
+    timed_sweep(edit volume)
+  }
+
   timed("file a scan", count, step => {
     at = scattered(step, count)
     volume.rename("/~Sorting/{at}.pdf", "/Parts/{at}.pdf")
@@ -152,6 +164,24 @@ fn many_names(count: Int) {
   check(volume.paths(tacet) == ["/tacet.pdf"])
 }
 
+// All of the bookmarks end up on one trail, inside the loans of all of the vacant names.
+fn thrown_out_links(count: Int) {
+  Console.print("One part that's thrown out after {count.with_commas()} bookmarked names")
+  var volume = Volume.new(7), marks = List<Bookmark>()
+  volume.create_file("/0.pdf", "scan")
+  for step in 0..count {
+    marks.push(volume.bookmark("/{step}.pdf"))
+    volume.link("/{step}.pdf", "/{step + 1}.pdf")
+    volume.remove("/{step}.pdf")
+  }
+
+  volume.remove("/{count}.pdf")
+  timed_sweep(edit volume)
+  volume.create_file("/{count}.pdf", "stranger")
+  for mark in marks { check(volume.resolve(mark) is :missing) }
+  check(volume.take_image().size <= 8 * count)
+}
+
 fn deep_folders(depth: Int) {
   Console.print("One file under {depth.with_commas()} folders")
   var volume = Volume.new(3)
@@ -195,6 +225,12 @@ fn timed_reopening(edit volume: Volume) {
   report("open it", (Clock.monotonic() - taken).micros(), "µs")
   report("its size", image.size, "bytes")
   volume = opened
+}
+
+fn timed_sweep(edit volume: Volume) {
+  start = Clock.monotonic()
+  volume.sweep()
+  report("sweep", (Clock.monotonic() - start).micros(), "µs")
 }
 
 fn timed<E>(title: Str, count: Int, run: fn(Int) fails E) fails E {
