@@ -7,7 +7,7 @@ import ./src/bookmark
 import ./src/identities
 import ./src/image { Image }
 import ./src/lineage { Lineage }
-import ./src/resolution
+import ./src/resolution { saved_version }
 import ./src/scratch { shift }
 import ./src/trails { Arrival, Trails }
 import ./src/tree { Place, Tree }
@@ -249,7 +249,19 @@ pub fn Volume.remove_all(edit self, path: Str) fails Refusal {
 // Forgets each file or folder that's been thrown out, which is one whose bookmarks have no file
 // left to follow. They're no longer guessed by its last name, and its vacant names stop waiting.
 // Don't sweep during a save, since a part that an editor has just removed looks the same.
-pub fn Volume.sweep(edit self) { @trails.sweep(@tree) }
+pub fn Volume.sweep(edit self) {
+  // No file, name, id or contents changes.
+  claim @matches(old self)
+
+  // Each bookmark is offered the same saved version as before, if any.
+  claim every mark: Bookmark {
+    if (old self).resolve(mark) returns before {
+      if @resolve(mark) returns after { saved_version(after) == saved_version(before) }
+    }
+  }
+
+  @trails.sweep(@tree)
+}
 
 // The serial number of the volume that created the file, or none once it's gone.
 pub spec fn Volume.origin(self, file: FileId) -> u64? {

@@ -22,6 +22,12 @@ pub type Followers {
   roots: List<Size?> = [],
 }
   claim every pub method { @is_sound() }
+  // A forgotten bookmark never comes to follow some other part.
+  claim every pub method {
+    every number, token in old @numbers {
+      number < @numbers.size and if token is none { @numbers[number] is none }
+    }
+  }
 
 // The numbers that followed one trail at one time. It lasts until it's dissolved or withdrawn.
 pub type Group { opening: Size, closing: Size }
@@ -59,6 +65,9 @@ pub fn Followers.has_members(self, group: Group) -> Bool {
 
 // Returns the numbers that follow these trails, and are in none of these groups.
 pub fn Followers.numbers_outside(self, trails: [Size], groups: [Group]) -> List<Size> {
+  proved require @is_sound()
+  claim every number in result { @followed(number) is some(trail) and trails.has(trail) }
+
   closings = Map.of(groups, group => (group.opening, group.closing))
   var numbers = List<Size>()
   for trail in trails {
@@ -179,6 +188,8 @@ fn Followers.set_row(edit self, trail: Size, row: Size?) {
 }
 
 fn Followers.add_token(edit self, number: Size?) -> Size {
+  proved require every token in @free { @rows.is_alone(token) }
+
   if @free.pop() is some(token) {
     @tokens[token] = Token { number }
     @rows.reuse(token, is_counted: number is not none)

@@ -26,6 +26,15 @@ Clue is Shown {
   fn text(self) -> Text { @explanation }
 }
 
+// The file that an answer offers as swapped in, whether or not the original survives.
+pub spec fn saved_version(answer: Resolution) -> FileId? {
+  match answer {
+    :original(found) => found.newer?.file
+    :guess(guess) if guess.clue == :swapped_in => guess.file
+    else => none
+  }
+}
+
 pub fn resolve(bookmark: Bookmark, lineage: Lineage, tree: Tree, trails: Trails) -> Resolution {
   is_here = tree.origin(bookmark.file) == bookmark.origin
 

@@ -79,6 +79,8 @@ pub fn Rows.last(self, root: Size) -> Size {
 
 // Returns a row's tokens, in order.
 pub fn Rows.tokens(self, row: Size?) -> List<Size> {
+  claim every token in result { row is some(top) and @root_of(token) == @root_of(top) }
+
   var tokens = List<Size>(), above = List<Size>(), next = row
   loop {
     while next is some(token) {

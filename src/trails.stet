@@ -146,6 +146,8 @@ fn Trails.lend(edit self, slot: Size, file: FileId, place: Place) {
 
 // Once a trail waits no more, the followers that it lent stay where they are, and it ends.
 fn Trails.end_loan(edit self, slot: Size) {
+  claim @follows_as(old self)
+
   if not @trail(slot).waits.is_empty() { return }
   group = @trail(slot).loan.take() else return
   @prune(slot)
@@ -327,6 +329,8 @@ fn Trails.start(edit self, file: FileId, kind: Kind, place: Place) -> Size {
 
 // Ends a trail if it has lost all of its followers.
 fn Trails.prune(edit self, slot: Size) {
+  claim @follows_as(old self)
+
   if @followers.uses(slot) { return }
   @discard(slot)
 }
@@ -370,6 +374,8 @@ fn Trails.end_wait(edit self, arrival: Arrival, is_save: fn(Wait) -> Bool) -> ig
 
 // Ends a trail's waits, apart from its first few.
 fn Trails.drop_waits(edit self, slot: Size, spared: Size) {
+  claim @follows_as(old self)
+
   while @trail(slot).waits.size > spared {
     @waiting.swap_remove(@trail(slot).waits[@trail(slot).waits.size - 1].spot)
     _ = @trail(slot).waits.pop()

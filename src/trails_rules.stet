@@ -29,3 +29,13 @@ spec fn Trails.is_named(self, slot: Size) -> Bool {
 spec fn Trails.is_lifted(self, slot: Size) -> Bool {
   @held(slot) is not none and not @is_named(slot)
 }
+
+// The latest version of a number's file, which may be gone.
+pub spec fn Trails.file_of(self, number: Size) -> FileId? {
+  slot = @followers.followed(number) else return none
+  @held(slot)?.file
+}
+
+spec fn Trails.follows_as(self, before: Trails) -> Bool {
+  every number: Size { @file_of(number) == before.file_of(number) }
+}

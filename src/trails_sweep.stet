@@ -5,6 +5,13 @@
 part of trails
 
 pub fn Trails.sweep(edit self, tree: Tree) {
+  // A number goes on following the same file, or else that was gone and it now follows none.
+  claim every number: Size {
+    was = (old self).file_of(number)
+    @file_of(number) == was
+      or (@file_of(number) is none and was is some(file) and not tree.has(file))
+  }
+
   thrown_out = @thrown_out(tree)
   if thrown_out.is_empty() { return }
   for number in thrown_out { @followers.forget(number) }
@@ -18,6 +25,8 @@ pub fn Trails.sweep(edit self, tree: Tree) {
 
 // The numbers whose trail's file is gone, and that no parked file could take back.
 fn Trails.thrown_out(self, tree: Tree) -> List<Size> {
+  claim every number in result { @file_of(number) is some(file) and not tree.has(file) }
+
   var ended = List<Size>()
   for slot, held in @slots {
     if held is some(trail) and not tree.has(trail.file) { ended.push(slot) }
@@ -27,6 +36,8 @@ fn Trails.thrown_out(self, tree: Tree) -> List<Size> {
 }
 
 fn Trails.end_empty_groups(edit self) {
+  claim @follows_as(old self)
+
   for _, edit stays in @parked {
     for edit stay in stays {
       if stay.group is some(group) and not @followers.has_members(group) {
@@ -39,7 +50,11 @@ fn Trails.end_empty_groups(edit self) {
 
 // The loans go first, since even an empty one keeps the trail that it's on in use.
 fn Trails.end_unfollowed_trails(edit self) {
+  claim @follows_as(old self)
+
   for slot in 0..@slots.size {
+    invariant @follows_as(old self)
+
     if @slots[slot]?.loan is some(group) and not @followers.has_members(group) {
       @drop_waits(slot, 0)
       @end_loan(slot)
@@ -47,6 +62,8 @@ fn Trails.end_unfollowed_trails(edit self) {
   }
 
   for slot in 0..@slots.size {
+    invariant @follows_as(old self)
+
     if @slots[slot] is some(trail) and trail.loan is none { @prune(slot) }
   }
 }
