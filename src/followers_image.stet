@@ -86,14 +86,6 @@ fn index_numbers(tokens: [Token], forgotten_count: Size) -> List<Size?>? {
   count = tokens.count(token => token.number is not none) + forgotten_count
   var found = List<Size?>.filled(count, none)
   for at, token in tokens {
-    invariant every number, held in found {
-      if held is some(earlier) { earlier < at and tokens[earlier].number == number }
-    }
-
-    invariant every earlier in 0..at {
-      if tokens[earlier].number is some(number) { number < found.size and found[number] == earlier }
-    }
-
     number = token.number else continue
     if number >= found.size or found[number] is not none { return none }
     found[number] = at

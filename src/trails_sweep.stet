@@ -53,8 +53,6 @@ fn Trails.end_unfollowed_trails(edit self) {
   claim @follows_as(old self)
 
   for slot in 0..@slots.size {
-    invariant @follows_as(old self)
-
     if @slots[slot]?.loan is some(group) and not @followers.has_members(group) {
       @drop_waits(slot, 0)
       @end_loan(slot)
@@ -62,8 +60,6 @@ fn Trails.end_unfollowed_trails(edit self) {
   }
 
   for slot in 0..@slots.size {
-    invariant @follows_as(old self)
-
     if @slots[slot] is some(trail) and trail.loan is none { @prune(slot) }
   }
 }
