@@ -7,6 +7,9 @@
 - Is a part thrown out if its saved version is removed, and the original is left under another hard
   link? It's taken to be, since its bookmarks stopped following that file at the save, and nothing
   in a volume or an image ties the two. They still find the original, by rule 2.
+- Should a sweep drop the last name, waits or set-aside record of a file that's still bookmarked, if
+  those began while a forgotten bookmark followed it? They're kept, and counted as the cost of that
+  file's own bookmarks, though rule 17 could be read to cover them. Rule 5 relies on them.
 
 ## Rules that must always hold
 1. A bookmark never mistakes a reused record number for my file.

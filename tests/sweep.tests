@@ -218,3 +218,14 @@ test "nothing is kept for the files that a forgotten part's bookmark once follow
   volume.sweep()
   expect volume.take_image().size <= plain.take_image().size + 8
 }
+
+test "a part that's still bookmarked keeps a clue that was recorded for a forgotten one" {
+  var (story, mark) = start()
+  story.play([:link(flute, "/Parts/flute.pdf"), :remove(flute)])
+  kept = story.bookmark("/Parts/flute.pdf")
+  story.save(flute)
+  story.play([:remove(flute)])
+  story.sweep()
+  story.play([:remove("/Parts/flute.pdf"), :create_file(flute)])
+  expect story.answer(mark) == "old_folder {flute}" and story.answer(kept) == "last_name {flute}"
+}
