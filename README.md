@@ -78,6 +78,32 @@ the path that it gives, before anyone saves the part. Check a guess before you d
 An image can't know which numbers its other openings took, and two volumes with one number can
 mistake each other's files. So draw each number at random, and don't just add one to the last.
 
+## Sweeping
+A volume remembers each bookmarked part that you remove, at about 100 bytes in every image, until
+you call `volume.sweep()`. That forgets each file or folder whose bookmarks have no file left to
+follow. It changes no file or name, and a second sweep straight after it changes nothing.
+
+A forgotten part's bookmarks can still be read and resolved, and are still guessed by `:old_folder`
+and `:old_path`. They get no more guesses by `:last_name`, and a file that takes one of the part's
+vacant names isn't its save. A part isn't forgotten while its bookmarks follow a saved version or
+another hard link, or would follow a set-aside file if that came back. So empty the trash and remove
+backups first.
+
+- **Don't sweep during a save.** A part that an editor has just removed in order to save it can't be
+  told from one that you threw out, so the saved version isn't followed. If that happens, bookmark
+  it again.
+- **An original that a save left under another hard link doesn't keep a part from being forgotten,**
+  since the bookmarks went on to the saved version. They still find that original, but follow no
+  more saves. Bookmark it again if you mean to keep it.
+
+Each forgotten bookmark leaves at most 8 bytes in later images, so that its number is never given to
+another part. 50,000 of them leave 150 KB. A file that's still bookmarked keeps all of its clues,
+even those that were recorded while a forgotten bookmark followed it.
+
+In memory, each forgotten bookmark still costs about 8 bytes, for good. The rest of its room is kept
+for later bookmarks, so it doesn't add up over the seasons. To give that room back, take an image
+and open it.
+
 ## Calls
 | On a `Volume` | What it does |
 |-|-|
@@ -89,6 +115,7 @@ mistake each other's files. So draw each number at random, and don't just add on
 | `create_file(path, contents)`, `create_folder(path)`, `link(existing, path)` | Add a file, a folder or a hard link |
 | `rename(source, target)`, `exchange(one, other)` | Move a name, replacing what's at the target, or trade two names |
 | `remove(path)`, `remove_all(path)` | Remove a name or an empty folder, or everything under a name |
+| `sweep()` | Forgets the parts that were thrown out. It can't be refused |
 | `take_image()` | Returns the volume as bytes, which `Volume.open(bytes, serial)` opens |
 
 Paths start with `/`. A call that can't be done fails with a `Refusal`, such as `:not_found`. A bare
@@ -103,7 +130,7 @@ version. Once the original is gone, the answer is a `:guess`, by the first clue 
 | Clue | The file |
 |-|-|
 | `:swapped_in` | Took the original's place in a replacement save, or a series of them, wherever it has moved since |
-| `:last_name` | Has the name that the part had last, or the one before its last move |
+| `:last_name` | Has the name that the part had last, or the one before its last move, unless it's been swept away |
 | `:old_folder` | Has the bookmarked name in the bookmarked folder, wherever that folder is now |
 | `:old_path` | Has the bookmarked path. This is the only clue for a bookmark that the volume doesn't know |
 
@@ -163,17 +190,17 @@ Some stories can't be told from others that make the same calls. tests/limits.te
 ## Speed
 With a million bookmarked parts, a reverse lookup takes about a microsecond, resolving under half
 of one, and a save one to three. test/scale.stet measures these. A bookmarked name costs the volume
-some memory for good, and a save costs none once its backup is gone. Bookmarking the name again
-costs no more, unless a backup was set aside since the last bookmark and is still there. That costs
-about 65 bytes, since the backup could come back for the older bookmarks alone. If one set-aside
-file is bookmarked anew in many scratch folders, and loses its name to another file in each, its
-moves take time in proportion to their number.
+some memory until it's swept away, and a save costs none once its backup is gone. Bookmarking the
+name again costs no more, unless a backup was set aside since the last bookmark and is still there.
+That costs about 65 bytes, since the backup could come back for the older bookmarks alone. If one
+set-aside file is bookmarked anew in many scratch folders, and loses its name to another file in
+each, its moves take time in proportion to their number.
 
 When a bookmark's name is removed and it goes on to another hard link, the vacant name waits for a
 save. That costs a few hundred bytes until the name is used again, and a new bookmark of the file
 costs those 65. Resolving takes time that's logarithmic in the number of such names.
 
-test/scale.stet also measures images:
+A sweep that forgets a million parts takes about 0.8 s. test/scale.stet also measures images:
 
 | The volume | Taking an image | Opening it | Its size |
 |-|-|-|-|
@@ -188,8 +215,8 @@ uses it. A stored bookmark is usually 9 bytes longer, and at most 16, if its fil
 an image has been taken of its volume.
 
 ## What's proved
-These hold after any series of changes, images and openings, for every call that returns. They rely
-on each volume having its own serial number, which is only checked against its ancestors'.
+These hold after any series of changes, sweeps, images and openings, for every call that returns.
+They rely on each volume having its own serial number, which is only checked against its ancestors'.
 - Once a bookmarked file is gone, no other file is ever called the original, whatever changes are
   made and whoever gets its record number.
 - While the file exists, the answer is `:original` with that file's id. Any other file is offered
@@ -203,6 +230,8 @@ on each volume having its own serial number, which is only checked against its a
 - Only `rename`, `remove` and `remove_all` can destroy a file. `rename` can only destroy the one at
   its target, and `remove` the one that it names.
 - A refused change leaves the volume as it was.
+- A sweep changes no file, name, id or contents. Straight after it, each bookmark is offered the
+  same file as `:swapped_in` or `newer` that it was before, if any.
 - If a volume's image opens, it has the same file at each path, with the same id and contents. The
   id of a file that was gone is never given out again.
 - When a volume and an opening of it are worked on apart, a bookmark is the original on both exactly
@@ -226,6 +255,9 @@ on each volume having its own serial number, which is only checked against its a
 - A volume's own image opens, unless the serial number is used, and reopening changes no guess,
   `newer` or choice of path. Random stories compare a volume that's often reopened with one that
   stays open, and check the answers to unknown bookmarks on old images and on copies.
+- A sweep forgets just the bookmarks that have no file left to follow, for good, and leaves the
+  others' answers as they were. A second one changes nothing. Random stories find out what each
+  bookmark would follow by saving every file on a copy, and measure the image after a last sweep.
 - A finished save costs no lasting memory, and leaves only counters in an image. The other sizes
   above are tested or measured too.
 - A bookmark or an image that has a byte changed, is cut short or is lengthened is refused. The
@@ -233,9 +265,9 @@ on each volume having its own serial number, which is only checked against its a
 - What a forged image says about saves and bookmarks can't make opening or a later call panic, and
   its counts can't claim memory that its size doesn't justify. The time that opening takes relies on
   Stet's hash tables, and names that were chosen to collide in those haven't been tried.
-- Only taking and opening an image scan the volume. test/no_scan.sh counts the work of every other
-  call, without a clock, on a small volume and on one that's 256 times as large, has been reopened
-  256 times as often, and has a part whose history is 256 times as long.
+- Only a sweep, and taking or opening an image, scan the volume. test/no_scan.sh counts the work of
+  every other call, without a clock, on a small volume and on one that's 256 times as large, has
+  been reopened 256 times as often, and has a part whose history is 256 times as long.
   test/scale.stet times a million files, 200,000 parked scans that had one name, 200,000 backups of
   one part, 200,000 names for one file, and folders nested 200,000 deep.
 
