@@ -215,8 +215,10 @@ uses it. A stored bookmark is usually 9 bytes longer, and at most 16, if its fil
 an image has been taken of its volume.
 
 ## What's proved
-These hold after any series of changes, sweeps, images and openings, for every call that returns.
-They rely on each volume having its own serial number, which is only checked against its ancestors'.
+These hold after any series of changes, sweeps, images and openings, if you give each volume and
+each opening its own serial number. They don't say that a bookmark follows a save, which is only
+tested. Nor do they rule out a panic, except where they say so. The volume checks its own
+bookkeeping as it runs, and would panic if that were wrong.
 - Once a bookmarked file is gone, no other file is ever called the original, whatever changes are
   made and whoever gets its record number.
 - While the file exists, the answer is `:original` with that file's id. Any other file is offered
@@ -226,14 +228,15 @@ They rely on each volume having its own serial number, which is only checked aga
   bookmarked kind has the bookmarked path.
 - Reverse lookup returns exactly the paths at which `lookup` finds the file, without extra slashes,
   sorted and each once. A file exists just as long as it has a path.
-- Each folder entry and its file's link lead to each other, and no folder is inside itself.
+- Each name in a folder belongs to a file that exists, and no folder is inside itself.
 - Only `rename`, `remove` and `remove_all` can destroy a file. `rename` can only destroy the one at
   its target, and `remove` the one that it names.
 - A refused change leaves the volume as it was.
 - A sweep changes no file, name, id or contents. Straight after it, each bookmark is offered the
-  same file as `:swapped_in` or `newer` that it was before, if any.
-- If a volume's image opens, it has the same file at each path, with the same id and contents. The
-  id of a file that was gone is never given out again.
+  same saved version as before, if it had one. That's its `:swapped_in` guess or its `newer`.
+- If a volume's image opens, it has the same file at each path, with the same id and contents. It
+  never gives out the id of a file that was gone when the image was taken. It can give out the id of
+  one that was created later, so keep bookmarks between runs, and not bare ids.
 - When a volume and an opening of it are worked on apart, a bookmark is the original on both exactly
   if both inherited its file and still have it.
 - No image is opened unless its CRC-32C matches. Any bytes that do open give a volume whose names
@@ -243,8 +246,9 @@ They rely on each volume having its own serial number, which is only checked aga
   can make the reader panic.
 
 ## What's only tested
-- A valid change is accepted, and gives the names that it should. Random changes are compared with a
-  plain table of paths. This includes which files `remove_all` destroys.
+- A valid change is accepted, and leaves the names and contents that it should. Random changes are
+  compared with a plain table of paths. This includes which files `remove_all` destroys, and that a
+  file outlives a removed name if it has another.
 - Which file is guessed or called `newer`, and by which clue. Random seasons overlap moves with
   fifteen ways of saving, in plain and hidden libraries, and save, trash and restore parked parts.
   Random stories compare each rename to a vacant name with creating a file there.
@@ -255,9 +259,10 @@ They rely on each volume having its own serial number, which is only checked aga
 - A volume's own image opens, unless the serial number is used, and reopening changes no guess,
   `newer` or choice of path. Random stories compare a volume that's often reopened with one that
   stays open, and check the answers to unknown bookmarks on old images and on copies.
-- A sweep forgets just the bookmarks that have no file left to follow, for good, and leaves the
-  others' answers as they were. A second one changes nothing. Random stories find out what each
-  bookmark would follow by saving every file on a copy, and measure the image after a last sweep.
+- A sweep forgets just the bookmarks that have no file left to follow, for good. Straight after it,
+  the others answer as before, though it can change whether a later move counts as a save for them.
+  A second one changes nothing. Random stories find out what each bookmark would follow by saving
+  every file on a copy, and measure the image after a last sweep.
 - A finished save costs no lasting memory, and leaves only counters in an image. The other sizes
   above are tested or measured too.
 - A bookmark or an image that has a byte changed, is cut short or is lengthened is refused. The
@@ -270,6 +275,3 @@ They rely on each volume having its own serial number, which is only checked aga
   been reopened 256 times as often, and has a part whose history is 256 times as long.
   test/scale.stet times a million files, 200,000 parked scans that had one name, 200,000 backups of
   one part, 200,000 names for one file, and folders nested 200,000 deep.
-
-The volume's own indexes and sums are checked at run time, and so is that a group of bookmarks is
-still whole when it's taken back or given up.
