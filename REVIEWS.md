@@ -38,14 +38,14 @@ README.md or NOTES.md names or implies each of these. Each was tried, and could 
    newer. Remove the backup and rename the part, and it's missing. It's a likely name here.
 3. **A sweep loses a part that's still there, if its save wasn't recognized.** Bookmark /a, move it
    to /P/a, remove that and create it again. The guess at /P/a becomes missing after a sweep. A sweep
-   in the middle of a save that removes the part first also leaves it missing once it's moved.
+   in the middle of a save that removes the part first also loses it, once it's moved.
 4. **A sweep doesn't help if the season's folder held hard links.** Link 10,000 kept parts into
    /Season, bookmark the links, remove /Season and sweep. Over five seasons the image grew from
    0.6 MB to 7.1 MB. README.md says that a vacant name costs room until it's used again, but a name
    in a removed folder never can be.
 5. **The 8-byte bound can be passed.** Bookmark /Hire/flute.pdf, link it to /Parts/flute.pdf, remove
-   the first name and bookmark the second. Save /Hire/flute.pdf, remove it and sweep. The image is 23
-   bytes larger than without the first bookmark. This is the third open question in NOTES.md.
+   the first name and bookmark the second. Save /Hire/flute.pdf, remove it and sweep. The image is
+   23 bytes larger than without the first bookmark. This is the third open question in NOTES.md.
 6. **A thrown-out part isn't forgotten while its backup is kept,** and a later save at its name is
    offered as newer. An original that's left under another hard link *is* forgotten, so its bookmark
    is missing after that link is saved. These are the first two open questions.
