@@ -71,3 +71,86 @@ README.md's six limits, which the owner has accepted, behave as it says.
 - An image with a 4.3 GB file and a 200 KB name, and README.md's examples in another project.
 
 Names that were chosen to collide in Stet's hash tables still haven't been tried.
+
+## 2027-01-08, at 6aa2744
+A second review of the same code, which looked where the first didn't. It found four more bugs.
+
+### Bug 1: a backup that's moved over a trashed part takes its bookmark, and its own save is missed
+On a new volume with /Parts and /.Trash, and bookmarked /Parts/flute.pdf and /Parts/oboe.pdf:
+1. Rename the flute to /.Trash/part.pdf.
+2. Rename the oboe to /Parts/oboe.tmp, and then to /.Trash/part.pdf. Create /Parts/oboe.pdf.
+3. Remove /.Trash with all that's in it, and rename /Parts/oboe.pdf to /Parts/oboe1.pdf.
+
+| The bookmark | The right answer | What the program gave |
+|-|-|-|
+| Flute, after step 2 | A guess at /.Trash/part.pdf by the last name | A *swapped-in* guess there, which is the oboe |
+| Oboe, after step 2 | The original there, with /Parts/oboe.pdf as newer | That original, with nothing newer |
+| Oboe, after step 3 | A swapped-in guess at /Parts/oboe1.pdf | Missing |
+
+README.md counts step 2 as a save of the oboe, and rule 9 of NOTES.md says that it's followed.
+NOTES.md also says that a move over a backup isn't a save of it if it was set aside from a
+bookmarked name, as the flute was. All three answers are right if the oboe goes straight to the
+trash, and the oboe's are right if the flute was trashed under another name.
+
+If the oboe is restored from the trash instead of being saved, the flute's bookmark goes with it as
+swapped in, and a sweep doesn't forget it. With /last.bak in place of the trash and both parts
+created again, neither save is followed, and both are missing once /last.bak is gone and they move.
+
+### Bug 2: a forged image takes minutes to open
+Bookmark /a, rename it to a name of 8,000,000 letters and .bak, and take an image. In that image,
+give its trail 800,000 more copies of its wait, named w0, w1 and so on, and a right checksum.
+
+`Volume.open` should accept or refuse those 41 MB in about a second, since rule 16 of NOTES.md says
+that no bytes make opening hang. It accepted them after 156 s. The time goes with the square of the
+size: 2.4 s for 5 MB, and 10 s for 10 MB. A long name alone (12 MB) took 3 ms, and a million waits
+alone (22 MB) took 0.2 s. No names were chosen to collide, so README.md's warning doesn't cover it.
+
+### Bug 3: a part loses the name that it had before its last move
+On a new volume with /Parts, and bookmarked /flute.pdf and /oboe.pdf:
+1. Rename the oboe to /Parts/oboe.pdf.
+2. Rename the flute to /previous, and create /flute.pdf.
+3. Rename the oboe to /previous, and create /Parts/oboe.pdf. Remove /previous.
+
+The oboe should be a guess at /Parts/oboe.pdf by the last name. README.md promises that for an
+editor that gives its backup an ordinary name, once the backup is gone. It was missing. The answer
+is right if the flute isn't bookmarked.
+
+A save loses that name too. Bookmark /a, rename it to /b and then to /c, and rename a new /x.tmp
+over it. Remove /c and create /b. It's missing, though without the save it's a guess at /b.
+
+### Bug 4: the order of an exchange's arguments changes a later answer
+On a new volume with /.library and /.Trash, and a bookmarked /.library/a:
+1. Rename the part to /a.bak, create /.library/a, and rename /a.bak to /.Trash/a.
+2. Undo that save by `exchange("/.library/a", "/.Trash/a")`.
+3. Redo it: rename /.library/a to /.library/a.bak, and /.Trash/a to /.library/a.
+
+The answer should be the original at /.library/a.bak, with /.library/a as newer, since that came
+from a scratch name and had no bookmark left. It had nothing newer. The answer is right if step 2's
+arguments are swapped, which makes the same change to the volume.
+
+### More gaps for the owner to decide
+1. **A parked part is lost if its new version is renamed over it from an ordinary name.** Rename a
+   bookmarked /1.pdf to /1.tmp, rename a new /sedX41k over it, as `sed -i` does, and rename that to
+   /2.pdf. It's missing. So is /~Sorting/flute.pdf, once it's replaced by /rescan.pdf and filed.
+   NOTES.md makes this exception, but README.md says that a rename over a file is a save.
+2. **Bookmarking an old backup can make a part's saves be missed.** Bookmark /flute.pdf and an older
+   /.backups/flute.pdf. Rename the first over the second, and create /flute.pdf. The flute's answer
+   is the backup, with nothing newer. It's right if the old backup wasn't bookmarked.
+3. **Calls in a chosen order can make saves and resolving slow.** Bookmark 50,000 files, rename each
+   over /part in falling order of `splitmix.mix` of its number, and resolve them all. That took
+   38 s, against 0.04 s in their own order. It wouldn't happen by accident.
+
+### What else was tried, and was right
+- Fifteen ways to save a part, or to set it aside and restore it, after 24,000 random histories.
+  Each matched a plain rename over it. With scratch names that the history had already used, the
+  short differences that were read were gap 2, or cases that README.md or NOTES.md describes.
+- Four ways to trade two parts' names by way of temporary ones, after 80,000 random histories. The
+  differences that were read were exchanges of two names of one file, which change nothing.
+- 40,000 stories with extra slashes, and 20,000 with folders in place of files. No answer changed.
+  With each exchange's arguments swapped, 20 of 40,000 did, which led to bug 4.
+- 4,000 stories among sixteen scratch folders. Reopening changed no answer.
+- 20,000 stories on this version and on the last one before sweeps, with the same answers and the
+  same bytes in their images.
+- 4.4 million forged bookmarks with right checksums were read and resolved, and none panicked.
+
+Names that were chosen to collide in Stet's hash tables weren't tried here either.
