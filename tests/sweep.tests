@@ -1,50 +1,16 @@
 import bookmarks { Bookmark, Volume }
-import ./helpers { answer, reopen }
+import ./helpers { answer }
 import ./model { Change, make }
+import ./stories { Story }
 
 const flute = "/Hire/flute.pdf"
 
-// Each story is played twice, and once with the volume reopened after each step.
-data Story { volume: Volume = Volume.new(1), is_reopened: Bool }
-
 // Two folders, and the bookmark of a flute in one of them.
 fn start() -> (Story, Bookmark) {
-  var story = Story { is_reopened: each(false, true) }
-  story.play([:create_folder("/Hire"), :create_folder("/Parts")])
+  var story = Story.new(["/Hire", "/Parts"])
   mark = story.add_part(flute)
   (story, mark)
 }
-
-fn Story.end_step(edit self) {
-  if @is_reopened { reopen(edit @volume) }
-}
-
-fn Story.play(edit self, changes: [Change]) {
-  for change in changes {
-    make(edit @volume, change)
-    @end_step()
-  }
-}
-
-fn Story.bookmark(edit self, path: Str) -> Bookmark {
-  stored = @volume.bookmark(path).to_bytes()
-  @end_step()
-  Bookmark.from_bytes(stored)
-}
-
-fn Story.add_part(edit self, path: Str) -> Bookmark {
-  @play([:create_file(path)])
-  @bookmark(path)
-}
-
-fn Story.save(edit self, path: Str) { @play([:create_file("/x.tmp"), :rename("/x.tmp", path)]) }
-
-fn Story.sweep(edit self) {
-  @volume.sweep()
-  @end_step()
-}
-
-fn Story.answer(self, mark: Bookmark) -> Text { answer(@volume, mark) }
 
 test "a forgotten part isn't guessed by its last name" {
   var (story, mark) = start()
@@ -151,10 +117,10 @@ test "a forgotten bookmark doesn't follow a part that's bookmarked later" {
 }
 
 // A sweep that forgets nothing does nothing, so this gives it a part to forget.
-fn Story.sweep_another_part(edit self) {
-  _ = @add_part("/tuba.pdf")
-  @play([:remove("/tuba.pdf")])
-  @sweep()
+fn sweep_another_part(edit story: Story) {
+  _ = story.add_part("/tuba.pdf")
+  story.play([:remove("/tuba.pdf")])
+  story.sweep()
 }
 
 test "a vacant name goes on waiting while its part has a backup or another hard link" {
@@ -165,7 +131,7 @@ test "a vacant name goes on waiting while its part has a backup or another hard 
     story.play([:link(flute, "/flute.bak"), :remove(flute)])
   }
 
-  story.sweep_another_part()
+  sweep_another_part(edit story)
   story.save(flute)
   expect story.answer(mark) == "original /flute.bak, newer {flute}"
 }
