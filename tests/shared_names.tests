@@ -1,5 +1,6 @@
 // Parts that are set aside under the same name, one over another.
-import bookmarks { Bookmark }
+import bookmarks { Bookmark, FileId, Volume }
+import random { Rng }
 import ./stories { Story }
 
 const flute_path = "/Parts/flute.pdf"
@@ -46,4 +47,82 @@ test "two parts whose backups end up under one name each have their own save fol
 
   expect story.answer(flute) == "swapped_in /Parts/flute1.pdf"
   expect story.answer(oboe) == "swapped_in /Parts/oboe1.pdf"
+}
+
+// Each part keeps to its own name, which no other part ever has. That's what's written in it.
+const own_paths: List<Text> = [flute_path, oboe_path, "/.library/horn.pdf", "/.music.old/tuba.pdf"]
+
+const scratch_paths: List<Text> = [
+  trashed,
+  "/.Trash/part.tmp",
+  "/~Sorting/part.pdf",
+  "/Parts/x.tmp",
+  "/last.bak",
+  "/.last.bak",
+]
+
+// `marks` has a bookmark of every version. `awaited` has the version that each vacant name should
+// take its next file for a save of.
+data Shelves {
+  volume: Volume = Volume.new(1),
+  marks: Map<FileId, Bookmark> = Map(),
+  awaited: Map<Text, FileId> = Map(),
+}
+
+fn Shelves.saved_version(self, mark: Bookmark) -> FileId? {
+  match @volume.resolve(mark) {
+    :original(found) => found.newer?.file
+    :guess(guess) if guess.clue == :swapped_in => guess.file
+    else => none
+  }
+}
+
+fn Shelves.save_or_set_aside(edit self, path: Str, scratch: Str) {
+  if @volume.lookup(path) is some(file) {
+    @volume.rename(path, scratch)
+
+    // A move from one hidden folder to another isn't a backup, as in limits.tests.
+    if path.starts_with("/Parts") or not scratch.ends_with(".pdf") { @awaited[path] = file }
+    return
+  }
+
+  saved = @volume.create_file(path, path)
+  @marks[saved] = @volume.bookmark(path)
+  if @awaited.swap_remove(path) is some(file) { expect @saved_version(@marks[file]) == saved }
+}
+
+fn Shelves.shuffle(edit self, path: Str, scratch: Str, edit rng: Rng) {
+  file = @volume.lookup(path) else return
+  match rng.below(8) {
+    0 => @volume.remove(path)
+    1 => {
+      @volume.rename(path, @marks[file].path)
+      @awaited.swap_remove(@marks[file].path)
+    }
+    2 if @volume.lookup(scratch) is not none => @volume.exchange(path, scratch)
+    else => @volume.rename(path, scratch)
+  }
+}
+
+test "whatever scratch names parts share, each follows its own saves and no other part" (
+  seed: u64,
+) {
+  var shelves = Shelves {}, rng = random.new(seed)
+  for folder in ["/Parts", "/.library", "/.music.old", "/.Trash", "/~Sorting"] {
+    shelves.volume.create_folder(folder)
+  }
+
+  for _ in 0..150 {
+    scratch = scratch_paths[rng.below(scratch_paths.size)]
+    if rng.chance(0.4) {
+      shelves.save_or_set_aside(own_paths[rng.below(own_paths.size)], scratch)
+    } else {
+      shelves.shuffle(scratch_paths[rng.below(scratch_paths.size)], scratch, edit rng)
+    }
+
+    for _, mark in shelves.marks {
+      saved = shelves.saved_version(mark) else continue
+      expect shelves.volume.read(saved).utf8() == mark.path
+    }
+  }
 }
