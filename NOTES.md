@@ -36,6 +36,8 @@
 17. Once I've swept, a part that I threw out costs my images only a few bytes more than if I had
     never bookmarked it.
 18. Sweeping never changes my files or their names.
+19. A set-aside part's bookmark is never told that another bookmarked part was swapped in for it,
+    just because that one was set aside under the same name.
 
 Rules 5, 8 and 9 hold within the limits in README.md, which the owner has accepted. Rule 14 needs
 each opening to have its own serial number.
@@ -72,6 +74,9 @@ each opening to have its own serial number.
 - A move to a scratch name, over a backup, doesn't count as a save of that backup if the backup was
   set aside from a bookmarked name, or if the file that moves is bookmarked and its last name gains
   a sign, as in /last.bak.
+- A bookmarked file that's under a scratch name after its move is never a save of a set-aside part
+  that has or had that name. That includes a bookmarked /x.tmp that's moved to /~Sorting/flute.pdf,
+  since trashing /oboe.part makes the same calls, and an older backup of the same part.
 - A set-aside file comes back by a rename or an exchange of the name that it was set aside under.
   Making, renaming or removing its other hard links doesn't bring it back.
 - If a part's own name is a scratch name, as `.1.pdf` is, any name that shows no more signs of being

@@ -84,6 +84,8 @@ type Departure { stays: List<Stay>, kept: Size, is_return: Bool }
 
 fn Departure.was_parked(self) -> Bool { @is_return or @kept > 0 }
 
+fn Departure.ends_parked(self) -> Bool { not @stays.is_empty() }
+
 // A bookmark holds a number, and `followers` knows the index in `slots` of that number's trail.
 // `named` has the trails whose name is still there, and `waiting` has the trail that waits at each
 // vacant name. `free` has the slots that hold no trail.
@@ -172,6 +174,7 @@ pub fn Trails.renamed(edit self, tree: Tree, source: Place, arrival: Arrival, sh
   } else {
     // An editor may give any name to the new file that it writes beside a part.
     is_draft = source.folder == arrival.place.folder and not @is_bookmarked(own, departure)
+    is_parked_part = @is_parked_part(own, departure)
     if own is some(slot) { @carry(slot, arrival.place, departure, shift) }
     if replaced is some(slot) { @bury(tree, slot) }
 
@@ -179,7 +182,8 @@ pub fn Trails.renamed(edit self, tree: Tree, source: Place, arrival: Arrival, sh
       if is_draft and wait.is_for_new_file() { return true }
 
       // A part that was set aside isn't an editor's new version of another.
-      not departure.was_parked() and wait.is_saved_from(tree, source)
+      if departure.was_parked() or (is_parked_part and wait.home is not none) { return false }
+      wait.is_saved_from(tree, source)
     })
 
     is_new_file = is_draft and is_save
@@ -198,6 +202,12 @@ fn Trails.is_bookmarked(self, own: Size?, departure: Departure) -> Bool {
     or departure.stays.any(stay => stay.group is some(group) and @followers.has_members(group))
 }
 
+// Whether a move leaves a bookmarked file under a scratch name. Then it's never the save of another
+// parked part, however the two names that it moves between compare.
+fn Trails.is_parked_part(self, own: Size?, departure: Departure) -> Bool {
+  departure.ends_parked() and @is_bookmarked(own, departure)
+}
+
 // Whether a move sets its file aside over a followed backup. Backups of unrelated files can share a
 // name, so one isn't a version of the last.
 fn Trails.is_next_backup(
@@ -207,13 +217,14 @@ fn Trails.is_next_backup(
   target: Place,
   departure: Departure,
 ) -> Bool {
-  if departure.is_return { return false }
   begins_stay = departure.stays.size > departure.kept
   home = @home_at(target) else {
     // What's there was bookmarked in those folders, so only its name can make it a backup.
     return begins_stay and scratch.shift(source.name, target.name) == :aside
   }
 
+  if @is_parked_part(@named.get(spot_of(source)), departure) { return true }
+  if departure.is_return { return false }
   match home.shift(tree, source, target) {
     :aside => true
     :level => begins_stay
@@ -235,9 +246,12 @@ pub fn Trails.exchanged(edit self, tree: Tree, one: Arrival, other: Arrival, shi
   if shift == :aside { return @exchanged(tree, other, one, :back) }
   incoming = @depart(tree, one.place, other)
   var outgoing = @depart(tree, other.place, one)
-  is_save = shift == :back and not incoming.was_parked() and not outgoing.is_return
   from_one = @lift(one.place)
   from_other = @lift(other.place)
+  is_save = shift == :back
+    and not incoming.was_parked()
+    and not outgoing.is_return
+    and not (outgoing.was_parked() and @is_parked_part(from_one, incoming))
   if is_save and from_other is some(slot) {
     outgoing.stays[outgoing.kept].group = @followers.enclose(slot)
     @hand_over(slot, from_one, other)

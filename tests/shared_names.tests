@@ -49,6 +49,42 @@ test "two parts whose backups end up under one name each have their own save fol
   expect story.answer(oboe) == "swapped_in /Parts/oboe1.pdf"
 }
 
+test "a part that's trashed straight from a name with more scratch signs isn't a save either" {
+  var story = Story.new(["/Parts", "/.Trash", "/.music.old"])
+  path = each("/Parts/oboe.part", "/.music.old/oboe.pdf")
+  (flute, oboe) = (story.add_part(flute_path), story.add_part(path))
+  story.play([:rename(flute_path, trashed)])
+  if each(false, true) { story.play([:remove(trashed)]) }
+  story.play([:rename(path, trashed)])
+  expect story.answer(flute) == "last_name {trashed}" and story.answer(oboe) == "original {trashed}"
+}
+
+test "nor is one that's exchanged with the trashed part" {
+  var story = Story.new(["/Parts", "/.Trash"])
+  (flute, oboe) = (story.add_part(flute_path), story.add_part("/Parts/oboe.part"))
+  story.play([:rename(flute_path, trashed), :exchange("/Parts/oboe.part", trashed)])
+  expect story.answer(flute) == "original /Parts/oboe.part"
+  expect story.answer(oboe) == "original {trashed}"
+}
+
+test "a set-aside part is still saved by a new file beside it, or by a part that comes back" {
+  var story = Story.new(["/Parts", "/~Sorting"])
+  (parked, draft) = ("/~Sorting/flute.pdf", "/~Sorting/flute.tmp")
+  flute = story.add_part(flute_path)
+  story.play([:rename(flute_path, parked)])
+  match each("new", "bookmarked", "back") {
+    "new" => story.play([:create_file(draft)])
+    "bookmarked" => _ = story.add_part(draft)
+    else => {
+      _ = story.add_part("/~Sorting/rescan.pdf")
+      story.play([:rename("/~Sorting/rescan.pdf", draft)])
+    }
+  }
+
+  story.play([:rename(draft, parked), :rename(parked, "/flute.pdf")])
+  expect story.answer(flute) == "swapped_in /flute.pdf"
+}
+
 // Each part keeps to its own name, which no other part ever has. That's what's written in it.
 const own_paths: List<Text> = [flute_path, oboe_path, "/.library/horn.pdf", "/.music.old/tuba.pdf"]
 
