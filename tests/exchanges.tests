@@ -1,4 +1,7 @@
 // Exchanges that save a part, undo a save, or only trade two parts' names.
+import bookmarks { Volume }
+import random
+import ./helpers { answer }
 import ./stories { Story }
 
 // Exchanges two paths, once in each order.
@@ -25,4 +28,25 @@ test "two bookmarked parts that are exchanged between hidden libraries keep thei
   story.save("/.winds/1.pdf")
   expect story.answer(flute) == "original /.brass/1.pdf"
   expect story.answer(horn) == "swapped_in /.winds/1.pdf"
+}
+
+test "bookmarked parts keep their bookmarks through any exchanges among hidden libraries" (
+  seed: u64,
+) {
+  var volume = Volume.new(1), rng = random.new(seed), paths = List<Text>()
+  for top in ["/.winds", "/.brass", "/.music.old", "/~Hire", "/~Hire/.strings"] {
+    volume.create_folder(top)
+
+    // The outer folder has no parts, since the inner one would be a scratch folder for them.
+    if top != "/~Hire" { paths.extend(["{top}/1.pdf", "{top}/2.pdf"]) }
+  }
+
+  for path in paths { volume.create_file(path, "scan") }
+  marks = paths.map(path => volume.bookmark(path))
+  for _ in 0..30 {
+    volume.exchange(paths[rng.below(paths.size)], paths[rng.below(paths.size)])
+    for mark in marks {
+      expect answer(volume, mark) == "original {volume.paths(mark.file)[0]}"
+    }
+  }
 }

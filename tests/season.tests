@@ -55,12 +55,15 @@ data Part {
 // A bookmark whose own name was removed. It has to follow one of these parts, and keep to it.
 data Stray { mark: Bookmark, parts: List<Int> }
 
-// `top` is the path of the folder that holds the library, and is empty for the root. Editors
-// keep their scratch files beside each part, or else in the root. `trashed` has the folder and name
-// that each trashed part had.
+// Editors keep their scratch files beside each part, or else in the root. Some give a temporary
+// file an ordinary name in a hidden folder, and keep just the backups beside the part.
+type ScratchPlace = beside | in_root | in_hidden_folder
+
+// `top` is the path of the folder that holds the library, and is empty for the root. `trashed` has
+// the folder and name that each trashed part had.
 data Library {
   top: Text,
-  is_scratch_beside: Bool,
+  scratch_place: ScratchPlace,
   volume: Volume = Volume.new(1),
   folders: List<FileId> = [],
   parts: List<Part> = [],
@@ -69,8 +72,9 @@ data Library {
 }
 
 // A library of four parts, each in its own folder.
-fn Library.new(top: Str, is_scratch_beside: Bool = true) -> Library {
-  var library = Library { top, is_scratch_beside }
+fn Library.new(top: Str, scratch_place: ScratchPlace = :beside) -> Library {
+  var library = Library { top, scratch_place }
+  library.volume.create_folder("/.TemporaryItems")
   if not top.is_empty() { library.volume.create_folder(top) }
   for number in 0..4 {
     folder = library.volume.create_folder("{top}/folder {number}")
@@ -102,13 +106,19 @@ fn Library.begin_save(edit self, number: Int, edit rng: Rng) {
 
 fn Library.continue_save(edit self, number: Int) {
   (path, contents) = (@part_path(number), @parts[number].contents)
-  (folder, name) = if @is_scratch_beside {
-    (@path(@parts[number].folder, ""), @parts[number].name)
-  } else {
+  (folder, name) = if @scratch_place == :in_root {
     ("/", "part {number}")
+  } else {
+    (@path(@parts[number].folder, ""), @parts[number].name)
   }
 
-  (temporary, backup, hidden) = ("{folder}{name}.tmp", "{folder}{name}~", "{folder}.{name}~")
+  (backup, hidden) = ("{folder}{name}~", "{folder}.{name}~")
+  temporary = if @scratch_place == :in_hidden_folder {
+    "/.TemporaryItems/{number}.pdf"
+  } else {
+    "{folder}{name}.tmp"
+  }
+
   match @parts[number].unsaved.remove(0) {
     :write_temporary => @volume.create_file(temporary, contents)
     :write_draft => @volume.create_file(@draft_path(number), contents)
@@ -286,7 +296,7 @@ fn Library.finds(self, number: Int, mark: Bookmark) -> Bool {
 }
 
 test "bookmarks find each part's latest version while librarians and editors overlap" (seed: u64) {
-  var library = Library.new(each("", "/.library", "/.music.old"), each(true, false))
+  var library = Library.new(each("", "/.library", "/.music.old"), each(ScratchPlace.all))
   var rng = random.new(seed)
   for _ in 0..200 {
     library.act(rng.below(library.parts.size), edit rng)
@@ -298,7 +308,7 @@ test "bookmarks find each part's latest version while librarians and editors ove
 }
 
 test "however parts are renumbered, one with an ordinary name has its own bookmarks" (seed: u64) {
-  var library = Library.new(each("", "/.library", "/.music.old"), each(true, false))
+  var library = Library.new(each("", "/.library", "/.music.old"), each(ScratchPlace.all))
   var rng = random.new(seed)
   desk = each("{library.top}/~Desk", "/~Desk")
   sorting = ["{library.top}/~Sorting", desk].map(path => library.volume.create_folder(path))
@@ -326,7 +336,8 @@ test "however parts are renumbered, one with an ordinary name has its own bookma
 }
 
 test "parked parts are followed through every save, if nothing takes their old names" (seed: u64) {
-  var library = Library.new(each("", "/.library"), each(true, false)), rng = random.new(seed)
+  var library = Library.new(each("", "/.library"), each(ScratchPlace.beside, ScratchPlace.in_root))
+  var rng = random.new(seed)
   sorting = ["{library.top}/~Sorting", "/~Desk"].map(path => library.volume.create_folder(path))
   folders = library.folders + sorting
   for step in 1..200 {
