@@ -70,7 +70,8 @@ each opening to have its own serial number.
   that's renamed makes the same calls.
 - Of two paths that both show signs of being scratch names, the scratch one is that whose last name
   shows more, or else whose folders do. For a file that arrives at a part's name, the folders that
-  the part was bookmarked in don't count.
+  the part was bookmarked in don't count. If that makes each file in an exchange look like the
+  other's save, as between two hidden libraries, a bookmarked one isn't a save.
 - A move to a scratch name, over a backup, doesn't count as a save of that backup if the backup was
   set aside from a bookmarked name, or if the file that moves is bookmarked and its last name gains
   a sign, as in /last.bak.

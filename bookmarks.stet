@@ -231,7 +231,7 @@ pub fn Volume.exchange(edit self, one: Str, other: Str) fails Refusal {
   (one_file, other_file) = @tree.exchange(one_place, other_place) else return
   at_one = arrival(@tree, one_file, one_place)
   at_other = arrival(@tree, other_file, other_place)
-  @trails.exchanged(@tree, at_one, at_other, shift(one, other))
+  @trails.exchanged(@tree, at_one, at_other)
 }
 
 // Removes a name of a file, or an empty folder. A file is gone once it has no names.

@@ -84,6 +84,8 @@ type Departure { stays: List<Stay>, kept: Size, is_return: Bool }
 
 fn Departure.was_parked(self) -> Bool { @is_return or @kept > 0 }
 
+fn Departure.begins_stay(self) -> Bool { @stays.size > @kept }
+
 fn Departure.ends_parked(self) -> Bool { not @stays.is_empty() }
 
 // A bookmark holds a number, and `followers` knows the index in `slots` of that number's trail.
@@ -217,17 +219,16 @@ fn Trails.is_next_backup(
   target: Place,
   departure: Departure,
 ) -> Bool {
-  begins_stay = departure.stays.size > departure.kept
   home = @home_at(target) else {
     // What's there was bookmarked in those folders, so only its name can make it a backup.
-    return begins_stay and scratch.shift(source.name, target.name) == :aside
+    return departure.begins_stay() and scratch.shift(source.name, target.name) == :aside
   }
 
   if @is_parked_part(@named.get(spot_of(source)), departure) { return true }
   if departure.is_return { return false }
   match home.shift(tree, source, target) {
     :aside => true
-    :level => begins_stay
+    :level => departure.begins_stay()
     :back => false
   }
 }
@@ -238,30 +239,54 @@ fn Trails.bury(edit self, tree: Tree, slot: Size) {
   if tree.has(file) and tree.first_place(file) is some(other) { @lend(slot, file, other) }
 }
 
-// Two files have traded names, and `shift` is that of the file that's now at `other`. Between
-// ordinary names, each trail goes with its file. With a temporary name, it's a save, unless the
-// file that had that name was parked there.
-// allow(may-not-terminate): it calls itself once, and not with :aside.
-pub fn Trails.exchanged(edit self, tree: Tree, one: Arrival, other: Arrival, shift: Shift) {
-  if shift == :aside { return @exchanged(tree, other, one, :back) }
-  incoming = @depart(tree, one.place, other)
-  var outgoing = @depart(tree, other.place, one)
-  from_one = @lift(one.place)
-  from_other = @lift(other.place)
-  is_save = shift == :back
-    and not incoming.was_parked()
-    and not outgoing.is_return
-    and not (outgoing.was_parked() and @is_parked_part(from_one, incoming))
-  if is_save and from_other is some(slot) {
-    outgoing.stays[outgoing.kept].group = @followers.enclose(slot)
-    @hand_over(slot, from_one, other)
+// One of the two moves in an exchange. `own` is the file's lifted trail, and `is_aside` says
+// whether that's going to a scratch name, leaving out the folders that the file first came from.
+type Move { arrival: Arrival, departure: Departure, own: Size?, is_aside: Bool }
+
+// Two files have traded names. Each trail goes with its file, unless one file is the other's save.
+pub fn Trails.exchanged(edit self, tree: Tree, one: Arrival, other: Arrival) {
+  (to_other, to_one) = (@depart(tree, one.place, other), @depart(tree, other.place, one))
+  var incoming = @begin_move(tree, one.place, other, to_other)
+  var outgoing = @begin_move(tree, other.place, one, to_one)
+  if @is_save(outgoing, incoming) { swap(edit incoming, edit outgoing) }
+  if @is_save(incoming, outgoing) and outgoing.own is some(slot) {
+    outgoing.departure.stays[outgoing.departure.kept].group = @followers.enclose(slot)
+    @hand_over(slot, incoming.own, incoming.arrival)
   } else {
-    if from_one is some(slot) { @carry(slot, other.place, incoming, :level) }
-    if from_other is some(slot) { @carry(slot, one.place, outgoing, :level) }
+    if incoming.own is some(slot) {
+      @carry(slot, incoming.arrival.place, incoming.departure, :level)
+    }
+
+    if outgoing.own is some(slot) {
+      @carry(slot, outgoing.arrival.place, outgoing.departure, :level)
+    }
   }
 
-  @park(other.place, incoming.stays)
-  @park(one.place, outgoing.stays)
+  @park(incoming.arrival.place, take incoming.departure.stays)
+  @park(outgoing.arrival.place, take outgoing.departure.stays)
+}
+
+fn Trails.begin_move(
+  edit self,
+  tree: Tree,
+  source: Place,
+  arrival: Arrival,
+  take departure: Departure,
+) -> Move {
+  from arrival
+
+  is_aside =
+    departure.begins_stay() and departure.stays[0].home.shift(tree, source, arrival.place) == :aside
+  Move { arrival, departure, own: @lift(source), is_aside }
+}
+
+// Whether an exchange puts an editor's new version in the outgoing file's place.
+fn Trails.is_save(self, incoming: Move, outgoing: Move) -> Bool {
+  if not outgoing.is_aside or incoming.departure.was_parked() { return false }
+
+  // Parts in two hidden libraries each seem to be set aside for the other.
+  is_part = @is_parked_part(incoming.own, incoming.departure)
+  not (is_part and (incoming.is_aside or outgoing.departure.was_parked()))
 }
 
 // Takes the stays off a name that its file is leaving. The move ends those for which the new name

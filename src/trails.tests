@@ -79,7 +79,7 @@ test "a save by way of a backup leaves nothing behind once the backup is gone or
   for version in 1..1000 {
     backup = Place { folder: root, name: if ending == "replaced" { "part~" } else { "{version}~" } }
     if ending == "exchanged" {
-      trails.exchanged(tree, at(part, version + 1), at(backup, version), :aside)
+      trails.exchanged(tree, at(part, version + 1), at(backup, version))
     } else {
       trails.renamed(tree, part, at(backup, version), :aside)
       trails.created(at(part, version + 1))
