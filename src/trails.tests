@@ -161,3 +161,21 @@ test "an image whose waits are out of order is refused" {
   image.trails[0].trail.waits.reverse()
   expect Trails.open(image, tree) is none
 }
+
+// Gives the first trail that's named and waits, and the first that isn't named, this many more
+// waits. The named one's file gets as many more stays.
+pub fn add_waits_and_stays(edit image: TrailsImage, count: Int) {
+  for is_named in [true, false] {
+    edit saved = image.trails.first_where(saved => {
+      saved.is_named == is_named and not saved.trail.waits.is_empty()
+    }) else panic("there's a trail of each sort")
+
+    (spot, stay) = (saved.trail.waits[0].spot, saved.trail.waits[0].stay)
+    home = Home.of(Tree.new(1), part)
+    for number in 0..count {
+      name = "{is_named} {number}"
+      saved.trail.waits.push(Wait { spot: Spot { folder: spot.folder, name }, stay, home })
+      if is_named { image.parked[saved.trail.spot].push(Stay { home }) }
+    }
+  }
+}
