@@ -31,8 +31,8 @@
 14. Whichever image I open, however old and however often, a bookmark never calls another file the
     original, and always finds its own file if that's there.
 15. A damaged image is refused, and is never opened as some other library.
-16. No bytes make opening crash, hang, take memory out of proportion to their size, or give a volume
-    whose names and reverse lookup disagree.
+16. No bytes make opening crash, take time or memory out of proportion to their size, or give a
+    volume whose names and reverse lookup disagree.
 17. Once I've swept, a part that I threw out costs my images only a few bytes more than if I had
     never bookmarked it.
 18. Sweeping never changes my files or their names.

@@ -94,13 +94,15 @@ fn Wait.is_in_step(self, tree: Tree) -> Bool {
 // A named trail has its file at its name, and waits only where that file's unsaved stays began, in
 // their order. So a save finds its stay, and a move back isn't taken for the file's own save.
 fn TrailsImage.may_be_named(self, trail: Trail, tree: Tree) -> Bool {
+  // This is looked up once, since a forged trail can have both a long name and many waits.
+  stays = @parked.get(trail.spot)
   tree.occupant(trail.place()) == trail.file
     and tree.kind(trail.file) == trail.kind
     and trail.loan is none
     and trail.waits.filter_map(wait => wait.stay).is_sorted()
     and trail.waits.all(wait => {
       wait.stay is some(at)
-        and @parked.get(trail.spot)?.get(at) is some(stay)
+        and stays?.get(at) is some(stay)
         and stay.group is none
         and stay.home.includes(wait.spot.place())
     })
