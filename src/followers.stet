@@ -4,6 +4,10 @@
 // Each trail has a row of tokens. A token is a number, or one of the two brackets around a group.
 // A group starts as a whole row, so groups nest and never overlap. A row is stored as a treap, so
 // each call takes logarithmic time, however many numbers move and however deeply groups are nested.
+//
+// When two trails join, the followers of one can stay apart as guests. That's a group too, but it's
+// kept here. It's never empty or inside another, so it stays on its trail and never keeps it in
+// use.
 part followers_image
 
 import bytes { Bytes }
@@ -14,12 +18,14 @@ type Token { number: Size?, trail: Size = 0 }
 
 // `numbers` has each number's token, and `roots` has the root of each trail's row. The rows count
 // only numbers. A forgotten number has no token, but keeps its place so that it's not issued again.
+// `guests` has the group of each trail that has any.
 pub type Followers {
   rows: Rows = Rows.new(),
   tokens: List<Token> = [],
   free: List<Size> = [],
   numbers: List<Size?> = [],
   roots: List<Size?> = [],
+  guests: Map<Size, Group> = Map(),
 }
   claim every pub method { @is_sound() }
   // A forgotten bookmark never comes to follow some other part.
@@ -61,6 +67,13 @@ pub fn Followers.is_followed(self, trail: Size) -> Bool { @rows.count(@row(trail
 // A group is empty if all of its members have been withdrawn with groups that were inside it.
 pub fn Followers.has_members(self, group: Group) -> Bool {
   @rows.count_before(group.opening) < @rows.count_before(group.closing)
+}
+
+pub fn Followers.is_guest(self, number: Size) -> Bool {
+  if @guests.is_empty() { return false }
+  token = @token_of(number) else return false
+  Group { opening, closing } = @guests.get(@trail_at(token)) else return false
+  @rows.count_before(opening) <= @rows.count_before(token) < @rows.count_before(closing)
 }
 
 // Returns the numbers that follow these trails, and are in none of these groups.
@@ -120,9 +133,10 @@ pub fn Followers.forget(edit self, forgotten: Size) {
   @set_row(trail, @rows.concat(before, after))
   @tokens[token].number = none
   @free.push(token)
+  @end_empty_guests(trail)
 }
 
-// Moves all of one trail's followers to another.
+// Moves all of one trail's followers to another, where none of them is a guest.
 pub fn Followers.merge(edit self, source: Size, target: Size) {
   require source != target
   proved require @is_sound()
@@ -131,15 +145,54 @@ pub fn Followers.merge(edit self, source: Size, target: Size) {
     @followed(number) == if was == source { target } else { was }
   }
 
+  @end_guests(source)
   @set_row(target, @rows.concat(@row(source), @row(target)))
   @set_row(source, none)
 }
 
-// Makes a group of the trail's present followers, who go on following it.
+// Merges two trails, and makes guests of all who followed the target.
+pub fn Followers.join(edit self, source: Size, target: Size) {
+  require source != target
+  proved require @is_sound()
+  claim every number: Size {
+    was = (old self).followed(number)
+    @followed(number) == if was == source { target } else { was }
+  }
+
+  if @is_followed(target) {
+    group = @enclose(target)
+    @guests[target] = group
+  }
+
+  // The guests go first, so that `enroll` can still find a number at the end.
+  @end_guests(source)
+  @set_row(target, @rows.concat(@row(target), @row(source)))
+  @set_row(source, none)
+}
+
+// A trail's guests, if it has any, become followers like the rest.
+pub fn Followers.end_guests(edit self, trail: Size) {
+  proved require @is_sound()
+  claim every number: Size { @followed(number) == (old self).followed(number) }
+
+  if @guests.is_empty() { return }
+  _ = @dissolve(@guests.swap_remove(trail) else return)
+}
+
+fn Followers.end_empty_guests(edit self, trail: Size) {
+  proved require @is_sound()
+  claim @is_sound() and @numbers == old @numbers
+  claim every number: Size { @followed(number) == (old self).followed(number) }
+
+  if @guests.get(trail) is some(group) and not @has_members(group) { @end_guests(trail) }
+}
+
+// Makes a group of the trail's present followers, who go on following it, but not as guests.
 pub fn Followers.enclose(edit self, trail: Size) -> Group {
   proved require @is_sound()
   claim every number: Size { @followed(number) == (old self).followed(number) }
 
+  @end_guests(trail)
   (opening, closing) = (@add_token(none), @add_token(none))
   @set_row(trail, @rows.concat(@rows.concat(opening, @row(trail)), closing))
   Group { opening, closing }
@@ -168,6 +221,7 @@ pub fn Followers.withdraw(edit self, group: Group, target: Size) -> Size {
   (before, members, after) = @cut(group)
   @set_row(trail, @rows.concat(before, after))
   @set_row(target, @rows.concat(members, @row(target)))
+  @end_empty_guests(trail)
   trail
 }
 

@@ -15,7 +15,7 @@ data PlainGroup { id: Int, group: Group, trail: Size, members: List<Size>, inner
 
 test "followers agree with a plain list of each number's trail" (seed: u64) {
   var followers = Followers.new(), rng = random.new(seed)
-  var trails = List<Size?>(), groups = List<PlainGroup>()
+  var trails = List<Size?>(), groups = List<PlainGroup>(), guests = Set<Int>()
   is_reopened = each(false, true)
   for id in 0..200 {
     if is_reopened and id % 7 == 0 {
@@ -26,14 +26,23 @@ test "followers agree with a plain list of each number's trail" (seed: u64) {
     }
 
     (trail, other) = (Size(rng.below(4)), Size(rng.below(4)))
-    match rng.below(9) {
+    match rng.below(11) {
       0 | 1 => {
         number = followers.enroll(trail)
         if number == trails.size { trails.push(trail) }
         expect trails[number] == trail and not groups.any(plain => plain.members.has(number))
       }
-      2 if trail != other => {
-        followers.merge(trail, other)
+      2 | 9 if trail != other => {
+        guests.retain(number => trails[number] != trail)
+        if rng.chance(0.5) {
+          followers.merge(trail, other)
+        } else {
+          followers.join(trail, other)
+          for number, at in trails {
+            if at == other { guests.add(number) }
+          }
+        }
+
         for edit at in trails {
           if at == trail { at = other }
         }
@@ -48,6 +57,7 @@ test "followers agree with a plain list of each number's trail" (seed: u64) {
           if at == trail { members.push(number) }
         }
 
+        guests.retain(number => trails[number] != trail)
         inner = groups.filter(plain => plain.trail == trail).map(plain => plain.id)
         groups.push(PlainGroup { id, group: followers.enclose(trail), trail, members, inner })
       }
@@ -59,6 +69,7 @@ test "followers agree with a plain list of each number's trail" (seed: u64) {
         ended = groups.remove(rng.below(groups.size))
         expect followers.withdraw(ended.group, other) == ended.trail
         for number in ended.members { trails[number] = other }
+        guests.retain(number => not ended.members.has(Size(number)))
         for edit plain in groups {
           if ended.inner.has(plain.id) {
             plain.trail = other
@@ -72,11 +83,19 @@ test "followers agree with a plain list of each number's trail" (seed: u64) {
         number = rng.below(trails.size)
         if trails[number].take() is not none { followers.forget(number) }
         for edit plain in groups { plain.members.retain(member => member != number) }
+        guests.swap_remove(number)
+      }
+      10 => {
+        followers.end_guests(trail)
+        guests.retain(number => trails[number] != trail)
       }
       else => {}
     }
 
-    for number, at in trails { expect followers.trail_of(number) == at }
+    for number, at in trails {
+      expect followers.trail_of(number) == at and followers.is_guest(number) == guests.has(number)
+    }
+
     expect followers.trail_of(trails.size) is none
     expect followers.uses(trail) == (trails.has(trail) or groups.any(plain => plain.trail == trail))
     expect followers.is_followed(trail) == trails.has(trail)
@@ -84,7 +103,8 @@ test "followers agree with a plain list of each number's trail" (seed: u64) {
       expect followers.has_members(plain.group) == not plain.members.is_empty()
     }
 
-    expect token_count(followers) == trails.count(at => at is not none) + 2 * groups.size
+    pairs = groups.size + Set.of(guests.filter_map(number => trails[number])).size
+    expect token_count(followers) == trails.count(at => at is not none) + 2 * pairs
   }
 }
 
@@ -133,6 +153,13 @@ test "an image's groups have to pair up its brackets, and nest within one row" {
   expect not opens([row], [(0, 4)]) and not opens([row], [(0, 2), (1, 3)])
   expect not opens([row], [(0, 4), (1, 3), (Size(each(0..6)), Size(each(0..6)))])
   expect not opens([[none], [none]], [(0, 1)])
+}
+
+test "a row can have one pair of brackets for guests, if it has some and is in no group" {
+  expect opens([[none, 0, none, 1], [none, none, 2, none, none]], [(5, 7)])
+  expect not opens([[none, none, 0]], []) and not opens([[none, 0], [1, none]], [])
+  expect not opens([[none, 0, none, none, 1, none]], [])
+  expect not opens([[none, none, 0, none, none]], [each((0, 4), (0, 3), (1, 4))])
 }
 
 test "no order of an image's numbers makes a long chain" {

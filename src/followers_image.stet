@@ -3,7 +3,7 @@
 // room, and no image can choose a treap's shape.
 part of followers
 
-// A row's numbers in order, with none for each bracket.
+// A row's numbers in order, with none for each bracket. A pair that no group claims has the guests.
 pub type RowImage = List<Size?>
 
 pub Group is Bytes
@@ -42,7 +42,7 @@ pub fn Followers.forgotten(self) -> RowImage {
 }
 
 // Gives each row to the trail that has its index. Returns none unless the rows and `forgotten` have
-// each number once between them, and these are exactly the rows' groups.
+// each number once between them, and these are exactly the rows' groups, apart from guests.
 pub fn Followers.open(rows: [RowImage], groups: [Group], forgotten: [Size?] = []) -> Followers? {
   claim if result is some(followers) {
     followers.is_sound() and every number: Size {
@@ -50,7 +50,7 @@ pub fn Followers.open(rows: [RowImage], groups: [Group], forgotten: [Size?] = []
     }
   }
 
-  if not are_nested(rows, groups) { return none }
+  guests = try find_guests(rows, groups)
   var followers = Followers.new()
   for trail, row in rows {
     invariant followers.is_laid_out() and followers.roots.size <= rows.size
@@ -60,6 +60,8 @@ pub fn Followers.open(rows: [RowImage], groups: [Group], forgotten: [Size?] = []
 
   followers.numbers = try index_numbers(followers.tokens, forgotten.size)
   if followers.forgotten() != forgotten { return none }
+  if not guests.all((_, group) => followers.has_members(group)) { return none }
+  followers.guests = guests
   followers
 }
 
@@ -94,28 +96,38 @@ fn index_numbers(tokens: [Token], forgotten_count: Size) -> List<Size?>? {
   found
 }
 
-// Whether each bracket is in just one group, and the groups nest within the rows.
-fn are_nested(rows: [RowImage], groups: [Group]) -> Bool {
+// Returns the brackets that are left over in each row. Returns none unless the groups nest within
+// the rows, each bracket is in at most one, and a row has at most one pair left, outside all of
+// them.
+fn find_guests(rows: [RowImage], groups: [Group]) -> Map<Size, Group>? {
   closings = Map.of(groups, group => (group.opening, group.closing))
-  var unclosed = List<Size>(), token: Size = 0, opened = 0
-  for row in rows {
+  var guests = Map<Size, Group>(), unclosed = List<Size>(), token: Size = 0, opened = 0
+  for trail, row in rows {
+    var left_over = List<Size>()
     for number in row {
       if number is none {
         if closings.get(token) is some(closing) {
           unclosed.push(closing)
           opened += 1
+        } else if unclosed.is_empty() {
+          left_over.push(token)
         } else if unclosed.pop() != token {
-          return false
+          return none
         }
       }
 
       token += 1
     }
 
-    if not unclosed.is_empty() { return false }
+    if not unclosed.is_empty() { return none }
+    match left_over {
+      [] => {}
+      [opening, closing] => guests[trail] = Group { opening, closing }
+      else => return none
+    }
   }
 
-  opened == groups.size
+  if opened == groups.size { guests } else { none }
 }
 
 // What's true partway through an opening: each token is in a trail's row, and none is free.
