@@ -53,6 +53,8 @@ each opening to have its own serial number.
   name is set aside, as in a trash folder, and then removed or overwritten by another backup.
 - Removing a file and creating another under its name isn't a replacement save. The new file is
   guessed by `:last_name`, and isn't followed when it moves.
+- A bookmarked part that counts as another's save keeps the name that it left, whether it came by a
+  rename or an exchange. That's tried after its last name, and a later bookmark of it has it too.
 - A vacant name waits for its save without any time limit, since the volume has no clock. A sweep
   ends the wait for the bookmarks that it forgets, and the name goes on waiting for any others.
 - A set-aside file waits for a save at each name that it was set aside from, until it comes back or
@@ -97,5 +99,6 @@ each opening to have its own serial number.
   volume can't tell whose bookmarks those were, so rule 17 needs this.
 - If a forgotten bookmark's original survives under several names, the answer gives the bookmarked
   name in the bookmarked folder if that leads to it.
-- An image is stored in the same bytes as before there were sweeps, until a part is forgotten.
-  Earlier versions refuse it as damaged from then on.
+- An image is stored in the same bytes as before there were sweeps, unless a part has been
+  forgotten, or a bookmarked part's last move was another's save. Earlier versions may refuse those
+  as damaged.

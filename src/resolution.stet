@@ -74,7 +74,7 @@ fn inherited_path(bookmark: Bookmark, tree: Tree) -> Text {
 fn guess_by_ids(bookmark: Bookmark, tree: Tree, trails: Trails) -> Guess? {
   if trails.get(bookmark.trail) is some(trail) {
     if successor(bookmark, tree, trail) is some(guess) { return guess }
-    for place in trail.last_places() {
+    for place in trail.last_places(trails.is_guest(bookmark.trail)) {
       if guess_at(place, :last_name, bookmark, tree) is some(guess) { return guess }
     }
   }

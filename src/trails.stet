@@ -14,6 +14,9 @@
 //
 // A trail whose name is removed lends its followers to another name of the file, if there is one.
 // They go as a group too, which the trail takes back if a save comes while it waits.
+//
+// If the saved version has a trail too, the two join. The saved part's followers are guests until
+// the next move or save, since the name that the file came from was never their part's.
 part trails_image, trails_rules, trails_sweep
 
 import bytes { Bytes }
@@ -60,7 +63,8 @@ pub type Trail {
 pub fn Trail.place(self) -> Place { @spot.place() }
 
 // Where a saved version might be if its save wasn't recognized, with the likeliest first.
-pub fn Trail.last_places(self) -> List<Place> {
+pub fn Trail.last_places(self, is_guest: Bool) -> List<Place> {
+  if is_guest { return [@place()] }
   former = @former?.place() else return [@place()]
   if @is_set_aside { [former, @place()] } else { [@place(), former] }
 }
@@ -120,6 +124,9 @@ pub fn Trails.follow(edit self, file: FileId, kind: Kind, place: Place) -> Size 
 // Returns the trail that a number follows, or none if the number was never issued or is forgotten.
 pub fn Trails.get(self, number: Size) -> read Trail? { @trail(try @followers.trail_of(number)) }
 
+// Whether a number's part was saved by the last move of the file that it follows.
+pub fn Trails.is_guest(self, number: Size) -> Bool { @followers.is_guest(number) }
+
 pub fn Trails.created(edit self, arrival: Arrival) {
   @end_wait(arrival, wait => wait.is_for_new_file())
 }
@@ -170,6 +177,7 @@ pub fn Trails.renamed(edit self, tree: Tree, source: Place, arrival: Arrival, sh
 
   own = @lift(source)
   replaced = @lift(arrival.place)
+  if own is some(slot) { @carry(slot, arrival.place, departure, shift) }
   var is_new_file = false
   if replaced is some(slot) and not is_backup {
     @hand_over(slot, own, arrival)
@@ -177,7 +185,6 @@ pub fn Trails.renamed(edit self, tree: Tree, source: Place, arrival: Arrival, sh
     // An editor may give any name to the new file that it writes beside a part.
     is_draft = source.folder == arrival.place.folder and not @is_bookmarked(own, departure)
     is_parked_part = @is_parked_part(own, departure)
-    if own is some(slot) { @carry(slot, arrival.place, departure, shift) }
     if replaced is some(slot) { @bury(tree, slot) }
 
     is_save = @end_wait(arrival, wait => {
@@ -249,15 +256,15 @@ pub fn Trails.exchanged(edit self, tree: Tree, one: Arrival, other: Arrival) {
   var incoming = @begin_move(tree, one.place, other, to_other)
   var outgoing = @begin_move(tree, other.place, one, to_one)
   if @is_save(outgoing, incoming) { swap(edit incoming, edit outgoing) }
-  if @is_save(incoming, outgoing) and outgoing.own is some(slot) {
-    outgoing.departure.stays[outgoing.departure.kept].group = @followers.enclose(slot)
-    @hand_over(slot, incoming.own, incoming.arrival)
-  } else {
-    if incoming.own is some(slot) {
-      @carry(slot, incoming.arrival.place, incoming.departure, :level)
-    }
+  if incoming.own is some(slot) {
+    @carry(slot, incoming.arrival.place, incoming.departure, :level)
+  }
 
-    if outgoing.own is some(slot) {
+  if outgoing.own is some(slot) {
+    if @is_save(incoming, outgoing) {
+      outgoing.departure.stays[outgoing.departure.kept].group = @followers.enclose(slot)
+      @hand_over(slot, incoming.own, incoming.arrival)
+    } else {
       @carry(slot, outgoing.arrival.place, outgoing.departure, :level)
     }
   }
@@ -429,6 +436,7 @@ fn Trails.carry(edit self, slot: Size, place: Place, departure: Departure, shift
   }
 
   kept = departure.kept
+  @followers.end_guests(slot)
   @drop_waits(slot, @trail(slot).waits.count(wait => wait.stay is some(stay) and stay < kept))
   edit trail = @trail(slot)
   former = replace(edit trail.spot, spot_of(place))
@@ -442,18 +450,25 @@ fn Trails.carry(edit self, slot: Size, place: Place, departure: Departure, shift
   @named.put(spot_of(place), slot)
 }
 
-// Passes a trail to the file that was swapped in, which may bring a lifted trail of its own.
+// Passes a trail to the file that was swapped in. If that has a trail of its own, which has been
+// carried to its new name, the two join.
 fn Trails.hand_over(edit self, slot: Size, own: Size?, arrival: Arrival) {
   loan = @trail(slot).loan
   @unindex(slot)
   @slots[slot] = Trail { file: arrival.file, kind: arrival.kind, spot: spot_of(arrival.place) }
   @named.put(spot_of(arrival.place), slot)
+  @followers.end_guests(slot)
+  borrower = if loan is some(group) { @followers.withdraw(group, slot) } else { slot }
   if own is some(other) {
-    @followers.merge(other, slot)
+    @trail(slot).former = @trail(other).former
+
+    // Followers that were lent to the arriving file made its move with it, so they aren't guests.
+    if other == borrower { @followers.merge(other, slot) } else { @followers.join(other, slot) }
     @discard(other)
   }
 
-  if loan is some(group) { @take_back(group, slot) }
+  if borrower != slot and borrower != own { @prune(borrower) }
+  @prune(slot)
 }
 
 fn Trails.unindex(edit self, slot: Size) {

@@ -32,6 +32,17 @@ test "a later save drops that name" {
   expect story.answer(oboe) == "missing"
 }
 
+test "a removed link's bookmark gains the name only if it followed the file that's renamed" {
+  var story = Story.new([])
+  flute = story.add_part("/flute.pdf")
+  link = each("/link.pdf", "/x.tmp")
+  story.play([:link("/flute.pdf", link), :remove("/flute.pdf")])
+  if link != "/x.tmp" { _ = story.add_part("/x.tmp") }
+  story.play([:rename("/x.tmp", "/flute.pdf"), :remove("/flute.pdf"), :create_file("/x.tmp")])
+  if link != "/x.tmp" { story.play([:remove(link)]) }
+  expect story.answer(flute) == if link == "/x.tmp" { "last_name /x.tmp" } else { "missing" }
+}
+
 // What one bookmark follows, kept apart from all of the others. A removed name is `vacant` until
 // something takes it, and `lost` if that wasn't a save.
 data Clues { mark: Bookmark, name: Text, former: Text? = none, state: State = :there }
