@@ -50,3 +50,14 @@ test "bookmarked parts keep their bookmarks through any exchanges among hidden l
     }
   }
 }
+
+test "a save that's undone by an exchange can be redone" {
+  top = each("/.library", "/.music.old")
+  var story = Story.new([top, "/.Trash"])
+  path = "{top}/a"
+  part = story.add_part(path)
+  story.play([:rename(path, "/a.bak"), :create_file(path), :rename("/a.bak", "/.Trash/a")])
+  exchange(edit story, path, "/.Trash/a")
+  story.play([:rename(path, "{path}.bak"), :rename("/.Trash/a", path)])
+  expect story.answer(part) == "original {path}.bak, newer {path}"
+}
