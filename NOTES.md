@@ -38,6 +38,7 @@
 18. Sweeping never changes my files or their names.
 19. A set-aside part's bookmark is never told that another bookmarked part was swapped in for it,
     just because that one was set aside under the same name.
+20. An exchange gives the same answers whichever way round I name its two paths.
 
 Rules 5, 8 and 9 hold within the limits in README.md, which the owner has accepted. Rule 14 needs
 each opening to have its own serial number.
@@ -48,6 +49,9 @@ each opening to have its own serial number.
 - A folder has one name, and there are no symbolic links. A file and a folder can't replace each
   other or be exchanged, and one is never offered as a guess for the other.
 - A rename or an exchange between two names of the same file changes nothing.
+- The order of an exchange's paths only matters to why it's refused, as when one is a folder.
+- A file that loses all of its bookmarks to a part that comes back by an exchange with it doesn't
+  count as set aside.
 - A bookmark follows the saves of the hard link that it was made on. If that name is removed, it
   follows one of the file's other names, unless a save then fills the first. The same goes if the
   name is set aside, as in a trash folder, and then removed or overwritten by another backup.

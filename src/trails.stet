@@ -166,7 +166,7 @@ fn Trails.end_loan(edit self, slot: Size) {
 }
 
 pub fn Trails.renamed(edit self, tree: Tree, source: Place, arrival: Arrival, shift: Shift) {
-  departure = @depart(tree, source, arrival)
+  departure = @begin_stay(tree, source, arrival.place, @end_stays(tree, source, arrival))
   is_backup = @is_next_backup(tree, source, arrival.place, departure)
 
   // If a parked file is replaced, only an editor's new version of it takes over its stays.
@@ -252,9 +252,13 @@ type Move { arrival: Arrival, departure: Departure, own: Size?, is_aside: Bool }
 
 // Two files have traded names. Each trail goes with its file, unless one file is the other's save.
 pub fn Trails.exchanged(edit self, tree: Tree, one: Arrival, other: Arrival) {
-  (to_other, to_one) = (@depart(tree, one.place, other), @depart(tree, other.place, one))
-  var incoming = @begin_move(tree, one.place, other, to_other)
-  var outgoing = @begin_move(tree, other.place, one, to_one)
+  (first, second) = if other.place.precedes(one.place) { (other, one) } else { (one, other) }
+
+  // Both returns come first, since one can leave the other file with no trail to set aside.
+  to_second = @end_stays(tree, first.place, second)
+  to_first = @end_stays(tree, second.place, first)
+  var incoming = @begin_move(tree, first.place, second, to_second)
+  var outgoing = @begin_move(tree, second.place, first, to_first)
   if @is_save(outgoing, incoming) { swap(edit incoming, edit outgoing) }
   if incoming.own is some(slot) {
     @carry(slot, incoming.arrival.place, incoming.departure, :level)
@@ -278,10 +282,11 @@ fn Trails.begin_move(
   tree: Tree,
   source: Place,
   arrival: Arrival,
-  take departure: Departure,
+  take ended: Departure,
 ) -> Move {
   from arrival
 
+  departure = @begin_stay(tree, source, arrival.place, ended)
   is_aside =
     departure.begins_stay() and departure.stays[0].home.shift(tree, source, arrival.place) == :aside
   Move { arrival, departure, own: @lift(source), is_aside }
@@ -296,10 +301,9 @@ fn Trails.is_save(self, incoming: Move, outgoing: Move) -> Bool {
   not (is_part and (incoming.is_aside or outgoing.departure.was_parked()))
 }
 
-// Takes the stays off a name that its file is leaving. The move ends those for which the new name
-// is an ordinary one, and otherwise may begin another. It may free any trail that it empties,
-// so it has to run before one is lifted.
-fn Trails.depart(edit self, tree: Tree, source: Place, arrival: Arrival) -> Departure {
+// Takes the stays off a name that its file is leaving, and ends those for which the new name is an
+// ordinary one. It may free any trail that it empties, so it has to run before one is lifted.
+fn Trails.end_stays(edit self, tree: Tree, source: Place, arrival: Arrival) -> Departure {
   var stays = take_at(edit @parked, source) else []
   if stays.find_where(stay => stay.home.is_ordinary(tree, arrival.place)) is some(first) {
     for stay in stays.split_off(first) {
@@ -311,19 +315,28 @@ fn Trails.depart(edit self, tree: Tree, source: Place, arrival: Arrival) -> Depa
     return Departure { stays, kept: first, is_return: true }
   }
 
+  Departure { kept: stays.size, stays, is_return: false }
+}
+
+// Adds a stay if the move takes a followed file to a scratch name, and isn't a return.
+fn Trails.begin_stay(
+  self,
+  tree: Tree,
+  source: Place,
+  target: Place,
+  take departure: Departure,
+) -> Departure {
+  if departure.is_return or not @named.has(spot_of(source)) { return departure }
+
   // This doesn't go by the shift, since a move out of a hidden library can reach a scratch name
   // without gaining any marks.
-  if @named.has(spot_of(source)) {
-    home = Home.of(tree, source)
-    if not home.is_ordinary(tree, arrival.place) {
-      if stays.size > lasting_stays and stays[stays.size - 1].group is none { _ = stays.pop() }
-      kept = stays.size
-      stays.push(Stay { home })
-      return Departure { stays, kept, is_return: false }
-    }
-  }
-
-  Departure { kept: stays.size, stays, is_return: false }
+  home = Home.of(tree, source)
+  if home.is_ordinary(tree, target) { return departure }
+  var stays = take departure.stays
+  if stays.size > lasting_stays and stays[stays.size - 1].group is none { _ = stays.pop() }
+  kept = stays.size
+  stays.push(Stay { home })
+  Departure { stays, kept, is_return: false }
 }
 
 // Moves a group's members to a trail, and frees either trail if it's left with no followers.

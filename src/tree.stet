@@ -29,6 +29,11 @@ Refusal is Shown {
 // A name in a folder, which may be vacant. The root's place is the empty name in the root itself.
 pub data Place { folder: FileId, name: Str }
 
+// A fixed order, for work that mustn't depend on which of two places its caller named first.
+pub fn Place.precedes(self, other: Place) -> Bool {
+  (@name, @folder.record) < (other.name, other.folder.record)
+}
+
 // `link` is the index of the file's link that leads back to this entry.
 type Entry { file: FileId, link: u32 }
 
@@ -340,9 +345,12 @@ pub fn Tree.exchange(edit self, one: Place, other: Place) -> (FileId, FileId)? f
   spec floor = max(@rank(one.folder), @rank(other.folder))
   proof ranks_stay_ordered(self, one_file, other_file, floor)
   @ranks = proof_only(@ranks_raised(one_file, other_file, floor))
-  _ = @detach(one)
-  @attach(@detach(other), one)
-  @attach(one_file, other)
+
+  // The order of a folder's entries shows in later answers.
+  (first, second) = if other.precedes(one) { (other, one) } else { (one, other) }
+  moved = @detach(first)
+  @attach(@detach(second), first)
+  @attach(moved, second)
   (other_file, one_file)
 }
 
