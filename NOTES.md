@@ -83,7 +83,8 @@ each opening to have its own serial number.
   a sign, as in /last.bak.
 - A bookmarked file that's under a scratch name after its move is never a save of a set-aside part
   that has or had that name. That includes a bookmarked /x.tmp that's moved to /~Sorting/flute.pdf,
-  since trashing /oboe.part makes the same calls, and an older backup of the same part.
+  since trashing /oboe.part makes the same calls. It includes that part's own backup only if the
+  part has bookmarks that the backup wouldn't take back.
 - A set-aside file comes back by a rename or an exchange of the name that it was set aside under.
   Making, renaming or removing its other hard links doesn't bring it back.
 - If a part's own name is a scratch name, as `.1.pdf` is, any name that shows no more signs of being

@@ -69,6 +69,13 @@ pub fn Followers.has_members(self, group: Group) -> Bool {
   @rows.count_before(group.opening) < @rows.count_before(group.closing)
 }
 
+// Whether a group is on this trail, and has all of its followers.
+pub fn Followers.has_all(self, group: Group, trail: Size) -> Bool {
+  @trail_at(group.opening) == trail
+    and @rows.count_before(group.opening) == 0
+    and @rows.count_before(group.closing) == @rows.count(@row(trail))
+}
+
 pub fn Followers.is_guest(self, number: Size) -> Bool {
   if @guests.is_empty() { return false }
   token = @token_of(number) else return false

@@ -101,6 +101,8 @@ test "followers agree with a plain list of each number's trail" (seed: u64) {
     expect followers.is_followed(trail) == trails.has(trail)
     for plain in groups {
       expect followers.has_members(plain.group) == not plain.members.is_empty()
+      expect followers.has_all(plain.group, trail)
+        == (plain.trail == trail and plain.members.size == trails.count(at => at == trail))
     }
 
     pairs = groups.size + Set.of(guests.filter_map(number => trails[number])).size

@@ -217,6 +217,12 @@ fn Trails.is_parked_part(self, own: Size?, departure: Departure) -> Bool {
   departure.ends_parked() and @is_bookmarked(own, departure)
 }
 
+// Whether a moving file would take back every bookmark that follows this name, if it came back.
+fn Trails.is_backup_of(self, departure: Departure, place: Place) -> Bool {
+  slot = @named.get(spot_of(place)) else return false
+  departure.stays.any(stay => stay.group is some(group) and @followers.has_all(group, slot))
+}
+
 // Whether a move sets its file aside over a followed backup. Backups of unrelated files can share a
 // name, so one isn't a version of the last.
 fn Trails.is_next_backup(
@@ -231,7 +237,8 @@ fn Trails.is_next_backup(
     return departure.begins_stay() and scratch.shift(source.name, target.name) == :aside
   }
 
-  if @is_parked_part(@named.get(spot_of(source)), departure) { return true }
+  is_parked_part = @is_parked_part(@named.get(spot_of(source)), departure)
+  if is_parked_part and not @is_backup_of(departure, target) { return true }
   if departure.is_return { return false }
   match home.shift(tree, source, target) {
     :aside => true

@@ -85,6 +85,21 @@ test "a set-aside part is still saved by a new file beside it, or by a part that
   expect story.answer(flute) == "swapped_in /flute.pdf"
 }
 
+test "a set-aside part's own backup can be restored over it, unless it has newer bookmarks" {
+  var story = Story.new(["/Parts", "/~Sorting"])
+  parked = "/~Sorting/flute.pdf"
+  flute = story.add_part(flute_path)
+  story.save(flute_path)
+  story.play([:rename(flute_path, "/flute.bak"), :create_file(flute_path)])
+
+  // What took the name may be another part, which only its own bookmark can be wrong about.
+  later = if each(false, true) { story.bookmark(flute_path) } else { flute }
+  story.play([:rename(flute_path, parked), :rename("/flute.bak", parked)])
+  expect story.answer(later) == "{if later == flute { "swapped_in" } else { "last_name" }} {parked}"
+  story.play([:rename(parked, "/flute.pdf")])
+  expect story.answer(flute) == "swapped_in /flute.pdf"
+}
+
 // Each part keeps to its own name, which no other part ever has. That's what's written in it.
 const own_paths: List<Text> = [flute_path, oboe_path, "/.library/horn.pdf", "/.music.old/tuba.pdf"]
 
