@@ -474,14 +474,14 @@ fn Trails.carry(edit self, slot: Size, place: Place, departure: Departure, shift
 // carried to its new name, the two join.
 fn Trails.hand_over(edit self, slot: Size, own: Size?, arrival: Arrival) {
   loan = @trail(slot).loan
+  former = if own is some(other) { @trail(other).former } else { none }
   @unindex(slot)
-  @slots[slot] = Trail { file: arrival.file, kind: arrival.kind, spot: spot_of(arrival.place) }
-  @named.put(spot_of(arrival.place), slot)
+  Arrival { file, kind, place } = arrival
+  @slots[slot] = Trail { file, kind, spot: spot_of(place), former }
+  @named.put(spot_of(place), slot)
   @followers.end_guests(slot)
   borrower = if loan is some(group) { @followers.withdraw(group, slot) } else { slot }
   if own is some(other) {
-    @trail(slot).former = @trail(other).former
-
     // Followers that were lent to the arriving file made its move with it, so they aren't guests.
     if other == borrower { @followers.merge(other, slot) } else { @followers.join(other, slot) }
     @discard(other)
@@ -492,6 +492,8 @@ fn Trails.hand_over(edit self, slot: Size, own: Size?, arrival: Arrival) {
 }
 
 fn Trails.unindex(edit self, slot: Size) {
+  claim every spot: Spot { @waiting.get(spot) != slot and @named.get(spot) != slot }
+
   @drop_waits(slot, 0)
   spot = @trail(slot).spot
   if @named.get(spot) == slot { @named.swap_remove(spot) }

@@ -335,6 +335,7 @@ pub fn Tree.rename(edit self, source: Place, target: Place) -> FileId? fails Ref
 // or none if both already led to the same file.
 pub fn Tree.exchange(edit self, one: Place, other: Place) -> (FileId, FileId)? fails Refusal {
   proved require @is_place(one), @is_place(other)
+  claim @spares_all_but(none, old self)
 
   one_file = @movable_occupant(one)
   other_file = @movable_occupant(other)
