@@ -20,7 +20,7 @@ fn swollen(count: Int) -> List<u8> {
   _ = volume.bookmark(part)
   volume.rename(part, "/{long}.bak")
 
-  // It has many links, and there are many loans, nested groups and forgotten numbers.
+  // It has many links, and there are many loans, nested groups, guests and forgotten numbers.
   volume.link("/{long}.bak", "/link")
   volume.create_file("/scan", "")
   for number in 0..count {
@@ -30,8 +30,12 @@ fn swollen(count: Int) -> List<u8> {
     _ = volume.bookmark("/scan")
     volume.rename("/scan", "/{number}.bak")
     volume.create_file("/scan", "")
-    volume.create_file("/{number}.hired", "")
-    _ = volume.bookmark("/{number}.hired")
+    for name in ["{number}.hired", "{number}.pdf", "rescan"] {
+      volume.create_file("/{name}", "")
+      _ = volume.bookmark("/{name}")
+    }
+
+    volume.rename("/rescan", "/{number}.pdf")
   }
 
   for number in 0..count { volume.remove("/{number}.hired") }

@@ -6,6 +6,7 @@ fn main() {
   for works in [10, 10_000] { large_library(works) }
   for is_swept in [false, true] { parked_scans(200_000, is_swept) }
   kept_backups(200_000)
+  joined_parts(200_000)
   many_names(200_000)
   thrown_out_links(200_000)
   deep_folders(200_000)
@@ -76,6 +77,12 @@ fn large_library(works: Int) {
     volume.rename(moved[step], "/scan.bak")
     volume.rename(drafts[step], moved[step])
     volume.remove("/scan.bak")
+  })
+
+  timed("save by exchange", count, step => {
+    volume.create_file("/scan.tmp", "rescan")
+    volume.exchange("/scan.tmp", moved[step])
+    volume.remove("/scan.tmp")
   })
 
   timed_reopening(edit volume)
@@ -151,6 +158,25 @@ fn kept_backups(count: Int) {
   timed_reopening(edit volume)
   timed("renumber", count, step => volume.rename("/{step}.ly", "/{step + 1}.ly"))
   check(volume.resolve(mark) is :original(found) and found.newer?.path == "/{count}.ly")
+}
+
+// Each part is renamed over the one before, whose bookmarks all become guests.
+fn joined_parts(count: Int) {
+  Console.print("{count.with_commas()} bookmarked parts that are renamed over each other")
+  var volume = Volume.new(8), marks = List<Bookmark>()
+  for step in 0..count {
+    volume.create_file("/{step}.pdf", "scan")
+    marks.push(volume.bookmark("/{step}.pdf"))
+    volume.rename("/{step}.pdf", "/{step}.ly")
+  }
+
+  timed("rename", count, step => volume.rename("/{step}.ly", "/previous"))
+  timed_reopening(edit volume)
+  volume.remove("/previous")
+  for step in 0..count { volume.create_file("/{step}.ly", "saved") }
+  timed("resolve a lost part", count, step => {
+    check((volume.resolve(marks[step]) is :missing) == (step < count - 1))
+  })
 }
 
 fn many_names(count: Int) {

@@ -103,3 +103,75 @@ test "a part isn't followed into a folder that's swapped in for its own" {
   volume.rename("/Parts", "/Winds")
   expect answer(volume, mark) == "missing"
 }
+
+test "numbered backups leave the bookmark on an old version" {
+  var volume = library()
+  mark = volume.bookmark("/Parts/flute.pdf")
+  for _ in 0..2 {
+    volume.rename("/Parts/flute.pdf", "/Parts/flute.pdf.1")
+    volume.create_file("/Parts/flute.pdf", "saved")
+  }
+
+  expect answer(volume, mark) == "swapped_in /Parts/flute.pdf.1"
+}
+
+test "a part whose own name is a scratch name misses saves" {
+  var volume = library()
+  extension = each("part", "part.pdf")
+  (path, moved) = ("/oboe.{extension}", "/oboe1.{extension}")
+  volume.create_file(path, "scan")
+  mark = volume.bookmark(path)
+  if each("removed", "backed up") == "removed" {
+    volume.create_file("/oboe.tmp", "saved")
+    volume.remove(path)
+    volume.rename("/oboe.tmp", path)
+  } else {
+    volume.rename(path, "{path}.bak")
+    volume.create_file(path, "saved")
+    volume.remove("{path}.bak")
+  }
+
+  volume.rename(path, moved)
+  expect answer(volume, mark) == if extension == "part" { "missing" } else { "swapped_in {moved}" }
+}
+
+test "a parked part is lost if its new version is renamed over it from an ordinary name" {
+  var volume = library()
+  mark = volume.bookmark("/Parts/flute.pdf")
+  volume.rename("/Parts/flute.pdf", "/1.tmp")
+  volume.create_file("/sedX41k", "saved")
+  volume.rename("/sedX41k", "/1.tmp")
+  volume.rename("/1.tmp", "/2.pdf")
+  expect answer(volume, mark) == "missing"
+}
+
+test "a file that's followed in a scratch folder but never was set aside takes a backup for a save" {
+  var volume = library()
+  volume.create_folder("/.backups")
+  (flute, oboe) = (volume.bookmark("/Parts/flute.pdf"), volume.bookmark("/Parts/oboe.pdf"))
+  var other = oboe
+  if each("bookmarked there", "saved there") == "bookmarked there" {
+    volume.create_file("/.backups/1.pdf", "old backup")
+    other = volume.bookmark("/.backups/1.pdf")
+  } else {
+    volume.rename("/Parts/oboe.pdf", "/.backups/1.pdf")
+    volume.rename("/.backups/1.pdf", "/.backups/1.bak")
+    volume.create_file("/.backups/1.pdf", "saved")
+    volume.remove("/.backups/1.bak")
+  }
+
+  volume.rename("/Parts/flute.pdf", "/.backups/1.pdf")
+  volume.create_file("/Parts/flute.pdf", "saved")
+  expect answer(volume, flute) == "original /.backups/1.pdf"
+  expect answer(volume, other) == "swapped_in /.backups/1.pdf"
+}
+
+test "an unbookmarked part from another hidden library is taken for a save by exchange" {
+  var volume = library()
+  volume.rename("/Parts", "/.winds")
+  volume.create_folder("/.brass")
+  volume.create_file("/.brass/horn.pdf", "horn")
+  mark = volume.bookmark("/.winds/flute.pdf")
+  volume.exchange("/.winds/flute.pdf", "/.brass/horn.pdf")
+  expect answer(volume, mark) == "original /.brass/horn.pdf, newer /.winds/flute.pdf"
+}
