@@ -1,15 +1,11 @@
 # Notes
 
 ## Open questions
-- Is a removed part thrown out while a backup that was set aside from it is still there? It's taken
-  not to be, since its bookmarks would follow that file if it came back. The same calls could be a
-  renumbering, so forgetting it would break rule 8.
-- Is a part thrown out if its saved version is removed, and the original is left under another hard
-  link? It's taken to be, since its bookmarks stopped following that file at the save, and nothing
-  in a volume or an image ties the two. They still find the original, by rule 2.
-- Should a sweep drop the last name, waits or set-aside record of a file that's still bookmarked, if
-  those began while a forgotten bookmark followed it? They're kept, and counted as the cost of that
-  file's own bookmarks, though rule 17 could be read to cover them. Rule 5 relies on them.
+- Is a set-aside part still set aside, for rule 19, once it's been saved there by a backup, a
+  removal or an exchange? It's taken not to be, since the new version counts as created there. So a
+  part that's moved over it can be its save, as in limit 8 of README.md.
+- Does rule 20 cover why an exchange is refused? It's taken not to, so that's as it was. Exchanging
+  a file and a folder fails with `:is_a_folder` one way round, and `:not_a_folder` the other.
 
 ## Rules that must always hold
 1. A bookmark never mistakes a reused record number for my file.
@@ -41,7 +37,8 @@
 20. An exchange gives the same answers whichever way round I name its two paths.
 
 Rules 5, 8 and 9 hold within the limits in README.md, which the owner has accepted. Rule 14 needs
-each opening to have its own serial number.
+each opening to have its own serial number. Rule 17 leaves out the clues of files that are still
+bookmarked, which count as the cost of their own bookmarks.
 
 ## Other rules
 - Names are compared byte for byte, so case matters. Extra slashes in a path are ignored, and a
@@ -49,7 +46,6 @@ each opening to have its own serial number.
 - A folder has one name, and there are no symbolic links. A file and a folder can't replace each
   other or be exchanged, and one is never offered as a guess for the other.
 - A rename or an exchange between two names of the same file changes nothing.
-- The order of an exchange's paths only matters to why it's refused, as when one is a folder.
 - A file that loses all of its bookmarks to a part that comes back by an exchange with it doesn't
   count as set aside.
 - A bookmark follows the saves of the hard link that it was made on. If that name is removed, it

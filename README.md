@@ -95,10 +95,16 @@ backups first.
 - **An original that a save left under another hard link doesn't keep a part from being forgotten,**
   since the bookmarks went on to the saved version. They still find that original, but follow no
   more saves. Bookmark it again if you mean to keep it.
+- **A part that's only guessed by `:last_name` is forgotten,** since its save wasn't recognized. So
+  before you sweep, check such guesses and bookmark their paths.
+- **Bookmarks of removed hard links aren't forgotten while the file has another name,** and each
+  costs room even if its folder is gone. So for a season's folder of links, bookmark the parts'
+  lasting names instead.
 
 Each forgotten bookmark leaves at most 8 bytes in later images, so that its number is never given to
 another part. 50,000 of them leave 150 KB. A file that's still bookmarked keeps all of its clues,
-even those that were recorded while a forgotten bookmark followed it.
+even those that were recorded while a forgotten bookmark followed it. Those can be some tens of
+bytes more, which you avoid by only bookmarking the hard link that you mean to keep.
 
 In memory, each forgotten bookmark still costs about 8 bytes, for good. The rest of its room is kept
 for later bookmarks, so it doesn't add up over the seasons. To give that room back, take an image
@@ -130,7 +136,7 @@ version. Once the original is gone, the answer is a `:guess`, by the first clue 
 | Clue | The file |
 |-|-|
 | `:swapped_in` | Took the original's place in a replacement save, or a series of them, wherever it has moved since |
-| `:last_name` | Has the name that the part had last, or the one before its last move, unless it's been swept away |
+| `:last_name` | Has the name that the part had last, or the one before its last move if it hasn't been saved since, unless it's been swept away |
 | `:old_folder` | Has the bookmarked name in the bookmarked folder, wherever that folder is now |
 | `:old_path` | Has the bookmarked path. This is the only clue for a bookmark that the volume doesn't know |
 
@@ -150,13 +156,22 @@ its backup some other name is still found by `:last_name`, but only once that ba
 until its file is moved. So is one whose new file comes to the vacant name from an ordinary name in
 another folder, or from any ordinary name by a link or after a removal.
 
+A bookmarked part keeps the name that it left as a clue, even if it counts as another part's save
+where it arrives. That other part's bookmarks don't gain the clue, and a later save drops it.
+
+A bookmarked part that's set aside under the same name as another, such as /.Trash/part.pdf, isn't
+that one's save, whatever scratch names it passed through. Each one's own save is still followed.
+Nor is it a save when two bookmarked parts are exchanged between hidden libraries. The order of an
+exchange's two paths changes no answer.
+
 ### Renumbering
 When a file that was set aside under a scratch name is later renamed to an ordinary name, it was
 moved, not saved. Every bookmark that followed it then follows it again, including those made on its
 earlier versions. What took its old name meanwhile is no longer offered as its saved version, and
 keeps its own bookmarks. The file can pass through any number of scratch names, and parts can move
 in any order. The folders that it was already in, such as a hidden library, don't make its new name
-a scratch name. Renaming a folder above it doesn't bring it back.
+a scratch name. Renaming a folder above it doesn't bring it back, so to file the parts in /~Sorting,
+move each one out.
 
 A real backup that's renamed to an ordinary name can't be told from this, so it counts as the part
 too, and the saved version is no longer offered. And until a set-aside part comes back, a new file
@@ -186,6 +201,22 @@ Some stories can't be told from others that make the same calls. tests/limits.te
    save.** The neighbor takes its bookmarks back when it gets an ordinary name again, but if it's
    thrown out instead, they stay with the wrong part. To avoid this, bookmark the part before you
    rename it, or first give the neighbor an ordinary name.
+7. **A parked part is lost if its new version is renamed over it from an ordinary name,** as when
+   `sed -i` saves /1.tmp. That looks like the next backup. To avoid this, give the part an ordinary
+   name before you edit or replace it.
+8. **A backup that's moved over a followed file in a scratch folder can count as its save,** and
+   then its own save is missed. That happens if the file was bookmarked there, as an old backup
+   might be, or was saved there by anything but a plain rename over it. To avoid this, don't
+   bookmark backups, and give a part an ordinary name before you edit it.
+9. **Numbered backups, such as a.ly.1, can leave a bookmark on an old version.** Those are ordinary
+   names, so the bookmark goes with the first backup, and takes each later one for its save. Moving
+   a.bak to a.bak.1 brings it back in the same way. To avoid this, have the editor end each backup's
+   name with `~` or `.bak`.
+10. **A part whose own name is a scratch name misses some saves.** For /oboe.part, neither
+    /oboe.tmp nor /oboe.part.bak is a scratch name, so only a rename over it is sure to be followed.
+    To avoid this, give it an ordinary name, such as /oboe.part.pdf.
+11. **An unbookmarked part from another hidden library looks like an editor's new file,** so
+    exchanging it with a bookmarked one counts as a save. To avoid this, bookmark both first.
 
 ## Speed
 With a million bookmarked parts, a reverse lookup takes about a microsecond, resolving under half
@@ -199,6 +230,13 @@ each, its moves take time in proportion to their number.
 When a bookmark's name is removed and it goes on to another hard link, the vacant name waits for a
 save. That costs a few hundred bytes until the name is used again, and a new bookmark of the file
 costs those 65. Resolving takes time that's logarithmic in the number of such names.
+
+A set-aside part costs room for every folder above its old name, so 2,000 parts from 2,000 folders
+deep make a 36 MB image. To avoid this, keep folders shallow, or remove backups and empty the trash.
+
+Those logarithmic times can be defeated on purpose. Renaming 50,000 bookmarked files over one name,
+in an order that was worked out to be the worst, and resolving them can take over a minute. That
+won't happen by accident, so just don't let a stranger choose the order of so many calls.
 
 A sweep that forgets a million parts takes about 0.8 s. test/scale.stet also measures images:
 
@@ -251,7 +289,11 @@ bookkeeping as it runs, and would panic if that were wrong.
   file outlives a removed name if it has another.
 - Which file is guessed or called `newer`, and by which clue. Random seasons overlap moves with
   fifteen ways of saving, in plain and hidden libraries, and save, trash and restore parked parts.
+  Parts that share scratch names have to follow their own saves, and no other part. Guesses by the
+  last name are compared with a plain record for each bookmark.
   Random stories compare each rename to a vacant name with creating a file there.
+- The order of an exchange's paths changes no answer. Random stories with each exchange reversed
+  have to give the same images.
 - Renumbered parts keep their bookmarks. Random seasons move and exchange them among ordinary and
   scratch names, in plain and hidden libraries, with all or only some of them bookmarked.
 - A bookmark follows the saves of its own hard link, and of another once that's removed. Random
@@ -268,8 +310,11 @@ bookkeeping as it runs, and would panic if that were wrong.
 - A bookmark or an image that has a byte changed, is cut short or is lengthened is refused. The
   checksum doesn't stop a deliberate forgery.
 - What a forged image says about saves and bookmarks can't make opening or a later call panic, and
-  its counts can't claim memory that its size doesn't justify. The time that opening takes relies on
-  Stet's hash tables, and names that were chosen to collide in those haven't been tried.
+  its counts can't claim memory that its size doesn't justify.
+- Opening takes time in proportion to an image's size. test/open_work.sh counts the work for forged
+  images that grow in every way at once, and test/forged.stet times one of 21 MB. This relies on
+  Stet's hash tables, which are seeded at random. Names that were chosen to collide in those haven't
+  been tried.
 - Only a sweep, and taking or opening an image, scan the volume. test/no_scan.sh counts the work of
   every other call, without a clock, on a small volume and on one that's 256 times as large, has
   been reopened 256 times as often, and has a part whose history is 256 times as long.
