@@ -1,6 +1,6 @@
 #!/bin/sh
-# Counts the work of opening a forged image, and one that's 16 times as large in every way. The count
-# doesn't depend on the machine, and has to grow in proportion.
+# Counts the work of opening a forged image, and one that's 16 times as large in every way. The
+# count doesn't depend on the machine, and has to grow in proportion.
 set -eu
 
 # The first opening is subtracted, along with making the image.

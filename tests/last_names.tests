@@ -18,7 +18,7 @@ fn both_backed_up() -> (Story, Bookmark, Bookmark) {
   (story, flute, oboe)
 }
 
-test "a part that's renamed over another keeps the name that it left, and the other doesn't gain it" {
+test "a part that's renamed over another keeps the name that it left, for its own bookmarks alone" {
   var (story, flute, oboe) = both_backed_up()
   story.play([:create_file("/Parts/oboe.pdf"), :remove("/previous")])
   expect story.answer(oboe) == "last_name /Parts/oboe.pdf"

@@ -145,7 +145,7 @@ test "a parked part is lost if its new version is renamed over it from an ordina
   expect answer(volume, mark) == "missing"
 }
 
-test "a file that's followed in a scratch folder but never was set aside takes a backup for a save" {
+test "a followed file in a scratch folder takes a backup for its save, unless it was set aside" {
   var volume = library()
   volume.create_folder("/.backups")
   (flute, oboe) = (volume.bookmark("/Parts/flute.pdf"), volume.bookmark("/Parts/oboe.pdf"))

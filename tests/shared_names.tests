@@ -29,7 +29,7 @@ test "a backup that's moved over a trashed part isn't its save, and its own save
   expect story.answer(flute) == "missing" and story.answer(oboe) == "swapped_in /Parts/oboe1.pdf"
 }
 
-test "a part that's restored from the trash doesn't bring along the bookmark of one that it replaced" {
+test "a part that's restored from the trash leaves behind the bookmark of one that it replaced" {
   var (story, flute, oboe) = both_set_aside(trashed)
   story.play([:rename(trashed, oboe_path)])
   expect story.answer(oboe) == "original {oboe_path}" and story.answer(flute) == "missing"
