@@ -61,3 +61,11 @@ test "a save that's undone by an exchange can be redone" {
   story.play([:rename(path, "{path}.bak"), :rename("/.Trash/a", path)])
   expect story.answer(part) == "original {path}.bak, newer {path}"
 }
+
+test "a file and a folder can't be exchanged, and the reason goes by which is named first" {
+  var story = Story.new(["/Parts"])
+  flute = story.add_part("/flute.pdf")
+  expect story.volume.exchange("/flute.pdf", "/Parts") fails :is_a_folder
+  expect story.volume.exchange("/Parts", "/flute.pdf") fails :not_a_folder
+  expect story.answer(flute) == "original /flute.pdf"
+}

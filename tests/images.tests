@@ -275,3 +275,23 @@ test "a volume that's opened from the first format can be swept" {
   reopen(edit volume)
   expect answer(volume, mark) == "missing"
 }
+
+// A field's name is stored too, so this fails if one is renamed without an `as`.
+test "an image with a wait, a loan, a backup, guests and a forgotten part keeps its bytes" {
+  var volume = Volume.new(1)
+  for path in ["/flute", "/oboe", "/horn", "/tuba", "/harp", "/viola"] {
+    volume.create_file(path, "scan")
+    _ = volume.bookmark(path)
+  }
+
+  volume.rename("/flute", "/flute.bak")
+  volume.link("/oboe", "/link")
+  volume.remove("/oboe")
+  volume.rename("/horn", "/horn.bak")
+  volume.create_file("/horn", "saved")
+  volume.rename("/tuba", "/harp")
+  volume.remove("/viola")
+  volume.sweep()
+  image = volume.take_image()
+  expect image.size == 861 and codec.hex(image.last_items(4)) == "01513b2a"  // That's its checksum.
+}

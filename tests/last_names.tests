@@ -43,6 +43,20 @@ test "a removed link's bookmark gains the name only if it followed the file that
   expect story.answer(flute) == if link == "/x.tmp" { "last_name /x.tmp" } else { "missing" }
 }
 
+test "once a part that was renamed over another moves on, both are guessed by the name it left" {
+  var story = Story.new([])
+  (flute, oboe) = (story.add_part("/flute.pdf"), story.add_part("/oboe.pdf"))
+  story.play([
+    :rename("/flute.pdf", "/duet.pdf"),
+    :rename("/oboe.pdf", "/duet.pdf"),
+    :rename("/duet.pdf", "/duet1.pdf"),
+    :remove("/duet1.pdf"),
+    :create_file("/duet.pdf"),
+  ])
+
+  expect story.answer(each(flute, oboe)) == "last_name /duet.pdf"
+}
+
 // What one bookmark follows, kept apart from all of the others. A removed name is `vacant` until
 // something takes it, and `lost` if that wasn't a save.
 data Clues { mark: Bookmark, name: Text, former: Text? = none, state: State = :there }

@@ -1,6 +1,7 @@
 // Stories that the volume gets wrong, since the same calls could mean something else. README.md
 // gives them as limits.
 import ./helpers { answer, library }
+import ./stories { Story }
 
 test "a new scan is taken for a save of a part that was filed in a hidden library" {
   var volume = library()
@@ -174,4 +175,13 @@ test "an unbookmarked part from another hidden library is taken for a save by ex
   mark = volume.bookmark("/.winds/flute.pdf")
   volume.exchange("/.winds/flute.pdf", "/.brass/horn.pdf")
   expect answer(volume, mark) == "original /.brass/horn.pdf, newer /.winds/flute.pdf"
+}
+
+test "a backup that's given a number comes back as the part" {
+  var story = Story.new([])
+  part = story.add_part("/a.ly")
+  story.play([:rename("/a.ly", "/a.bak"), :create_file("/a.ly")])
+  expect story.answer(part) == "original /a.bak, newer /a.ly"
+  story.play([:rename("/a.bak", "/a.bak.1")])
+  expect story.answer(part) == "original /a.bak.1"
 }

@@ -1,5 +1,6 @@
 import bookmarks { Bookmark }
 import ./helpers { answer, library }
+import ./stories { Story }
 
 test "a bookmark follows its file through moves and renames" {
   var volume = library()
@@ -120,4 +121,11 @@ test "a bookmark that was stored as bytes still follows its file" {
   expect answer(volume, Bookmark.from_bytes(stored)) == "original /Archive/flute.pdf"
   volume.rename("/Parts/oboe.pdf", "/Archive/flute.pdf")
   expect answer(volume, Bookmark.from_bytes(stored)) == "swapped_in /Archive/flute.pdf"
+}
+
+test "a name that differs only in case is no clue" {
+  var story = Story.new([])
+  flute = story.add_part("/flute.pdf")
+  story.play([:remove("/flute.pdf"), :create_file("/Flute.pdf")])
+  expect story.answer(flute) == "missing"
 }

@@ -1,5 +1,6 @@
 import bookmarks { Volume }
 import ./helpers { answer, library }
+import ./stories { Story }
 
 fn save_by_rename(edit volume: Volume, path: Str) {
   volume.create_file("/sedX41k", "saved")
@@ -233,4 +234,44 @@ test "a whole folder can be swapped in" {
   volume.remove_all("/Parts.new")
   volume.rename("/Parts", "/Winds")
   expect answer(volume, mark) == "swapped_in /Winds"
+}
+
+test "a folder that's renamed over an empty one is its save" {
+  var story = Story.new(["/Concert"])
+  concert = story.bookmark("/Concert")
+  story.play([
+    :create_folder("/Draft"),
+    :create_file("/Draft/flute.pdf"),
+    :rename("/Draft", "/Concert"),
+    :rename("/Concert", "/Gala"),
+  ])
+
+  expect story.answer(concert) == "swapped_in /Gala"
+}
+
+test "a backup is known by its extension, in capitals or not" {
+  var story = Story.new([])
+  flute = story.add_part("/flute.pdf")
+  backup = each("/flute.orig", "/flute.temp", "/flute.BACKUP", "/flute.saved")
+  story.play([
+    :rename("/flute.pdf", backup),
+    :create_file("/flute.pdf"),
+    :remove(backup),
+    :rename("/flute.pdf", "/flute1.pdf"),
+  ])
+
+  expected = if backup == "/flute.saved" { "missing" } else { "swapped_in /flute1.pdf" }
+  expect story.answer(flute) == expected
+}
+
+test "a part that's set aside eleven times waits at its first eight names and its last" {
+  var story = Story.new([])
+  for depth in 1..=11 { story.play([:create_folder("/~".repeat(depth))]) }
+  paths = List.filled_by(12, depth => "{"/~".repeat(depth)}/a")
+  part = story.add_part(paths[0])
+  for depth in 0..11 { story.play([:rename(paths[depth], paths[depth + 1])]) }
+  nth = each(1..=11)
+  story.play([:create_file(paths[nth - 1])])
+  newer = if nth is 9 | 10 { "" } else { ", newer {paths[nth - 1]}" }
+  expect story.answer(part) == "original {paths[11]}{newer}"
 }

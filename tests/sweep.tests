@@ -195,3 +195,13 @@ test "a part that's still bookmarked keeps a clue that was recorded for a forgot
   story.play([:remove("/Parts/flute.pdf"), :create_file(flute)])
   expect story.answer(mark) == "old_folder {flute}" and story.answer(kept) == "last_name {flute}"
 }
+
+test "a forgotten bookmark's original is given under its bookmarked name, in its old folder" {
+  var (story, mark) = start()
+  story.play([:link(flute, "/Parts/flute.pdf")])
+  story.save(flute)
+  story.play([:remove(flute)])
+  story.sweep()
+  story.play([:link("/Parts/flute.pdf", flute), :rename("/Hire", "/Returned")])
+  expect story.answer(mark) == "original /Returned/flute.pdf"
+}
