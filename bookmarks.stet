@@ -8,7 +8,7 @@ import ./src/identities
 import ./src/image { Image }
 import ./src/lineage { Lineage }
 import ./src/resolution { saved_version }
-import ./src/scratch { shift }
+import ./src/scratch { path_shift }
 import ./src/trails { Arrival, Trails }
 import ./src/tree { Place, Tree }
 
@@ -222,7 +222,7 @@ pub fn Volume.rename(edit self, source: Str, target: Str) fails Refusal {
 
   (old_place, new_place) = (@tree.locate(source), @tree.locate(target))
   file = @tree.rename(old_place, new_place) else return
-  @trails.renamed(@tree, old_place, arrival(@tree, file, new_place), shift(source, target))
+  @trails.renamed(@tree, old_place, arrival(@tree, file, new_place), path_shift(source, target))
 }
 
 // Makes two files, or two folders, trade names in one step. Each keeps its identity.

@@ -19,8 +19,8 @@ test "followers agree with a plain list of each number's trail" (seed: u64) {
   is_reopened = each(false, true)
   for id in 0..200 {
     if is_reopened and id % 7 == 0 {
-      (rows, renumbering) = followers.image([0, 1, 2, 3])
-      for edit plain in groups { plain.group = renumbering.of(plain.group) }
+      (rows, positions) = followers.image([0, 1, 2, 3])
+      for edit plain in groups { plain.group = positions.of(plain.group) }
       followers = try Followers.open(rows, groups.map(plain => plain.group), followers.forgotten())
       expect followers.free.is_empty()
     }

@@ -8,26 +8,26 @@ pub type RowImage = List<Size?>
 
 pub Group is Bytes
 
-// What each token is called in an image.
-pub type Renumbering { tokens: List<Size> }
+// Each token's position in an image, which is how a stored group names its brackets.
+pub type TokenPositions { positions: List<Size> }
 
-pub fn Renumbering.of(self, group: Group) -> Group {
-  Group { opening: @tokens[group.opening], closing: @tokens[group.closing] }
+pub fn TokenPositions.of(self, group: Group) -> Group {
+  Group { opening: @positions[group.opening], closing: @positions[group.closing] }
 }
 
 // Returns the rows of these trails, which have to include all that are in use.
-pub fn Followers.image(self, trails: [Size]) -> (List<RowImage>, Renumbering) {
-  var rows = List<RowImage>(), renumbered = List<Size>.filled(@tokens.size, 0), count: Size = 0
+pub fn Followers.image(self, trails: [Size]) -> (List<RowImage>, TokenPositions) {
+  var rows = List<RowImage>(), positions = List<Size>.filled(@tokens.size, 0), count: Size = 0
   for trail in trails {
     tokens = @rows.tokens(@row(trail))
     rows.push(tokens.map(token => @tokens[token].number))
     for token in tokens {
-      renumbered[token] = count
+      positions[token] = count
       count += 1
     }
   }
 
-  (rows, Renumbering { tokens: renumbered })
+  (rows, TokenPositions { positions })
 }
 
 // Returns the forgotten numbers, as a row with no brackets. A mere count of them would let a small

@@ -1,32 +1,41 @@
 // Tells an editor's moves from a librarian's. Both rename one file away and another into its place,
-// but an editor does it by way of a temporary or a backup name.
+// but an editor does it by way of a scratch name, which shows signs of being temporary or a backup.
+//
+// A hidden folder may be a scratch folder or a library, so there are three ways to weigh a move:
+// - `Home.is_ordinary` says whether it sets its file aside, or brings it back.
+// - `path_shift` says whether it also makes way for a save, at the name that it leaves.
+// - `Home.shift` says how it looks to a part whose name it takes.
 import bytes { Bytes }
 import ./identities { FileId }
 import ./tree { Place, Tree, root }
 
-// Whether a move goes toward such a name, comes back from one, or does neither.
-pub type Shift = aside | back | level
+// How the name that a move takes compares with the one that it leaves.
+pub type Shift = more_signs | fewer_signs | level
 
 const scratch_extensions: List<Text> = [
   "backup", "bak", "new", "old", "orig", "part", "temp", "tmp",
 ]
 
-// Judges a move by the marks of the two names, and only then by those of their folders. Otherwise a
-// hidden library's mark would cancel that of a temporary name outside it.
-pub fn shift(source: Str, target: Str) -> Shift { compare(path_marks(source), path_marks(target)) }
-
-// A name's marks, and then those of its folders.
-type Marks = (Int, Int)
-
-fn compare(source: Marks, target: Marks) -> Shift {
-  if source < target { :aside } else if target < source { :back } else { :level }
+// Compares two whole paths, so the signs of the folders that the file leaves count too. By its own
+// `Home.shift`, any move between hidden libraries would gain signs, and look like making a backup.
+pub fn path_shift(source: Str, target: Str) -> Shift {
+  compare(path_signs(source), path_signs(target))
 }
 
-// Where a file was before it was set aside: the folders that it was in, and its name's marks. The
-// folders are kept by identity, since they may be renamed or removed while the file is away.
-pub type Home { folders: Set<FileId>, marks: Int }
+// A name's signs, and then those of its folders, which only break a tie. Otherwise a hidden
+// library's sign would cancel that of a temporary name outside it.
+type Signs = (Int, Int)
 
-pub Home is Bytes
+fn compare(source: Signs, target: Signs) -> Shift {
+  if source < target { :more_signs } else if target < source { :fewer_signs } else { :level }
+}
+
+// Where a file was before it was set aside: the folders that it was in, and its name's signs. The
+// folders are kept by identity, since they may be renamed or removed while the file is away.
+pub type Home { folders: Set<FileId>, signs: Int }
+
+// An image stores its fields' names, so this one keeps the name that it had first.
+pub Home is Bytes { signs as "marks" }
 
 pub fn Home.of(tree: Tree, place: Place) -> Home {
   var folders = Set.of([place.folder]), step = place
@@ -35,7 +44,7 @@ pub fn Home.of(tree: Tree, place: Place) -> Home {
     step = above
   }
 
-  Home { folders, marks: name_marks(place.name) }
+  Home { folders, signs: name_signs(place.name) }
 }
 
 // Every real home has the root, which is where a walk up from any other place stops.
@@ -43,44 +52,45 @@ pub fn Home.has_root(self) -> Bool { @folders.has(root) }
 
 // Whether a name is an ordinary one for a file from here, wherever its folder may move.
 pub fn Home.includes(self, place: Place) -> Bool {
-  @folders.has(place.folder) and name_marks(place.name) <= @marks
+  @folders.has(place.folder) and name_signs(place.name) <= @signs
 }
 
 // Whether a name is an ordinary one for a file from here. The folders that it was already in, such
 // as a hidden library, don't make it a scratch name.
 pub fn Home.is_ordinary(self, tree: Tree, place: Place) -> Bool {
-  (name, folders) = @place_marks(tree, place)
-  name <= @marks and folders == 0
+  (name, folders) = @place_signs(tree, place)
+  name <= @signs and folders == 0
 }
 
-// Judges a move as `shift` does, but leaves out the marks of the folders that the file was in.
+// Compares two names, but leaves out the signs of this home's folders. So for a part in /.library,
+// a file from /.TemporaryItems comes from a scratch name, though `path_shift` calls that level.
 pub fn Home.shift(self, tree: Tree, source: Place, target: Place) -> Shift {
-  compare(@place_marks(tree, source), @place_marks(tree, target))
+  compare(@place_signs(tree, source), @place_signs(tree, target))
 }
 
-fn Home.place_marks(self, tree: Tree, place: Place) -> Marks {
+fn Home.place_signs(self, tree: Tree, place: Place) -> Signs {
   var folders = 0, step = place
   while not @folders.has(step.folder) {
     step = tree.place_above(step) else panic("every file was in the root")
-    folders += name_marks(step.name)
+    folders += name_signs(step.name)
   }
 
-  (name_marks(place.name), folders)
+  (name_signs(place.name), folders)
 }
 
-fn path_marks(path: Str) -> Marks {
+fn path_signs(path: Str) -> Signs {
   var last = 0, folders = 0
   for name in path.split('/') {
     if name.is_empty() { continue }
     folders += last
-    last = name_marks(name)
+    last = name_signs(name)
   }
 
   (last, folders)
 }
 
-fn name_marks(name: Str) -> Int {
-  marks = Int(name.starts_with(".")) + Int(name.starts_with("~")) + Int(name.ends_with("~"))
-  extension = name.cut_last('.').1 else return marks
-  marks + Int(scratch_extensions.any(known => extension.equals_no_case_ascii(known)))
+fn name_signs(name: Str) -> Int {
+  signs = Int(name.starts_with(".")) + Int(name.starts_with("~")) + Int(name.ends_with("~"))
+  extension = name.cut_last('.').1 else return signs
+  signs + Int(scratch_extensions.any(known => extension.equals_no_case_ascii(known)))
 }

@@ -33,8 +33,8 @@ fn spot_of(place: Place) -> Spot { Spot { folder: place.folder, name: place.name
 fn Spot.place(self) -> Place { Place { folder: @folder, name: @name } }
 
 // A vacant name where a save may come. `stay` is the index of the stay that began when the file was
-// set aside from it, and is none if the name was removed. If the file was parked under that name,
-// `home` is where it first came from.
+// set aside from it, and is none if the name was removed. If the file was already set aside under
+// that name, `home` is where it first came from.
 type Wait { spot: Spot, stay: Size?, home: Home? }
 
 // A file that's made where one was merely removed isn't a save, since nothing ties the two.
@@ -43,19 +43,19 @@ fn Wait.is_for_new_file(self) -> Bool { @stay is not none }
 // Whether a file that arrives from here comes from a scratch name.
 fn Wait.is_saved_from(self, tree: Tree, source: Place) -> Bool {
   place = @spot.place()
-  (@home else Home.of(tree, place)).shift(tree, source, place) == :back
+  (@home else Home.of(tree, place)).shift(tree, source, place) == :fewer_signs
 }
 
 // The latest version of a bookmarked file, which may be gone, and the name that it had last.
-// `former` is the name that its last move left, and that move may have set it aside. If the name
-// was removed while the file had others, `loan` has the followers that went to one of those.
-// `waits` are oldest first.
+// `former` is the name that its last move left, and `made_way` is whether that move made way for a
+// save there. If the name was removed while the file had others, `loan` has the followers that went
+// to one of those. `waits` are oldest first.
 pub type Trail {
   pub readonly file: FileId,
   kind: Kind,
   spot: Spot,
   former: Spot? = none,
-  is_set_aside: Bool = false,
+  made_way: Bool = false,
   waits: List<Wait> = [],
   loan: Group? = none,
 }
@@ -66,7 +66,7 @@ pub fn Trail.place(self) -> Place { @spot.place() }
 pub fn Trail.last_places(self, is_guest: Bool) -> List<Place> {
   if is_guest { return [@place()] }
   former = @former?.place() else return [@place()]
-  if @is_set_aside { [former, @place()] } else { [@place(), former] }
+  if @made_way { [former, @place()] } else { [@place(), former] }
 }
 
 fn Trail.take_wait(edit self, place: Place) -> Wait {
@@ -74,8 +74,8 @@ fn Trail.take_wait(edit self, place: Place) -> Wait {
   @waits.remove(at else panic("a trail lists its waits"))
 }
 
-// A followed file's time under scratch names. `group` has the followers that it lost to the file
-// that took its old name, if one did.
+// A followed file's time under scratch names. A file is set aside just as long as it has a stay.
+// `group` has the followers that it lost to the file that took its old name, if one did.
 type Stay { home: Home, group: Group? = none }
 
 // A file's later stays only last if they have a group, or a tour of scratch folders would slow down
@@ -86,23 +86,23 @@ const lasting_stays = 8
 // has ended any.
 type Departure { stays: List<Stay>, kept: Size, is_return: Bool }
 
-fn Departure.was_parked(self) -> Bool { @is_return or @kept > 0 }
+fn Departure.was_set_aside(self) -> Bool { @is_return or @kept > 0 }
 
 fn Departure.begins_stay(self) -> Bool { @stays.size > @kept }
 
-fn Departure.ends_parked(self) -> Bool { not @stays.is_empty() }
+fn Departure.is_set_aside(self) -> Bool { not @stays.is_empty() }
 
 // A bookmark holds a number, and `followers` knows the index in `slots` of that number's trail.
 // `named` has the trails whose name is still there, and `waiting` has the trail that waits at each
 // vacant name. `free` has the slots that hold no trail.
-// `parked` has the stays of the file at each name, oldest first, as it can be set aside again.
+// `stays` has those of the file at each name, oldest first, as it can be set aside again.
 pub type Trails {
   followers: Followers = Followers.new(),
   slots: List<Trail?> = [],
   free: List<Size> = [],
   named: Map<Spot, Size> = Map(),
   waiting: Map<Spot, Size> = Map(),
-  parked: Map<Spot, List<Stay>> = Map(),
+  stays: Map<Spot, List<Stay>> = Map(),
 }
   claim @followers.is_sound()
   claim @is_indexed()
@@ -169,36 +169,37 @@ pub fn Trails.renamed(edit self, tree: Tree, source: Place, arrival: Arrival, sh
   departure = @begin_stay(tree, source, arrival.place, @end_stays(tree, source, arrival))
   is_backup = @is_next_backup(tree, source, arrival.place, departure)
 
-  // If a parked file is replaced, only an editor's new version of it takes over its stays.
+  // If a set-aside file is replaced, only an editor's new version of it takes over its stays.
   if @home_at(arrival.place) is not none {
-    is_known = departure.was_parked() or @named.has(spot_of(source))
+    is_known = departure.was_set_aside() or @named.has(spot_of(source))
     if is_known or is_backup { @settle(arrival.place) }
   }
 
+  makes_way = shift == :more_signs and not departure.is_return
   own = @lift(source)
   replaced = @lift(arrival.place)
-  if own is some(slot) { @carry(slot, arrival.place, departure, shift) }
+  if own is some(slot) { @carry(slot, arrival.place, departure, makes_way) }
   var is_new_file = false
   if replaced is some(slot) and not is_backup {
     @hand_over(slot, own, arrival)
   } else {
     // An editor may give any name to the new file that it writes beside a part.
     is_draft = source.folder == arrival.place.folder and not @is_bookmarked(own, departure)
-    is_parked_part = @is_parked_part(own, departure)
+    is_set_aside_part = @is_set_aside_part(own, departure)
     if replaced is some(slot) { @bury(tree, slot) }
 
     is_save = @end_wait(arrival, wait => {
       if is_draft and wait.is_for_new_file() { return true }
 
       // A part that was set aside isn't an editor's new version of another.
-      if departure.was_parked() or (is_parked_part and wait.home is not none) { return false }
+      if departure.was_set_aside() or (is_set_aside_part and wait.home is not none) { return false }
       wait.is_saved_from(tree, source)
     })
 
     is_new_file = is_draft and is_save
   }
 
-  @park(arrival.place, departure.stays)
+  @keep_stays(arrival.place, departure.stays)
 
   // It counts as created here, so it has no home to go back to.
   if is_new_file { @settle(arrival.place) }
@@ -212,9 +213,9 @@ fn Trails.is_bookmarked(self, own: Size?, departure: Departure) -> Bool {
 }
 
 // Whether a move leaves a bookmarked file under a scratch name. Then it's never the save of another
-// parked part, however the two names that it moves between compare.
-fn Trails.is_parked_part(self, own: Size?, departure: Departure) -> Bool {
-  departure.ends_parked() and @is_bookmarked(own, departure)
+// set-aside part, however the two names that it moves between compare.
+fn Trails.is_set_aside_part(self, own: Size?, departure: Departure) -> Bool {
+  departure.is_set_aside() and @is_bookmarked(own, departure)
 }
 
 // Whether a moving file would take back every bookmark that follows this name, if it came back.
@@ -234,16 +235,16 @@ fn Trails.is_next_backup(
 ) -> Bool {
   home = @home_at(target) else {
     // What's there was bookmarked in those folders, so only its name can make it a backup.
-    return departure.begins_stay() and scratch.shift(source.name, target.name) == :aside
+    return departure.begins_stay() and scratch.path_shift(source.name, target.name) == :more_signs
   }
 
-  is_parked_part = @is_parked_part(@named.get(spot_of(source)), departure)
-  if is_parked_part and not @is_backup_of(departure, target) { return true }
+  is_set_aside_part = @is_set_aside_part(@named.get(spot_of(source)), departure)
+  if is_set_aside_part and not @is_backup_of(departure, target) { return true }
   if departure.is_return { return false }
   match home.shift(tree, source, target) {
-    :aside => true
+    :more_signs => true
     :level => departure.begins_stay()
-    :back => false
+    :fewer_signs => false
   }
 }
 
@@ -258,6 +259,7 @@ fn Trails.bury(edit self, tree: Tree, slot: Size) {
 type Move { arrival: Arrival, departure: Departure, own: Size?, is_aside: Bool }
 
 // Two files have traded names. Each trail goes with its file, unless one file is the other's save.
+// No name is left vacant, so neither move makes way for a later save.
 pub fn Trails.exchanged(edit self, tree: Tree, one: Arrival, other: Arrival) {
   (first, second) = if other.place.precedes(one.place) { (other, one) } else { (one, other) }
 
@@ -268,7 +270,7 @@ pub fn Trails.exchanged(edit self, tree: Tree, one: Arrival, other: Arrival) {
   var outgoing = @begin_move(tree, second.place, first, to_first)
   if @is_save(outgoing, incoming) { swap(edit incoming, edit outgoing) }
   if incoming.own is some(slot) {
-    @carry(slot, incoming.arrival.place, incoming.departure, :level)
+    @carry(slot, incoming.arrival.place, incoming.departure, makes_way: false)
   }
 
   if outgoing.own is some(slot) {
@@ -276,12 +278,12 @@ pub fn Trails.exchanged(edit self, tree: Tree, one: Arrival, other: Arrival) {
       outgoing.departure.stays[outgoing.departure.kept].group = @followers.enclose(slot)
       @hand_over(slot, incoming.own, incoming.arrival)
     } else {
-      @carry(slot, outgoing.arrival.place, outgoing.departure, :level)
+      @carry(slot, outgoing.arrival.place, outgoing.departure, makes_way: false)
     }
   }
 
-  @park(incoming.arrival.place, take incoming.departure.stays)
-  @park(outgoing.arrival.place, take outgoing.departure.stays)
+  @keep_stays(incoming.arrival.place, take incoming.departure.stays)
+  @keep_stays(outgoing.arrival.place, take outgoing.departure.stays)
 }
 
 fn Trails.begin_move(
@@ -294,24 +296,24 @@ fn Trails.begin_move(
   from arrival
 
   departure = @begin_stay(tree, source, arrival.place, ended)
-  is_aside =
-    departure.begins_stay() and departure.stays[0].home.shift(tree, source, arrival.place) == :aside
+  is_aside = departure.begins_stay()
+    and departure.stays[0].home.shift(tree, source, arrival.place) == :more_signs
   Move { arrival, departure, own: @lift(source), is_aside }
 }
 
 // Whether an exchange puts an editor's new version in the outgoing file's place.
 fn Trails.is_save(self, incoming: Move, outgoing: Move) -> Bool {
-  if not outgoing.is_aside or incoming.departure.was_parked() { return false }
+  if not outgoing.is_aside or incoming.departure.was_set_aside() { return false }
 
   // Parts in two hidden libraries each seem to be set aside for the other.
-  is_part = @is_parked_part(incoming.own, incoming.departure)
-  not (is_part and (incoming.is_aside or outgoing.departure.was_parked()))
+  is_part = @is_set_aside_part(incoming.own, incoming.departure)
+  not (is_part and (incoming.is_aside or outgoing.departure.was_set_aside()))
 }
 
 // Takes the stays off a name that its file is leaving, and ends those for which the new name is an
 // ordinary one. It may free any trail that it empties, so it has to run before one is lifted.
 fn Trails.end_stays(edit self, tree: Tree, source: Place, arrival: Arrival) -> Departure {
-  var stays = take_at(edit @parked, source) else []
+  var stays = take_at(edit @stays, source) else []
   if stays.find_where(stay => stay.home.is_ordinary(tree, arrival.place)) is some(first) {
     for stay in stays.split_off(first) {
       if stay.group is some(group) {
@@ -336,7 +338,7 @@ fn Trails.begin_stay(
   if departure.is_return or not @named.has(spot_of(source)) { return departure }
 
   // This doesn't go by the shift, since a move out of a hidden library can reach a scratch name
-  // without gaining any marks.
+  // without gaining any signs.
   home = Home.of(tree, source)
   if home.is_ordinary(tree, target) { return departure }
   var stays = take departure.stays
@@ -355,21 +357,21 @@ fn Trails.take_back(edit self, group: Group, slot: Size) {
   @prune(slot)
 }
 
-// Where the file at this name first came from, if it's parked.
+// Where the file at this name first came from, if it's set aside.
 fn Trails.home_at(self, place: Place) -> read Home? {
   from self
 
-  if @parked.is_empty() { return none }
-  (try @parked.get(spot_of(place)))[0].home
+  if @stays.is_empty() { return none }
+  (try @stays.get(spot_of(place)))[0].home
 }
 
-fn Trails.park(edit self, place: Place, take stays: List<Stay>) {
-  if not stays.is_empty() { @parked.put(spot_of(place), stays) }
+fn Trails.keep_stays(edit self, place: Place, take stays: List<Stay>) {
+  if not stays.is_empty() { @stays.put(spot_of(place), stays) }
 }
 
 // The file at this name can no longer return, so its groups stay with the saved versions.
 fn Trails.settle(edit self, place: Place) {
-  for stay in take_at(edit @parked, place) else return {
+  for stay in take_at(edit @stays, place) else return {
     if stay.group is some(group) { @prune(@followers.dissolve(group)) }
   }
 }
@@ -431,7 +433,7 @@ fn Trails.end_wait(edit self, arrival: Arrival, is_save: fn(Wait) -> Bool) -> ig
   // A backup that's still there may yet return for its followers.
   backup = @trail(slot).spot
   if wait.stay is some(stay) and @named.get(backup) == slot {
-    @parked[backup][stay].group = @followers.enclose(slot)
+    @stays[backup][stay].group = @followers.enclose(slot)
   }
 
   @hand_over(slot, @lift(arrival.place), arrival)
@@ -449,7 +451,7 @@ fn Trails.drop_waits(edit self, slot: Size, spared: Size) {
 }
 
 // Moves a lifted trail along with its file. It goes on waiting for the stays that the file kept.
-fn Trails.carry(edit self, slot: Size, place: Place, departure: Departure, shift: Shift) {
+fn Trails.carry(edit self, slot: Size, place: Place, departure: Departure, makes_way: Bool) {
   proved require @is_lifted(slot)
   claim every other: Size {
     if other != slot and (old self).is_lifted(other) { @is_lifted(other) }
@@ -461,8 +463,8 @@ fn Trails.carry(edit self, slot: Size, place: Place, departure: Departure, shift
   edit trail = @trail(slot)
   former = replace(edit trail.spot, spot_of(place))
   trail.former = former
-  trail.is_set_aside = shift == :aside and not departure.is_return
-  if trail.is_set_aside {
+  trail.made_way = makes_way
+  if makes_way {
     home = departure.stays[..kept].first()?.home
     @begin_wait(slot, Wait { spot: former, stay: kept, home })
   }

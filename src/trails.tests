@@ -9,7 +9,7 @@ pub fn expect_in_step(trails: Trails, tree: Tree) {
   }
 
   for spot, _ in trails.waiting { expect tree.occupant(spot.place()) is none }
-  for spot, stays in trails.parked {
+  for spot, stays in trails.stays {
     expect tree.occupant(spot.place()) is not none and not stays.is_empty()
   }
 
@@ -30,7 +30,7 @@ pub fn expect_in_step(trails: Trails, tree: Tree) {
 
 // How many things the trails are holding on to.
 pub fn footprint(trails: Trails) -> Int {
-  indexed = trails.named.size + trails.waiting.size + trails.parked.size
+  indexed = trails.named.size + trails.waiting.size + trails.stays.size
   trails.slots.size - trails.free.size + indexed + token_count(trails.followers)
 }
 
@@ -81,19 +81,19 @@ test "a save by way of a backup leaves nothing behind once the backup is gone or
     if ending == "exchanged" {
       trails.exchanged(tree, at(part, version + 1), at(backup, version))
     } else {
-      trails.renamed(tree, part, at(backup, version), :aside)
+      trails.renamed(tree, part, at(backup, version), :more_signs)
       trails.created(at(part, version + 1))
     }
 
     match ending {
       "replaced" => {}
-      "undone" => trails.renamed(tree, backup, at(part, version), :back)
+      "undone" => trails.renamed(tree, backup, at(part, version), :fewer_signs)
       else => trails.removed(backup, file(version), none)
     }
   }
 
   trails.removed(Place { folder: root, name: "part~" }, file(999), none)
-  expect trails.parked.is_empty() and trails.waiting.is_empty() and trails.named.size == 1
+  expect trails.stays.is_empty() and trails.waiting.is_empty() and trails.named.size == 1
   expect trails.slots.size <= 2 and token_count(trails.followers) == 1
 }
 
@@ -103,7 +103,7 @@ fn halfway() -> (Trails, Tree) {
   var trails = Trails.new(), tree = Tree.new(1)
   (backup, link) = (Place { folder: root, name: "part~" }, Place { folder: root, name: "link" })
   _ = trails.follow(tree.create_file(backup, [], 1), :file, part)
-  trails.renamed(tree, part, at(backup, 1), :aside)
+  trails.renamed(tree, part, at(backup, 1), :more_signs)
   _ = trails.follow(tree.create_file(link, [], 1), :file, draft)
   trails.removed(draft, file(2), link)
   (trails, tree)
@@ -116,7 +116,7 @@ test "opened trails can finish the saves that were halfway done" {
   expect_in_step(trails, tree)
   expect footprint(trails) == footprint(closed)
   trails.created(at(part, 3))
-  trails.renamed(tree, Place { folder: root, name: "x.tmp" }, at(draft, 4), :back)
+  trails.renamed(tree, Place { folder: root, name: "x.tmp" }, at(draft, 4), :fewer_signs)
   expect trails.get(0)?.file == file(3) and trails.get(1)?.file == file(4)
 }
 
@@ -135,16 +135,16 @@ test "an image of trails that no volume could have is refused" {
     7 => image.trails[0].trail.waits[0].spot.name = each("draft", "link", "other~")
     8 => image.trails[0].trail.waits[0].spot.folder = file(9)
     9 => image.trails[2].trail = Trail { file: file(1), kind: :file, spot: backup }
-    10 => image.parked.clear()
-    11 => image.parked[image.trails[2].trail.spot] = []
-    12 => image.parked[spot_of(part)] = image.parked[backup]
+    10 => image.stays.clear()
+    11 => image.stays[image.trails[2].trail.spot] = []
+    12 => image.stays[spot_of(part)] = image.stays[backup]
     13 => {
       image.rows[2].append([none, none])
-      image.parked[backup][0].group = group_at(4, 5)
+      image.stays[backup][0].group = group_at(4, 5)
     }
     14 => image.rows.push([each(none, Size.of(1), Size.of(3))])
     15 => image.rows.append([[2], [3]])
-    else => image.parked[backup][0].group = image.trails[1].trail.loan
+    else => image.stays[backup][0].group = image.trails[1].trail.loan
   }
 
   expect Trails.open(image, tree) is none
@@ -154,8 +154,8 @@ test "an image whose waits are out of order is refused" {
   var trails = Trails.new(), tree = Tree.new(1)
   (backup, hidden) = (Place { folder: root, name: "part~" }, Place { folder: root, name: ".part~" })
   _ = trails.follow(tree.create_file(hidden, [], 1), :file, part)
-  trails.renamed(tree, part, at(backup, 1), :aside)
-  trails.renamed(tree, backup, at(hidden, 1), :aside)
+  trails.renamed(tree, part, at(backup, 1), :more_signs)
+  trails.renamed(tree, backup, at(hidden, 1), :more_signs)
   var image = trails.image()
   expect Trails.open(image, tree) is not none
   image.trails[0].trail.waits.reverse()
@@ -175,7 +175,7 @@ pub fn add_waits_and_stays(edit image: TrailsImage, count: Int) {
     for number in 0..count {
       name = "{is_named} {number}"
       saved.trail.waits.push(Wait { spot: Spot { folder: spot.folder, name }, stay, home })
-      if is_named { image.parked[saved.trail.spot].push(Stay { home }) }
+      if is_named { image.stays[saved.trail.spot].push(Stay { home }) }
     }
   }
 }

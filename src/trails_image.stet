@@ -9,36 +9,37 @@ part of trails
 pub type TrailsImage {
   trails: List<TrailImage>,
   rows: List<RowImage>,
-  parked: Map<Spot, List<Stay>>,
+  stays: Map<Spot, List<Stay>>,
 }
 
 data TrailImage { trail: Trail, is_named: Bool }
 
-pub TrailsImage is Bytes
-pub Trail is Bytes
+// An image stores its fields' names, so these two keep the ones that they had first.
+pub TrailsImage is Bytes { stays as "parked" }
+pub Trail is Bytes { made_way as "is_set_aside" }
 pub Wait is Bytes
 pub Stay is Bytes
 
 pub fn Trails.image(self) -> TrailsImage {
-  var trails = List<TrailImage>(), slots = List<Size>(), parked = @parked
+  var trails = List<TrailImage>(), slots = List<Size>(), all_stays = @stays
   for slot, held in @slots {
     trail = held else continue
     trails.push(TrailImage { trail, is_named: @named.get(trail.spot) == slot })
     slots.push(slot)
   }
 
-  var (rows, renumbering) = @followers.image(slots)
+  var (rows, positions) = @followers.image(slots)
   forgotten = @followers.forgotten()
   if not forgotten.is_empty() { rows.push(forgotten) }
   for edit saved in trails {
-    saved.trail.loan = saved.trail.loan.map(group => renumbering.of(group))
+    saved.trail.loan = saved.trail.loan.map(group => positions.of(group))
   }
 
-  for _, edit stays in parked {
-    for edit stay in stays { stay.group = stay.group.map(group => renumbering.of(group)) }
+  for _, edit stays in all_stays {
+    for edit stay in stays { stay.group = stay.group.map(group => positions.of(group)) }
   }
 
-  TrailsImage { trails, rows, parked }
+  TrailsImage { trails, rows, stays: all_stays }
 }
 
 // Returns none if the image disagrees with itself or with the tree.
@@ -58,16 +59,16 @@ pub fn Trails.open(take image: TrailsImage, tree: Tree) -> Trails? {
     slots.push(take saved.trail)
   }
 
-  Trails { followers, slots, named, waiting, parked: take image.parked }
+  Trails { followers, slots, named, waiting, stays: take image.stays }
 }
 
 fn TrailsImage.groups(self) -> List<Group> {
-  @trails.filter_map(saved => saved.trail.loan) + groups_of(@parked)
+  @trails.filter_map(saved => saved.trail.loan) + groups_of(@stays)
 }
 
-fn groups_of(parked: Map<Spot, List<Stay>>) -> List<Group> {
+fn groups_of(all_stays: Map<Spot, List<Stay>>) -> List<Group> {
   var groups = List<Group>()
-  for _, stays in parked { groups.append(stays.filter_map(stay => stay.group)) }
+  for _, stays in all_stays { groups.append(stays.filter_map(stay => stay.group)) }
 
   groups
 }
@@ -80,7 +81,7 @@ fn TrailsImage.is_in_step(self, tree: Tree) -> Bool {
     if saved.is_named and not @may_be_named(saved.trail, tree) { return false }
   }
 
-  @parked.all((spot, stays) => {
+  @stays.all((spot, stays) => {
     tree.occupant(spot.place()) is not none
       and not stays.is_empty()
       and stays.all(stay => stay.home.has_root())
@@ -95,7 +96,7 @@ fn Wait.is_in_step(self, tree: Tree) -> Bool {
 // their order. So a save finds its stay, and a move back isn't taken for the file's own save.
 fn TrailsImage.may_be_named(self, trail: Trail, tree: Tree) -> Bool {
   // This is looked up once, since a forged trail can have both a long name and many waits.
-  stays = @parked.get(trail.spot)
+  stays = @stays.get(trail.spot)
   tree.occupant(trail.place()) == trail.file
     and tree.kind(trail.file) == trail.kind
     and trail.loan is none

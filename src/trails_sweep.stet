@@ -1,7 +1,7 @@
 // Forgets the bookmarks that have no file left to follow.
 //
 // This goes number by number, and not trail by trail. A trail whose file is gone may also have a
-// group that a parked file would take back, and it has to go on as before for those followers.
+// group that a set-aside file would take back, and it has to go on as before for those followers.
 part of trails
 
 pub fn Trails.sweep(edit self, tree: Tree) {
@@ -20,10 +20,10 @@ pub fn Trails.sweep(edit self, tree: Tree) {
   // whose bookmarks those had, so they all go.
   @end_empty_groups()
   @end_unfollowed_trails()
-  @parked.retain((spot, stays) => @named.has(spot) or stays.any(stay => stay.group is not none))
+  @stays.retain((spot, stays) => @named.has(spot) or stays.any(stay => stay.group is not none))
 }
 
-// The numbers whose trail's file is gone, and that no parked file could take back.
+// The numbers whose trail's file is gone, and that no set-aside file could take back.
 fn Trails.thrown_out(self, tree: Tree) -> List<Size> {
   claim every number in result { @file_of(number) is some(file) and not tree.has(file) }
 
@@ -32,13 +32,13 @@ fn Trails.thrown_out(self, tree: Tree) -> List<Size> {
     if held is some(trail) and not tree.has(trail.file) { ended.push(slot) }
   }
 
-  @followers.numbers_outside(ended, groups_of(@parked))
+  @followers.numbers_outside(ended, groups_of(@stays))
 }
 
 fn Trails.end_empty_groups(edit self) {
   claim @follows_as(old self)
 
-  for _, edit stays in @parked {
+  for _, edit stays in @stays {
     for edit stay in stays {
       if stay.group is some(group) and not @followers.has_members(group) {
         _ = @followers.dissolve(group)

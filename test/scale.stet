@@ -4,7 +4,7 @@ import bookmarks { Bookmark, FileId, Volume }
 
 fn main() {
   for works in [10, 10_000] { large_library(works) }
-  for is_swept in [false, true] { parked_scans(200_000, is_swept) }
+  for is_swept in [false, true] { set_aside_scans(200_000, is_swept) }
   kept_backups(200_000)
   joined_parts(200_000)
   many_names(200_000)
@@ -98,18 +98,18 @@ fn large_library(works: Int) {
 }
 
 // Each scan looks like a save of the one before, until they're filed.
-fn parked_scans(count: Int, is_swept: Bool) {
+fn set_aside_scans(count: Int, is_swept: Bool) {
   Console.print("{count.with_commas()} scans that all had one name")
   var volume = Volume.new(4), marks = List<Bookmark>()
   for folder in ["/~Sorting", "/Parts"] { volume.create_folder(folder) }
-  timed("scan and park", count, step => {
+  timed("scan and set aside", count, step => {
     volume.create_file("/scan.pdf", "scan")
     marks.push(volume.bookmark("/scan.pdf"))
     volume.rename("/scan.pdf", "/~Sorting/{step}.pdf")
   })
 
   last = volume.create_file("/scan.pdf", "scan")
-  timed("resolve a parked scan", count, step => {
+  timed("resolve a scan", count, step => {
     check(volume.resolve(marks[step]) is :original(found) and found.newer?.file == last)
   })
 

@@ -39,15 +39,15 @@ test "a save is followed though its scratch name is outside the library" {
   expect answer(volume, flute) == "swapped_in {top}/1.pdf"
 }
 
-test "a parked part that's saved from outside the library comes back as its saved version" {
+test "a set-aside part that's saved from outside the library comes back as its saved version" {
   top = each(tops)
   var (volume, flute) = library_in(top)
-  parked = each("{top}/~Sorting/flute.pdf", "{top}/1.tmp")
-  volume.rename("{top}/flute.pdf", parked)
+  scratch = each("{top}/~Sorting/flute.pdf", "{top}/1.tmp")
+  volume.rename("{top}/flute.pdf", scratch)
   volume.create_file("{top}/flute.pdf", "piccolo")
   volume.create_file("/x.tmp", "saved")
-  volume.rename("/x.tmp", parked)
-  volume.rename(parked, "{top}/1.pdf")
+  volume.rename("/x.tmp", scratch)
+  volume.rename(scratch, "{top}/1.pdf")
   expect answer(volume, flute) == "swapped_in {top}/1.pdf"
 }
 

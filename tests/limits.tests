@@ -22,7 +22,7 @@ test "a backup from one hidden folder to another isn't recognized" {
   expect answer(volume, mark) == "original /.backups/flute.pdf"
 }
 
-test "a parked part that's saved by way of a backup can't take its bookmarks back" {
+test "a set-aside part that's saved by way of a backup can't take its bookmarks back" {
   var volume = library()
   volume.create_folder("/~Sorting")
   mark = volume.bookmark("/Parts/flute.pdf")
@@ -136,7 +136,7 @@ test "a part whose own name is a scratch name misses saves" {
   expect answer(volume, mark) == if extension == "part" { "missing" } else { "swapped_in {moved}" }
 }
 
-test "a parked part is lost if its new version is renamed over it from an ordinary name" {
+test "a set-aside part is lost if its new version is renamed over it from an ordinary name" {
   var volume = library()
   mark = volume.bookmark("/Parts/flute.pdf")
   volume.rename("/Parts/flute.pdf", "/1.tmp")

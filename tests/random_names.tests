@@ -78,7 +78,7 @@ test "a file that has lost its bookmarks to a restored backup can be a save" {
   expect answer(volume, flute) == "original /Parts/1.bak, newer /Parts/1.ly"
 }
 
-test "a backup that has lost its bookmarks counts as created at a parked part's name" {
+test "a backup that has lost its bookmarks counts as created at a set-aside part's name" {
   var (volume, flute) = with_flute()
   for suffix in [".1.bak", ".2.bak"] { save(edit volume, "/Parts/flute.ly", suffix) }
   volume.rename("/Parts/flute.ly.1.bak", "/Parts/1.ly")
@@ -98,7 +98,7 @@ test "a backup that has lost its bookmarks counts as created at a parked part's 
   expect answer(volume, flute) == "original /Parts/.1.tmp, newer /Parts/1.tmp"
 }
 
-test "a parked neighbor isn't a save, though its bookmarks are with a stranger for now" {
+test "a set-aside neighbor isn't a save, though its bookmarks are with a stranger for now" {
   var (volume, flute) = with_flute()
   _ = add_part(edit volume, "/Parts/oboe.ly")
   volume.create_folder("/~Sorting")

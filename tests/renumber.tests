@@ -37,7 +37,7 @@ test "two parts trade numbers inside a hidden folder" {
   expect answer(volume, oboe) == "original /.library/1.pdf"
 }
 
-test "scans that are parked while the scanner reuses their name keep their bookmarks" {
+test "scans that are set aside while the scanner reuses their name keep their bookmarks" {
   var volume = Volume.new(1)
   for folder in ["/~Sorting", "/Brahms"] { volume.create_folder(folder) }
   flute = add_part(edit volume, "/scan.pdf")
@@ -171,7 +171,7 @@ test "a part that was moved into a hidden library can be renumbered there" {
   expect answer(volume, oboe) == "original /.library/2.pdf"
 }
 
-test "a parked part that's saved by a rename comes back as its saved version" {
+test "a set-aside part that's saved by a rename comes back as its saved version" {
   var (volume, oboe) = with_backup("/Parts", "/Parts/~Sorting/oboe.pdf")
   save(edit volume, "/Parts/~Sorting/oboe.pdf")
   volume.rename("/Parts/~Sorting/oboe.pdf", "/2.pdf")
@@ -228,7 +228,7 @@ test "a backup that comes back takes the bookmarks of earlier backups, and not o
   expect answer(volume, third) == "original /3.bak, newer /Parts/oboe.pdf"
 }
 
-test "a parked part isn't a save of one that was thrown out while it was parked" {
+test "a set-aside part isn't a save of one that was thrown out while it was set aside" {
   var volume = Volume.new(1)
   volume.create_folder("/~Sorting")
   flute = add_part(edit volume, "/1.pdf")
@@ -241,7 +241,7 @@ test "a parked part isn't a save of one that was thrown out while it was parked"
   expect answer(volume, flute) == "missing"
 }
 
-test "two parked parts that trade names aren't versions of each other" {
+test "two set-aside parts that trade names aren't versions of each other" {
   var volume = Volume.new(1)
   volume.create_folder("/~Sorting")
   flute = add_part(edit volume, "/1.pdf")

@@ -148,7 +148,7 @@ test "a save is followed though the part has been through several scratch folder
   expect answer(volume, mark) == "original /.Trash/flute.bak, newer /~Desk/flute.pdf"
 }
 
-test "a parked part is followed through a save that removes it first" {
+test "a set-aside part is followed through a save that removes it first" {
   var volume = library()
   volume.create_folder("/~Sorting")
   mark = volume.bookmark("/Parts/flute.pdf")

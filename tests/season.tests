@@ -179,7 +179,7 @@ fn Library.move_folder(edit self, folder: FileId, parent: FileId, name: u64) {
 }
 
 // Whether a part is under a temporary name, or in one of the folders where parts are sorted.
-fn Library.is_parked(self, number: Int) -> Bool {
+fn Library.is_set_aside(self, number: Int) -> Bool {
   part = @parts[number]
   not @folders.has(part.folder) or not part.name.ends_with(".pdf")
 }
@@ -210,7 +210,7 @@ fn Library.renumber(edit self, number: Int, sorting: [FileId], edit rng: Rng) {
 }
 
 fn Library.is_settled(self, number: Int) -> Bool {
-  @parts[number].unsaved.is_empty() and not @is_parked(number)
+  @parts[number].unsaved.is_empty() and not @is_set_aside(number)
 }
 
 // Removes a part's name, and starts the part afresh as a hard link to another, in any folder.
@@ -322,20 +322,22 @@ test "however parts are renumbered, one with an ordinary name has its own bookma
     chosen = rng.below(library.parts.size)
     if library.parts[chosen].unsaved.is_empty() and rng.chance(0.5) {
       library.renumber(chosen, sorting, edit rng)
-    } else if library.is_parked(chosen) {
+    } else if library.is_set_aside(chosen) {
       library.bookmark(chosen)
     } else {
       library.act(chosen, edit rng)
     }
 
     for number, part in library.parts {
-      if library.is_parked(number) or not part.unsaved.is_empty() { continue }
+      if library.is_set_aside(number) or not part.unsaved.is_empty() { continue }
       for mark in part.marks { library.expect_found(number, mark) }
     }
   }
 }
 
-test "parked parts are followed through every save, if nothing takes their old names" (seed: u64) {
+test "set-aside parts are followed through every save, if nothing takes their old names" (
+  seed: u64,
+) {
   var library = Library.new(each("", "/.library"), each(ScratchPlace.beside, ScratchPlace.in_root))
   var rng = random.new(seed)
   sorting = ["{library.top}/~Sorting", "/~Desk"].map(path => library.volume.create_folder(path))
@@ -379,7 +381,7 @@ test "a bookmark follows its own hard link, and another once that's removed" (se
       }
 
       library.renumber(chosen, sorting, edit rng)
-    } else if not library.is_parked(chosen) {
+    } else if not library.is_set_aside(chosen) {
       library.act(chosen, edit rng)
     }
 

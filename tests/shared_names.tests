@@ -69,9 +69,9 @@ test "nor is one that's exchanged with the trashed part" {
 
 test "a set-aside part is still saved by a new file beside it, or by a part that comes back" {
   var story = Story.new(["/Parts", "/~Sorting"])
-  (parked, draft) = ("/~Sorting/flute.pdf", "/~Sorting/flute.tmp")
+  (scratch, draft) = ("/~Sorting/flute.pdf", "/~Sorting/flute.tmp")
   flute = story.add_part(flute_path)
-  story.play([:rename(flute_path, parked)])
+  story.play([:rename(flute_path, scratch)])
   match each("new", "bookmarked", "back") {
     "new" => story.play([:create_file(draft)])
     "bookmarked" => _ = story.add_part(draft)
@@ -81,22 +81,23 @@ test "a set-aside part is still saved by a new file beside it, or by a part that
     }
   }
 
-  story.play([:rename(draft, parked), :rename(parked, "/flute.pdf")])
+  story.play([:rename(draft, scratch), :rename(scratch, "/flute.pdf")])
   expect story.answer(flute) == "swapped_in /flute.pdf"
 }
 
 test "a set-aside part's own backup can be restored over it, unless it has newer bookmarks" {
   var story = Story.new(["/Parts", "/~Sorting"])
-  parked = "/~Sorting/flute.pdf"
+  scratch = "/~Sorting/flute.pdf"
   flute = story.add_part(flute_path)
   story.save(flute_path)
   story.play([:rename(flute_path, "/flute.bak"), :create_file(flute_path)])
 
   // What took the name may be another part, which only its own bookmark can be wrong about.
   later = if each(false, true) { story.bookmark(flute_path) } else { flute }
-  story.play([:rename(flute_path, parked), :rename("/flute.bak", parked)])
-  expect story.answer(later) == "{if later == flute { "swapped_in" } else { "last_name" }} {parked}"
-  story.play([:rename(parked, "/flute.pdf")])
+  story.play([:rename(flute_path, scratch), :rename("/flute.bak", scratch)])
+  expect story.answer(later)
+    == "{if later == flute { "swapped_in" } else { "last_name" }} {scratch}"
+  story.play([:rename(scratch, "/flute.pdf")])
   expect story.answer(flute) == "swapped_in /flute.pdf"
 }
 

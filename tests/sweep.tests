@@ -136,7 +136,7 @@ test "a vacant name goes on waiting while its part has a backup or another hard 
   expect story.answer(mark) == "original /flute.bak, newer {flute}"
 }
 
-test "a parked part isn't forgotten with the one that took its name" {
+test "a set-aside part isn't forgotten with the one that took its name" {
   var (story, mark) = start()
   story.play([:rename(flute, "/flute.tmp")])
   piccolo = story.add_part(flute)
