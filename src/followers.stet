@@ -5,9 +5,9 @@
 // A group starts as a whole row, so groups nest and never overlap. A row is stored as a treap, so
 // each call takes logarithmic time, however many numbers move and however deeply groups are nested.
 //
-// When two trails join, the followers of one can stay apart as guests. That's a group too, but it's
-// kept here. It's never empty or inside another, so it stays on its trail and never keeps it in
-// use.
+// When two trails merge, the followers of one can stay apart as guests. That's a group too, but
+// it's kept here. It's never empty or inside another, so it stays on its trail and never keeps it
+// in use. For that, guests end when their row is enclosed or merged away, or the last one leaves.
 part followers_image
 
 import bytes { Bytes }
@@ -143,8 +143,9 @@ pub fn Followers.forget(edit self, forgotten: Size) {
   @end_empty_guests(trail)
 }
 
-// Moves all of one trail's followers to another, where none of them is a guest.
-pub fn Followers.merge(edit self, source: Size, target: Size) {
+// Moves all of one trail's followers to another, where none of them is a guest. With
+// `makes_guests`, those who already followed the target become its guests.
+pub fn Followers.merge(edit self, source: Size, target: Size, makes_guests: Bool) {
   require source != target
   proved require @is_sound()
   claim every number: Size {
@@ -152,28 +153,16 @@ pub fn Followers.merge(edit self, source: Size, target: Size) {
     @followed(number) == if was == source { target } else { was }
   }
 
-  @end_guests(source)
-  @set_row(target, @rows.concat(@row(source), @row(target)))
-  @set_row(source, none)
-}
-
-// Merges two trails, and makes guests of all who followed the target.
-pub fn Followers.join(edit self, source: Size, target: Size) {
-  require source != target
-  proved require @is_sound()
-  claim every number: Size {
-    was = (old self).followed(number)
-    @followed(number) == if was == source { target } else { was }
-  }
-
-  if @is_followed(target) {
+  if makes_guests and @is_followed(target) {
     group = @enclose(target)
     @guests[target] = group
   }
 
-  // The guests go first, so that `enroll` can still find a number at the end.
   @end_guests(source)
-  @set_row(target, @rows.concat(@row(target), @row(source)))
+
+  // New guests go first, so that `enroll` can still find a number at the end.
+  (first, second) = if makes_guests { (target, source) } else { (source, target) }
+  @set_row(target, @rows.concat(@row(first), @row(second)))
   @set_row(source, none)
 }
 

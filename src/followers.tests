@@ -34,10 +34,9 @@ test "followers agree with a plain list of each number's trail" (seed: u64) {
       }
       2 | 9 if trail != other => {
         guests.retain(number => trails[number] != trail)
-        if rng.chance(0.5) {
-          followers.merge(trail, other)
-        } else {
-          followers.join(trail, other)
+        makes_guests = rng.chance(0.5)
+        followers.merge(trail, other, makes_guests)
+        if makes_guests {
           for number, at in trails {
             if at == other { guests.add(number) }
           }

@@ -4,6 +4,8 @@
 part of followers
 
 // A row's numbers in order, with none for each bracket. A pair that no group claims has the guests.
+// Guests came after the format was fixed, and have no field of their own so that older images still
+// open, and an image without any has the same bytes as it had then.
 pub type RowImage = List<Size?>
 
 pub Group is Bytes
@@ -50,7 +52,7 @@ pub fn Followers.open(rows: [RowImage], groups: [Group], forgotten: [Size?] = []
     }
   }
 
-  guests = try find_guests(rows, groups)
+  guests = try match_brackets(rows, groups)
   var followers = Followers.new()
   for trail, row in rows {
     invariant followers.is_laid_out() and followers.roots.size <= rows.size
@@ -96,10 +98,10 @@ fn index_numbers(tokens: [Token], forgotten_count: Size) -> List<Size?>? {
   found
 }
 
-// Returns the brackets that are left over in each row. Returns none unless the groups nest within
-// the rows, each bracket is in at most one, and a row has at most one pair left, outside all of
-// them.
-fn find_guests(rows: [RowImage], groups: [Group]) -> Map<Size, Group>? {
+// Checks that the groups nest within the rows and share no bracket, and returns the pair that's
+// left over for each row's guests. Returns none if they don't nest, or if a row has anything left
+// over but one pair that's outside all of its groups.
+fn match_brackets(rows: [RowImage], groups: [Group]) -> Map<Size, Group>? {
   closings = Map.of(groups, group => (group.opening, group.closing))
   var guests = Map<Size, Group>(), unclosed = List<Size>(), token: Size = 0, opened = 0
   for trail, row in rows {

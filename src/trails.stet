@@ -15,7 +15,7 @@
 // A trail whose name is removed lends its followers to another name of the file, if there is one.
 // They go as a group too, which the trail takes back if a save comes while it waits.
 //
-// If the saved version has a trail too, the two join. The saved part's followers are guests until
+// If the saved version has a trail too, the two merge. The saved part's followers are guests until
 // the next move or save, since the name that the file came from was never their part's.
 part trails_image, trails_rules, trails_sweep
 
@@ -145,13 +145,13 @@ pub fn Trails.removed(edit self, place: Place, file: FileId, left: Place?) {
 }
 
 // Lends the followers of a trail that has lost its name to another name of its file. The two trails
-// don't join yet, as a save may still come to the first name and leave the other alone.
+// don't merge yet, as a save may still come to the first name and leave the other alone.
 fn Trails.lend(edit self, slot: Size, file: FileId, place: Place) {
   is_new = not @named.has(spot_of(place))
   other = @start(file, :file, place)
-  if is_new { @trail(other).former = @trail(slot).spot }
+  if is_new { @set_former(other, @trail(slot).spot) }
   @trail(slot).loan = @followers.enclose(slot)
-  @followers.merge(slot, other)
+  @followers.merge(slot, other, makes_guests: false)
   @end_loan(slot)
 }
 
@@ -458,12 +458,9 @@ fn Trails.carry(edit self, slot: Size, place: Place, departure: Departure, makes
   }
 
   kept = departure.kept
-  @followers.end_guests(slot)
   @drop_waits(slot, @trail(slot).waits.count(wait => wait.stay is some(stay) and stay < kept))
-  edit trail = @trail(slot)
-  former = replace(edit trail.spot, spot_of(place))
-  trail.former = former
-  trail.made_way = makes_way
+  former = replace(edit @trail(slot).spot, spot_of(place))
+  @set_former(slot, former, makes_way)
   if makes_way {
     home = departure.stays[..kept].first()?.home
     @begin_wait(slot, Wait { spot: former, stay: kept, home })
@@ -473,24 +470,32 @@ fn Trails.carry(edit self, slot: Size, place: Place, departure: Departure, makes
 }
 
 // Passes a trail to the file that was swapped in. If that has a trail of its own, which has been
-// carried to its new name, the two join.
+// carried to its new name, the two merge.
 fn Trails.hand_over(edit self, slot: Size, own: Size?, arrival: Arrival) {
   loan = @trail(slot).loan
   former = if own is some(other) { @trail(other).former } else { none }
   @unindex(slot)
   Arrival { file, kind, place } = arrival
-  @slots[slot] = Trail { file, kind, spot: spot_of(place), former }
+  @slots[slot] = Trail { file, kind, spot: spot_of(place) }
+  @set_former(slot, former)
   @named.put(spot_of(place), slot)
-  @followers.end_guests(slot)
   borrower = if loan is some(group) { @followers.withdraw(group, slot) } else { slot }
   if own is some(other) {
     // Followers that were lent to the arriving file made its move with it, so they aren't guests.
-    if other == borrower { @followers.merge(other, slot) } else { @followers.join(other, slot) }
+    @followers.merge(other, slot, makes_guests: other != borrower)
     @discard(other)
   }
 
   if borrower != slot and borrower != own { @prune(borrower) }
   @prune(slot)
+}
+
+// A guest is a follower whose part never had the trail's former name, so guests end with that name.
+fn Trails.set_former(edit self, slot: Size, take former: Spot?, made_way: Bool = false) {
+  @followers.end_guests(slot)
+  edit trail = @trail(slot)
+  trail.former = former
+  trail.made_way = made_way
 }
 
 fn Trails.unindex(edit self, slot: Size) {

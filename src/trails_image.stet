@@ -12,6 +12,17 @@ pub type TrailsImage {
   stays: Map<Spot, List<Stay>>,
 }
 
+// The forgotten numbers belong to no trail. Sweeps came after the format was fixed, so they go in a
+// last row and not in a new field. Older images then still open, and an image with nothing
+// forgotten has the same bytes as it had before sweeps.
+fn TrailsImage.add_forgotten(edit self, take forgotten: RowImage) {
+  if not forgotten.is_empty() { @rows.push(forgotten) }
+}
+
+fn TrailsImage.take_forgotten(edit self) -> RowImage {
+  if @rows.size > @trails.size { @rows.remove(@rows.size - 1) } else { [] }
+}
+
 data TrailImage { trail: Trail, is_named: Bool }
 
 // An image stores its fields' names, so these two keep the ones that they had first.
@@ -28,9 +39,7 @@ pub fn Trails.image(self) -> TrailsImage {
     slots.push(slot)
   }
 
-  var (rows, positions) = @followers.image(slots)
-  forgotten = @followers.forgotten()
-  if not forgotten.is_empty() { rows.push(forgotten) }
+  (rows, positions) = @followers.image(slots)
   for edit saved in trails {
     saved.trail.loan = saved.trail.loan.map(group => positions.of(group))
   }
@@ -39,12 +48,14 @@ pub fn Trails.image(self) -> TrailsImage {
     for edit stay in stays { stay.group = stay.group.map(group => positions.of(group)) }
   }
 
-  TrailsImage { trails, rows, stays: all_stays }
+  var image = TrailsImage { trails, rows, stays: all_stays }
+  image.add_forgotten(@followers.forgotten())
+  image
 }
 
 // Returns none if the image disagrees with itself or with the tree.
 pub fn Trails.open(take image: TrailsImage, tree: Tree) -> Trails? {
-  forgotten = if image.rows.size > image.trails.size { try image.rows.pop() } else { [] }
+  forgotten = image.take_forgotten()
   if image.rows.size != image.trails.size or not image.is_in_step(tree) { return none }
   followers = try Followers.open(image.rows, image.groups(), forgotten)
   var slots = List<Trail?>(), named = Map<Spot, Size>(), waiting = Map<Spot, Size>()
