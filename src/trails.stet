@@ -155,6 +155,12 @@ fn Trails.lend(edit self, slot: Size, file: FileId, place: Place) {
   @end_loan(slot)
 }
 
+// Takes back the followers that a trail lent, if it did, and returns the trail that they were on.
+fn Trails.recall_loan(edit self, slot: Size) -> Size? {
+  group = try @trail(slot).loan.take()
+  @followers.withdraw(group, slot)
+}
+
 // Once a trail waits no more, the followers that it lent stay where they are, and it ends.
 fn Trails.end_loan(edit self, slot: Size) {
   claim @follows_as(old self)
@@ -469,25 +475,29 @@ fn Trails.carry(edit self, slot: Size, place: Place, departure: Departure, makes
   @named.put(spot_of(place), slot)
 }
 
-// Passes a trail to the file that was swapped in. If that has a trail of its own, which has been
-// carried to its new name, the two merge.
-fn Trails.hand_over(edit self, slot: Size, own: Size?, arrival: Arrival) {
-  loan = @trail(slot).loan
-  former = if own is some(other) { @trail(other).former } else { none }
-  @unindex(slot)
+// Passes a saved part's trail to the file that was swapped in. `arriving` is that file's own trail,
+// if it has one, which has been carried to its new name and is merged into the part's.
+fn Trails.hand_over(edit self, saved: Size, arriving: Size?, arrival: Arrival) {
+  borrower = @recall_loan(saved)
+  former = if arriving is some(slot) { @trail(slot).former } else { none }
+  @restart(saved, arrival, former)
+  if arriving is some(slot) {
+    // Followers that were lent to the arriving file made its move with it, so they aren't guests.
+    @followers.merge(slot, saved, makes_guests: borrower != arriving)
+    @discard(slot)
+  }
+
+  if borrower is some(slot) and borrower != arriving { @prune(slot) }
+  @prune(saved)
+}
+
+// Starts a trail afresh on another file, with the followers that it has and no waits.
+fn Trails.restart(edit self, slot: Size, arrival: Arrival, take former: Spot?) {
   Arrival { file, kind, place } = arrival
+  @unindex(slot)
   @slots[slot] = Trail { file, kind, spot: spot_of(place) }
   @set_former(slot, former)
   @named.put(spot_of(place), slot)
-  borrower = if loan is some(group) { @followers.withdraw(group, slot) } else { slot }
-  if own is some(other) {
-    // Followers that were lent to the arriving file made its move with it, so they aren't guests.
-    @followers.merge(other, slot, makes_guests: other != borrower)
-    @discard(other)
-  }
-
-  if borrower != slot and borrower != own { @prune(borrower) }
-  @prune(slot)
 }
 
 // A guest is a follower whose part never had the trail's former name, so guests end with that name.
