@@ -17,7 +17,9 @@
 //
 // If the saved version has a trail too, the two merge. The saved part's followers are guests until
 // the next move or save, since the name that the file came from was never their part's.
-part trails_image, trails_rules, trails_sweep
+//
+// This file has the bookkeeping. What counts as a save is judged in trails_saves.stet.
+part trails_image, trails_rules, trails_saves, trails_sweep
 
 import bytes { Bytes }
 import ./followers { Followers, Group, RowImage }
@@ -37,14 +39,8 @@ fn Spot.place(self) -> Place { Place { folder: @folder, name: @name } }
 // that name, `home` is where it first came from.
 type Wait { spot: Spot, stay: Size?, home: Home? }
 
-// A file that's made where one was merely removed isn't a save, since nothing ties the two.
-fn Wait.is_for_new_file(self) -> Bool { @stay is not none }
-
-// Whether a file that arrives from here comes from a scratch name.
-fn Wait.is_saved_from(self, tree: Tree, source: Place) -> Bool {
-  place = @spot.place()
-  (@home else Home.of(tree, place)).shift(tree, source, place) == :fewer_signs
-}
+// A wait that an arrival is ending, with the trail that had it and the kind of that trail's file.
+type Waiter { slot: Size, kind: Kind, wait: Wait }
 
 // The latest version of a bookmarked file, which may be gone, and the name that it had last.
 // `former` is the name that its last move left, and `made_way` is whether that move made way for a
@@ -82,15 +78,30 @@ type Stay { home: Home, group: Group? = none }
 // with each move. This leaves room for a hidden library, a few sorting folders and a save.
 const lasting_stays = 8
 
-// The stays that a moving file takes along, how many of them it already had, and whether the move
-// has ended any.
-type Departure { stays: List<Stay>, kept: Size, is_return: Bool }
+// A file on its way from one name to another, by a rename or as half of an exchange.
+type Move {
+  source: Place,
+  arrival: Arrival,
 
-fn Departure.was_set_aside(self) -> Bool { @is_return or @kept > 0 }
+  // Its trail as the move is judged. Settling another file's stays may then free that.
+  slot: Size? = none,
 
-fn Departure.begins_stay(self) -> Bool { @stays.size > @kept }
+  // The stays that it takes along, how many of them it already had, and whether it has come back
+  // from any others.
+  stays: List<Stay>,
+  kept: Size,
+  is_return: Bool,
 
-fn Departure.is_set_aside(self) -> Bool { not @stays.is_empty() }
+  // Whether its trail is to wait at the source for a save.
+  makes_way: Bool = false,
+}
+
+fn Move.target(self) -> Place { @arrival.place }
+
+// Whether the file was set aside before this move.
+fn Move.was_set_aside(self) -> Bool { @is_return or @kept > 0 }
+
+fn Move.begins_stay(self) -> Bool { @stays.size > @kept }
 
 // A bookmark holds a number, and `followers` knows the index in `slots` of that number's trail.
 // `named` has the trails whose name is still there, and `waiting` has the trail that waits at each
@@ -128,27 +139,29 @@ pub fn Trails.get(self, number: Size) -> read Trail? { @trail(try @followers.tra
 pub fn Trails.is_guest(self, number: Size) -> Bool { @followers.is_guest(number) }
 
 pub fn Trails.created(edit self, arrival: Arrival) {
-  @end_wait(arrival, wait => wait.is_for_new_file())
+  waiter = @take_waiter(arrival.place) else return
+  @end_wait(waiter, none, arrival, is_save: waiter.is_saved_by_new_file(arrival))
 }
 
 pub fn Trails.linked(edit self, tree: Tree, source: Place, arrival: Arrival) {
-  @end_wait(arrival, wait => wait.is_saved_from(tree, source))
+  waiter = @take_waiter(arrival.place) else return
+  @end_wait(waiter, none, arrival, is_save: waiter.is_saved_from_scratch(tree, source, arrival))
 }
 
 // `left` is one of the names that the file still has, if any.
 pub fn Trails.removed(edit self, place: Place, file: FileId, left: Place?) {
-  home: Home? = @home_at(place)
-  @settle(place)
+  stays = take_at(edit @stays, place)
+  if stays is some(ended) { @settle(ended) }
   slot = @lift(place) else return
-  @begin_wait(slot, Wait { spot: spot_of(place), stay: none, home })
+  @begin_wait(slot, Wait { spot: spot_of(place), stay: none, home: stays?.first()?.home })
   if left is some(other) { @lend(slot, file, other) }
 }
 
 // Lends the followers of a trail that has lost its name to another name of its file. The two trails
 // don't merge yet, as a save may still come to the first name and leave the other alone.
 fn Trails.lend(edit self, slot: Size, file: FileId, place: Place) {
-  is_new = not @named.has(spot_of(place))
   other = @start(file, :file, place)
+  is_new = not @followers.uses(other)
   if is_new { @set_former(other, @trail(slot).spot) }
   @trail(slot).loan = @followers.enclose(slot)
   @followers.merge(slot, other, makes_guests: false)
@@ -171,87 +184,41 @@ fn Trails.end_loan(edit self, slot: Size) {
   @prune(@followers.dissolve(group))
 }
 
-pub fn Trails.renamed(edit self, tree: Tree, source: Place, arrival: Arrival, shift: Shift) {
-  departure = @begin_stay(tree, source, arrival.place, @end_stays(tree, source, arrival))
-  is_backup = @is_next_backup(tree, source, arrival.place, departure)
-
-  // If a set-aside file is replaced, only an editor's new version of it takes over its stays.
-  if @home_at(arrival.place) is not none {
-    is_known = departure.was_set_aside() or @named.has(spot_of(source))
-    if is_known or is_backup { @settle(arrival.place) }
-  }
-
-  makes_way = shift == :more_signs and not departure.is_return
-  own = @lift(source)
-  replaced = @lift(arrival.place)
-  if own is some(slot) { @carry(slot, arrival.place, departure, makes_way) }
-  var is_new_file = false
-  if replaced is some(slot) and not is_backup {
-    @hand_over(slot, own, arrival)
+pub fn Trails.renamed(edit self, tree: Tree, source: Place, arrival: Arrival, path_shift: Shift) {
+  var move = @begin_move(tree, source, arrival)
+  @begin_stay(tree, edit move)
+  move.makes_way = move.is_making_way(path_shift)
+  if @take_waiter(arrival.place) is some(waiter) {
+    verdict = @judge_filling(tree, move, waiter)
+    @fill(move, waiter, verdict)
   } else {
-    // An editor may give any name to the new file that it writes beside a part.
-    is_draft = source.folder == arrival.place.folder and not @is_bookmarked(own, departure)
-    is_set_aside_part = @is_set_aside_part(own, departure)
-    if replaced is some(slot) { @bury(tree, slot) }
+    verdict = @judge_replacing(tree, move)
+    @replace(tree, move, verdict)
+  }
+}
 
-    is_save = @end_wait(arrival, wait => {
-      if is_draft and wait.is_for_new_file() { return true }
+// Moves a file to a vacant name where a trail was waiting.
+fn Trails.fill(edit self, take move: Move, waiter: Waiter, verdict: Filling) {
+  arriving = @lift(move.source)
+  if arriving is some(slot) { @carry(slot, move) }
+  @end_wait(waiter, arriving, move.arrival, is_save: verdict != :no_save)
+  if verdict == :draft { @settle(move.stays) } else { @keep_stays(move) }
+}
 
-      // A part that was set aside isn't an editor's new version of another.
-      if departure.was_set_aside() or (is_set_aside_part and wait.home is not none) { return false }
-      wait.is_saved_from(tree, source)
-    })
-
-    is_new_file = is_draft and is_save
+// Moves a file to any other name, which may have had a trail, stays, both or neither.
+fn Trails.replace(edit self, tree: Tree, take move: Move, verdict: Replacing) {
+  if verdict != :save { @settle(@take_stays(move.target())) }
+  (arriving, replaced) = (@lift(move.source), @lift(move.target()))
+  if arriving is some(slot) { @carry(slot, move) }
+  if replaced is some(slot) {
+    if verdict == :next_backup {
+      @bury(tree, slot)
+    } else {
+      @hand_over(slot, arriving, move.arrival)
+    }
   }
 
-  @keep_stays(arrival.place, departure.stays)
-
-  // It counts as created here, so it has no home to go back to.
-  if is_new_file { @settle(arrival.place) }
-}
-
-// Whether any bookmark follows a moving file, or would if it came back. Having a trail or a group
-// doesn't show that, since an earlier backup may have taken back all of their followers.
-fn Trails.is_bookmarked(self, own: Size?, departure: Departure) -> Bool {
-  (own is some(slot) and @followers.is_followed(slot))
-    or departure.stays.any(stay => stay.group is some(group) and @followers.has_members(group))
-}
-
-// Whether a move leaves a bookmarked file under a scratch name. Then it's never the save of another
-// set-aside part, however the two names that it moves between compare.
-fn Trails.is_set_aside_part(self, own: Size?, departure: Departure) -> Bool {
-  departure.is_set_aside() and @is_bookmarked(own, departure)
-}
-
-// Whether a moving file would take back every bookmark that follows this name, if it came back.
-fn Trails.is_backup_of(self, departure: Departure, place: Place) -> Bool {
-  slot = @named.get(spot_of(place)) else return false
-  departure.stays.any(stay => stay.group is some(group) and @followers.has_all(group, slot))
-}
-
-// Whether a move sets its file aside over a followed backup. Backups of unrelated files can share a
-// name, so one isn't a version of the last.
-fn Trails.is_next_backup(
-  self,
-  tree: Tree,
-  source: Place,
-  target: Place,
-  departure: Departure,
-) -> Bool {
-  home = @home_at(target) else {
-    // What's there was bookmarked in those folders, so only its name can make it a backup.
-    return departure.begins_stay() and scratch.path_shift(source.name, target.name) == :more_signs
-  }
-
-  is_set_aside_part = @is_set_aside_part(@named.get(spot_of(source)), departure)
-  if is_set_aside_part and not @is_backup_of(departure, target) { return true }
-  if departure.is_return { return false }
-  match home.shift(tree, source, target) {
-    :more_signs => true
-    :level => departure.begins_stay()
-    :fewer_signs => false
-  }
+  @keep_stays(move)
 }
 
 // A trail has lost its name to another backup, but its file may have other names.
@@ -260,98 +227,71 @@ fn Trails.bury(edit self, tree: Tree, slot: Size) {
   if tree.has(file) and tree.first_place(file) is some(other) { @lend(slot, file, other) }
 }
 
-// One of the two moves in an exchange. `own` is the file's lifted trail, and `is_aside` says
-// whether that's going to a scratch name, leaving out the folders that the file first came from.
-type Move { arrival: Arrival, departure: Departure, own: Size?, is_aside: Bool }
-
-// Two files have traded names. Each trail goes with its file, unless one file is the other's save.
-// No name is left vacant, so neither move makes way for a later save.
+// Two files have traded names. No name is left vacant, so neither move makes way for a later save.
 pub fn Trails.exchanged(edit self, tree: Tree, one: Arrival, other: Arrival) {
   (first, second) = if other.place.precedes(one.place) { (other, one) } else { (one, other) }
 
   // Both returns come first, since one can leave the other file with no trail to set aside.
-  to_second = @end_stays(tree, first.place, second)
-  to_first = @end_stays(tree, second.place, first)
-  var incoming = @begin_move(tree, first.place, second, to_second)
-  var outgoing = @begin_move(tree, second.place, first, to_first)
-  if @is_save(outgoing, incoming) { swap(edit incoming, edit outgoing) }
-  if incoming.own is some(slot) {
-    @carry(slot, incoming.arrival.place, incoming.departure, makes_way: false)
+  var to_second = @begin_move(tree, first.place, second)
+  var to_first = @begin_move(tree, second.place, first)
+  @begin_stay(tree, edit to_second)
+  @begin_stay(tree, edit to_first)
+  match @judge_exchange(tree, to_first, to_second) {
+    :one_is_save => @trade(to_first, to_second, is_save: true)
+    :other_is_save => @trade(to_second, to_first, is_save: true)
+    :no_save => @trade(to_second, to_first, is_save: false)
   }
+}
 
-  if outgoing.own is some(slot) {
-    if @is_save(incoming, outgoing) {
-      outgoing.departure.stays[outgoing.departure.kept].group = @followers.enclose(slot)
-      @hand_over(slot, incoming.own, incoming.arrival)
+// Each trail goes with its file, unless the incoming file is the outgoing one's save.
+fn Trails.trade(edit self, take incoming: Move, take outgoing: Move, is_save: Bool) {
+  (arriving, leaving) = (@lift(incoming.source), @lift(outgoing.source))
+  if arriving is some(slot) { @carry(slot, incoming) }
+  if leaving is some(slot) {
+    if is_save {
+      outgoing.stays[outgoing.kept].group = @followers.enclose(slot)
+      @hand_over(slot, arriving, incoming.arrival)
     } else {
-      @carry(slot, outgoing.arrival.place, outgoing.departure, makes_way: false)
+      @carry(slot, outgoing)
     }
   }
 
-  @keep_stays(incoming.arrival.place, take incoming.departure.stays)
-  @keep_stays(outgoing.arrival.place, take outgoing.departure.stays)
-}
-
-fn Trails.begin_move(
-  edit self,
-  tree: Tree,
-  source: Place,
-  arrival: Arrival,
-  take ended: Departure,
-) -> Move {
-  from arrival
-
-  departure = @begin_stay(tree, source, arrival.place, ended)
-  is_aside = departure.begins_stay()
-    and departure.stays[0].home.shift(tree, source, arrival.place) == :more_signs
-  Move { arrival, departure, own: @lift(source), is_aside }
-}
-
-// Whether an exchange puts an editor's new version in the outgoing file's place.
-fn Trails.is_save(self, incoming: Move, outgoing: Move) -> Bool {
-  if not outgoing.is_aside or incoming.departure.was_set_aside() { return false }
-
-  // Parts in two hidden libraries each seem to be set aside for the other.
-  is_part = @is_set_aside_part(incoming.own, incoming.departure)
-  not (is_part and (incoming.is_aside or outgoing.departure.was_set_aside()))
+  @keep_stays(incoming)
+  @keep_stays(outgoing)
 }
 
 // Takes the stays off a name that its file is leaving, and ends those for which the new name is an
 // ordinary one. It may free any trail that it empties, so it has to run before one is lifted.
-fn Trails.end_stays(edit self, tree: Tree, source: Place, arrival: Arrival) -> Departure {
-  var stays = take_at(edit @stays, source) else []
-  if stays.find_where(stay => stay.home.is_ordinary(tree, arrival.place)) is some(first) {
+fn Trails.begin_move(edit self, tree: Tree, source: Place, arrival: Arrival) -> Move {
+  from source, arrival
+
+  var stays = @take_stays(source)
+  first_ended = stays.find_where(stay => stay.home.is_ordinary(tree, arrival.place))
+  if first_ended is some(first) {
     for stay in stays.split_off(first) {
       if stay.group is some(group) {
         @take_back(group, @start(arrival.file, arrival.kind, source))
       }
     }
-
-    return Departure { stays, kept: first, is_return: true }
   }
 
-  Departure { kept: stays.size, stays, is_return: false }
+  Move { source, arrival, kept: stays.size, stays, is_return: first_ended is not none }
 }
 
-// Adds a stay if the move takes a followed file to a scratch name, and isn't a return.
-fn Trails.begin_stay(
-  self,
-  tree: Tree,
-  source: Place,
-  target: Place,
-  take departure: Departure,
-) -> Departure {
-  if departure.is_return or not @named.has(spot_of(source)) { return departure }
+// Finds the moving file's trail. If it has one, a move to a scratch name adds a stay, unless it's a
+// return.
+fn Trails.begin_stay(self, tree: Tree, edit move: Move) {
+  move.slot = @named.get(spot_of(move.source))
+  if move.is_return or move.slot is none { return }
 
-  // This doesn't go by the shift, since a move out of a hidden library can reach a scratch name
-  // without gaining any signs.
-  home = Home.of(tree, source)
-  if home.is_ordinary(tree, target) { return departure }
-  var stays = take departure.stays
+  // This doesn't go by the paths' shift, since a move out of a hidden library can reach a scratch
+  // name without gaining any signs.
+  home = Home.of(tree, move.source)
+  if home.is_ordinary(tree, move.target()) { return }
+  edit stays = move.stays
   if stays.size > lasting_stays and stays[stays.size - 1].group is none { _ = stays.pop() }
-  kept = stays.size
+  move.kept = stays.size
   stays.push(Stay { home })
-  Departure { stays, kept, is_return: false }
 }
 
 // Moves a group's members to a trail, and frees either trail if it's left with no followers.
@@ -371,13 +311,16 @@ fn Trails.home_at(self, place: Place) -> read Home? {
   (try @stays.get(spot_of(place)))[0].home
 }
 
-fn Trails.keep_stays(edit self, place: Place, take stays: List<Stay>) {
-  if not stays.is_empty() { @stays.put(spot_of(place), stays) }
+fn Trails.take_stays(edit self, place: Place) -> List<Stay> { take_at(edit @stays, place) else [] }
+
+fn Trails.keep_stays(edit self, take move: Move) {
+  if not move.stays.is_empty() { @stays.put(spot_of(move.target()), take move.stays) }
 }
 
-// The file at this name can no longer return, so its groups stay with the saved versions.
-fn Trails.settle(edit self, place: Place) {
-  for stay in take_at(edit @stays, place) else return {
+// Ends the stays of a file that can no longer return, so their groups stay with the saved versions.
+// Like `begin_move`, it may free a trail, so it can't run between a lift and a carry.
+fn Trails.settle(edit self, stays: [Stay]) {
+  for stay in stays {
     if stay.group is some(group) { @prune(@followers.dissolve(group)) }
   }
 }
@@ -426,24 +369,26 @@ fn Trails.begin_wait(edit self, slot: Size, take wait: Wait) {
   @waiting.put(spot, slot)
 }
 
-// Ends any wait at the arrival's name, and hands the trail over if this is its save. Returns
-// whether it was.
-fn Trails.end_wait(edit self, arrival: Arrival, is_save: fn(Wait) -> Bool) -> ignorable Bool {
-  slot = take_at(edit @waiting, arrival.place) else return false
-  wait = @trail(slot).take_wait(arrival.place)
-  if not is_save(wait) or @trail(slot).kind != arrival.kind {
-    @end_loan(slot)
-    return false
-  }
+// Takes the wait off a name that a file has arrived at, if it has one. Most have none, so this is
+// inline to spare them the call.
+inline fn Trails.take_waiter(edit self, place: Place) -> Waiter? {
+  slot = try take_at(edit @waiting, place)
+  edit trail = @trail(slot)
+  Waiter { slot, kind: trail.kind, wait: trail.take_wait(place) }
+}
+
+// Hands the waiter's trail over if the arrival is its save. `arriving` is the arrival's own trail.
+fn Trails.end_wait(edit self, waiter: Waiter, arriving: Size?, arrival: Arrival, is_save: Bool) {
+  slot = waiter.slot
+  if not is_save { return @end_loan(slot) }
 
   // A backup that's still there may yet return for its followers.
   backup = @trail(slot).spot
-  if wait.stay is some(stay) and @named.get(backup) == slot {
+  if waiter.wait.stay is some(stay) and @named.get(backup) == slot {
     @stays[backup][stay].group = @followers.enclose(slot)
   }
 
-  @hand_over(slot, @lift(arrival.place), arrival)
-  true
+  @hand_over(slot, arriving, arrival)
 }
 
 // Ends a trail's waits, apart from its first few.
@@ -457,21 +402,21 @@ fn Trails.drop_waits(edit self, slot: Size, spared: Size) {
 }
 
 // Moves a lifted trail along with its file. It goes on waiting for the stays that the file kept.
-fn Trails.carry(edit self, slot: Size, place: Place, departure: Departure, makes_way: Bool) {
+fn Trails.carry(edit self, slot: Size, move: Move) {
   proved require @is_lifted(slot)
   claim every other: Size {
     if other != slot and (old self).is_lifted(other) { @is_lifted(other) }
   }
 
-  kept = departure.kept
+  (place, kept) = (move.target(), move.kept)
   @drop_waits(slot, @trail(slot).waits.count(wait => wait.stay is some(stay) and stay < kept))
   former = replace(edit @trail(slot).spot, spot_of(place))
-  @set_former(slot, former, makes_way)
-  if makes_way {
-    home = departure.stays[..kept].first()?.home
+  if move.makes_way {
+    home = move.stays[..kept].first()?.home
     @begin_wait(slot, Wait { spot: former, stay: kept, home })
   }
 
+  @set_former(slot, former, move.makes_way)
   @named.put(spot_of(place), slot)
 }
 
