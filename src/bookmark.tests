@@ -1,4 +1,5 @@
 import codec
+import /tests/helpers { with_checksum }
 import ./resolution { resolve }
 
 fn sample() -> Bookmark {
@@ -15,8 +16,6 @@ fn sample() -> Bookmark {
 }
 
 fn long_sample() -> Bookmark { Bookmark { ..sample(), images_taken: 130, origin: 9 } }
-
-fn with_checksum(take body: List<u8>) -> List<u8> { concat([body, crc.crc32c(0, body).le_bytes()]) }
 
 test "the format, worked by hand" {
   fields = ["01", "0102030405060708", "ac02", "07", "01", "00", "05", "2f502f61", "3b131f8f"]

@@ -7,12 +7,4 @@ set -eu
 costs=$(stet eval tests/work.tests --cost \
   'var volume = crowded(each(100, 25600)); for _ in 0..each(10, 20) { make_every_call(volume) }; true')
 echo "$costs"
-echo "$costs" | awk '
-  /=> true \(all 4 cases\)/ { passed = 1 }
-  /cost for/ { work[count++] = $5 }
-  END {
-    small = work[1] - work[0]
-    large = work[3] - work[2]
-    print "small volume: " small ", large volume: " large
-    exit !(passed && count == 4 && small > 0 && large > 0 && large <= 1.25 * small)
-  }'
+echo "$costs" | awk -v growth=1 -f test/growth.awk

@@ -6,12 +6,4 @@ set -eu
 # The first opening is subtracted, along with making the image.
 costs=$(stet eval src/image.tests --cost 'open_times(swollen(each(250, 4000)), each(1, 2))')
 echo "$costs"
-echo "$costs" | awk '
-  /=> true \(all 4 cases\)/ { passed = 1 }
-  /cost for/ { work[count++] = $5 }
-  END {
-    small = work[1] - work[0]
-    large = work[3] - work[2]
-    print "small image: " small ", large image: " large
-    exit !(passed && count == 4 && small > 0 && large > 0 && large <= 1.25 * 16 * small)
-  }'
+echo "$costs" | awk -v growth=16 -f test/growth.awk

@@ -3,8 +3,9 @@
 import bookmarks { Bookmark, Volume }
 import random { Rng }
 import ./helpers { answer }
+import ./model { Change, make }
 
-type Step = create(Text) | bookmark(Text) | remove(Text) | link(Text, Text) | rename(Text, Text)
+type Step = change(Change) | bookmark(Text)
 
 const folders: List<Text> = ["/Parts", "/Archive", "/.hidden"]
 
@@ -24,11 +25,8 @@ fn play(story: [Step]) -> (Volume, List<Bookmark>) {
   for folder in folders { volume.create_folder(folder) }
   for step in story {
     match step {
-      :create(path) => volume.create_file(path, "")
+      :change(change) => make(edit volume, change)
       :bookmark(path) => marks.push(volume.bookmark(path))
-      :remove(path) => volume.remove(path)
-      :link(existing, path) => volume.link(existing, path)
-      :rename(source, target) => volume.rename(source, target)
     }
   }
 
@@ -49,8 +47,8 @@ fn followers(story: [Step], path: Str) -> List<Bool> {
 
 fn expect_right_followers(story: List<Step>, source: Name, target: Name) {
   own = followers(story, source.path)
-  if_created = followers(story + [Step.create(target.path)], target.path)
-  if_renamed = followers(story + [Step.rename(source.path, target.path)], target.path)
+  if_created = followers(story + [Step.change(:create_file(target.path))], target.path)
+  if_renamed = followers(story + [Step.change(:rename(source.path, target.path))], target.path)
   if source.folder == target.folder and not own.has(true) and if_created.has(true) {
     expect if_renamed == if_created
   } else if (source.signs, source.folder == "/.hidden")
@@ -68,16 +66,16 @@ test "a rename within a folder is like creating the file, unless it has a bookma
     (source, target) = (random_name(folder, edit rng), random_name(folder, edit rng))
     is_vacant = volume.lookup(target.path) is none
     if volume.lookup(source.path) is none {
-      if rng.chance(0.3) { story.push(:create(source.path)) }
+      if rng.chance(0.3) { story.push(:change(:create_file(source.path))) }
     } else if marks.is_empty() or rng.chance(0.05) {
       story.push(:bookmark(source.path))
     } else if rng.chance(0.08) {
-      story.push(:remove(source.path))
+      story.push(:change(:remove(source.path)))
     } else if is_vacant and rng.chance(0.1) {
-      story.push(:link(source.path, target.path))
+      story.push(:change(:link(source.path, target.path)))
     } else if is_vacant or rng.chance(0.3) {
       if is_vacant { expect_right_followers(story, source, target) }
-      story.push(:rename(source.path, target.path))
+      story.push(:change(:rename(source.path, target.path)))
     }
   }
 }

@@ -1,8 +1,7 @@
 // Exchanges that save a part, undo a save, or only trade two parts' names.
 import bookmarks { Volume }
 import random
-import ./helpers { answer }
-import ./stories { Story }
+import ./helpers { Story, answer }
 
 // Exchanges two paths, once in each order.
 fn exchange(edit story: Story, one: Str, other: Str) {

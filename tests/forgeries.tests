@@ -1,11 +1,8 @@
 // Images that no volume wrote, but that have a right checksum.
 import bookmarks { Bookmark, FileId, Volume }
-import crc
 import random { Rng }
-import ./helpers { answer, library, reopen }
+import ./helpers { answer, library, reopen, with_checksum }
 import ./model { Pair, make }
-
-fn sealed(body: [u8]) -> List<u8> { concat([body, crc.crc32c(0, body).le_bytes()]) }
 
 fn body_of(edit volume: Volume) -> List<u8> {
   image = volume.take_image()
@@ -15,15 +12,17 @@ fn body_of(edit volume: Volume) -> List<u8> {
 test "a right checksum doesn't excuse an image that's cut short or lengthened" {
   var volume = library()
   body = body_of(edit volume)
-  expect Volume.open(sealed(body), 2).serial == 2
-  expect Volume.open(sealed(body + [0]), 2) fails :damaged
-  for size in 4..body.size { expect Volume.open(sealed(body[..size]), 2) fails :damaged }
+  expect Volume.open(with_checksum(body), 2).serial == 2
+  expect Volume.open(with_checksum(body + [0]), 2) fails :damaged
+  for size in 4..body.size {
+    expect Volume.open(with_checksum(body[..size]), 2) fails :damaged
+  }
 }
 
 test "a later format is told from damage, and damage comes before a used serial number" {
   var volume = library()
   body = body_of(edit volume)
-  expect Volume.open(sealed(concat(["VOL2", body[4..]])), each(1, 2)) fails :unknown_format
+  expect Volume.open(with_checksum(concat(["VOL2", body[4..]])), each(1, 2)) fails :unknown_format
   expect Volume.open(body, each(1, 2)) fails :damaged
 }
 
@@ -35,7 +34,10 @@ test "a count that's larger than the image is refused before memory is taken for
   // These start a run of bytes, a list and a table, each with 2^48 items.
   header: List<u8> = [u8(each(94, 126, 190)), 0, 0, 0, 0, 0, 0, 1]
   for at in 4..body.size {
-    expect Volume.open(sealed(concat([body[..at], header, body[at + 1..]])), 2) fails :damaged
+    expect Volume.open(
+      with_checksum(concat([body[..at], header, body[at + 1..]])),
+      2,
+    ) fails :damaged
   }
 }
 
@@ -56,7 +58,7 @@ fn forged(take body: List<u8>, edit rng: Rng) -> List<u8> {
     }
   }
 
-  sealed(body)
+  with_checksum(body)
 }
 
 // Lists every folder from the root down, and compares what it finds with reverse lookup.

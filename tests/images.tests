@@ -1,6 +1,6 @@
 import bookmarks { Bookmark, Volume }
 import codec
-import ./helpers { answer, reopen }
+import ./helpers { answer, reopen, save_by_rename }
 
 const flute = "/Parts/flute.ly"
 
@@ -13,11 +13,6 @@ fn start(edit volume: Volume) -> Bookmark {
   for folder in ["/Parts", "/Archive"] { volume.create_folder(folder) }
   volume.create_file(flute, "flute")
   stored_bookmark(edit volume, flute)
-}
-
-fn save(edit volume: Volume, path: Str) {
-  volume.create_file("/x.tmp", "saved")
-  volume.rename("/x.tmp", path)
 }
 
 test "an opened volume has the same ids, hard links and contents, and goes on following" {
@@ -37,7 +32,7 @@ test "an opened volume has the same ids, hard links and contents, and goes on fo
 
   volume.rename("/Parts", "/Brahms")
   reopen(edit volume)
-  save(edit volume, "/Brahms/flute.ly")
+  save_by_rename(edit volume, "/Brahms/flute.ly")
   reopen(edit volume)
   expect answer(volume, mark) == "original /Archive/flute.ly, newer /Brahms/flute.ly"
 }
@@ -78,7 +73,7 @@ test "a file that was created after the image is only guessed by its old path" {
   horn = stored_bookmark(edit second, "/Archive/horn.ly")
   expect horn.file == oboe.file and horn.trail == oboe.trail
   expect answer(second, oboe) == "missing"
-  save(edit second, "/Archive/horn.ly")
+  save_by_rename(edit second, "/Archive/horn.ly")
   expect answer(second, oboe) == "missing"
   second.create_file("/Parts/oboe.ly", "oboe")
   expect answer(second, oboe) == "old_path /Parts/oboe.ly"
@@ -100,7 +95,7 @@ test "a bookmark that was made after the image finds an inherited file, but foll
   second.create_file("/Parts/oboe.ly", "stranger")
   expect answer(second, late) == "original /Archive/oboe.ly"
   renewed = stored_bookmark(edit second, "/Archive/oboe.ly")
-  save(edit second, "/Archive/oboe.ly")
+  save_by_rename(edit second, "/Archive/oboe.ly")
   expect answer(second, renewed) == "swapped_in /Archive/oboe.ly"
   expect answer(second, late) == "old_path /Parts/oboe.ly"
 }
@@ -177,7 +172,7 @@ test "a bookmark lasts through a thousand saves and openings, which add little t
   mark = start(edit volume)
   first = volume.take_image()
   for opening in 0..1000 {
-    save(edit volume, flute)
+    save_by_rename(edit volume, flute)
     volume = Volume.open(volume.take_image(), ~u64(opening))  // The largest take the most room.
   }
 
@@ -257,7 +252,7 @@ test "an image in the first format opens with its backup, its vacant name and it
   expect Volume.open(image, each(1, 2)) fails :used_serial
   var volume = Volume.open(image, 3)
   expect answer(volume, mark) == "original /x.bak, newer /Parts/flute.ly"
-  save(edit volume, "/link")
+  save_by_rename(edit volume, "/link")
   volume.rename("/x.bak", "/Archive/flute.ly")
   expect answer(volume, mark) == "original /Archive/flute.ly"
   expect answer(volume, linked) == "original /Archive/flute.ly, newer /link"

@@ -1,8 +1,7 @@
 // The name that a part had last and the one before, even when its move was another part's save.
 import bookmarks { Bookmark, Volume }
 import random
-import ./helpers { answer, reopen }
-import ./stories { Story }
+import ./helpers { Story, answer, reopen }
 
 // An editor that calls every backup /previous has saved the flute, and has begun on the oboe.
 fn both_backed_up() -> (Story, Bookmark, Bookmark) {

@@ -1,7 +1,6 @@
 // Stories that the volume gets wrong, since the same calls could mean something else. README.md
 // gives them as limits.
-import ./helpers { answer, library }
-import ./stories { Story }
+import ./helpers { Story, answer, library }
 
 test "a new scan is taken for a save of a part that was filed in a hidden library" {
   var volume = library()

@@ -1,6 +1,6 @@
 // Saves by way of a backup whose new file has an ordinary name, as those of `sed -i.bak` do.
 import bookmarks { Bookmark, Volume }
-import ./helpers { answer }
+import ./helpers { add_part, answer }
 
 fn with_flute() -> (Volume, Bookmark) {
   var volume = Volume.new(1)
@@ -9,12 +9,7 @@ fn with_flute() -> (Volume, Bookmark) {
   (volume, flute)
 }
 
-fn add_part(edit volume: Volume, path: Str) -> Bookmark {
-  volume.create_file(path, "scan")
-  volume.bookmark(path)
-}
-
-fn save(edit volume: Volume, path: Str, suffix: Str = ".bak") {
+fn save_from_draft(edit volume: Volume, path: Str, suffix: Str = ".bak") {
   draft = "{path.cut_last('/').0}/sedX41k"
   volume.create_file(draft, "saved")
   volume.rename(path, "{path}{suffix}")
@@ -23,7 +18,7 @@ fn save(edit volume: Volume, path: Str, suffix: Str = ".bak") {
 
 test "the saved version is offered beside its backup, and followed once that's gone" {
   var (volume, flute) = with_flute()
-  save(edit volume, "/Parts/flute.ly")
+  save_from_draft(edit volume, "/Parts/flute.ly")
   expect answer(volume, flute) == "original /Parts/flute.ly.bak, newer /Parts/flute.ly"
   volume.remove("/Parts/flute.ly.bak")
   volume.rename("/Parts/flute.ly", "/Archive/flute.ly")
@@ -32,7 +27,7 @@ test "the saved version is offered beside its backup, and followed once that's g
 
 test "a second save is followed though its backup replaces the first" {
   var (volume, flute) = with_flute()
-  for _ in 0..2 { save(edit volume, "/Parts/flute.ly") }
+  for _ in 0..2 { save_from_draft(edit volume, "/Parts/flute.ly") }
   volume.rename("/Parts/flute.ly", "/Archive/flute.ly")
   expect answer(volume, flute) == "swapped_in /Archive/flute.ly"
 }
@@ -41,7 +36,7 @@ test "a hard link is saved inside a hidden library" {
   var (volume, flute) = with_flute()
   volume.rename("/Parts", "/.library")
   volume.link("/.library/flute.ly", "/Archive/flute.ly")
-  save(edit volume, "/.library/flute.ly")
+  save_from_draft(edit volume, "/.library/flute.ly")
   volume.remove("/.library/flute.ly.bak")
   expect answer(volume, flute) == "original /Archive/flute.ly, newer /.library/flute.ly"
 }
@@ -61,7 +56,7 @@ test "a folder is saved as a file is" {
 test "a neighbor isn't a save if a bookmark of its earlier version follows it" {
   var (volume, flute) = with_flute()
   oboe = add_part(edit volume, "/Parts/oboe.ly")
-  save(edit volume, "/Parts/oboe.ly")
+  save_from_draft(edit volume, "/Parts/oboe.ly")
   volume.remove("/Parts/oboe.ly.bak")
   volume.rename("/Parts/flute.ly", "/Parts/flute.ly.bak")
   volume.rename("/Parts/oboe.ly", "/Parts/flute.ly")
@@ -71,7 +66,7 @@ test "a neighbor isn't a save if a bookmark of its earlier version follows it" {
 
 test "a file that has lost its bookmarks to a restored backup can be a save" {
   var (volume, flute) = with_flute()
-  for suffix in [".1.bak", ".2.bak"] { save(edit volume, "/Parts/flute.ly", suffix) }
+  for suffix in [".1.bak", ".2.bak"] { save_from_draft(edit volume, "/Parts/flute.ly", suffix) }
   volume.rename("/Parts/flute.ly.1.bak", "/Parts/1.ly")
   volume.rename("/Parts/1.ly", "/Parts/1.bak")
   volume.rename(each("/Parts/flute.ly", "/Parts/flute.ly.2.bak"), "/Parts/1.ly")
@@ -80,7 +75,7 @@ test "a file that has lost its bookmarks to a restored backup can be a save" {
 
 test "a backup that has lost its bookmarks counts as created at a set-aside part's name" {
   var (volume, flute) = with_flute()
-  for suffix in [".1.bak", ".2.bak"] { save(edit volume, "/Parts/flute.ly", suffix) }
+  for suffix in [".1.bak", ".2.bak"] { save_from_draft(edit volume, "/Parts/flute.ly", suffix) }
   volume.rename("/Parts/flute.ly.1.bak", "/Parts/1.ly")
   volume.rename("/Parts/1.ly", "/Parts/1.tmp")
   volume.rename("/Parts/1.tmp", "/Parts/.1.tmp")

@@ -1,17 +1,7 @@
 // Parts that are set aside under scratch names, and later given ordinary names again.
 import bookmarks { Bookmark, Volume }
 import random
-import ./helpers { answer }
-
-fn add_part(edit volume: Volume, path: Str) -> Bookmark {
-  volume.create_file(path, "scan")
-  volume.bookmark(path)
-}
-
-fn save(edit volume: Volume, path: Str) {
-  volume.create_file("/x.tmp", "saved")
-  volume.rename("/x.tmp", path)
-}
+import ./helpers { add_part, answer, save_by_rename }
 
 test "a set that's renumbered by way of temporary names keeps its bookmarks" {
   var volume = Volume.new(1), marks = List<Bookmark>()
@@ -20,7 +10,7 @@ test "a set that's renumbered by way of temporary names keeps its bookmarks" {
   for number in 1..=count { volume.rename("/{number}.pdf", "/{number}.tmp") }
   for number in 1..=count { volume.rename("/{number}.tmp", "/{number + 1}.pdf") }
   for index, mark in marks { expect answer(volume, mark) == "original /{index + 2}.pdf" }
-  for number in 1..=count { save(edit volume, "/{number + 1}.pdf") }
+  for number in 1..=count { save_by_rename(edit volume, "/{number + 1}.pdf") }
   for index, mark in marks { expect answer(volume, mark) == "swapped_in /{index + 2}.pdf" }
 }
 
@@ -47,7 +37,7 @@ test "scans that are set aside while the scanner reuses their name keep their bo
   volume.create_file("/scan.pdf", "horn")
   volume.rename("/~Sorting/flute.pdf", "/Brahms/flute.pdf")
   volume.rename("/~Sorting/oboe.pdf", "/Brahms/oboe.pdf")
-  save(edit volume, "/Brahms/flute.pdf")
+  save_by_rename(edit volume, "/Brahms/flute.pdf")
   expect answer(volume, flute) == "swapped_in /Brahms/flute.pdf"
   expect answer(volume, oboe) == "original /Brahms/oboe.pdf"
 }
@@ -55,12 +45,12 @@ test "scans that are set aside while the scanner reuses their name keep their bo
 test "an earlier version's bookmark comes back too, and the newcomer keeps its own" {
   var volume = Volume.new(1)
   flute = add_part(edit volume, "/1.pdf")
-  save(edit volume, "/1.pdf")
+  save_by_rename(edit volume, "/1.pdf")
   volume.rename("/1.pdf", "/1.tmp")
   piccolo = add_part(edit volume, "/1.pdf")
   volume.rename("/1.tmp", "/1.bak")
   volume.rename("/1.bak", "/2.pdf")
-  save(edit volume, "/1.pdf")
+  save_by_rename(edit volume, "/1.pdf")
   expect answer(volume, flute) == "swapped_in /2.pdf"
   expect answer(volume, piccolo) == "swapped_in /1.pdf"
 }
@@ -173,7 +163,7 @@ test "a part that was moved into a hidden library can be renumbered there" {
 
 test "a set-aside part that's saved by a rename comes back as its saved version" {
   var (volume, oboe) = with_backup("/Parts", "/Parts/~Sorting/oboe.pdf")
-  save(edit volume, "/Parts/~Sorting/oboe.pdf")
+  save_by_rename(edit volume, "/Parts/~Sorting/oboe.pdf")
   volume.rename("/Parts/~Sorting/oboe.pdf", "/2.pdf")
   expect answer(volume, oboe) == "swapped_in /2.pdf"
 }
@@ -211,7 +201,7 @@ test "a backup's own bookmark doesn't follow the save" {
   backup = volume.bookmark("/oboe.bak")
   expect answer(volume, backup) == "original /oboe.bak"
   volume.rename("/oboe.bak", "/2.pdf")
-  save(edit volume, "/2.pdf")
+  save_by_rename(edit volume, "/2.pdf")
   expect answer(volume, each(oboe, backup)) == "swapped_in /2.pdf"
 }
 

@@ -1,6 +1,5 @@
 import bookmarks { Bookmark }
-import ./helpers { answer, library }
-import ./stories { Story }
+import ./helpers { Story, answer, library }
 
 test "a bookmark follows its file through moves and renames" {
   var volume = library()

@@ -1,18 +1,15 @@
 import bookmarks { Volume }
-import ./helpers { answer, library }
-import ./stories { Story }
+import ./helpers { Story, answer, library, save_by_rename }
 
-fn save_by_rename(edit volume: Volume, path: Str) {
-  volume.create_file("/sedX41k", "saved")
-  volume.rename("/sedX41k", path)
-}
+// A rename over a part is a save even from an ordinary name, such as this.
+const ordinary = "/sedX41k"
 
 test "a bookmark follows saves that rename a new file over the old, between moves" {
   var volume = library()
   mark = volume.bookmark("/Parts/flute.pdf")
   volume.rename("/Parts/flute.pdf", "/Archive/flute.pdf")
-  save_by_rename(edit volume, "/Archive/flute.pdf")
-  save_by_rename(edit volume, "/Archive/flute.pdf")
+  save_by_rename(edit volume, "/Archive/flute.pdf", ordinary)
+  save_by_rename(edit volume, "/Archive/flute.pdf", ordinary)
   volume.rename("/Archive/flute.pdf", "/flute 1.pdf")
   volume.create_file("/Parts/flute.pdf", "stranger")
   expect answer(volume, mark) == "swapped_in /flute 1.pdf"
@@ -23,7 +20,7 @@ test "a save of the stranger at the old path isn't taken for a save of the origi
   mark = volume.bookmark("/Parts/flute.pdf")
   volume.rename("/Parts/flute.pdf", "/Archive/flute.pdf")
   volume.create_file("/Parts/flute.pdf", "stranger")
-  save_by_rename(edit volume, "/Parts/flute.pdf")
+  save_by_rename(edit volume, "/Parts/flute.pdf", ordinary)
   expect answer(volume, mark) == "original /Archive/flute.pdf"
 }
 
@@ -34,7 +31,7 @@ test "when one bookmarked file replaces another, both bookmarks follow it" {
   volume.rename("/Parts/oboe.pdf", "/Parts/flute.pdf")
   expect answer(volume, flute) == "swapped_in /Parts/flute.pdf"
   expect answer(volume, oboe) == "original /Parts/flute.pdf"
-  save_by_rename(edit volume, "/Parts/flute.pdf")
+  save_by_rename(edit volume, "/Parts/flute.pdf", ordinary)
   volume.rename("/Parts/flute.pdf", "/duet.pdf")
   expect answer(volume, each(flute, oboe)) == "swapped_in /duet.pdf"
 }
@@ -44,10 +41,10 @@ test "each hard link's bookmark follows the saves of its own name" {
   volume.link("/Parts/flute.pdf", "/Archive/flute.pdf")
   part = volume.bookmark("/Parts/flute.pdf")
   archived = volume.bookmark("/Archive/flute.pdf")
-  save_by_rename(edit volume, "/Parts/flute.pdf")
+  save_by_rename(edit volume, "/Parts/flute.pdf", ordinary)
   expect answer(volume, part) == "original /Archive/flute.pdf, newer /Parts/flute.pdf"
   expect answer(volume, archived) == "original /Archive/flute.pdf"
-  save_by_rename(edit volume, "/Archive/flute.pdf")
+  save_by_rename(edit volume, "/Archive/flute.pdf", ordinary)
   expect answer(volume, part) == "swapped_in /Parts/flute.pdf"
   expect answer(volume, archived) == "swapped_in /Archive/flute.pdf"
 }
@@ -59,10 +56,10 @@ test "when the bookmarked name is removed, the saves of a surviving name are fol
   if each(true, false) { _ = volume.bookmark("/Parts/flute.pdf") }
   volume.remove_all(each("/Archive", "/Archive/flute.pdf"))
   expect answer(volume, mark) == "original /Parts/flute.pdf"
-  save_by_rename(edit volume, "/Parts/flute.pdf")
+  save_by_rename(edit volume, "/Parts/flute.pdf", ordinary)
   volume.link("/Parts/flute.pdf", "/flute.pdf")
   volume.remove("/Parts/flute.pdf")
-  save_by_rename(edit volume, "/flute.pdf")
+  save_by_rename(edit volume, "/flute.pdf", ordinary)
   expect answer(volume, mark) == "swapped_in /flute.pdf"
 }
 
@@ -79,7 +76,7 @@ test "a surviving name is also followed when the bookmarked one goes by way of t
   }
 
   expect answer(volume, mark) == "original /Parts/flute.pdf"
-  save_by_rename(edit volume, "/Parts/flute.pdf")
+  save_by_rename(edit volume, "/Parts/flute.pdf", ordinary)
   expect answer(volume, mark) == "swapped_in /Parts/flute.pdf"
 
   // It may have been an editor's backup after all.
@@ -96,7 +93,7 @@ test "a save that removes one hard link first leaves the other's bookmark alone"
   volume.remove("/Parts/flute.pdf")
   volume.rename("/flute.tmp", "/Parts/flute.pdf")
   expect answer(volume, archived) == "original /Archive/flute.pdf"
-  save_by_rename(edit volume, "/Archive/flute.pdf")
+  save_by_rename(edit volume, "/Archive/flute.pdf", ordinary)
   expect answer(volume, part) == "swapped_in /Parts/flute.pdf"
 }
 
@@ -104,9 +101,9 @@ test "two parts that trade names keep their own bookmarks through later saves" {
   var volume = library()
   flute = volume.bookmark("/Parts/flute.pdf")
   volume.exchange("/Parts/flute.pdf", "/Parts/oboe.pdf")
-  save_by_rename(edit volume, "/Parts/flute.pdf")
+  save_by_rename(edit volume, "/Parts/flute.pdf", ordinary)
   expect answer(volume, flute) == "original /Parts/oboe.pdf"
-  save_by_rename(edit volume, "/Parts/oboe.pdf")
+  save_by_rename(edit volume, "/Parts/oboe.pdf", ordinary)
   expect answer(volume, flute) == "swapped_in /Parts/oboe.pdf"
 }
 
@@ -168,7 +165,7 @@ test "a save that's undone leaves the bookmark with the original" {
   if each(true, false) { volume.remove("/Parts/flute.pdf") }
   volume.rename("/Parts/flute.bak", "/Parts/flute.pdf")
   expect answer(volume, mark) == "original /Parts/flute.pdf"
-  save_by_rename(edit volume, "/Parts/flute.pdf")
+  save_by_rename(edit volume, "/Parts/flute.pdf", ordinary)
   expect answer(volume, mark) == "swapped_in /Parts/flute.pdf"
 }
 
@@ -179,7 +176,7 @@ test "trading two parts' names by way of a temporary name isn't a save" {
   volume.rename("/Parts/oboe.pdf", "/Parts/flute.pdf")
   volume.rename("/Parts/x.tmp", "/Parts/oboe.pdf")
   expect answer(volume, flute) == "original /Parts/oboe.pdf"
-  save_by_rename(edit volume, "/Parts/oboe.pdf")
+  save_by_rename(edit volume, "/Parts/oboe.pdf", ordinary)
   expect answer(volume, flute) == "swapped_in /Parts/oboe.pdf"
 }
 
@@ -222,7 +219,7 @@ test "a folder doesn't take over from a file that was set aside" {
   volume.create_folder("/Parts/flute.pdf")
   expect answer(volume, mark) == "original /Parts/flute.old"
   volume.rename("/Parts/flute.old", "/flute.pdf")
-  save_by_rename(edit volume, "/flute.pdf")
+  save_by_rename(edit volume, "/flute.pdf", ordinary)
   expect answer(volume, mark) == "swapped_in /flute.pdf"
 }
 

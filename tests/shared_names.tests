@@ -1,7 +1,7 @@
 // Parts that are set aside under the same name, one over another.
 import bookmarks { Bookmark, FileId, Volume }
 import random { Rng }
-import ./stories { Story }
+import ./helpers { Story }
 
 const flute_path = "/Parts/flute.pdf"
 const oboe_path = "/Parts/oboe.pdf"

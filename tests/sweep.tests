@@ -1,7 +1,6 @@
 import bookmarks { Bookmark, Volume }
-import ./helpers { answer }
+import ./helpers { Story, answer }
 import ./model { Change, make }
-import ./stories { Story }
 
 const flute = "/Hire/flute.pdf"
 
