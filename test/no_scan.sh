@@ -4,7 +4,7 @@
 set -eu
 
 # The first ten rounds are subtracted, along with making the volume.
-costs=$(stet eval tests/work.tests --cost \
+costs=$(stet eval tests/no_scan.tests --cost \
   'var volume = crowded(each(100, 25600)); for _ in 0..each(10, 20) { make_every_call(volume) }; true')
 echo "$costs"
 echo "$costs" | awk -v growth=1 -f test/growth.awk

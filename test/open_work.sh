@@ -4,6 +4,6 @@
 set -eu
 
 # The first opening is subtracted, along with making the image.
-costs=$(stet eval src/image.tests --cost 'open_times(swollen(each(250, 4000)), each(1, 2))')
+costs=$(stet eval tests/open_work.tests --cost 'open_times(swollen(each(250, 4000)), each(1, 2))')
 echo "$costs"
 echo "$costs" | awk -v growth=16 -f test/growth.awk

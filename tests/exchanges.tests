@@ -1,7 +1,8 @@
 // Exchanges that save a part, undo a save, or only trade two parts' names.
-import bookmarks { Volume }
+import bookmarks { Bookmark, Volume }
 import random
 import ./helpers { Story, answer }
+import ./model { Pair }
 
 // Exchanges two paths, once in each order.
 fn exchange(edit story: Story, one: Str, other: Str) {
@@ -67,4 +68,37 @@ test "a file and a folder can't be exchanged, and the reason goes by which is na
   expect story.volume.exchange("/flute.pdf", "/Parts") fails :is_a_folder
   expect story.volume.exchange("/Parts", "/flute.pdf") fails :not_a_folder
   expect story.answer(flute) == "original /flute.pdf"
+}
+
+// Images hold all that a volume knows, so equal ones mean that no later call can tell the two
+// apart.
+test "the order of an exchange's paths changes no answer, then or later" (seed: u64) {
+  var named = Pair {}, reversed = Pair {}, rng = random.new(seed)
+  var marks = List<Bookmark>()
+  for folder in ["/.library", "/.Trash"] {
+    named.apply(:create_folder(folder))
+    reversed.apply(:create_folder(folder))
+  }
+
+  for _ in 0..150 {
+    (path, target) = (named.model.random_path(edit rng), named.model.random_path(edit rng))
+    change = if rng.chance(0.3) {
+      :exchange(path, target)
+    } else {
+      named.model.random_change(edit rng)
+    }
+
+    named.apply(change)
+    reversed.apply(if change is :exchange(one, other) { :exchange(other, one) } else { change })
+    if rng.chance(0.2) and named.model.names.has(path) {
+      marks.push(named.volume.bookmark(path))
+      expect marks.last() == reversed.volume.bookmark(path)
+    }
+
+    for mark in marks {
+      expect reversed.volume.resolve(mark) == named.volume.resolve(mark)
+    }
+
+    expect reversed.volume.take_image() == named.volume.take_image()
+  }
 }

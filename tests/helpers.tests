@@ -40,6 +40,9 @@ pub fn add_part(edit volume: Volume, path: Str, reopens_halfway: Bool = false) -
   volume.bookmark(path)
 }
 
+// A rename over a part is a save even from a name such as this, which isn't a scratch name.
+pub const ordinary_name = "/sedX41k"
+
 // Writes a new file at `source`, and renames it over the path.
 pub fn save_by_rename(
   edit volume: Volume,

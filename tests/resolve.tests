@@ -1,5 +1,7 @@
 import bookmarks { Bookmark }
+import random
 import ./helpers { Story, answer, library }
+import ./model { Pair }
 
 test "a bookmark follows its file through moves and renames" {
   var volume = library()
@@ -127,4 +129,39 @@ test "a name that differs only in case is no clue" {
   flute = story.add_part("/flute.pdf")
   story.play([:remove("/flute.pdf"), :create_file("/Flute.pdf")])
   expect story.answer(flute) == "missing"
+}
+
+test "after any changes, the answer is the original exactly while that survives" (seed: u64) {
+  var pair = Pair {}, rng = random.new(seed), marks = List<(Bookmark, Int)>()
+  for _ in 0..120 {
+    pair.apply(pair.model.random_change(edit rng))
+    path = pair.model.random_path(edit rng)
+    if pair.model.names.get(path) is some(file) { marks.push((pair.volume.bookmark(path), file)) }
+
+    for (mark, file) in marks {
+      names = pair.model.paths(file)
+      guess = match pair.volume.resolve(mark) {
+        :original(found) => {
+          expect found.file == pair.ids[file] and names.has(found.path)
+          found.newer else continue
+        }
+        :guess(other) => {
+          expect names.is_empty()
+          other
+        }
+        :missing => {
+          expect names.is_empty()
+          if pair.model.names.get(mark.path) is some(other) {
+            expect pair.model.kinds[other] != pair.model.kinds[file]
+          }
+
+          continue
+        }
+      }
+
+      guessed = pair.model.names[guess.path]
+      expect guessed != file and guess.file == pair.ids[guessed]
+      expect pair.model.kinds[guessed] == pair.model.kinds[file]
+    }
+  }
 }

@@ -1,15 +1,12 @@
 import bookmarks { Volume }
-import ./helpers { Story, answer, library, save_by_rename }
-
-// A rename over a part is a save even from an ordinary name, such as this.
-const ordinary = "/sedX41k"
+import ./helpers { Story, answer, library, ordinary_name, save_by_rename }
 
 test "a bookmark follows saves that rename a new file over the old, between moves" {
   var volume = library()
   mark = volume.bookmark("/Parts/flute.pdf")
   volume.rename("/Parts/flute.pdf", "/Archive/flute.pdf")
-  save_by_rename(edit volume, "/Archive/flute.pdf", ordinary)
-  save_by_rename(edit volume, "/Archive/flute.pdf", ordinary)
+  save_by_rename(edit volume, "/Archive/flute.pdf", ordinary_name)
+  save_by_rename(edit volume, "/Archive/flute.pdf", ordinary_name)
   volume.rename("/Archive/flute.pdf", "/flute 1.pdf")
   volume.create_file("/Parts/flute.pdf", "stranger")
   expect answer(volume, mark) == "swapped_in /flute 1.pdf"
@@ -20,7 +17,7 @@ test "a save of the stranger at the old path isn't taken for a save of the origi
   mark = volume.bookmark("/Parts/flute.pdf")
   volume.rename("/Parts/flute.pdf", "/Archive/flute.pdf")
   volume.create_file("/Parts/flute.pdf", "stranger")
-  save_by_rename(edit volume, "/Parts/flute.pdf", ordinary)
+  save_by_rename(edit volume, "/Parts/flute.pdf", ordinary_name)
   expect answer(volume, mark) == "original /Archive/flute.pdf"
 }
 
@@ -31,79 +28,18 @@ test "when one bookmarked file replaces another, both bookmarks follow it" {
   volume.rename("/Parts/oboe.pdf", "/Parts/flute.pdf")
   expect answer(volume, flute) == "swapped_in /Parts/flute.pdf"
   expect answer(volume, oboe) == "original /Parts/flute.pdf"
-  save_by_rename(edit volume, "/Parts/flute.pdf", ordinary)
+  save_by_rename(edit volume, "/Parts/flute.pdf", ordinary_name)
   volume.rename("/Parts/flute.pdf", "/duet.pdf")
   expect answer(volume, each(flute, oboe)) == "swapped_in /duet.pdf"
-}
-
-test "each hard link's bookmark follows the saves of its own name" {
-  var volume = library()
-  volume.link("/Parts/flute.pdf", "/Archive/flute.pdf")
-  part = volume.bookmark("/Parts/flute.pdf")
-  archived = volume.bookmark("/Archive/flute.pdf")
-  save_by_rename(edit volume, "/Parts/flute.pdf", ordinary)
-  expect answer(volume, part) == "original /Archive/flute.pdf, newer /Parts/flute.pdf"
-  expect answer(volume, archived) == "original /Archive/flute.pdf"
-  save_by_rename(edit volume, "/Archive/flute.pdf", ordinary)
-  expect answer(volume, part) == "swapped_in /Parts/flute.pdf"
-  expect answer(volume, archived) == "swapped_in /Archive/flute.pdf"
-}
-
-test "when the bookmarked name is removed, the saves of a surviving name are followed" {
-  var volume = library()
-  volume.link("/Parts/flute.pdf", "/Archive/flute.pdf")
-  mark = volume.bookmark("/Archive/flute.pdf")
-  if each(true, false) { _ = volume.bookmark("/Parts/flute.pdf") }
-  volume.remove_all(each("/Archive", "/Archive/flute.pdf"))
-  expect answer(volume, mark) == "original /Parts/flute.pdf"
-  save_by_rename(edit volume, "/Parts/flute.pdf", ordinary)
-  volume.link("/Parts/flute.pdf", "/flute.pdf")
-  volume.remove("/Parts/flute.pdf")
-  save_by_rename(edit volume, "/flute.pdf", ordinary)
-  expect answer(volume, mark) == "swapped_in /flute.pdf"
-}
-
-test "a surviving name is also followed when the bookmarked one goes by way of the trash" {
-  var volume = library()
-  volume.create_folder("/.Trash")
-  volume.link("/Parts/flute.pdf", "/Archive/flute.pdf")
-  mark = volume.bookmark("/Archive/flute.pdf")
-  volume.rename("/Archive/flute.pdf", "/.Trash/part.pdf")
-  if each("emptied", "overwritten") == "emptied" {
-    volume.remove_all("/.Trash")
-  } else {
-    volume.rename("/Parts/oboe.pdf", "/.Trash/part.pdf")
-  }
-
-  expect answer(volume, mark) == "original /Parts/flute.pdf"
-  save_by_rename(edit volume, "/Parts/flute.pdf", ordinary)
-  expect answer(volume, mark) == "swapped_in /Parts/flute.pdf"
-
-  // It may have been an editor's backup after all.
-  volume.create_file("/Archive/flute.pdf", "saved")
-  expect answer(volume, mark) == "swapped_in /Archive/flute.pdf"
-}
-
-test "a save that removes one hard link first leaves the other's bookmark alone" {
-  var volume = library()
-  volume.link("/Parts/flute.pdf", "/Archive/flute.pdf")
-  part = volume.bookmark("/Parts/flute.pdf")
-  archived = volume.bookmark("/Archive/flute.pdf")
-  volume.create_file("/flute.tmp", "saved")
-  volume.remove("/Parts/flute.pdf")
-  volume.rename("/flute.tmp", "/Parts/flute.pdf")
-  expect answer(volume, archived) == "original /Archive/flute.pdf"
-  save_by_rename(edit volume, "/Archive/flute.pdf", ordinary)
-  expect answer(volume, part) == "swapped_in /Parts/flute.pdf"
 }
 
 test "two parts that trade names keep their own bookmarks through later saves" {
   var volume = library()
   flute = volume.bookmark("/Parts/flute.pdf")
   volume.exchange("/Parts/flute.pdf", "/Parts/oboe.pdf")
-  save_by_rename(edit volume, "/Parts/flute.pdf", ordinary)
+  save_by_rename(edit volume, "/Parts/flute.pdf", ordinary_name)
   expect answer(volume, flute) == "original /Parts/oboe.pdf"
-  save_by_rename(edit volume, "/Parts/oboe.pdf", ordinary)
+  save_by_rename(edit volume, "/Parts/oboe.pdf", ordinary_name)
   expect answer(volume, flute) == "swapped_in /Parts/oboe.pdf"
 }
 
@@ -165,7 +101,7 @@ test "a save that's undone leaves the bookmark with the original" {
   if each(true, false) { volume.remove("/Parts/flute.pdf") }
   volume.rename("/Parts/flute.bak", "/Parts/flute.pdf")
   expect answer(volume, mark) == "original /Parts/flute.pdf"
-  save_by_rename(edit volume, "/Parts/flute.pdf", ordinary)
+  save_by_rename(edit volume, "/Parts/flute.pdf", ordinary_name)
   expect answer(volume, mark) == "swapped_in /Parts/flute.pdf"
 }
 
@@ -176,7 +112,7 @@ test "trading two parts' names by way of a temporary name isn't a save" {
   volume.rename("/Parts/oboe.pdf", "/Parts/flute.pdf")
   volume.rename("/Parts/x.tmp", "/Parts/oboe.pdf")
   expect answer(volume, flute) == "original /Parts/oboe.pdf"
-  save_by_rename(edit volume, "/Parts/oboe.pdf", ordinary)
+  save_by_rename(edit volume, "/Parts/oboe.pdf", ordinary_name)
   expect answer(volume, flute) == "swapped_in /Parts/oboe.pdf"
 }
 
@@ -219,7 +155,7 @@ test "a folder doesn't take over from a file that was set aside" {
   volume.create_folder("/Parts/flute.pdf")
   expect answer(volume, mark) == "original /Parts/flute.old"
   volume.rename("/Parts/flute.old", "/flute.pdf")
-  save_by_rename(edit volume, "/flute.pdf", ordinary)
+  save_by_rename(edit volume, "/flute.pdf", ordinary_name)
   expect answer(volume, mark) == "swapped_in /flute.pdf"
 }
 

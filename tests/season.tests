@@ -2,7 +2,6 @@
 // bookmark without knowing how the volume follows it.
 import bookmarks { Bookmark, FileId, Volume }
 import random { Rng }
-import ./model { Pair }
 
 type Step =
   | write_temporary
@@ -389,41 +388,6 @@ test "a bookmark follows its own hard link, and another once that's removed" (se
     for number, part in library.parts {
       if not library.is_settled(number) { continue }
       for mark in part.marks { library.expect_found(number, mark) }
-    }
-  }
-}
-
-test "after any changes, the answer is the original exactly while that survives" (seed: u64) {
-  var pair = Pair {}, rng = random.new(seed), marks = List<(Bookmark, Int)>()
-  for _ in 0..120 {
-    pair.apply(pair.model.random_change(edit rng))
-    path = pair.model.random_path(edit rng)
-    if pair.model.names.get(path) is some(file) { marks.push((pair.volume.bookmark(path), file)) }
-
-    for (mark, file) in marks {
-      names = pair.model.paths(file)
-      guess = match pair.volume.resolve(mark) {
-        :original(found) => {
-          expect found.file == pair.ids[file] and names.has(found.path)
-          found.newer else continue
-        }
-        :guess(other) => {
-          expect names.is_empty()
-          other
-        }
-        :missing => {
-          expect names.is_empty()
-          if pair.model.names.get(mark.path) is some(other) {
-            expect pair.model.kinds[other] != pair.model.kinds[file]
-          }
-
-          continue
-        }
-      }
-
-      guessed = pair.model.names[guess.path]
-      expect guessed != file and guess.file == pair.ids[guessed]
-      expect pair.model.kinds[guessed] == pair.model.kinds[file]
     }
   }
 }

@@ -1,6 +1,7 @@
 // The images whose opening test/open_work.sh counts the work of.
-import /bookmarks { Volume }
-import ./trails { add_waits_and_stays }
+import bookmarks { Volume }
+import /src/image { Image }
+import /src/trails { add_waits_and_stays }
 
 // Everything that an image can have more of, or longer, grows with `count`, and most of it belongs
 // to one part. So work that goes by the product of any two such things goes by the square of count.

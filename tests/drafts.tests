@@ -1,4 +1,5 @@
-// Saves by way of a backup whose new file has an ordinary name, as those of `sed -i.bak` do.
+// Saves by way of a backup and a draft, as `sed -i.bak` makes them. A draft is a new file beside
+// the part, and may have an ordinary name.
 import bookmarks { Bookmark, Volume }
 import ./helpers { add_part, answer }
 
