@@ -27,7 +27,8 @@ test "trails keep in step with the tree, however a few names are shuffled" (seed
 
     expect_in_step(volume.trails, volume.tree)
 
-    // A number and its trail are never freed, so each number has to be one that a bookmark holds.
+    // A number is never issued twice, so none may be wasted. Nothing is swept here, so each one
+    // still follows a trail, and there are no more of them than the bookmarks hold.
     expect volume.trails.get(Set.of(marks.map(mark => mark.trail)).size) is none
     for mark in marks {
       expect (volume.resolve(mark) is :original(_)) == volume.has(mark.file)

@@ -120,31 +120,63 @@ test "opened trails can finish the saves that were halfway done" {
   expect trails.get(0)?.file == file(3) and trails.get(1)?.file == file(4)
 }
 
+// What's wrong with a forged image of `halfway`.
+type Forgery =
+  | trail_without_row
+  | lender_with_follower
+  | trail_without_followers_or_loan
+  | named_trail_at_vacant_name
+  | trail_of_wrong_file
+  | trail_of_wrong_kind
+  | wait_without_its_stay
+  | two_waits_at_one_name
+  | wait_at_taken_name
+  | wait_at_scratch_name
+  | wait_outside_home
+  | two_trails_at_one_name
+  | waiting_file_not_set_aside
+  | empty_list_of_stays
+  | stays_at_vacant_name
+  | wait_for_saved_stay
+  | forgotten_bracket
+  | forgotten_number_in_use
+  | skipped_number
+  | two_rows_of_forgotten
+  | loan_shared_with_stay
+
 test "an image of trails that no volume could have is refused" {
   (trails, tree) = halfway()
   var image = trails.image()
   backup = image.trails[0].trail.spot
-  match each(0..17) {
-    0 => _ = image.rows.pop()
-    1 => image.rows[1].push(2)
-    2 => image.trails[1].trail.loan = none
-    3 => image.trails[1].is_named = true
-    4 => image.trails[0].trail.file = file(2)
-    5 => image.trails[0].trail.kind = :folder
-    6 => image.trails[0].trail.waits[0].stay = each(none, Size.of(1))
-    7 => image.trails[0].trail.waits[0].spot.name = each("draft", "link", "other~")
-    8 => image.trails[0].trail.waits[0].spot.folder = file(9)
-    9 => image.trails[2].trail = Trail { file: file(1), kind: :file, spot: backup }
-    10 => image.stays.clear()
-    11 => image.stays[image.trails[2].trail.spot] = []
-    12 => image.stays[spot_of(part)] = image.stays[backup]
-    13 => {
+  match each(Forgery.all) {
+    :trail_without_row => _ = image.rows.pop()
+    :lender_with_follower => image.rows[1].push(2)
+    :trail_without_followers_or_loan => image.trails[1].trail.loan = none
+    :named_trail_at_vacant_name => image.trails[1].is_named = true
+    :trail_of_wrong_file => image.trails[0].trail.file = file(2)
+    :trail_of_wrong_kind => image.trails[0].trail.kind = :folder
+    :wait_without_its_stay => image.trails[0].trail.waits[0].stay = each(none, Size.of(1))
+    :two_waits_at_one_name => image.trails[0].trail.waits[0].spot.name = "draft"
+    :wait_at_taken_name => image.trails[0].trail.waits[0].spot.name = "link"
+    :wait_at_scratch_name => image.trails[0].trail.waits[0].spot.name = "other~"
+    :wait_outside_home => image.trails[0].trail.waits[0].spot.folder = file(9)
+    :two_trails_at_one_name => image.trails[2].trail = Trail {
+      file: file(1),
+      kind: :file,
+      spot: backup,
+    }
+    :waiting_file_not_set_aside => image.stays.clear()
+    :empty_list_of_stays => image.stays[image.trails[2].trail.spot] = []
+    :stays_at_vacant_name => image.stays[spot_of(part)] = image.stays[backup]
+    :wait_for_saved_stay => {
       image.rows[2].append([none, none])
       image.stays[backup][0].group = group_at(4, 5)
     }
-    14 => image.rows.push([each(none, Size.of(1), Size.of(3))])
-    15 => image.rows.append([[2], [3]])
-    else => image.stays[backup][0].group = image.trails[1].trail.loan
+    :forgotten_bracket => image.rows.push([none])
+    :forgotten_number_in_use => image.rows.push([1])
+    :skipped_number => image.rows.push([3])
+    :two_rows_of_forgotten => image.rows.append([[2], [3]])
+    :loan_shared_with_stay => image.stays[backup][0].group = image.trails[1].trail.loan
   }
 
   expect Trails.open(image, tree) is none

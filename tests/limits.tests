@@ -1,8 +1,8 @@
 // Stories that the volume gets wrong, since the same calls could mean something else. README.md
-// gives them as limits.
+// gives them as limits, under these numbers.
 import ./helpers { Story, answer, library }
 
-test "a new scan is taken for a save of a part that was filed in a hidden library" {
+test "limit 1: a new scan is taken for a save of a part that was filed in a hidden library" {
   var volume = library()
   volume.create_folder("/.library")
   mark = volume.bookmark("/Parts/flute.pdf")
@@ -11,7 +11,7 @@ test "a new scan is taken for a save of a part that was filed in a hidden librar
   expect answer(volume, mark) == "original /.library/flute.pdf, newer /Parts/flute.pdf"
 }
 
-test "a backup from one hidden folder to another isn't recognized" {
+test "limit 1: a backup from one hidden folder to another isn't recognized" {
   var volume = library()
   volume.rename("/Parts", "/.library")
   volume.create_folder("/.backups")
@@ -21,7 +21,7 @@ test "a backup from one hidden folder to another isn't recognized" {
   expect answer(volume, mark) == "original /.backups/flute.pdf"
 }
 
-test "a set-aside part that's saved by way of a backup can't take its bookmarks back" {
+test "limit 2: a set-aside part that's saved by way of a backup can't take its bookmarks back" {
   var volume = library()
   volume.create_folder("/~Sorting")
   mark = volume.bookmark("/Parts/flute.pdf")
@@ -34,36 +34,7 @@ test "a set-aside part that's saved by way of a backup can't take its bookmarks 
   expect answer(volume, mark) == "swapped_in /Parts/flute.pdf"
 }
 
-test "an unbookmarked part that takes its set-aside neighbor's name is taken for a save" {
-  var volume = library()
-  mark = volume.bookmark("/Parts/flute.pdf")
-  volume.rename("/Parts/flute.pdf", "/Parts/x.tmp")
-  volume.rename("/Parts/oboe.pdf", "/Parts/flute.pdf")
-  expect answer(volume, mark) == "original /Parts/x.tmp, newer /Parts/flute.pdf"
-
-  // That only lasts until the neighbor comes back.
-  volume.rename("/Parts/x.tmp", "/Parts/oboe.pdf")
-  expect answer(volume, mark) == "original /Parts/oboe.pdf"
-  volume.create_file("/Parts/sedX41k", "saved")
-  volume.rename("/Parts/oboe.pdf", "/Parts/oboe.pdf.bak")
-  volume.rename("/Parts/sedX41k", "/Parts/oboe.pdf")
-  volume.remove("/Parts/oboe.pdf.bak")
-  expect answer(volume, mark) == "swapped_in /Parts/oboe.pdf"
-}
-
-test "only a bookmark keeps a part from being taken for a save of its trashed neighbor" {
-  var volume = library()
-  volume.create_folder("/.Trash")
-  mark = volume.bookmark("/Parts/flute.pdf")
-  clue = each("swapped_in", "last_name")
-  if clue == "last_name" { _ = volume.bookmark("/Parts/oboe.pdf") }
-  volume.rename("/Parts/flute.pdf", "/.Trash/flute.pdf")
-  volume.remove_all("/.Trash")
-  volume.rename("/Parts/oboe.pdf", "/Parts/flute.pdf")
-  expect answer(volume, mark) == "{clue} /Parts/flute.pdf"
-}
-
-test "renumbering by links and removals looks like a save" {
+test "limit 3: renumbering by links and removals looks like a save" {
   var volume = library()
   mark = volume.bookmark("/Parts/oboe.pdf")
   moves = [
@@ -81,7 +52,7 @@ test "renumbering by links and removals looks like a save" {
   expect answer(volume, mark) == "original /3.pdf, newer /Parts/oboe.pdf"
 }
 
-test "a removed name's bookmark may follow a hard link that's in the trash" {
+test "limit 4: a removed name's bookmark may follow a hard link that's in the trash" {
   var volume = library()
   volume.create_folder("/.Trash")
   mark = volume.bookmark("/Parts/flute.pdf")
@@ -92,7 +63,7 @@ test "a removed name's bookmark may follow a hard link that's in the trash" {
   expect answer(volume, mark) == "original /.Trash/flute.pdf"
 }
 
-test "a part isn't followed into a folder that's swapped in for its own" {
+test "limit 5: a part isn't followed into a folder that's swapped in for its own" {
   var volume = library()
   mark = volume.bookmark("/Parts/flute.pdf")
   volume.create_folder("/Parts.new")
@@ -104,38 +75,36 @@ test "a part isn't followed into a folder that's swapped in for its own" {
   expect answer(volume, mark) == "missing"
 }
 
-test "numbered backups leave the bookmark on an old version" {
+test "limit 6: an unbookmarked part that takes its set-aside neighbor's name is taken for a save" {
   var volume = library()
   mark = volume.bookmark("/Parts/flute.pdf")
-  for _ in 0..2 {
-    volume.rename("/Parts/flute.pdf", "/Parts/flute.pdf.1")
-    volume.create_file("/Parts/flute.pdf", "saved")
-  }
+  volume.rename("/Parts/flute.pdf", "/Parts/x.tmp")
+  volume.rename("/Parts/oboe.pdf", "/Parts/flute.pdf")
+  expect answer(volume, mark) == "original /Parts/x.tmp, newer /Parts/flute.pdf"
 
-  expect answer(volume, mark) == "swapped_in /Parts/flute.pdf.1"
+  // That only lasts until the neighbor comes back.
+  volume.rename("/Parts/x.tmp", "/Parts/oboe.pdf")
+  expect answer(volume, mark) == "original /Parts/oboe.pdf"
+  volume.create_file("/Parts/sedX41k", "saved")
+  volume.rename("/Parts/oboe.pdf", "/Parts/oboe.pdf.bak")
+  volume.rename("/Parts/sedX41k", "/Parts/oboe.pdf")
+  volume.remove("/Parts/oboe.pdf.bak")
+  expect answer(volume, mark) == "swapped_in /Parts/oboe.pdf"
 }
 
-test "a part whose own name is a scratch name misses saves" {
+test "limit 6: only a bookmark keeps a part from being taken for a save of its trashed neighbor" {
   var volume = library()
-  extension = each("part", "part.pdf")
-  (path, moved) = ("/oboe.{extension}", "/oboe1.{extension}")
-  volume.create_file(path, "scan")
-  mark = volume.bookmark(path)
-  if each("removed", "backed up") == "removed" {
-    volume.create_file("/oboe.tmp", "saved")
-    volume.remove(path)
-    volume.rename("/oboe.tmp", path)
-  } else {
-    volume.rename(path, "{path}.bak")
-    volume.create_file(path, "saved")
-    volume.remove("{path}.bak")
-  }
-
-  volume.rename(path, moved)
-  expect answer(volume, mark) == if extension == "part" { "missing" } else { "swapped_in {moved}" }
+  volume.create_folder("/.Trash")
+  mark = volume.bookmark("/Parts/flute.pdf")
+  clue = each("swapped_in", "last_name")
+  if clue == "last_name" { _ = volume.bookmark("/Parts/oboe.pdf") }
+  volume.rename("/Parts/flute.pdf", "/.Trash/flute.pdf")
+  volume.remove_all("/.Trash")
+  volume.rename("/Parts/oboe.pdf", "/Parts/flute.pdf")
+  expect answer(volume, mark) == "{clue} /Parts/flute.pdf"
 }
 
-test "a set-aside part is lost if its new version is renamed over it from an ordinary name" {
+test "limit 7: a set-aside part is lost if a file is renamed over it from an ordinary name" {
   var volume = library()
   mark = volume.bookmark("/Parts/flute.pdf")
   volume.rename("/Parts/flute.pdf", "/1.tmp")
@@ -145,7 +114,7 @@ test "a set-aside part is lost if its new version is renamed over it from an ord
   expect answer(volume, mark) == "missing"
 }
 
-test "a followed file in a scratch folder takes a backup for its save, unless it was set aside" {
+test "limit 8: a file bookmarked or saved in a scratch folder takes a backup for its save" {
   var volume = library()
   volume.create_folder("/.backups")
   (flute, oboe) = (volume.bookmark("/Parts/flute.pdf"), volume.bookmark("/Parts/oboe.pdf"))
@@ -166,7 +135,47 @@ test "a followed file in a scratch folder takes a backup for its save, unless it
   expect answer(volume, other) == "swapped_in /.backups/1.pdf"
 }
 
-test "an unbookmarked part from another hidden library is taken for a save by exchange" {
+test "limit 9: numbered backups leave the bookmark on an old version" {
+  var volume = library()
+  mark = volume.bookmark("/Parts/flute.pdf")
+  for _ in 0..2 {
+    volume.rename("/Parts/flute.pdf", "/Parts/flute.pdf.1")
+    volume.create_file("/Parts/flute.pdf", "saved")
+  }
+
+  expect answer(volume, mark) == "swapped_in /Parts/flute.pdf.1"
+}
+
+test "limit 9: a backup that's given a number comes back as the part" {
+  var story = Story.new([])
+  part = story.add_part("/a.ly")
+  story.play([:rename("/a.ly", "/a.bak"), :create_file("/a.ly")])
+  expect story.answer(part) == "original /a.bak, newer /a.ly"
+  story.play([:rename("/a.bak", "/a.bak.1")])
+  expect story.answer(part) == "original /a.bak.1"
+}
+
+test "limit 10: a part whose own name is a scratch name misses saves" {
+  var volume = library()
+  extension = each("part", "part.pdf")
+  (path, moved) = ("/oboe.{extension}", "/oboe1.{extension}")
+  volume.create_file(path, "scan")
+  mark = volume.bookmark(path)
+  if each("removed", "backed up") == "removed" {
+    volume.create_file("/oboe.tmp", "saved")
+    volume.remove(path)
+    volume.rename("/oboe.tmp", path)
+  } else {
+    volume.rename(path, "{path}.bak")
+    volume.create_file(path, "saved")
+    volume.remove("{path}.bak")
+  }
+
+  volume.rename(path, moved)
+  expect answer(volume, mark) == if extension == "part" { "missing" } else { "swapped_in {moved}" }
+}
+
+test "limit 11: an unbookmarked part from another hidden library is taken for a save by exchange" {
   var volume = library()
   volume.rename("/Parts", "/.winds")
   volume.create_folder("/.brass")
@@ -174,13 +183,4 @@ test "an unbookmarked part from another hidden library is taken for a save by ex
   mark = volume.bookmark("/.winds/flute.pdf")
   volume.exchange("/.winds/flute.pdf", "/.brass/horn.pdf")
   expect answer(volume, mark) == "original /.brass/horn.pdf, newer /.winds/flute.pdf"
-}
-
-test "a backup that's given a number comes back as the part" {
-  var story = Story.new([])
-  part = story.add_part("/a.ly")
-  story.play([:rename("/a.ly", "/a.bak"), :create_file("/a.ly")])
-  expect story.answer(part) == "original /a.bak, newer /a.ly"
-  story.play([:rename("/a.bak", "/a.bak.1")])
-  expect story.answer(part) == "original /a.bak.1"
 }

@@ -154,7 +154,7 @@ fn Library.act(edit self, number: Int, edit rng: Rng) {
   match rng.below(7) {
     0 | 1 => @begin_save(number, edit rng)
     2 | 3 if is_free => {
-      // With no bookmark, it would count as a save of the trashed part, as in limits.tests.
+      // With no bookmark, it would count as a save of the trashed part, as in limit 6.
       is_like_save = folder == @parts[number].folder and @trashed.has((folder, name))
       if is_like_save and @parts[number].marks.is_empty() { @bookmark(number) }
       @volume.rename(path, elsewhere)

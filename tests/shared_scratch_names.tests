@@ -133,7 +133,7 @@ fn Shelves.save_or_set_aside(edit self, path: Str, scratch: Str) {
   if @volume.lookup(path) is some(file) {
     @volume.rename(path, scratch)
 
-    // A move from one hidden folder to another isn't a backup, as in limits.tests.
+    // A move from one hidden folder to another isn't a backup, as in limit 1.
     if path.starts_with("/Parts") or not scratch.ends_with(".pdf") { @awaited[path] = file }
     return
   }
