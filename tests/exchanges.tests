@@ -30,6 +30,19 @@ test "two bookmarked parts that are exchanged between hidden libraries keep thei
   expect story.answer(horn) == "swapped_in /.winds/1.pdf"
 }
 
+test "a file that has lost its bookmarks to a restored backup is a save from another library" {
+  var story = Story.new(["/.winds", "/.brass"])
+  horn = story.add_part("/.brass/horn.pdf")
+
+  // The volume goes by the order of the two names, so this one is tried on each side of the horn's.
+  path = each("/.winds/flute.pdf", "/.winds/oboe.pdf")
+  _ = story.add_part(path)
+  for backup in ["/1.bak", "/2.bak"] { story.play([:rename(path, backup), :create_file(path)]) }
+  story.play([:rename("/1.bak", "/restored.pdf")])
+  exchange(edit story, path, "/.brass/horn.pdf")
+  expect story.answer(horn) == "original {path}, newer /.brass/horn.pdf"
+}
+
 test "bookmarked parts keep their bookmarks through any exchanges among hidden libraries" (
   seed: u64,
 ) {
