@@ -1,9 +1,22 @@
 # bookmarks
-A simulated volume, held in memory, whose bookmarks keep finding their files after moves, renames
-and replacement saves. Each file has a record number, a reuse counter and links back to its
-parents, so finding its current paths never scans the volume.
+An orchestra's librarians constantly move, rename and edit their scanned parts, and that breaks the
+concert lists that point to them. This package gives such a list a bookmark to keep in place of each
+path. The bookmark goes on finding its part, and says so whenever it's only guessing.
 
-Add it to your project with `stet add PATH/TO/THIS/FOLDER orchestra/bookmarks`, and then:
+The files are on a *volume*, which is a simulated file system that's held in memory. The package
+doesn't follow files on your real disk. This page also uses these words:
+- A *part* is one player's music, such as /Brahms/oboe.pdf. Any file or folder that you bookmark is
+  treated in the same way, and the very file that you bookmarked is the *original*.
+- A *save*, or replacement save, is when an editor puts a new file in a part's place, instead of
+  writing to the old one. It's still the same part to you, but it's no longer the original.
+- A *clue* is a reason to think that some other file is your part, such as that it was swapped in by
+  a save, or has the part's old path.
+- To *resolve* a bookmark is to ask the volume where its part is now.
+
+## Getting started
+If you don't have a project yet, `stet new concert tool empty` makes one in the folder concert. In
+your project, run `stet add PATH/TO/THIS/FOLDER orchestra/bookmarks` to add this package. Then put
+this in src/main.stet, and run it with `stet run src/main.stet`:
 
 ```stet
 import orchestra/bookmarks { Bookmark, Volume }
@@ -30,10 +43,90 @@ fn main() {
 }
 ```
 This prints `perhaps /Brahms/oboe.pdf, since it was swapped in for the original, as editors do when
-they save`. demo/main.stet follows a whole concert folder, and runs with `stet run demo/main.stet`.
+they save`. To see a whole concert's parts followed, run `stet run demo/main.stet` in this folder.
+
+So long as each volume has its own serial number, it's proved that a bookmark finds its original
+while that exists, and never calls another file the original. Following a save is only tested, and
+has some [limits](#limits-and-warnings). The end of this page lists [what's proved](#whats-proved)
+and [what's only tested](#whats-only-tested). To check it all yourself, run `stet prove --thorough`
+and `stet test --thorough --scripts` in this folder.
+
+## Calls
+| On a `Volume` | What it does |
+|-|-|
+| `bookmark(path)` | Bookmarks a file or a folder. `to_bytes()` and `Bookmark.from_bytes` store and read one |
+| `resolve(bookmark)` | Returns `:original`, `:guess` or `:missing` |
+| `paths(file)` | Reverse lookup: all of a file's current paths, sorted |
+| `lookup(path)` | Returns the `FileId` at a path, if there is one |
+| `has(file)`, `kind(file)`, `list(folder)`, `read(file)`, `write(file, contents)` | Inspect a file or a folder by its id, or write a file in place |
+| `create_file(path, contents)`, `create_folder(path)`, `link(existing, path)` | Add a file, a folder or a hard link |
+| `rename(source, target)`, `exchange(one, other)` | Move a name, replacing what's at the target, or trade two names |
+| `remove(path)`, `remove_all(path)` | Remove a name or an empty folder, or everything under a name |
+| `sweep()` | Forgets the parts that were thrown out. It can't be refused |
+| `take_image()` | Returns the volume as bytes, which `Volume.open(bytes, serial)` opens |
+
+Paths start with `/`. A call that can't be done fails with a `Refusal`, such as `:not_found`.
+
+A `FileId` is a record number and a count of how often that number has been reused. Each file also
+has links back to its parents, so finding its current paths never scans the volume. A bare `FileId`
+only means something on the volume that issued it, and on those that inherited its file. A bookmark
+knows its volume.
+
+## How a bookmark is resolved
+If the bookmarked file survives under any name, the answer is `:original`. When a save left it
+behind, as a backup or under another hard link, the answer's `newer` is a guess at the saved
+version. Once the original is gone, the answer is a `:guess`, by the first clue that finds a file:
+
+| Clue | The file |
+|-|-|
+| `:swapped_in` | Took the original's place in a replacement save, or a series of them, wherever it has moved since |
+| `:last_name` | Has the name that the part had last, or the one before its last move if it hasn't been saved since, unless it's been swept away |
+| `:old_folder` | Has the bookmarked name in the bookmarked folder, wherever that folder is now |
+| `:old_path` | Has the bookmarked path. This is the only clue for a bookmark that the volume doesn't know |
+
+### What counts as a save
+Editors usually work by way of a temporary file or a backup, which the volume knows by its name. A
+*scratch name* starts with `.` or `~`, ends with `~`, or has the extension backup, bak, new, old,
+orig, part, temp or tmp, in capitals or not. Any path through a folder with such a name is a scratch
+name too, and every other name is *ordinary*. A part that's moved to a scratch name is *set aside*,
+whether an editor is backing it up or a librarian is sorting or trashing it. A
+*hidden library* is a folder such as /.library, which has a scratch name but is where parts belong.
+
+These count as saves:
+1. A file is renamed over the old one.
+2. The old file is exchanged with one that has a scratch name.
+3. The old file is removed or set aside, and the next to have its name comes from a scratch name.
+4. The old file is set aside, and the next to have its name is created there.
+5. The old file is set aside, and the next to have its name is a *draft*, which is renamed from any
+   name in the same folder, as by `sed -i.bak`. That counts just as if it had been created there,
+   unless a bookmark follows the name that it came from, even one made on an earlier version.
+
+An editor that gives its backup an ordinary name is still found by `:last_name`, but only once that
+backup is gone, and until its file is moved. So is one whose new file comes to the vacant name from
+an ordinary name in another folder, or from any ordinary name by a link or after a removal.
+
+A bookmarked part keeps the name that it left as a clue, even if it counts as another part's save
+where it arrives. That other part's bookmarks don't gain the clue, and a later save drops it.
+
+A bookmarked part that's set aside under the same name as another, such as /.Trash/part.pdf, isn't
+that one's save, whatever scratch names it passed through. Each one's own save is still followed.
+Nor is it a save when two bookmarked parts are exchanged between hidden libraries. The order of an
+exchange's two paths changes no answer. The code for all of these rules is in src/trails_saves.stet.
+
+### Renumbering
+A librarian who renumbers parts sets them aside too, by moving /1.pdf to /1.tmp and then to /2.pdf.
+So when a set-aside file is renamed to an ordinary name, it *comes back*: it was moved, not saved.
+Every bookmark that followed it then follows it again, including those made on its earlier versions.
+What took its old name meanwhile is no longer offered as its saved version, and keeps its own
+bookmarks. The file can pass through any number of scratch names, and parts can move in any order.
+The folders that it was already in, such as a hidden library, don't make its new name a scratch
+name. Renaming a folder above it doesn't bring it back, so to file the parts in /~Sorting, move each
+one out.
 
 ## Keeping a volume
-A volume can be turned into bytes, its image, and opened again in a later run:
+A volume can be turned into bytes, its *image*, and opened again in a later run. This example writes
+two files in the current folder, and then reads them as the next run would. If your package.stet has
+`limits src/main.stet`, add the indented line `may edit oboe.bookmark, library.image` under it.
 
 ```stet
 import io
@@ -55,17 +148,16 @@ fn next_morning() {
     Console.print("it's at {found.path}")  // This prints "it's at /oboe 1.pdf".
   }
 }
+
+fn main() {
+  tonight()
+  next_morning()
+}
 ```
 You can take an image at any time, even halfway through a save or a renumbering, and go on using the
 volume. The opened volume has the same files, ids, names and contents. Each bookmark that was made
-before the image, on that volume or on the way to it, answers as if it had never been closed.
-
-An image doesn't know a bookmark that was made later, or on another opening. If both volumes
-inherited the bookmarked file and it's still here, the answer is `:original`, with nothing newer.
-Otherwise only its old path counts, since files that were created apart are never the same file.
-**So such a bookmark follows no saves here.** To avoid this, take an image after you make bookmarks.
-After you open an old image or get bookmarks from another librarian, resolve each one and bookmark
-the path that it gives, before anyone saves the part. Check a guess before you do that.
+before the image, on that volume or on the way to it, answers as if it had never been closed. So
+take an image after you make bookmarks, and see the [warnings](#images) before you share one.
 
 `Volume.open` fails with an `Unopenable`:
 
@@ -74,9 +166,6 @@ the path that it gives, before anyone saves the part. Check a guess before you d
 | `:damaged` | The image was cut short, lengthened or changed |
 | `:unknown_format` | The checksum is right, but the bytes are something else, such as a bookmark |
 | `:used_serial` | The number is that of the imaged volume, or of one that it descends from |
-
-An image can't know which numbers its other openings took, and two volumes with one number can
-mistake each other's files. So draw each number at random, and don't just add one to the last.
 
 ## Sweeping
 A volume remembers each bookmarked part that you remove, at about 100 bytes in every image, until
@@ -87,8 +176,68 @@ A forgotten part's bookmarks can still be read and resolved, and are still guess
 and `:old_path`. They get no more guesses by `:last_name`, and a file that takes one of the part's
 vacant names isn't its save. A part isn't forgotten while its bookmarks follow a saved version or
 another hard link, or would follow a set-aside file if that came back. So empty the trash and remove
-backups first.
+backups first. A sweep can't be undone, so see [its warnings](#sweeps) too.
 
+## Limits and warnings
+
+### Saves
+Some stories can't be told from others that make the same calls. A real backup that's renamed to an
+ordinary name can't be told from a renumbered part, so it counts as the part too, and the saved
+version is no longer offered. And until a set-aside part comes back, a new file under its old name
+looks like a save, and is offered as one.
+
+These limits each have a way round, and tests/limits.tests plays them by number.
+1. **A hidden folder is a library only for a file that was in it, and bookmarked, before it was set
+   aside.** If a bookmarked /scan.pdf is filed in /.library, the next /scan.pdf is taken for its
+   save, and a move from /.library/1.pdf to /.backups/1.pdf isn't taken for a backup. To avoid this,
+   give the library an ordinary name. Or else file each scan before you bookmark it, and give
+   backups names such as 1.pdf.bak.
+2. **Once a set-aside part's old name is taken, its saved version can come back only after a plain
+   rename over it,** as from /x.tmp to /~Sorting/flute.pdf. After other saves, the bookmarks stay
+   with what took the old name. To avoid this, give the part an ordinary name before you edit it, or
+   leave its old name vacant until it's back.
+3. **A link and a removal don't bring a set-aside file back,** so parts that are renumbered that way
+   look like saves of their neighbors. To avoid this, move parts by `rename` or `exchange`.
+4. **A removed name's bookmark may follow any of the file's other names,** even one in the trash,
+   and it misses the saves of the rest. To avoid this, bookmark the name that you mean to keep, or
+   remove the other unwanted names before the bookmarked one.
+5. **A folder that's swapped in isn't a save of each part in it.** Only the folder's own bookmark
+   follows it. Its parts are found by `:old_path`, so only once the old ones are gone, and at their
+   bookmarked paths. To avoid this, rename each new part over the old one, or bookmark the parts
+   again after the swap.
+6. **An unbookmarked part that's renamed to its set-aside neighbor's name counts as that neighbor's
+   save.** The neighbor takes its bookmarks back when it gets an ordinary name again, but if it's
+   thrown out instead, they stay with the wrong part. To avoid this, bookmark the part before you
+   rename it, or first give the neighbor an ordinary name.
+7. **A set-aside part is lost if its new version is renamed over it from an ordinary name,** as when
+   `sed -i` saves /1.tmp. That looks like the next backup. To avoid this, give the part an ordinary
+   name before you edit or replace it.
+8. **A backup that's moved over a followed file in a scratch folder can count as its save,** and
+   then its own save is missed. That happens if the file was bookmarked there, as an old backup
+   might be, or was saved there by anything but a plain rename over it. To avoid this, don't
+   bookmark backups, and give a part an ordinary name before you edit it.
+9. **Numbered backups, such as a.ly.1, can leave a bookmark on an old version.** Those are ordinary
+   names, so the bookmark goes with the first backup, and takes each later one for its save. Moving
+   a.bak to a.bak.1 brings it back in the same way. To avoid this, have the editor end each backup's
+   name with `~` or `.bak`.
+10. **A part whose own name is a scratch name misses some saves.** For /oboe.part, neither
+    /oboe.tmp nor /oboe.part.bak is a scratch name, so only a rename over it is sure to be followed.
+    To avoid this, give it an ordinary name, such as /oboe.part.pdf.
+11. **An unbookmarked part from another hidden library looks like an editor's new file,** so
+    exchanging it with a bookmarked one counts as a save. To avoid this, bookmark both first.
+
+### Images
+An image doesn't know a bookmark that was made later, or on another opening. If both volumes
+inherited the bookmarked file and it's still here, the answer is `:original`, with nothing newer.
+Otherwise only its old path counts, since files that were created apart are never the same file.
+**So such a bookmark follows no saves here.** To avoid this, take an image after you make bookmarks.
+After you open an old image or get bookmarks from another librarian, resolve each one and bookmark
+the path that it gives, before anyone saves the part. Check a guess before you do that.
+
+An image can't know which serial numbers its other openings took, and two volumes with one number
+can mistake each other's files. So draw each number at random, and don't just add one to the last.
+
+### Sweeps
 - **Don't sweep during a save.** A part that an editor has just removed in order to save it can't be
   told from one that you threw out, so the saved version isn't followed. If that happens, bookmark
   it again.
@@ -110,115 +259,7 @@ In memory, each forgotten bookmark still costs about 8 bytes, for good. The rest
 for later bookmarks, so it doesn't add up over the seasons. To give that room back, take an image
 and open it.
 
-## Calls
-| On a `Volume` | What it does |
-|-|-|
-| `bookmark(path)` | Bookmarks a file or a folder. `to_bytes()` and `Bookmark.from_bytes` store and read one |
-| `resolve(bookmark)` | Returns `:original`, `:guess` or `:missing` |
-| `paths(file)` | Reverse lookup: all of a file's current paths, sorted |
-| `lookup(path)` | Returns the `FileId` at a path, if there is one |
-| `has(file)`, `kind(file)`, `list(folder)`, `read(file)`, `write(file, contents)` | Inspect a file or a folder by its id, or write a file in place |
-| `create_file(path, contents)`, `create_folder(path)`, `link(existing, path)` | Add a file, a folder or a hard link |
-| `rename(source, target)`, `exchange(one, other)` | Move a name, replacing what's at the target, or trade two names |
-| `remove(path)`, `remove_all(path)` | Remove a name or an empty folder, or everything under a name |
-| `sweep()` | Forgets the parts that were thrown out. It can't be refused |
-| `take_image()` | Returns the volume as bytes, which `Volume.open(bytes, serial)` opens |
-
-Paths start with `/`. A call that can't be done fails with a `Refusal`, such as `:not_found`. A bare
-`FileId` only means something on the volume that issued it, and on those that inherited its file. A
-bookmark knows its volume.
-
-## How a bookmark is resolved
-If the bookmarked file survives under any name, the answer is `:original`. When a save left it
-behind, as a backup or under another hard link, the answer's `newer` is a guess at the saved
-version. Once the original is gone, the answer is a `:guess`, by the first clue that finds a file:
-
-| Clue | The file |
-|-|-|
-| `:swapped_in` | Took the original's place in a replacement save, or a series of them, wherever it has moved since |
-| `:last_name` | Has the name that the part had last, or the one before its last move if it hasn't been saved since, unless it's been swept away |
-| `:old_folder` | Has the bookmarked name in the bookmarked folder, wherever that folder is now |
-| `:old_path` | Has the bookmarked path. This is the only clue for a bookmark that the volume doesn't know |
-
-These count as replacement saves:
-- A file is renamed over the old one.
-- The old file is exchanged with one that has a scratch name.
-- The old file is removed, and the next to have its name comes from a scratch name.
-- The old file is moved to a scratch name, and the next to have its name is created there or comes
-  from a scratch name.
-- The old file is moved to a scratch name, and the next to have its name is renamed from any name in
-  the same folder, as by `sed -i.bak`. That counts just as if it had been created there, unless a
-  bookmark follows the name that it came from, even one that was made on an earlier version.
-
-A scratch name starts with `.` or `~`, ends with `~`, or has the extension backup, bak, new, old,
-orig, part, temp or tmp. So does any path through a folder with such a name. An editor that gives
-its backup some other name is still found by `:last_name`, but only once that backup is gone, and
-until its file is moved. So is one whose new file comes to the vacant name from an ordinary name in
-another folder, or from any ordinary name by a link or after a removal.
-
-A bookmarked part keeps the name that it left as a clue, even if it counts as another part's save
-where it arrives. That other part's bookmarks don't gain the clue, and a later save drops it.
-
-A bookmarked part that's set aside under the same name as another, such as /.Trash/part.pdf, isn't
-that one's save, whatever scratch names it passed through. Each one's own save is still followed.
-Nor is it a save when two bookmarked parts are exchanged between hidden libraries. The order of an
-exchange's two paths changes no answer.
-
-### Renumbering
-When a file that was set aside under a scratch name is later renamed to an ordinary name, it was
-moved, not saved. Every bookmark that followed it then follows it again, including those made on its
-earlier versions. What took its old name meanwhile is no longer offered as its saved version, and
-keeps its own bookmarks. The file can pass through any number of scratch names, and parts can move
-in any order. The folders that it was already in, such as a hidden library, don't make its new name
-a scratch name. Renaming a folder above it doesn't bring it back, so to file the parts in /~Sorting,
-move each one out.
-
-A real backup that's renamed to an ordinary name can't be told from this, so it counts as the part
-too, and the saved version is no longer offered. And until a set-aside part comes back, a new file
-under its old name looks like a save, and is offered as one.
-
-### Limits
-Some stories can't be told from others that make the same calls. tests/limits.tests plays them.
-1. **A hidden folder is a library only for a file that was in it, and bookmarked, before it was set
-   aside.** If a bookmarked /scan.pdf is filed in /.library, the next /scan.pdf is taken for its
-   save, and a move from /.library/1.pdf to /.backups/1.pdf isn't taken for a backup. To avoid this,
-   give the library an ordinary name. Or else file each scan before you bookmark it, and give
-   backups names such as 1.pdf.bak.
-2. **Once a parked part's old name is taken, its saved version can come back only after a plain
-   rename over it,** as from /x.tmp to /~Sorting/flute.pdf. After other saves, the bookmarks stay
-   with what took the old name. To avoid this, give the part an ordinary name before you edit it, or
-   leave its old name vacant until it's back.
-3. **A link and a removal don't bring a set-aside file back,** so parts that are renumbered that way
-   look like saves of their neighbors. To avoid this, move parts by `rename` or `exchange`.
-4. **A removed name's bookmark may follow any of the file's other names,** even one in the trash,
-   and it misses the saves of the rest. To avoid this, bookmark the name that you mean to keep, or
-   remove the other unwanted names before the bookmarked one.
-5. **A folder that's swapped in isn't a save of each part in it.** Only the folder's own bookmark
-   follows it. Its parts are found by `:old_path`, so only once the old ones are gone, and at their
-   bookmarked paths. To avoid this, rename each new part over the old one, or bookmark the parts
-   again after the swap.
-6. **An unbookmarked part that's renamed to its set-aside neighbor's name counts as that neighbor's
-   save.** The neighbor takes its bookmarks back when it gets an ordinary name again, but if it's
-   thrown out instead, they stay with the wrong part. To avoid this, bookmark the part before you
-   rename it, or first give the neighbor an ordinary name.
-7. **A parked part is lost if its new version is renamed over it from an ordinary name,** as when
-   `sed -i` saves /1.tmp. That looks like the next backup. To avoid this, give the part an ordinary
-   name before you edit or replace it.
-8. **A backup that's moved over a followed file in a scratch folder can count as its save,** and
-   then its own save is missed. That happens if the file was bookmarked there, as an old backup
-   might be, or was saved there by anything but a plain rename over it. To avoid this, don't
-   bookmark backups, and give a part an ordinary name before you edit it.
-9. **Numbered backups, such as a.ly.1, can leave a bookmark on an old version.** Those are ordinary
-   names, so the bookmark goes with the first backup, and takes each later one for its save. Moving
-   a.bak to a.bak.1 brings it back in the same way. To avoid this, have the editor end each backup's
-   name with `~` or `.bak`.
-10. **A part whose own name is a scratch name misses some saves.** For /oboe.part, neither
-    /oboe.tmp nor /oboe.part.bak is a scratch name, so only a rename over it is sure to be followed.
-    To avoid this, give it an ordinary name, such as /oboe.part.pdf.
-11. **An unbookmarked part from another hidden library looks like an editor's new file,** so
-    exchanging it with a bookmarked one counts as a save. To avoid this, bookmark both first.
-
-## Speed
+## Speed and memory
 With a million bookmarked parts, a reverse lookup takes about a microsecond, resolving under half
 of one, and a save one to three. test/scale.stet measures these. A bookmarked name costs the volume
 some memory until it's swept away, and a save costs none once its backup is gone. Bookmarking the
@@ -288,10 +329,10 @@ bookkeeping as it runs, and would panic if that were wrong.
   compared with a plain table of paths. This includes which files `remove_all` destroys, and that a
   file outlives a removed name if it has another.
 - Which file is guessed or called `newer`, and by which clue. Random seasons overlap moves with
-  fifteen ways of saving, in plain and hidden libraries, and save, trash and restore parked parts.
-  Parts that share scratch names have to follow their own saves, and no other part. Guesses by the
-  last name are compared with a plain record for each bookmark.
-  Random stories compare each rename to a vacant name with creating a file there.
+  fifteen ways of saving, in plain and hidden libraries, and save, trash and restore set-aside
+  parts. Parts that share scratch names have to follow their own saves, and no other part. Guesses
+  by the last name are compared with a plain record for each bookmark. Random stories compare each
+  rename to a vacant name with creating a file there.
 - The order of an exchange's paths changes no answer. Random stories with each exchange reversed
   have to give the same images.
 - Renumbered parts keep their bookmarks. Random seasons move and exchange them among ordinary and
@@ -318,5 +359,5 @@ bookkeeping as it runs, and would panic if that were wrong.
 - Only a sweep, and taking or opening an image, scan the volume. test/no_scan.sh counts the work of
   every other call, without a clock, on a small volume and on one that's 256 times as large, has
   been reopened 256 times as often, and has a part whose history is 256 times as long.
-  test/scale.stet times a million files, 200,000 parked scans that had one name, 200,000 backups of
-  one part, 200,000 names for one file, and folders nested 200,000 deep.
+  test/scale.stet times a million files, 200,000 set-aside scans that had one name, 200,000 backups
+  of one part, 200,000 names for one file, and folders nested 200,000 deep.
